@@ -1,0 +1,38 @@
+# Notes
+
+## Open questions
+The brief leaves these open. Each says what the app does today.
+
+- **What is a second worth?** One point for every 20 seconds, as at most shows. The organiser can choose another rate before shearing starts. A judge's points are the faults that they counted, divided by the sheep shorn.
+- **What if shearers shear different numbers of sheep?** On the bare clock, stopping early would win. So a contest sets a number of sheep, and any other run's time is scaled to that number at the same pace.
+- **Does "fewer faults" mean in all, or for each sheep?** For each sheep, with both judges' counts added. The two readings only differ when sheep counts do. Shearers who are level on that too share the place.
+- **What "decided" a place?** Whatever kept the shearer ahead of the next one down: speed, neatness, both, or the tie-break. Last place shows what it was lost on.
+- **May results be released with parts missing?** Yes, after a warning, if at least one shearer is ranked. The others are listed with no place.
+- **Can a result be corrected after release?** No, since the pen judge then knows whose sheep were whose.
+
+## Rules that always hold
+Each person has at most one job in a contest. Until its results are released:
+
+| Job | Sees | Does |
+|-|-|-|
+| Organiser | Everything, including whose pen is whose | Sets up the contest, appoints officials, enters and withdraws shearers, starts the shearing and releases the results |
+| Timekeeper | Names, heats and times | Enters times and sheep counts |
+| Board judge | Names, heats and board faults | Enters the faults made during the shearing |
+| Pen judge | Pen numbers and pen faults | Enters the faults found on the shorn sheep |
+| Shearer | Their own scorecard, with no pen number and no rival's name | Can pull out before shearing starts |
+| Anyone else who is signed in | The contest's details, officials and progress | Can enter before shearing starts |
+
+After release, everyone who is signed in sees the results, the pen numbers and every scorecard. Visitors see nothing.
+
+1. Each official enters only their own part, and only while shearing is under way. An organiser enters none.
+2. The pen judge sees no name beside a pen number until the results are released.
+3. Once shearing starts, nobody changes jobs, even after standing down. So nobody who has seen the pen draw can become the pen judge.
+4. Pen numbers are drawn at random. No two shearers in a contest share one, and none is ever changed.
+5. A shearer is ranked only when all three parts are in.
+6. The lowest total wins. Equal totals go to the one with fewer faults.
+7. Nobody loses a place by being faster or neater, and nobody gains one just by shearing fewer sheep.
+8. The seconds that a shearer is told they needed would have gained a place, and a tenth less would not.
+9. The scoring can't change once shearing starts.
+10. Only a contest's organiser starts it or releases it, and released results never change.
+
+## Other rules
