@@ -1,0 +1,46 @@
+// The forms for a contest's details.
+import editing { Draft }
+import widgets/dialog
+import ../../share/contest { Details }
+import ../../src/contests
+import ./layout { Field }
+
+pub view NewContestDialog(on.close) {
+  var draft = Draft<Details>.blank()
+
+  <dialog.Dialog aria-label="A new contest" on.close={on.close()}>
+    <form
+      edits={edit @draft}
+      key={1}
+      on.submit={
+        _ = await Server.contests.create(form)
+        on.close()
+      }
+    >
+      <h2>"A new contest"</h2>
+      <DetailsFields details={edit @draft}/>
+      <footer>
+        <button type="button" on.click={on.close()}>"Cancel"</button>
+        <button class="primary">"Create contest"</button>
+      </footer>
+    </form>
+  </dialog.Dialog>
+}
+
+view DetailsFields(edit details: Draft<Details>) {
+  <Field label="Name" value={edit @details.title} placeholder="Open Final" required/>
+  <div class="fields">
+    <Field label="Place" value={edit @details.venue}/>
+    <Field label="Date" type="date" value={edit @details.date} required/>
+  </div>
+  <div class="fields">
+    <Field label="Sheep each" inputmode="numeric" value={edit @details.format.sheep} required/>
+    <Field label="Stands" inputmode="numeric" value={edit @details.format.stands} required/>
+    <Field
+      label="Seconds per point"
+      inputmode="numeric"
+      value={edit @details.format.seconds_per_point}
+      required
+    />
+  </div>
+}

@@ -1,0 +1,41 @@
+// Creating a contest, and what everyone may know about it.
+import calls { Edit }
+import server/backend { Staff, Tx, User }
+import ../share/contest { Details, Job, Stage }
+import ./access
+import ./state { Contest, Post, State }
+
+pub data Summary { key id: Text, details: Details, stage: Stage, my_job: Job? }
+
+fn summary(db: State, user: User, id: Str, saved: Contest) -> Summary {
+  Summary { id, details: saved.details, stage: saved.stage, my_job: access.job_of(db, user, id) }
+}
+
+// The latest date comes first.
+export query list(user: User, db: State) -> List<Summary> {
+  summaries = db.contests.all().map(row => summary(db, user, row.key(), row.value()))
+  summaries.sorted_by(it => it.details.date).reversed()
+}
+
+export query one(user: User, db: State, contest_id: Text) -> Summary {
+  summary(db, user, contest_id, access.any_contest(db, user, contest_id))
+}
+
+export mutation create(staff: Staff, edit db: State, edit tx: Tx, details: Details) -> Text {
+  id = tx.new_id()
+  db.contests.insert(id, Contest { details })
+  db.posts.insert((id, staff.id), Post { job: :organiser })
+  id
+}
+
+export mutation update(
+  user: User,
+  edit db: State,
+  contest_id: Text,
+  change: Edit<Details>,
+) -> Details {
+  saved = access.contest_as(db, user, contest_id, :organiser)
+  details = change.over(saved.details)
+  db.contests.put(contest_id, Contest { ..saved, details })
+  details
+}
