@@ -1,0 +1,65 @@
+// What's proved about the scoring, for every format and every field of shearers. None of it runs.
+import ../share/contest { Format }
+import ./scoring { Run, beats, penalty, place }
+
+// When both shear the contest's number of sheep, the scoring is just what's on the show's poster.
+pub proof fn lowest_total_wins(format: Format, a: Run, b: Run) {
+  require a.sheep == format.sheep and b.sheep == format.sheep
+
+  // Each total is time / rate + faults / sheep, over a common denominator.
+  spec rate = 10 * format.seconds_per_point
+  spec total_a = a.time * format.sheep + a.faults * rate
+  spec total_b = b.time * format.sheep + b.faults * rate
+  claim beats(format, a, b) == (total_a < total_b or (total_a == total_b and a.faults < b.faults))
+}
+
+pub proof fn winner_is_placed_higher(format: Format, a: Run, b: Run, field: [Run]) {
+  require field.has(a) and beats(format, a, b)
+  claim place(format, a, field) < place(format, b, field)
+
+  prove every other in field {
+    if beats(format, other, a) { beats(format, other, b) }
+  } by {
+    beating_is_transitive(format, other, a, b)
+  }
+}
+
+pub proof fn improving_never_costs_a_place(format: Format, run: Run, better: Run, field: [Run]) {
+  require better.sheep == run.sheep and better.time <= run.time and better.faults <= run.faults
+  claim place(format, better, field) <= place(format, run, field)
+}
+
+// Two runs at the same pace, with the same faults for each sheep, get the same place.
+pub proof fn fewer_sheep_gain_nothing(format: Format, a: Run, b: Run, field: [Run]) {
+  require a.time * b.sheep == b.time * a.sheep and a.faults * b.sheep == b.faults * a.sheep
+  claim place(format, a, field) == place(format, b, field)
+
+  prove every other in field { beats(format, other, a) == beats(format, other, b) } by {
+    beating_is_transitive(format, other, a, b)
+    beating_is_transitive(format, other, b, a)
+  }
+}
+
+// ## Lemmas
+
+proof fn beating_is_transitive(format: Format, a: Run, b: Run, c: Run) {
+  claim if beats(format, a, b) and not beats(format, c, b) { beats(format, a, c) }
+
+  fractions_are_ordered(a.faults, a.sheep, b.faults, b.sheep, c.faults, c.sheep)
+  fractions_are_ordered(
+    penalty(format, a),
+    a.sheep,
+    penalty(format, b),
+    b.sheep,
+    penalty(format, c),
+    c.sheep,
+  )
+}
+
+// If a/x <= b/y <= c/z then a/x <= c/z, and they're only equal if all three are.
+proof fn fractions_are_ordered(a: Int, x: Int, b: Int, y: Int, c: Int, z: Int) {
+  require x > 0 and y > 0 and z > 0
+  claim if a * y <= b * x and b * z <= c * y { a * z <= c * x }
+  claim if a * y < b * x and b * z <= c * y { a * z < c * x }
+  claim if a * y <= b * x and b * z < c * y { a * z < c * x }
+}

@@ -1,0 +1,63 @@
+// Turns times and faults into penalty points, and says who beats whom.
+//
+// A run's points are fractions of its sheep count. They're compared exactly, by multiplying each
+// side by the other's count, so rounding never decides a place.
+import ../share/contest { Format, SheepCount }
+import ../share/marks { RunTime }
+
+pub type Points = Decimal(3)
+
+// Both judges' counts, added together.
+pub type AllFaults = Int where 0 <= it <= 1_998
+
+pub data Run { time: RunTime, sheep: SheepCount, faults: AllFaults }
+
+// ## Points, rounded to be shown
+
+// The time is scaled to the contest's number of sheep, or stopping early would win.
+pub fn time_points(format: Format, time: RunTime, sheep: SheepCount) -> Points {
+  total_points(format, Run { time, sheep, faults: 0 })
+}
+
+pub fn fault_points(faults: AllFaults, sheep: SheepCount) -> Points { rounded(faults, sheep) }
+
+pub fn total_points(format: Format, run: Run) -> Points {
+  rounded(penalty(format, run), run.sheep * tenths_per_point(format))
+}
+
+fn rounded(numerator: Int, denominator: Int) -> Points {
+  Points.units((2_000 * numerator + denominator) / (2 * denominator))
+}
+
+fn tenths_per_point(format: Format) -> Int { 10 * format.seconds_per_point }
+
+// The run's total points, times its sheep count, in tenths of a second.
+pub fn penalty(format: Format, run: Run) -> Int {
+  run.time * format.sheep + run.faults * tenths_per_point(format)
+}
+
+// ## Exact comparisons
+
+pub fn is_faster(a: Run, b: Run) -> Bool { a.time * b.sheep < b.time * a.sheep }
+pub fn is_neater(a: Run, b: Run) -> Bool { a.faults * b.sheep < b.faults * a.sheep }
+
+pub fn has_lower_total(format: Format, a: Run, b: Run) -> Bool {
+  penalty(format, a) * b.sheep < penalty(format, b) * a.sheep
+}
+
+// The lowest total wins, and equal totals go to the one with fewer faults.
+pub fn beats(format: Format, a: Run, b: Run) -> Bool {
+  // Someone who was neither faster nor neater never wins.
+  claim if result { is_faster(a, b) or is_neater(a, b) }
+
+  // Someone who was better in one way, and no worse in the other, always does.
+  claim if is_faster(a, b) and not is_neater(b, a) { result }
+  claim if is_neater(a, b) and not is_faster(b, a) { result }
+
+  has_lower_total(format, a, b) or (not has_lower_total(format, b, a) and is_neater(a, b))
+}
+
+// Shearers who are level share a place, and the next place is skipped.
+pub fn place(format: Format, run: Run, field: [Run]) -> Int {
+  1 + field.count(other => beats(format, other, run))
+}
