@@ -1,0 +1,73 @@
+// What kept one shearer ahead of another, and what it would have taken to gain a place.
+import ../share/contest { Format }
+import ./scoring { Run, has_lower_total, is_faster, is_neater, place }
+
+pub type Decider = speed | neatness | both | tie_break
+
+// `winner` has to have beaten `loser`.
+pub fn decider(format: Format, winner: Run, loser: Run) -> Decider {
+  require scoring.beats(format, winner, loser)
+  claim match result {
+    :speed => is_faster(winner, loser) and not is_neater(winner, loser)
+    :neatness => is_neater(winner, loser) and not is_faster(winner, loser)
+    :both => is_faster(winner, loser) and is_neater(winner, loser)
+    :tie_break => is_neater(winner, loser) and is_faster(loser, winner)
+  }
+
+  if not has_lower_total(format, winner, loser) { return :tie_break }
+  if not is_neater(winner, loser) { return :speed }
+  if is_faster(winner, loser) { :both } else { :neatness }
+}
+
+// The fewest tenths of a second that would have gained a place, or none if no time would have.
+pub fn tenths_needed(format: Format, run: Run, field: [Run]) -> Int? {
+  claim match result {
+    some(tenths) => gains_if_faster(format, run, field, tenths)
+      and not gains_if_faster(format, run, field, tenths - 1)
+    none => not gains_if_faster(format, run, field, run.time - 1)
+  }
+
+  least_up_to(run.time - 1, tenths => gains_if_faster(format, run, field, tenths))
+}
+
+// How many fewer faults would have gained a place, or none if even a faultless run wouldn't have.
+pub fn faults_needed(format: Format, run: Run, field: [Run]) -> Int? {
+  claim match result {
+    some(faults) => gains_if_neater(format, run, field, faults)
+      and not gains_if_neater(format, run, field, faults - 1)
+    none => not gains_if_neater(format, run, field, run.faults)
+  }
+
+  least_up_to(run.faults, faults => gains_if_neater(format, run, field, faults))
+}
+
+fn gains_if_faster(format: Format, run: Run, field: [Run], tenths: Int) -> Bool {
+  0 <= tenths < run.time
+    and place(format, Run { ..run, time: run.time - tenths }, field) < place(format, run, field)
+}
+
+fn gains_if_neater(format: Format, run: Run, field: [Run], faults: Int) -> Bool {
+  0 <= faults <= run.faults
+    and place(format, Run { ..run, faults: run.faults - faults }, field) < place(format, run, field)
+}
+
+// Finds where `is_enough` turns true, by halving the range. There's only one such point, by
+// fairness.improving_never_costs_a_place.
+fn least_up_to(most: Size, is_enough: pure fn(Int) -> Bool) -> Int? {
+  require not is_enough(0)
+  claim match result {
+    some(least) => is_enough(least) and not is_enough(least - 1)
+    none => not is_enough(most)
+  }
+
+  if not is_enough(most) { return none }
+  var too_little = 0, enough: Int = most
+  while enough - too_little > 1 {
+    invariant 0 <= too_little < enough <= most and is_enough(enough) and not is_enough(too_little)
+
+    middle = (too_little + enough) / 2
+    if is_enough(middle) { enough = middle } else { too_little = middle }
+  }
+
+  enough
+}
