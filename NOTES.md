@@ -36,3 +36,8 @@ After release, everyone who is signed in sees the results, the pen numbers and e
 10. Only a contest's organiser starts it or releases it, and released results never change.
 
 ## Other rules
+- Only an account with the organiser or admin role can create or organise a contest. A demoted organiser loses their contests until the role is given back.
+- An admin has no say in a contest unless they step in as its organiser, which they can do if they have no other job in it.
+- Several people may share a job, as with a relief judge. They share one sheet, and can correct each other.
+- An organiser can't stand themselves down.
+- A contest's date is only a label. It may be in the past, and nothing happens when it comes.

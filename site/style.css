@@ -23,3 +23,9 @@ h1, h2, h3 { overflow-wrap: anywhere }
 .sign-in-again > .row { order: -1 }
 .sign-in-again::backdrop { background: var(--background) }
 fieldset[name=code] { display: contents }
+
+/* Each part of a score has one color, wherever it's shown. */
+.time { --part: light-dark(#2f6690, #6fa8d6) }
+.board { --part: light-dark(#c98612, #e6ae45) }
+.pen { --part: light-dark(#55803c, #8fbb72) }
+.part { padding-inline-start: 1rem; border-inline-start: 4px solid var(--part) }

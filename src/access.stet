@@ -26,3 +26,8 @@ pub fn contest_as(db: State, user: User, contest_id: Str, job: Job) -> Contest {
 
   found
 }
+
+pub fn contest_as_admin(db: State, user: User, contest_id: Str) -> Contest {
+  roles.check_at_least(user.role, :admin)
+  any_contest(db, user, contest_id)
+}

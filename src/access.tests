@@ -14,6 +14,7 @@ test "each route keeps users apart" with scenarios {
     :shared("/_calls/reset/*"),
     :shared("/_calls/contests/list"),
     :shared("/_calls/contests/one"),
+    :shared("/_calls/officials/list"),
   ])
 }
 

@@ -21,8 +21,11 @@ test "an organiser creates a contest, and is told of a mistake" with test_tabs {
     expect tab.is_visible("Enter from 1 to 50 sheep.")
     tab.type("Sheep each", "2")
     tab.click("Create contest")
+    tab.click("Edit details")
+    tab.type("Name", "Novice Final")
+    tab.click("Save")
     tab.visit("/")
-    expect tab.texts(css(".contest-card h3")) == ["Novice"]
+    expect tab.texts(css(".contest-card h3")) == ["Novice Final"]
     expect tab.texts(css(".contest-card .badge")) == ["Entries open", "You’re an organiser"]
   })
 }

@@ -1,6 +1,11 @@
 // What the scenes share.
+import calls { Seen }
 import time
-import ../share/contest { Details, Format }
+import server/scenarios { TestClient }
+import ../share/contest { Details, Format, Job }
+import ./contests
+import ./officials
+import ./people { invited }
 
 // Four sheep each, on two stands, at a point for every 20 seconds.
 pub fn open_final() -> Details {
@@ -11,4 +16,42 @@ pub fn open_final() -> Details {
     date,
     format: Format { sheep: 4, stands: 2 },
   }
+}
+
+// A contest, and a client for each of its officials.
+pub data Shed {
+  id: Text,
+  organiser: TestClient,
+  timekeeper: TestClient,
+  board_judge: TestClient,
+  pen_judge: TestClient,
+}
+
+// Olive organises, Tim keeps time, Bea judges on the board, and Pat judges the pens.
+pub fn staffed_shed() -> Shed {
+  (organiser, _) = invited("Olive", :organiser)
+  id = organiser.send(Server.contests.create(open_final()))
+  Shed {
+    timekeeper: appointed(organiser, id, "Tim", :timekeeper),
+    board_judge: appointed(organiser, id, "Bea", :board_judge),
+    pen_judge: appointed(organiser, id, "Pat", :pen_judge),
+    id,
+    organiser,
+  }
+}
+
+pub fn appointed(organiser: TestClient, contest_id: Str, name: Str, job: Job) -> TestClient {
+  (client, user_id) = invited(name, if job is :organiser { :organiser } else { :member })
+  organiser.send(Server.officials.appoint(contest_id, job, user_id))
+  client
+}
+
+pub fn Shed.user_id(self, name: Str) -> Text {
+  copy (@organiser.send(Server.people.list()).first_where(it => it.name == name) else never).id
+}
+
+pub fn Shed.stand_down(self, name: Str) {
+  listed = @organiser.send(Server.officials.list(@id))
+  seen = Seen.of(listed.first_where(it => it.name == name) else never)
+  @organiser.send(Server.officials.stand_down(@id, seen))
 }

@@ -12,8 +12,9 @@ pub type UserName = Text
 
 pub data Contest { details: Details, stage: Stage = :entries_open }
 
-// Someone's job in one contest.
-pub data Post { job: Job }
+// Someone's job in one contest. Once shearing starts it's kept even if they stand down, as a record
+// of what they may have seen.
+pub data Post { job: Job, is_active: Bool = true }
 
 pub type State {
   // By user id. Show these to others, and not email addresses.
@@ -46,7 +47,7 @@ pub State is saved_state.Stored {
   // nothing is saved. `proved require` has `stet prove` show that no mutation can break it.
   fn rules(before: State, after: State, edit tx: saved_state.Tx) {
     // A new table won't compile until it's listed here.
-    State { names, contests, posts: _ } = after
+    State { names, contests, posts } = after
 
     only_own_name = names.all_changes(before.names, (member_id, _, _) => member_id == tx.user_id)
     tx.guard_rule(
@@ -61,9 +62,32 @@ pub State is saved_state.Stored {
 
     kept_by_organiser = tx.keeps_rule("only its organiser changes a contest", by_organiser)
     proved require kept_by_organiser
+
+    appointed = posts.all_changes(before.posts, (key, old_post, new_post) => {
+      (contest_id, user_id) = key
+      is_own_entry =
+        (old_post?.job else :shearer) == :shearer and (new_post?.job else :shearer) == :shearer
+      takes_charge = new_post?.job == :organiser
+        and (not before.contests.has(contest_id) or tx.role >= Role.admin.rank())
+      before.job_of(contest_id, tx.user_id) == :organiser
+        or (user_id == tx.user_id and (is_own_entry or takes_charge))
+    })
+
+    kept_appointed = tx.keeps_rule("only an organiser appoints an official", appointed)
+    proved require kept_appointed
+
+    same_jobs = posts.all_changes(before.posts, (key, old_post, new_post) => {
+      old_post is none or old_post?.job == new_post?.job or before.stage_of(key.0) == :entries_open
+    })
+
+    kept_same_jobs = tx.keeps_rule("nobody changes jobs once shearing starts", same_jobs)
+    proved require kept_same_jobs
   }
 }
 
 pub fn State.job_of(self, contest_id: Str, user_id: Str) -> Job? {
-  @posts.get((contest_id, user_id))?.job
+  post = try @posts.get((contest_id, user_id))
+  if post.is_active { post.job } else { none }
 }
+
+pub fn State.stage_of(self, contest_id: Str) -> Stage? { @contests.get(contest_id)?.stage }

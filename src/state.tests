@@ -40,3 +40,20 @@ test "only its organiser changes a contest" {
     details: open_final(),
   }))
 }
+
+test "only an organiser appoints an official" {
+  post = Post { job: each(:organiser, :timekeeper, :board_judge, :pen_judge) }
+  expect is_allowed("organiser", db => db.posts.put(("open", "ann"), post))
+  expect not is_allowed(each("ann", "timekeeper"), db => db.posts.put(("open", "ann"), post))
+  expect is_allowed("ann", role: Role.admin.rank(), db => db.posts.put(("open", "ann"), post))
+    == (post.job is :organiser)
+}
+
+test "nobody changes jobs once shearing starts" {
+  stage = each(Stage.entries_open, Stage.shearing)
+  key: (Text, Text) = ("open", "timekeeper")
+  is_early = stage is :entries_open
+  expect is_allowed("organiser", stage: stage, db => db.posts.remove(key)) == is_early
+  expect is_allowed("organiser", stage: stage, db => db.posts.put(key, Post { job: :pen_judge }))
+    == is_early
+}

@@ -5,6 +5,8 @@ import site
 import ./layout { Layout }
 import ./account_screen
 import ./contests_screen
+import ./officials_screen
+import ./overview_screen
 import ./people_screen
 import ./reset_screens
 import ./welcome { Welcome }

@@ -50,7 +50,7 @@ view ContestsScreen() at "/" in Shell {
 
 view ContestCard(summary: Summary) {
   <article class="card contest-card">
-    <h3>{summary.details.title}</h3>
+    <h3><a href="/contests/{summary.id}">{summary.details.title}</a></h3>
     <p class="muted">{when_and_where(summary.details)}</p>
     <Badges summary={summary}/>
   </article>

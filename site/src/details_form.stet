@@ -1,8 +1,9 @@
 // The forms for a contest's details.
 import editing { Draft }
+import router
 import widgets/dialog
 import ../../share/contest { Details }
-import ../../src/contests
+import ../../src/contests { Summary }
 import ./layout { Field }
 
 pub view NewContestDialog(on.close) {
@@ -13,8 +14,8 @@ pub view NewContestDialog(on.close) {
       edits={edit @draft}
       key={1}
       on.submit={
-        _ = await Server.contests.create(form)
-        on.close()
+        id = await Server.contests.create(form)
+        router.push("/contests/{id}")
       }
     >
       <h2>"A new contest"</h2>
@@ -22,6 +23,28 @@ pub view NewContestDialog(on.close) {
       <footer>
         <button type="button" on.click={on.close()}>"Cancel"</button>
         <button class="primary">"Create contest"</button>
+      </footer>
+    </form>
+  </dialog.Dialog>
+}
+
+pub view EditContestDialog(contest: Summary, on.close) {
+  var draft = Draft.of(contest.details)
+
+  <dialog.Dialog aria-label="The contest's details" on.close={on.close()}>
+    <form
+      edits={edit @draft}
+      key={contest.id}
+      on.submit={
+        await Server.contests.update(contest.id, form)
+        on.close()
+      }
+    >
+      <h2>"The contest’s details"</h2>
+      <DetailsFields details={edit @draft}/>
+      <footer>
+        <button type="button" on.click={on.close()}>"Cancel"</button>
+        <button class="primary">"Save"</button>
       </footer>
     </form>
   </dialog.Dialog>

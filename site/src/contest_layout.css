@@ -1,0 +1,11 @@
+.contest-nav { display: flex; gap: clamp(.9rem, 3vw, 1.75rem); overflow-x: auto; border-bottom: 1px solid var(--border) }
+a {
+  padding-block: .6rem;
+  border-bottom: 3px solid transparent;
+  color: var(--muted-foreground);
+  font-weight: 600;
+  text-decoration: none;
+  white-space: nowrap;
+}
+a:hover, a[aria-current] { color: var(--foreground) }
+a[aria-current] { border-color: var(--primary) }

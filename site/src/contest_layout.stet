@@ -1,0 +1,33 @@
+// Goes around each of a contest's screens, with links to those that this person can use.
+import router
+import ../../src/contests
+import ./contests_screen { Badges, when_and_where }
+import ./layout { Shell }
+
+pub view ContestLayout(id: Text, children: view()) at "/contests/{id}" in Shell {
+  live contest = await Server.contests.one(id)
+  live job = @contest.my_job
+
+  <title>"{@contest.details.title} · Woolshed"</title>
+  <header>
+    <hgroup>
+      <h1>{@contest.details.title}</h1>
+      <p>{when_and_where(@contest.details)}</p>
+    </hgroup>
+    <Badges summary={@contest}/>
+  </header>
+  <nav class="contest-nav" aria-label="This contest">
+    <ScreenLink id={id} screen="" label="Overview"/>
+    <ScreenLink id={id} screen="officials" label="Officials"/>
+  </nav>
+  children()
+}
+
+view ScreenLink(id: Str, screen: Str, label: Str) {
+  live is_current = (router.segments().get(2) else "") == screen
+  live address: Href = if screen.is_empty() { "/contests/{id}" } else { "/contests/{id}/{screen}" }
+
+  <a href={@address} aria-current={if @is_current { "page" }}>
+    {label}
+  </a>
+}

@@ -1,0 +1,48 @@
+// A contest's first screen.
+import ../../share/contest { Format }
+import ../../src/contests
+import ./contest_layout { ContestLayout }
+import ./details_form { EditContestDialog }
+
+view OverviewScreen(id: Text) at "/contests/{id}" in ContestLayout {
+  live contest = await Server.contests.one(id)
+  live may_manage = @contest.my_job == :organiser and @contest.stage is not :released
+  var is_editing = false
+
+  <section>
+    <header>
+      <h2>"How it’s scored"</h2>
+      if @may_manage {
+        <button on.click={@is_editing = true}>"Edit details"</button>
+      }
+    </header>
+    <ScoringGuide format={@contest.details.format}/>
+  </section>
+  if @is_editing {
+    <EditContestDialog key={id} contest={@contest} on.close={@is_editing = false}/>
+  }
+}
+
+view ScoringGuide(format: Format) {
+  <div class="cards">
+    <div class="part time">
+      <h3>"Time"</h3>
+      <p>
+        "One point for every {format.seconds_per_point.with_noun("second", "seconds")} that it takes to shear {format.sheep} sheep. A run of more or fewer is scaled to that many."
+      </p>
+    </div>
+    <div class="part board">
+      <h3>"Board"</h3>
+      <p>"The faults made while shearing, such as second cuts, divided by the sheep shorn."</p>
+    </div>
+    <div class="part pen">
+      <h3>"Pen"</h3>
+      <p>
+        "The nicks and ridges found afterwards, divided by the sheep shorn. This judge sees only a pen number."
+      </p>
+    </div>
+  </div>
+  <p class="muted">
+    "The lowest total wins. Equal totals go to the shearer with fewer faults per sheep."
+  </p>
+}

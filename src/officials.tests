@@ -1,0 +1,73 @@
+import test_tabs { css }
+import server/scenarios
+import ./account { joined, signed_in }
+import ./helpers { appointed, staffed_shed }
+import ./main { play }
+import ./people { invited }
+import ./contests
+
+with scenarios
+
+test "an organiser replaces a judge, who is left with no job" with test_tabs {
+  play(() => {
+    (shed, _) = (staffed_shed(), invited("ann"))
+    tab = shed.organiser.open_tab("/contests/{shed.id}/officials")
+    tab.click("Stand down Pat")
+    expect tab.is_visible("Nobody yet")
+    tab.click("Appoint a pen judge")
+    tab.type("Person", "ann@")
+    tab.click("ann (ann@example.com)")
+    tab.click("Appoint")
+    expect tab.texts(css("article strong")) == ["Tim", "Bea", "ann", "Olive"]
+    expect shed.pen_judge.send(Server.contests.one(shed.id)).my_job is none
+  })
+}
+
+test "nobody has two jobs in one contest" {
+  play(() => {
+    shed = staffed_shed()
+    appointing = Server.officials.appoint(shed.id, :pen_judge, shed.user_id("Olive"))
+    expect shed.organiser.send(appointing) fails e
+      and e.message == "Olive is already an organiser here, and can only have one job."
+  })
+}
+
+test "a job needs an account that can do it" {
+  play(() => {
+    (shed, (_, ann_id)) = (staffed_shed(), invited("ann"))
+    expect shed.organiser.send(Server.officials.appoint(shed.id, :organiser, ann_id)) fails e
+      and e.message.contains("make them an organiser first")
+    shed.organiser.send(Server.people.set_disabled(ann_id, true))
+    for user_id in [ann_id, "nobody"] {
+      expect shed.organiser.send(Server.officials.appoint(shed.id, :timekeeper, user_id)) fails e
+        and e.message.contains("working account")
+    }
+  })
+}
+
+test "an official can't appoint or dismiss anyone, or take charge" with test_tabs {
+  play(() => {
+    (shed, (_, ann_id)) = (staffed_shed(), invited("ann"))
+    tim = shed.timekeeper
+    expect tim.open_tab("/contests/{shed.id}/officials").count(css("main button")) == 0
+    seen = Seen.of(tim.send(Server.officials.list(shed.id))[0])
+    for call in [
+      Server.officials.appoint(shed.id, :pen_judge, ann_id),
+      Server.officials.stand_down(shed.id, seen),
+      Server.officials.step_in(shed.id),
+    ] {
+      expect tim.send(call) fails e and e.kind is :forbidden
+    }
+  })
+}
+
+test "an organiser can't abandon a contest, and an admin can step in" with test_tabs {
+  play(() => {
+    shed = staffed_shed()
+    expect shed.stand_down("Olive") fails e and e.message.contains("Only another organiser")
+    tab = signed_in("admin").open_tab("/contests/{shed.id}/officials")
+    tab.click("Step in as an organiser")
+    tab.click("Stand down Olive")
+    expect tab.texts(css("article strong")) == ["Tim", "Bea", "Pat", "Admin"]
+  })
+}
