@@ -41,3 +41,4 @@ After release, everyone who is signed in sees the results, the pen numbers and e
 - Several people may share a job, as with a relief judge. They share one sheet, and can correct each other.
 - An organiser can't stand themselves down.
 - A contest's date is only a label. It may be in the past, and nothing happens when it comes.
+- A contest takes up to 200 shearers, and no two may have the same name. A shearer needs no account, and one can only be linked as they're entered.

@@ -31,3 +31,11 @@ pub fn contest_as_admin(db: State, user: User, contest_id: Str) -> Contest {
   roles.check_at_least(user.role, :admin)
   any_contest(db, user, contest_id)
 }
+
+pub fn own_entry_id(db: State, user: User, contest_id: Str) -> Text? {
+  for row in db.entries.all().under(contest_id) {
+    if row.value().user_id == user.id { return row.key().1 }
+  }
+
+  none
+}

@@ -4,6 +4,7 @@ import time
 import server/scenarios { TestClient }
 import ../share/contest { Details, Format, Job }
 import ./contests
+import ./entries { Entrant }
 import ./officials
 import ./people { invited }
 
@@ -54,4 +55,12 @@ pub fn Shed.stand_down(self, name: Str) {
   listed = @organiser.send(Server.officials.list(@id))
   seen = Seen.of(listed.first_where(it => it.name == name) else never)
   @organiser.send(Server.officials.stand_down(@id, seen))
+}
+
+pub fn Shed.enter(self, name: Str) { @organiser.send(Server.entries.add(@id, name, none)) }
+
+pub fn Shed.entrants(self) -> List<Entrant> { @organiser.send(Server.entries.list(@id)) }
+
+pub fn Shed.entrant(self, name: Str) -> Entrant {
+  copy (@entrants().first_where(it => it.name == name) else never)
 }

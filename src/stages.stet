@@ -7,3 +7,10 @@ pub fn check_not_released(contest: Contest) {
     fail calls.invalid("The results have been released, so nothing can be changed.")
   }
 }
+
+pub fn check_entries_open(contest: Contest) {
+  check_not_released(contest)
+  if contest.stage is :shearing {
+    fail calls.invalid("It's too late for that: shearing has started.")
+  }
+}

@@ -16,11 +16,15 @@ pub data Contest { details: Details, stage: Stage = :entries_open }
 // of what they may have seen.
 pub data Post { job: Job, is_active: Bool = true }
 
+// A shearer in one contest.
+pub data Entry { name: UserName, user_id: Text? }
+
 pub type State {
   // By user id. Show these to others, and not email addresses.
   pub names: store.Table<Text, UserName> = store.Table(),
-  pub contests: store.Table<Text, Contest> = store.Table(),    // by id
-  pub posts: store.Table<(Text, Text), Post> = store.Table(),  // by contest and user
+  pub contests: store.Table<Text, Contest> = store.Table(),       // by id
+  pub posts: store.Table<(Text, Text), Post> = store.Table(),     // by contest and user
+  pub entries: store.Table<(Text, Text), Entry> = store.Table(),  // by contest and id
 }
 
 pub State is store.Tables
@@ -47,7 +51,7 @@ pub State is saved_state.Stored {
   // nothing is saved. `proved require` has `stet prove` show that no mutation can break it.
   fn rules(before: State, after: State, edit tx: saved_state.Tx) {
     // A new table won't compile until it's listed here.
-    State { names, contests, posts } = after
+    State { names, contests, posts, entries: _ } = after
 
     only_own_name = names.all_changes(before.names, (member_id, _, _) => member_id == tx.user_id)
     tx.guard_rule(

@@ -7,6 +7,7 @@ import ./account_screen
 import ./contests_screen
 import ./officials_screen
 import ./overview_screen
+import ./shearers_screen
 import ./people_screen
 import ./reset_screens
 import ./welcome { Welcome }

@@ -18,6 +18,7 @@ pub view ContestLayout(id: Text, children: view()) at "/contests/{id}" in Shell 
   </header>
   <nav class="contest-nav" aria-label="This contest">
     <ScreenLink id={id} screen="" label="Overview"/>
+    if @job == :organiser { <ScreenLink id={id} screen="shearers" label="Shearers"/> }
     <ScreenLink id={id} screen="officials" label="Officials"/>
   </nav>
   children()

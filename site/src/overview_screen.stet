@@ -3,12 +3,14 @@ import ../../share/contest { Format }
 import ../../src/contests
 import ./contest_layout { ContestLayout }
 import ./details_form { EditContestDialog }
+import ./next_step { NextStep }
 
 view OverviewScreen(id: Text) at "/contests/{id}" in ContestLayout {
   live contest = await Server.contests.one(id)
   live may_manage = @contest.my_job == :organiser and @contest.stage is not :released
   var is_editing = false
 
+  <NextStep contest={@contest}/>
   <section>
     <header>
       <h2>"How it’s scored"</h2>

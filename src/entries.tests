@@ -1,0 +1,78 @@
+import tasks
+import test_tabs { css }
+import server/scenarios { becomes_true }
+import ./account { joined }
+import ./helpers { staffed_shed }
+import ./main { play }
+import ./contests
+
+with scenarios
+
+test "an organiser adds, renames and removes shearers" with test_tabs {
+  play(() => {
+    (shed, ann) = (staffed_shed(), joined("ann"))
+    tab = shed.organiser.open_tab("/contests/{shed.id}/shearers")
+    tab.type("Shearer’s name", "Bo")
+    tab.click("Add shearer")
+    tab.type("Shearer’s name", "Ann")
+    tab.type("Their account, if they have one", "ann@")
+    tab.click("ann (ann@example.com)")
+    tab.click("Add shearer")
+    expect ann.send(Server.contests.one(shed.id)).my_job == :shearer
+
+    tab.click("Change Bo")
+    tab.click("Rename")
+    tab.type("New name", "Beau")
+    tab.click("Save")
+    expect tab.texts(css("tbody strong")) == ["Beau", "Ann"]
+
+    tab.click("Change Ann")
+    tab.click("Remove")
+    expect becomes_true(1s, () => tab.is_visible("1 shearer"))
+    expect ann.send(Server.contests.one(shed.id)).my_job is none
+  })
+}
+
+test "a member enters themselves, and pulls out" with test_tabs {
+  play(() => {
+    shed = staffed_shed()
+    shed.enter("Bo")
+    tab = joined("ann").open_tab("/contests/{shed.id}")
+    tab.click("Enter this contest")
+    expect tab.is_visible("You’re in") and shed.entrant("ann").has_account
+    tab.click("Pull out")
+    expect shed.entrants().map(it => it.name) == ["Bo"]
+  })
+}
+
+test "an official can't shear, or manage the entries" {
+  play(() => {
+    shed = staffed_shed()
+    shed.enter("Ann")
+    (judge, ann) = (shed.pen_judge, shed.entrant("Ann"))
+    expect judge.send(Server.entries.enter_myself(shed.id)) fails e
+      and e.message.contains("only have one job")
+    replies = [
+      judge.post_call(Server.entries.list(shed.id)),
+      judge.post_call(Server.entries.add(shed.id, "Bo", none)),
+      judge.post_call(Server.entries.rename(shed.id, ann.id, Edit.of("Ann", "Bo"))),
+      judge.post_call(Server.entries.remove(shed.id, Seen.of(ann))),
+    ]
+    expect replies.all(reply => reply.status() == 403)
+  })
+}
+
+test "a name is entered once, however it's spelled and however many try at once" {
+  play(() => {
+    shed = staffed_shed()
+    names = ["Ann Lee", "ann lee", " ANN LEE "]
+    replies =
+      tasks.map_index(3, i => shed.organiser.post_call(Server.entries.add(shed.id, names[i], none)))
+    expect replies.count(reply => reply.status() == 200) == 1
+
+    shed.enter("Bo")
+    renaming = Server.entries.rename(shed.id, shed.entrant("Bo").id, Edit.of("Bo", "Ann Lee"))
+    expect shed.organiser.send(renaming) fails e
+      and e.message.contains("Ann Lee is already entered")
+  })
+}
