@@ -16,6 +16,8 @@ h1, h2, h3 { overflow-wrap: anywhere }
 .cards { display: grid; grid-template-columns: repeat(auto-fill, minmax(min(100%, 19rem), 1fr)); gap: 1rem }
 .fields { display: grid; grid-template-columns: repeat(auto-fit, minmax(8.5rem, 1fr)); gap: .75rem }
 
+@media print { .screen-only { display: none } }
+
 .sign-in { width: 100%; max-width: 24rem; margin-inline: auto }
 .signed-out { visibility: hidden }
 .sign-in-again { width: 26rem; border: 0; background: none; box-shadow: none }
@@ -29,3 +31,14 @@ fieldset[name=code] { display: contents }
 .board { --part: light-dark(#c98612, #e6ae45) }
 .pen { --part: light-dark(#55803c, #8fbb72) }
 .part { padding-inline-start: 1rem; border-inline-start: 4px solid var(--part) }
+
+/* A pen's number looks like the ear tag that it might be written on. */
+.pen-tag {
+  padding: .1em .5em;
+  border-radius: .7em .7em .2em .2em;
+  background: #f4d35e;
+  color: #33261f;
+  font-weight: 700;
+  font-variant-numeric: tabular-nums;
+  white-space: nowrap;
+}

@@ -2,9 +2,10 @@
 // test the user themselves.
 import calls
 import server/backend { User }
+import server/private_rows
 import ../share/contest { Job }
 import ./roles { Role }
-import ./state { Contest, State }
+import ./state { Contest, Post, State }
 
 // Everyone who is signed in may see a contest's details.
 pub fn any_contest(db: State, _user: User, contest_id: Str) -> Contest {
@@ -38,4 +39,26 @@ pub fn own_entry_id(db: State, user: User, contest_id: Str) -> Text? {
   }
 
   none
+}
+
+// Each entry's pen number. It's empty for anyone but the organiser, until the results are released.
+pub fn pens_by_entry(db: State, user: User, contest_id: Str) -> Map<Text, Int> {
+  claim result.size == 0
+    or db.contests.row(contest_id)?.stage == :released
+    or db.posts.row((contest_id, user.id)) == Post { job: :organiser, is_active: true }
+
+  var pens = Map<Text, Int>()
+  if not sees_everything(db, user, contest_id) { return pens }
+  reader = private_rows.read_as(contest_id)
+  for row in db.draw.all().under(contest_id) {
+    sealed = row.value()
+    entry_id = sealed.read(reader) else panic("a contest owns its draw")
+    pens[entry_id] = row.key().1
+  }
+
+  pens
+}
+
+fn sees_everything(db: State, user: User, contest_id: Str) -> Bool {
+  db.stage_of(contest_id) == :released or job_of(db, user, contest_id) == :organiser
 }

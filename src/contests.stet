@@ -3,6 +3,7 @@ import calls { Edit }
 import server/backend { Staff, Tx, User }
 import ../share/contest { Details, Job, Stage }
 import ./access
+import ./stages
 import ./state { Contest, Post, State }
 
 pub data Summary { key id: Text, details: Details, stage: Stage, my_job: Job? }
@@ -35,7 +36,19 @@ export mutation update(
   change: Edit<Details>,
 ) -> Details {
   saved = access.contest_as(db, user, contest_id, :organiser)
+  stages.check_not_released(saved)
   details = change.over(saved.details)
+  if saved.stage is :shearing and details.format != saved.details.format {
+    fail calls.invalid("The sheep, stands and scoring can't change once shearing has started.")
+  }
+
   db.contests.put(contest_id, Contest { ..saved, details })
   details
+}
+
+export mutation delete(user: User, edit db: State, contest_id: Text) {
+  stages.check_entries_open(access.contest_as(db, user, contest_id, :organiser))
+  for key in db.entries.all().under(contest_id).keys() { db.entries.remove((contest_id, key.1)) }
+  for key in db.posts.all().under(contest_id).keys() { db.posts.remove((contest_id, key.1)) }
+  db.contests.remove(contest_id)
 }

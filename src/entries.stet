@@ -2,48 +2,78 @@
 import calls { Edit, Seen }
 import fields
 import unicode
-import server/backend { Tx, User }
+import server/backend { After, Tx, User }
 import ./access
 import ./account { UserName }
+import ./draw
 import ./posts
 import ./stages
-import ./state { Entry, State }
+import ./state { Entry, Pen, State }
 
 // Every shearer is compared with every other after each save, which this keeps quick.
 const max_entries = 200
 
-pub data Entrant { key id: Text, name: UserName, has_account: Bool }
+pub data Entrant {
+  key id: Text,
+  name: UserName,
+  has_account: Bool,
+  heat: Int,
+  stand: Int,
+  pen: Int?,
+  is_withdrawn: Bool,
+}
 
 pub Entrant is fields.Fields
 
-fn entrant(id: Str, entry: Entry) -> Entrant {
-  Entrant { id, name: entry.name, has_account: entry.user_id is not none }
-}
-
 // The organiser's list, in order of entry.
 export query list(user: User, db: State, contest_id: Text) -> List<Entrant> {
-  _ = access.contest_as(db, user, contest_id, :organiser)
-  db.entries.all().under(contest_id).map(row => entrant(row.key().1, row.value()))
+  format = access.contest_as(db, user, contest_id, :organiser).details.format
+  pens = access.pens_by_entry(db, user, contest_id)
+  var entrants = List<Entrant>()
+  for row in db.entries.all().under(contest_id) {
+    (id, entry) = (row.key().1, row.value())
+    (heat, stand) = format.heat_and_stand(entrants.size)
+    entrants.push(Entrant {
+      id,
+      name: entry.name,
+      has_account: entry.user_id is not none,
+      heat,
+      stand,
+      pen: pens.get(id),
+      is_withdrawn: entry.is_withdrawn,
+    })
+  }
+
+  entrants
 }
 
 // A shearer needs no account, unless they want to follow their own score.
 export mutation add(
-  user: User,
-  edit db: State,
-  edit tx: Tx,
+  _user: User,
   contest_id: Text,
   name: UserName,
   user_id: Text?,
-) {
-  stages.check_not_released(access.contest_as(db, user, contest_id, :organiser))
-  if user_id is some(id) { _ = posts.rank_of_account(tx, id) }
-  insert(edit db, edit tx, contest_id, Entry { name, user_id })
+) -> After<NewEntry, ()> {
+  After(NewEntry { contest_id, entry: Entry { name, user_id }, seed: draw.new_seed() })
+}
+
+// The seed draws a late entry's pen.
+data NewEntry { contest_id: Text, entry: Entry, seed: Int }
+
+NewEntry is backend.Change {
+  fn save(self, user: User, edit db: State, edit tx: Tx) {
+    contest = access.contest_as(db, user, @contest_id, :organiser)
+    stages.check_not_released(contest)
+    if @entry.user_id is some(user_id) { _ = posts.rank_of_account(tx, user_id) }
+    id = insert(edit db, edit tx, @contest_id, @entry)
+    if contest.stage is :shearing { draw.give_pens(edit db, @contest_id, [id], @seed) }
+  }
 }
 
 export mutation enter_myself(user: User, edit db: State, edit tx: Tx, contest_id: Text) {
   stages.check_entries_open(access.any_contest(db, user, contest_id))
   name = db.names.get(user.id) else panic("every account has a name")
-  insert(edit db, edit tx, contest_id, Entry { name, user_id: user.id })
+  _ = insert(edit db, edit tx, contest_id, Entry { name, user_id: user.id })
 }
 
 export mutation rename(
@@ -61,11 +91,32 @@ export mutation rename(
   name
 }
 
-export mutation remove(user: User, edit db: State, contest_id: Text, seen: Seen<Entrant>) {
+export mutation remove(
+  user: User,
+  edit db: State,
+  contest_id: Text,
+  entry_id: Text,
+  seen: Seen<UserName>,
+) {
   stages.check_entries_open(access.contest_as(db, user, contest_id, :organiser))
-  id = seen.value.id
-  seen.check_unchanged(entrant(id, find(db, contest_id, id)))
-  delete(edit db, contest_id, id)
+  seen.check_unchanged(find(db, contest_id, entry_id).name)
+  delete(edit db, contest_id, entry_id)
+}
+
+// Once shearing has started an entry stays, with its pen and its marks, so this can be undone.
+export mutation set_withdrawn(
+  user: User,
+  edit db: State,
+  contest_id: Text,
+  entry_id: Text,
+  is_withdrawn: Bool,
+) {
+  stages.check_shearing(access.contest_as(db, user, contest_id, :organiser))
+  saved = find(db, contest_id, entry_id)
+  pens = access.pens_by_entry(db, user, contest_id)
+  number = pens.get(entry_id) else panic("every entry has a pen once shearing starts")
+  db.entries.put((contest_id, entry_id), Entry { ..saved, is_withdrawn })
+  db.pens.put((contest_id, number), Pen { is_empty: is_withdrawn })
 }
 
 export mutation pull_out(user: User, edit db: State, contest_id: Text) {
@@ -77,14 +128,16 @@ pub fn find(db: State, contest_id: Str, entry_id: Str) -> Entry {
   db.entries.get((contest_id, entry_id)) else fail calls.not_found("That shearer isn't entered.")
 }
 
-fn insert(edit db: State, edit tx: Tx, contest_id: Str, take entry: Entry) {
+fn insert(edit db: State, edit tx: Tx, contest_id: Str, take entry: Entry) -> Text {
   if entry.user_id is some(user_id) { posts.give(edit db, contest_id, user_id, :shearer) }
   if db.entries.count_under(contest_id) >= max_entries {
     fail calls.invalid("This contest is full, with {max_entries} shearers.")
   }
 
   check_name_is_free(db, contest_id, entry.name)
-  db.entries.insert((contest_id, tx.new_id()), entry)
+  id = tx.new_id()
+  db.entries.insert((contest_id, id), entry)
+  id
 }
 
 fn delete(edit db: State, contest_id: Str, entry_id: Str) {

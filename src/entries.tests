@@ -56,7 +56,7 @@ test "an official can't shear, or manage the entries" {
       judge.post_call(Server.entries.list(shed.id)),
       judge.post_call(Server.entries.add(shed.id, "Bo", none)),
       judge.post_call(Server.entries.rename(shed.id, ann.id, Edit.of("Ann", "Bo"))),
-      judge.post_call(Server.entries.remove(shed.id, Seen.of(ann))),
+      judge.post_call(Server.entries.remove(shed.id, ann.id, Seen.of(ann.name))),
     ]
     expect replies.all(reply => reply.status() == 403)
   })

@@ -7,6 +7,7 @@ import ./contests
 import ./entries { Entrant }
 import ./officials
 import ./people { invited }
+import ./draw
 
 // Four sheep each, on two stands, at a point for every 20 seconds.
 pub fn open_final() -> Details {
@@ -41,8 +42,17 @@ pub fn staffed_shed() -> Shed {
   }
 }
 
-pub fn appointed(organiser: TestClient, contest_id: Str, name: Str, job: Job) -> TestClient {
-  (client, user_id) = invited(name, if job is :organiser { :organiser } else { :member })
+pub fn shearing_shed(names: [Text]) -> Shed {
+  shed = staffed_shed()
+  for name in names { shed.enter(name) }
+  shed.start()
+  shed
+}
+
+pub fn Shed.start(self) { @organiser.send(Server.draw.start(@id)) }
+
+fn appointed(organiser: TestClient, contest_id: Str, name: Str, job: Job) -> TestClient {
+  (client, user_id) = invited(name)
   organiser.send(Server.officials.appoint(contest_id, job, user_id))
   client
 }
@@ -64,3 +74,5 @@ pub fn Shed.entrants(self) -> List<Entrant> { @organiser.send(Server.entries.lis
 pub fn Shed.entrant(self, name: Str) -> Entrant {
   copy (@entrants().first_where(it => it.name == name) else never)
 }
+
+pub fn Shed.pen_of(self, name: Str) -> Int { @entrant(name).pen else never }

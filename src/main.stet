@@ -10,11 +10,16 @@ import server/compression
 import server/config
 import server/earlier_pages
 import server/http
+import server/private_rows
 import server/saved_state
+import ./access
 import ./fairness  // so that its claims are proved
 import ./people
 import ./routes
 import ./state { database }
+
+// Only this function can find out whose sheep are in a pen, and its own claim says for whom.
+claim never uses private_rows.read_as except [access.pens_by_entry]
 
 fn main() {
   system.private_file_modes()  // so that this machine's other users can't read what it saves

@@ -1,7 +1,7 @@
 import test_tabs { css }
 import server/scenarios
 import ./account { joined, signed_in }
-import ./helpers { appointed, staffed_shed }
+import ./helpers { staffed_shed }
 import ./main { play }
 import ./people { invited }
 import ./contests

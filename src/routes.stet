@@ -6,6 +6,7 @@ import ./account_mail
 import ./contests
 import ./officials
 import ./entries
+import ./draw
 import ./people
 import ./reset
 import ./state { database }
@@ -23,6 +24,7 @@ pub fn add(edit router: backend.Router) {
   contests.add_routes(edit router)
   officials.add_routes(edit router)
   entries.add_routes(edit router)
+  draw.add_routes(edit router)
   people.add_routes(edit router)
   reset.add_routes(edit router)
   backend.add_sign_out(edit router, database)

@@ -14,3 +14,8 @@ pub fn check_entries_open(contest: Contest) {
     fail calls.invalid("It's too late for that: shearing has started.")
   }
 }
+
+pub fn check_shearing(contest: Contest) {
+  check_not_released(contest)
+  if contest.stage is :entries_open { fail calls.invalid("Shearing hasn't started yet.") }
+}

@@ -1,6 +1,7 @@
 // What the server saves, and the rules that it follows. Rows are held in memory, and each change is
 // synced to a log on disk before the reply is sent.
 import server/members
+import server/private_rows { Private }
 import server/saved_state
 import server/store
 import ../share/contest { Details, Job, Stage }
@@ -17,7 +18,10 @@ pub data Contest { details: Details, stage: Stage = :entries_open }
 pub data Post { job: Job, is_active: Bool = true }
 
 // A shearer in one contest.
-pub data Entry { name: UserName, user_id: Text? }
+pub data Entry { name: UserName, user_id: Text?, is_withdrawn: Bool = false }
+
+// A pen as its judge may know it. It's empty if its shearer has withdrawn.
+pub data Pen { is_empty: Bool = false }
 
 pub type State {
   // By user id. Show these to others, and not email addresses.
@@ -25,6 +29,11 @@ pub type State {
   pub contests: store.Table<Text, Contest> = store.Table(),       // by id
   pub posts: store.Table<(Text, Text), Post> = store.Table(),     // by contest and user
   pub entries: store.Table<(Text, Text), Entry> = store.Table(),  // by contest and id
+
+  // These go by contest and pen number. The draw has the id of each pen's entry, which is the
+  // contest's secret.
+  pub pens: store.Table<(Text, Int), Pen> = store.Table(),
+  pub draw: store.Table<(Text, Int), Private<Text>> = store.Table(),
 }
 
 pub State is store.Tables
@@ -51,7 +60,7 @@ pub State is saved_state.Stored {
   // nothing is saved. `proved require` has `stet prove` show that no mutation can break it.
   fn rules(before: State, after: State, edit tx: saved_state.Tx) {
     // A new table won't compile until it's listed here.
-    State { names, contests, posts, entries: _ } = after
+    State { names, contests, posts, entries: _, pens: _, draw } = after
 
     only_own_name = names.all_changes(before.names, (member_id, _, _) => member_id == tx.user_id)
     tx.guard_rule(
@@ -86,6 +95,22 @@ pub State is saved_state.Stored {
 
     kept_same_jobs = tx.keeps_rule("nobody changes jobs once shearing starts", same_jobs)
     proved require kept_same_jobs
+
+    goes_forward = contests.all_changes(before.contests, (_, old_contest, new_contest) => {
+      started = old_contest else return true
+      started.stage is :entries_open
+        or (new_contest is some(changed)
+          and changed.stage is not :entries_open
+          and changed.details.format == started.details.format)
+    })
+
+    kept_goes_forward =
+      tx.keeps_rule("a contest that has started keeps its scoring, and never reopens", goes_forward)
+    proved require kept_goes_forward
+
+    kept_draw =
+      tx.keeps_rule("a pen never changes hands", draw.all_old_rows(before.draw, _ => false))
+    proved require kept_draw
   }
 }
 

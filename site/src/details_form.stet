@@ -41,7 +41,7 @@ pub view EditContestDialog(contest: Summary, on.close) {
       }
     >
       <h2>"The contest’s details"</h2>
-      <DetailsFields details={edit @draft}/>
+      <DetailsFields details={edit @draft} is_format_fixed={contest.stage is :shearing}/>
       <footer>
         <button type="button" on.click={on.close()}>"Cancel"</button>
         <button class="primary">"Save"</button>
@@ -50,13 +50,13 @@ pub view EditContestDialog(contest: Summary, on.close) {
   </dialog.Dialog>
 }
 
-view DetailsFields(edit details: Draft<Details>) {
+view DetailsFields(edit details: Draft<Details>, is_format_fixed: Bool = false) {
   <Field label="Name" value={edit @details.title} placeholder="Open Final" required/>
   <div class="fields">
     <Field label="Place" value={edit @details.venue}/>
     <Field label="Date" type="date" value={edit @details.date} required/>
   </div>
-  <div class="fields">
+  <fieldset class="fields" disabled={is_format_fixed}>
     <Field label="Sheep each" inputmode="numeric" value={edit @details.format.sheep} required/>
     <Field label="Stands" inputmode="numeric" value={edit @details.format.stands} required/>
     <Field
@@ -65,5 +65,5 @@ view DetailsFields(edit details: Draft<Details>) {
       value={edit @details.format.seconds_per_point}
       required
     />
-  </div>
+  </fieldset>
 }

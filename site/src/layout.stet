@@ -64,3 +64,9 @@ pub view VisitorLayout(children: view()) in Layout {
 // An input and its label. If what's typed is refused, Stet puts the reason after the label, inside
 // the div.
 pub view Field(label: Str, ...input) {<div><label>{label} <input .../></label></div>}
+
+pub view PrintButton(label: Str) {
+  <button class="ghost screen-only" on.click={Window.print()}>
+    <Icon name={icons.printer}/>{label}
+  </button>
+}

@@ -1,6 +1,9 @@
 // Tells each person what there is for them to do next in a contest.
+import widgets/dialog
 import ../../src/contests { Summary }
+import ../../src/draw
 import ../../src/entries
+import ./wording
 
 pub view NextStep(contest: Summary) {
   match (contest.stage, contest.my_job) {
@@ -16,7 +19,39 @@ pub view NextStep(contest: Summary) {
         <button on.click={await Server.entries.pull_out(contest.id)}>"Pull out"</button>
       </Prompt>
     }
+    (:entries_open, some(:organiser)) => <StartPrompt contest_id={contest.id}/>
     else => {}
+  }
+}
+
+view StartPrompt(contest_id: Str) {
+  live needed = Server.draw.still_needed(contest_id)
+
+  fn start() {
+    detail =
+      "After this the scoring is fixed, nobody can change jobs, and only you can add shearers."
+    if await dialog.confirm("Start shearing?", detail: detail, accept: "Draw pens and start") {
+      await Server.draw.start(contest_id)
+    }
+  }
+
+  jobs = @needed else return
+
+  if jobs.is_empty() {
+    <Prompt
+      title="Ready when you are"
+      detail="Starting closes the entries, and draws a secret pen number for each shearer."
+    >
+      <button class="primary" on.click={await start()}>"Start shearing"</button>
+    </Prompt>
+  } else {
+    <Prompt
+      title="Get the shed ready"
+      detail="You still need {wording.list(jobs.map(job => Text(job.noun)))}."
+    >
+      <a class="button" href="/contests/{contest_id}/officials">"Appoint officials"</a>
+      <a class="button" href="/contests/{contest_id}/shearers">"Add shearers"</a>
+    </Prompt>
   }
 }
 

@@ -1,4 +1,6 @@
 // A contest's first screen.
+import router
+import widgets/dialog
 import ../../share/contest { Format }
 import ../../src/contests
 import ./contest_layout { ContestLayout }
@@ -17,12 +19,30 @@ view OverviewScreen(id: Text) at "/contests/{id}" in ContestLayout {
       if @may_manage {
         <button on.click={@is_editing = true}>"Edit details"</button>
       }
+      if @may_manage and @contest.stage is :entries_open { <DeleteButton contest_id={id}/> }
     </header>
     <ScoringGuide format={@contest.details.format}/>
   </section>
   if @is_editing {
     <EditContestDialog key={id} contest={@contest} on.close={@is_editing = false}/>
   }
+}
+
+view DeleteButton(contest_id: Str) {
+  fn delete() {
+    detail = "Its entries and appointments go with it."
+    if await dialog.confirm(
+      "Delete this contest?",
+      detail: detail,
+      accept: "Delete",
+      is_destructive: true,
+    ) {
+      await Server.contests.delete(contest_id)
+      router.push("/")
+    }
+  }
+
+  <button class="ghost" on.click={await delete()}>"Delete contest"</button>
 }
 
 view ScoringGuide(format: Format) {

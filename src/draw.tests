@@ -1,0 +1,107 @@
+import calls { Edit, Seen }
+import test_tabs { css }
+import server/scenarios
+import ../share/contest { Details, Format }
+import ./account { joined }
+import ./helpers { open_final, shearing_shed, staffed_shed }
+import ./main { play }
+import ./people { invited }
+import ./officials
+import ./contests
+import ./entries
+
+with scenarios
+
+test "starting gives each shearer a heat, a stand and a pen" with test_tabs {
+  play(() => {
+    shed = staffed_shed()
+    for name in ["Cy", "Ann", "Bo"] { shed.enter(name) }
+    tab = shed.organiser.open_tab("/contests/{shed.id}")
+    tab.click("Start shearing")
+    tab.click("Draw pens and start")
+    tab.click("Shearers")
+    expect tab.texts(css("tbody strong")) == ["Cy", "Ann", "Bo"]
+    expect tab.texts(css("td.heat")) == ["1", "1", "2"]
+    expect tab.texts(css("td.stand")) == ["1", "2", "1"]
+    expect tab.texts(css(".pen-tag")) == ["Cy", "Ann", "Bo"].map(name => "{shed.pen_of(name)}")
+  })
+}
+
+test "shearing can't start without a shearer and all three officials" with test_tabs {
+  play(() => {
+    shed = staffed_shed()
+    expect shed.start() fails e and e.message == "Shearing can't start without a shearer."
+    shed.enter("Ann")
+    expect shed.timekeeper.send(Server.draw.start(shed.id)) fails e and e.kind is :forbidden
+    shed.stand_down("Bea")
+    expect shed.start() fails e and e.message == "Shearing can't start without a board judge."
+    tab = shed.organiser.open_tab("/contests/{shed.id}")
+    expect tab.is_visible("You still need a board judge.") and not tab.is_visible("Start shearing")
+  })
+}
+
+test "pens are all different, are in no order, and stay when someone enters late" {
+  play(() => {
+    shed = shearing_shed(List.filled_by(12, i => "Shearer {i}"))
+    drawn = shed.entrants().filter_map(it => it.pen)
+    expect drawn != drawn.sorted() and drawn != drawn.sorted().reversed()
+    shed.enter("Latecomer")
+    expect shed.start() fails e and e.message.contains("shearing has started")
+    pens = shed.entrants().filter_map(it => it.pen)
+    expect pens[..12] == drawn[..] and Set.of(pens).size == 13
+  })
+}
+
+test "someone who has seen the draw can't become the pen judge, or the other way round" {
+  play(() => {
+    shed = shearing_shed(["Ann"])
+    (first, second) = each((Job.organiser, Job.pen_judge), (Job.pen_judge, Job.organiser))
+    (oscar, oscar_id) = invited("Oscar", :organiser)
+    shed.organiser.send(Server.officials.appoint(shed.id, first, oscar_id))
+    shed.stand_down("Oscar")
+    expect oscar.send(Server.contests.one(shed.id)).my_job is none
+    expect shed.organiser.send(Server.officials.appoint(shed.id, second, oscar_id)) fails e
+      and e.message == "Oscar was {first.noun} during the shearing, so can't change jobs."
+    shed.organiser.send(Server.officials.appoint(shed.id, first, oscar_id))
+  })
+}
+
+test "once shearing starts, the scoring is fixed and entries are closed" with test_tabs {
+  play(() => {
+    shed = shearing_shed(["Ann"])
+    rescored = Details {
+      ..open_final(),
+      format: Format { sheep: 4, stands: 2, seconds_per_point: 5 },
+    }
+
+    expect shed.organiser.send(
+      Server.contests.update(shed.id, Edit.of(open_final(), rescored))
+    ) fails e and e.message.contains("can't change once shearing has started")
+    expect joined("bo").send(Server.entries.enter_myself(shed.id)) fails e
+      and e.message.contains("too late")
+    expect shed.organiser.send(
+      Server.entries.remove(shed.id, shed.entrant("Ann").id, Seen.of("Ann"))
+    ) fails e and e.message.contains("too late")
+
+    tab = shed.organiser.open_tab("/contests/{shed.id}")
+    tab.click("Edit details")
+    expect tab.is_disabled("Seconds per point")
+    tab.type("Name", "Grand Final")
+    tab.click("Save")
+    expect tab.texts(css("h1")) == ["Grand Final"]
+  })
+}
+
+test "a contest can be deleted by its organiser, until shearing starts" with test_tabs {
+  play(() => {
+    shed = shearing_shed(["Ann"])
+    expect shed.organiser.send(Server.contests.delete(shed.id)) fails e
+      and e.message.contains("too late")
+    spare = shed.organiser.send(Server.contests.create(open_final()))
+    expect shed.timekeeper.send(Server.contests.delete(spare)) fails e and e.kind is :forbidden
+    tab = shed.organiser.open_tab("/contests/{spare}")
+    tab.click("Delete contest")
+    tab.click("Delete")
+    expect tab.address() == "/" and tab.count(css(".contest-card")) == 1
+  })
+}
