@@ -42,3 +42,10 @@ fieldset[name=code] { display: contents }
   font-variant-numeric: tabular-nums;
   white-space: nowrap;
 }
+
+/* Officials work on phones in a busy shed, so their controls are large. */
+.mark { align-content: start; gap: .75rem }
+.mark h3 { font-size: 1.3rem }
+.mark button { min-height: 2.75rem; touch-action: manipulation }
+.mark input { height: 3.25rem; font-size: 1.5rem; font-variant-numeric: tabular-nums; text-align: center }
+.mark > .row > button:first-child { flex: 1 }

@@ -41,6 +41,25 @@ pub fn own_entry_id(db: State, user: User, contest_id: Str) -> Text? {
   none
 }
 
+// Where and when someone shears.
+pub data Slot { entry_id: Text, name: Text, heat: Int, stand: Int }
+
+// The shearers who haven't withdrawn, for an official who watches them shear.
+pub fn lineup(db: State, user: User, contest_id: Str, job: Job) -> List<Slot> {
+  proved require job is :timekeeper | :board_judge
+
+  format = contest_as(db, user, contest_id, job).details.format
+  var slots = List<Slot>()
+  for position, (key, entry) in db.entries.all().under(contest_id).to_list() {
+    (heat, stand) = format.heat_and_stand(position)
+    if not entry.is_withdrawn {
+      slots.push(Slot { entry_id: key.1, name: entry.name, heat, stand })
+    }
+  }
+
+  slots
+}
+
 // Each entry's pen number. It's empty for anyone but the organiser, until the results are released.
 pub fn pens_by_entry(db: State, user: User, contest_id: Str) -> Map<Text, Int> {
   claim result.size == 0

@@ -124,7 +124,12 @@ export mutation pull_out(user: User, edit db: State, contest_id: Text) {
   if access.own_entry_id(db, user, contest_id) is some(id) { delete(edit db, contest_id, id) }
 }
 
-pub fn find(db: State, contest_id: Str, entry_id: Str) -> Entry {
+pub fn check_is_shearing(db: State, contest_id: Str, entry_id: Str) {
+  entry = find(db, contest_id, entry_id)
+  if entry.is_withdrawn { fail calls.invalid("{entry.name} has been withdrawn.") }
+}
+
+fn find(db: State, contest_id: Str, entry_id: Str) -> Entry {
   db.entries.get((contest_id, entry_id)) else fail calls.not_found("That shearer isn't entered.")
 }
 

@@ -1,13 +1,15 @@
 // What the scenes share.
-import calls { Seen }
+import calls { Edit, Seen }
 import time
 import server/scenarios { TestClient }
 import ../share/contest { Details, Format, Job }
+import ../share/marks { Reading, Timing }
 import ./contests
 import ./entries { Entrant }
 import ./officials
 import ./people { invited }
 import ./draw
+import ./timekeeping
 
 // Four sheep each, on two stands, at a point for every 20 seconds.
 pub fn open_final() -> Details {
@@ -76,3 +78,16 @@ pub fn Shed.entrant(self, name: Str) -> Entrant {
 }
 
 pub fn Shed.pen_of(self, name: Str) -> Int { @entrant(name).pen else never }
+
+pub fn Shed.set_withdrawn(self, name: Str, is_withdrawn: Bool) {
+  @organiser.send(Server.entries.set_withdrawn(@id, @entrant(name).id, is_withdrawn))
+}
+
+pub fn reading_of(seconds: Int, sheep: Int = 4) -> Reading? {
+  Timing { time: 10 * seconds, sheep }.reading()
+}
+
+pub fn Shed.time(self, name: Str, seconds: Int, sheep: Int = 4) {
+  change = Edit.of(none, reading_of(seconds, sheep))
+  _ = @timekeeper.send(Server.timekeeping.record(@id, @entrant(name).id, change))
+}

@@ -7,6 +7,7 @@ import ./contests
 import ./officials
 import ./entries
 import ./draw
+import ./timekeeping
 import ./people
 import ./reset
 import ./state { database }
@@ -25,6 +26,7 @@ pub fn add(edit router: backend.Router) {
   officials.add_routes(edit router)
   entries.add_routes(edit router)
   draw.add_routes(edit router)
+  timekeeping.add_routes(edit router)
   people.add_routes(edit router)
   reset.add_routes(edit router)
   backend.add_sign_out(edit router, database)

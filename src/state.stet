@@ -5,6 +5,7 @@ import server/private_rows { Private }
 import server/saved_state
 import server/store
 import ../share/contest { Details, Job, Stage }
+import ../share/marks { Timing }
 import ./roles { Role }
 
 // A form shows the message that follows each `where`.
@@ -34,6 +35,9 @@ pub type State {
   // contest's secret.
   pub pens: store.Table<(Text, Int), Pen> = store.Table(),
   pub draw: store.Table<(Text, Int), Private<Text>> = store.Table(),
+
+  // Each official's part has a table of its own.
+  pub timings: store.Table<(Text, Text), Timing> = store.Table(),  // by contest and entry
 }
 
 pub State is store.Tables
@@ -60,7 +64,7 @@ pub State is saved_state.Stored {
   // nothing is saved. `proved require` has `stet prove` show that no mutation can break it.
   fn rules(before: State, after: State, edit tx: saved_state.Tx) {
     // A new table won't compile until it's listed here.
-    State { names, contests, posts, entries: _, pens: _, draw } = after
+    State { names, contests, posts, entries: _, pens: _, draw, timings } = after
 
     only_own_name = names.all_changes(before.names, (member_id, _, _) => member_id == tx.user_id)
     tx.guard_rule(
@@ -111,6 +115,14 @@ pub State is saved_state.Stored {
     kept_draw =
       tx.keeps_rule("a pen never changes hands", draw.all_old_rows(before.draw, _ => false))
     proved require kept_draw
+
+    own_parts = timings.all_changes(
+      before.timings,
+      (key, _, _) => before.is_on_duty(key.0, tx.user_id, :timekeeper),
+    )
+    kept_own_parts =
+      tx.keeps_rule("each official enters only their own part, during the shearing", own_parts)
+    proved require kept_own_parts
   }
 }
 
@@ -120,3 +132,8 @@ pub fn State.job_of(self, contest_id: Str, user_id: Str) -> Job? {
 }
 
 pub fn State.stage_of(self, contest_id: Str) -> Stage? { @contests.get(contest_id)?.stage }
+
+fn State.is_on_duty(self, contest_id: Str, user_id: Str, job: Job) -> Bool {
+  @contests.get(contest_id)?.stage == :shearing
+    and @posts.get((contest_id, user_id)) == Post { job, is_active: true }
+}

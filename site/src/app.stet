@@ -8,6 +8,7 @@ import ./contests_screen
 import ./officials_screen
 import ./overview_screen
 import ./shearers_screen
+import ./clock_screen
 import ./people_screen
 import ./reset_screens
 import ./welcome { Welcome }

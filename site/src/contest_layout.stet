@@ -1,5 +1,6 @@
 // Goes around each of a contest's screens, with links to those that this person can use.
 import router
+import ../../share/contest { Job }
 import ../../src/contests
 import ./contests_screen { Badges, when_and_where }
 import ./layout { Shell }
@@ -19,9 +20,16 @@ pub view ContestLayout(id: Text, children: view()) at "/contests/{id}" in Shell 
   <nav class="contest-nav" aria-label="This contest">
     <ScreenLink id={id} screen="" label="Overview"/>
     if @job == :organiser { <ScreenLink id={id} screen="shearers" label="Shearers"/> }
+    if sheet_screen(@job) is some(sheet) { <ScreenLink id={id} screen={sheet} label="My sheet"/> }
     <ScreenLink id={id} screen="officials" label="Officials"/>
   </nav>
   children()
+}
+
+// The last part of the address at which an official enters their marks.
+pub table sheet_screen(job: Job?) -> Str? {
+  some(:timekeeper) => "clock"
+  _                 => none
 }
 
 view ScreenLink(id: Str, screen: Str, label: Str) {

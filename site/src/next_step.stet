@@ -3,6 +3,7 @@ import widgets/dialog
 import ../../src/contests { Summary }
 import ../../src/draw
 import ../../src/entries
+import ./contest_layout { sheet_screen }
 import ./wording
 
 pub view NextStep(contest: Summary) {
@@ -20,6 +21,14 @@ pub view NextStep(contest: Summary) {
       </Prompt>
     }
     (:entries_open, some(:organiser)) => <StartPrompt contest_id={contest.id}/>
+    (:shearing, job) if sheet_screen(job) is some(sheet) => {
+      <Prompt
+        title="Shearing is under way"
+        detail="You can correct your own marks until the results are released."
+      >
+        <a class="button primary" href="/contests/{contest.id}/{sheet}">"Open my sheet"</a>
+      </Prompt>
+    }
     else => {}
   }
 }
