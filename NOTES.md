@@ -45,3 +45,5 @@ After release, everyone who is signed in sees the results, the pen numbers and e
 - Shearing can start once there's a shearer and all three officials. Until then the organiser can delete the contest.
 - Shearers fill the heats in order of entry. After the start only an organiser can add one, who takes the next stand and gets a pen at once.
 - After the start a shearer is withdrawn, and not removed. They leave the officials' sheets and have no place, but keep their marks in case they're reinstated.
+- Times are kept to a tenth of a second, and are under 100 minutes. A run has 1 to 50 sheep, and each judge counts up to 999 faults.
+- The stopwatch runs on the timekeeper's own device. Stop saves that shearer's time at once, and clearing it puts them back on the running clock.

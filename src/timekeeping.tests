@@ -1,5 +1,5 @@
 import test_tabs { css }
-import server/scenarios
+import server/scenarios { wait }
 import ./helpers { shearing_shed, staffed_shed }
 import ./main { play }
 
@@ -59,5 +59,47 @@ test "no time is taken before shearing starts" with test_tabs {
     shed.enter("Ann")
     expect shed.timekeeper.open_tab("/contests/{shed.id}/clock").is_disabled("Save Ann")
     expect shed.time("Ann", 200) fails e and e.message == "Shearing hasn't started yet."
+  })
+}
+
+test "the stopwatch saves each shearer as they finish, and runs through a reload" with test_tabs {
+  play(() => {
+    shed = shearing_shed(["Ann", "Bo"])
+    tab = shed.timekeeper.open_tab("/contests/{shed.id}/clock")
+    tab.click("Start heat 1")
+    started_at = Clock.now()
+    tab.type("Sheep for Ann", "3")
+    wait(started_at + 61_250ms - Clock.now())
+    tab.click("Stop Ann")
+    tab.reload()
+    wait(started_at + 75_050ms - Clock.now())
+    tab.click("Stop Bo")
+    expect tab.texts(css("form .status"))
+      == ["Saved: 1:01.2 for 3 sheep", "Saved: 1:15.0 for 4 sheep"]
+    expect tab.is_visible("Heat 1 is done.")
+
+    // Bo hadn't finished after all, and the watch has gone on counting.
+    tab.click("Clear Bo")
+    tab.click("Clear")
+    wait(started_at + 90_050ms - Clock.now())
+    tab.click("Stop Bo")
+    expect tab.is_visible("Saved: 1:30.0 for 4 sheep")
+  })
+}
+
+test "a time that's stopped with no signal can be saved later" with test_tabs {
+  play(() => {
+    shed = shearing_shed(["Ann"])
+    tab = shed.timekeeper.open_tab("/contests/{shed.id}/clock")
+    tab.click("Start heat 1")
+    tab.set_network(:offline)
+    wait(20_050ms)
+    tab.click("Stop Ann")
+    wait(1m)
+    expect tab.is_visible("Not saved yet")
+    tab.set_network(:ok)
+    tab.reload()
+    tab.click("Save Ann")
+    expect tab.is_visible("Saved: 0:20.0 for 4 sheep")
   })
 }

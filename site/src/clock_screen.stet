@@ -3,11 +3,12 @@ import calls { Edit }
 import editing { Draft }
 import ../../src/contests { Summary }
 import ../../src/timekeeping { TimeLine }
-import ../../share/marks { Reading }
+import ../../share/marks { Reading, RunTime, Timing }
 import ./contest_layout { ContestLayout }
 import ./heats { Heats }
 import ./layout { Field }
 import ./sheet_parts { SaveRow, SheetHeader }
+import ./stopwatch { Stopwatch, heat_watch }
 
 view ClockScreen(id: Text, edit heat: Int = 0) at "/contests/{id}/clock" in ContestLayout {
   live contest = await Server.contests.one(id)
@@ -22,19 +23,29 @@ view ClockScreen(id: Text, edit heat: Int = 0) at "/contests/{id}/clock" in Cont
   />
   <Heats lines={@progress} chosen={edit @heat}>
     view sheet(shown) {
-      <fieldset class="cards" disabled={@contest.stage is not :shearing}>
-        for line in @lines.filter(it => it.slot.heat == shown) key line.slot.entry_id {
-          <TimeForm contest={@contest} line={line}/>
-        }
-      </fieldset>
+      <HeatSheet key={shown} contest={@contest} heat={shown} lines={@lines.filter(it => it.slot.heat == shown)}/>
     }
   </Heats>
 }
 
-view TimeForm(contest: Summary, line: TimeLine) {
+view HeatSheet(contest: Summary, heat: Int, lines: List<TimeLine>) {
+  live watch = heat_watch(contest.id, heat)
+
+  if contest.stage is :shearing {
+    <Stopwatch watch={@watch} heat={heat} is_finished={lines.all(line => line.reading is not none)}/>
+  }
+  <fieldset class="cards" disabled={contest.stage is not :shearing}>
+    for line in lines key line.slot.entry_id { <TimeForm contest={contest} line={line} watch={@watch}/> }
+  </fieldset>
+}
+
+view TimeForm(contest: Summary, line: TimeLine, watch: heat_watch) {
   live slot = line.slot
-  var draft = Draft.of(line.reading)
-    .preset((edit new) => if line.reading is none { new.sheep.set(contest.details.format.sheep) })
+  live stopped_at = watch.stop_of(@slot.entry_id)
+  var draft = Draft.of(line.reading).preset((edit new) => if line.reading is none {
+    new.sheep.set(contest.details.format.sheep)
+    if @stopped_at is some(time) { show_time(edit new, time) }
+  })
   live saved = line.reading.map(it => "{marks.clock_text(it.timing().time)} for {it.sheep} sheep")
 
   <form
@@ -44,6 +55,20 @@ view TimeForm(contest: Summary, line: TimeLine) {
     on.submit={await Server.timekeeping.record(contest.id, @slot.entry_id, form)}
   >
     <hgroup><p>"Stand {@slot.stand}"</p><h3>{@slot.name}</h3></hgroup>
+    if watch.is_started and line.reading is none and @stopped_at is none {
+      <button
+        type="button"
+        class="primary stop"
+        aria-label="Stop {@slot.name}"
+        on.click={
+          time = watch.stop(@slot.entry_id) else fail calls.invalid("The stopwatch has run for too long. Reset it.")
+          show_time(edit @draft, time)
+          form.submit()
+        }
+      >
+        "Stop"
+      </button>
+    }
     <ReadingFields name={@slot.name} reading={edit @draft}/>
     <SaveRow
       subject={@slot.name}
@@ -53,11 +78,19 @@ view TimeForm(contest: Summary, line: TimeLine) {
         clearing = Edit.of(line.reading, none)
         if await sheet_parts.confirm_clearing(@slot.name) {
           _ = await Server.timekeeping.record(contest.id, @slot.entry_id, clearing)
+          watch.resume(@slot.entry_id)
           form.reset()
         }
       }
     />
   </form>
+}
+
+// Leaves the sheep count as it was typed.
+fn show_time(edit draft: Draft<Reading?>, time: RunTime) {
+  Reading { minutes, seconds, .. } = Timing { time, sheep: 1 }.reading()
+  draft.minutes.set(minutes)
+  draft.seconds.set(seconds)
 }
 
 view ReadingFields(name: Str, edit reading: Draft<Reading?>) {
