@@ -60,6 +60,12 @@ pub fn lineup(db: State, user: User, contest_id: Str, job: Job) -> List<Slot> {
   slots
 }
 
+pub fn pens_to_judge(db: State, user: User, contest_id: Str) -> List<Int> {
+  _ = contest_as(db, user, contest_id, :pen_judge)
+  pens = db.pens.all().under(contest_id).to_list()
+  pens.filter(((_, pen)) => not pen.is_empty).map(((key, _)) => key.1)
+}
+
 // Each entry's pen number. It's empty for anyone but the organiser, until the results are released.
 pub fn pens_by_entry(db: State, user: User, contest_id: Str) -> Map<Text, Int> {
   claim result.size == 0

@@ -3,13 +3,15 @@ import calls { Edit, Seen }
 import time
 import server/scenarios { TestClient }
 import ../share/contest { Details, Format, Job }
-import ../share/marks { Reading, Timing }
+import ../share/marks { FaultCount, Reading, Timing }
 import ./contests
 import ./entries { Entrant }
 import ./officials
 import ./people { invited }
 import ./draw
 import ./timekeeping
+import ./board_judging
+import ./pen_judging
 
 // Four sheep each, on two stands, at a point for every 20 seconds.
 pub fn open_final() -> Details {
@@ -90,4 +92,14 @@ pub fn reading_of(seconds: Int, sheep: Int = 4) -> Reading? {
 pub fn Shed.time(self, name: Str, seconds: Int, sheep: Int = 4) {
   change = Edit.of(none, reading_of(seconds, sheep))
   _ = @timekeeper.send(Server.timekeeping.record(@id, @entrant(name).id, change))
+}
+
+pub fn Shed.judge_board(self, name: Str, faults: FaultCount) {
+  change = Edit<FaultCount?>.of(none, faults)
+  _ = @board_judge.send(Server.board_judging.record(@id, @entrant(name).id, change))
+}
+
+pub fn Shed.judge_pen(self, name: Str, faults: FaultCount) {
+  change = Edit<FaultCount?>.of(none, faults)
+  _ = @pen_judge.send(Server.pen_judging.record(@id, @pen_of(name), change))
 }

@@ -8,6 +8,8 @@ import ./officials
 import ./entries
 import ./draw
 import ./timekeeping
+import ./board_judging
+import ./pen_judging
 import ./people
 import ./reset
 import ./state { database }
@@ -27,6 +29,8 @@ pub fn add(edit router: backend.Router) {
   entries.add_routes(edit router)
   draw.add_routes(edit router)
   timekeeping.add_routes(edit router)
+  board_judging.add_routes(edit router)
+  pen_judging.add_routes(edit router)
   people.add_routes(edit router)
   reset.add_routes(edit router)
   backend.add_sign_out(edit router, database)

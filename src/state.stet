@@ -5,7 +5,7 @@ import server/private_rows { Private }
 import server/saved_state
 import server/store
 import ../share/contest { Details, Job, Stage }
-import ../share/marks { Timing }
+import ../share/marks { FaultCount, Timing }
 import ./roles { Role }
 
 // A form shows the message that follows each `where`.
@@ -37,7 +37,9 @@ pub type State {
   pub draw: store.Table<(Text, Int), Private<Text>> = store.Table(),
 
   // Each official's part has a table of its own.
-  pub timings: store.Table<(Text, Text), Timing> = store.Table(),  // by contest and entry
+  pub timings: store.Table<(Text, Text), Timing> = store.Table(),           // by contest and entry
+  pub board_faults: store.Table<(Text, Text), FaultCount> = store.Table(),  // by contest and entry
+  pub pen_faults: store.Table<(Text, Int), FaultCount> = store.Table(),     // by contest and pen
 }
 
 pub State is store.Tables
@@ -64,7 +66,8 @@ pub State is saved_state.Stored {
   // nothing is saved. `proved require` has `stet prove` show that no mutation can break it.
   fn rules(before: State, after: State, edit tx: saved_state.Tx) {
     // A new table won't compile until it's listed here.
-    State { names, contests, posts, entries: _, pens: _, draw, timings } = after
+    State { names, contests, posts, entries: _, pens: _, draw, timings, board_faults, pen_faults } =
+      after
 
     only_own_name = names.all_changes(before.names, (member_id, _, _) => member_id == tx.user_id)
     tx.guard_rule(
@@ -120,6 +123,14 @@ pub State is saved_state.Stored {
       before.timings,
       (key, _, _) => before.is_on_duty(key.0, tx.user_id, :timekeeper),
     )
+      and board_faults.all_changes(
+        before.board_faults,
+        (key, _, _) => before.is_on_duty(key.0, tx.user_id, :board_judge),
+      )
+      and pen_faults.all_changes(
+        before.pen_faults,
+        (key, _, _) => before.is_on_duty(key.0, tx.user_id, :pen_judge),
+      )
     kept_own_parts =
       tx.keeps_rule("each official enters only their own part, during the shearing", own_parts)
     proved require kept_own_parts

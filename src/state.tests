@@ -1,5 +1,6 @@
 // These tests break each rule in `State.rules` on purpose. The mutations never do, so nothing else
 // would notice if a rule were weakened or removed.
+import ../share/contest { Format }
 import ./helpers { open_final }
 
 const organiser_rank = Role.organiser.rank()
@@ -9,6 +10,8 @@ fn sample_state(stage: Stage) -> State {
   var sample = State {}
   sample.contests.insert("open", Contest { details: open_final(), stage })
   for job in Job.all { sample.posts.insert(("open", job.name), Post { job }) }
+  sample.entries.insert(("open", "1"), Entry { name: "Ann", user_id: "shearer" })
+  sample.draw.insert(("open", 100), Private("open", Text("1")))
   sample
 }
 
@@ -56,4 +59,32 @@ test "nobody changes jobs once shearing starts" {
   expect is_allowed("organiser", stage: stage, db => db.posts.remove(key)) == is_early
   expect is_allowed("organiser", stage: stage, db => db.posts.put(key, Post { job: :pen_judge }))
     == is_early
+}
+
+test "each official enters only their own part, during the shearing" {
+  (job, stage) = (each(Job.all), each(Stage.all))
+  timing = Timing { time: 2_000, sheep: 4 }
+  allowed = [
+    is_allowed(job.name, stage: stage, db => db.timings.put(("open", "1"), timing)),
+    is_allowed(job.name, stage: stage, db => db.board_faults.put(("open", "1"), 3)),
+    is_allowed(job.name, stage: stage, db => db.pen_faults.put(("open", 100), 3)),
+  ]
+  owners = [Job.timekeeper, Job.board_judge, Job.pen_judge]
+  for i, owner in owners { expect allowed[i] == (job == owner and stage is :shearing) }
+}
+
+test "a contest that has started keeps its scoring, and never reopens" {
+  rescored = Contest { details: Details { ..open_final(), format: Format {} }, stage: :shearing }
+  expect is_allowed("organiser", stage: :entries_open, db => db.contests.put("open", rescored))
+  expect not is_allowed("organiser", db => db.contests.put("open", rescored))
+  expect not is_allowed("organiser", db => db.contests.put("open", Contest {
+    details: open_final(),
+  }))
+
+  expect not is_allowed("organiser", db => db.contests.remove("open"))
+}
+
+test "a pen never changes hands" {
+  expect not is_allowed("organiser", db => db.draw.put(("open", 100), Private("open", Text("2"))))
+  expect not is_allowed("organiser", db => db.draw.remove(("open", 100)))
 }

@@ -9,6 +9,7 @@ import ./officials_screen
 import ./overview_screen
 import ./shearers_screen
 import ./clock_screen
+import ./judging_screens
 import ./people_screen
 import ./reset_screens
 import ./welcome { Welcome }

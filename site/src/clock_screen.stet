@@ -23,7 +23,12 @@ view ClockScreen(id: Text, edit heat: Int = 0) at "/contests/{id}/clock" in Cont
   />
   <Heats lines={@progress} chosen={edit @heat}>
     view sheet(shown) {
-      <HeatSheet key={shown} contest={@contest} heat={shown} lines={@lines.filter(it => it.slot.heat == shown)}/>
+      <HeatSheet
+        key={shown}
+        contest={@contest}
+        heat={shown}
+        lines={@lines.filter(it => it.slot.heat == shown)}
+      />
     }
   </Heats>
 }
@@ -32,10 +37,16 @@ view HeatSheet(contest: Summary, heat: Int, lines: List<TimeLine>) {
   live watch = heat_watch(contest.id, heat)
 
   if contest.stage is :shearing {
-    <Stopwatch watch={@watch} heat={heat} is_finished={lines.all(line => line.reading is not none)}/>
+    <Stopwatch
+      watch={@watch}
+      heat={heat}
+      is_finished={lines.all(line => line.reading is not none)}
+    />
   }
   <fieldset class="cards" disabled={contest.stage is not :shearing}>
-    for line in lines key line.slot.entry_id { <TimeForm contest={contest} line={line} watch={@watch}/> }
+    for line in lines key line.slot.entry_id {
+      <TimeForm contest={contest} line={line} watch={@watch}/>
+    }
   </fieldset>
 }
 
@@ -46,6 +57,7 @@ view TimeForm(contest: Summary, line: TimeLine, watch: heat_watch) {
     new.sheep.set(contest.details.format.sheep)
     if @stopped_at is some(time) { show_time(edit new, time) }
   })
+
   live saved = line.reading.map(it => "{marks.clock_text(it.timing().time)} for {it.sheep} sheep")
 
   <form
@@ -61,7 +73,8 @@ view TimeForm(contest: Summary, line: TimeLine, watch: heat_watch) {
         class="primary stop"
         aria-label="Stop {@slot.name}"
         on.click={
-          time = watch.stop(@slot.entry_id) else fail calls.invalid("The stopwatch has run for too long. Reset it.")
+          time = watch.stop(@slot.entry_id)
+            else fail calls.invalid("The stopwatch has run for too long. Reset it.")
           show_time(edit @draft, time)
           form.submit()
         }

@@ -28,8 +28,10 @@ pub view ContestLayout(id: Text, children: view()) at "/contests/{id}" in Shell 
 
 // The last part of the address at which an official enters their marks.
 pub table sheet_screen(job: Job?) -> Str? {
-  some(:timekeeper) => "clock"
-  _                 => none
+  some(:timekeeper)  => "clock"
+  some(:board_judge) => "board"
+  some(:pen_judge)   => "pens"
+  _                  => none
 }
 
 view ScreenLink(id: Str, screen: Str, label: Str) {

@@ -49,7 +49,12 @@ pub view Stopwatch(watch: heat_watch, heat: Int, is_finished: Bool) {
   }
 
   fn reset() {
-    if await dialog.confirm("Reset the stopwatch?", detail: "Times that are saved will stay.", accept: "Reset it", is_destructive: true) {
+    if await dialog.confirm(
+      "Reset the stopwatch?",
+      detail: "Times that are saved will stay.",
+      accept: "Reset it",
+      is_destructive: true,
+    ) {
       watch.reset()
     }
   }
@@ -62,7 +67,9 @@ pub view Stopwatch(watch: heat_watch, heat: Int, is_finished: Bool) {
       <button on.click={await reset()}><Icon name={icons.rotate_ccw}/>"Reset"</button>
     } else {
       <p role="timer">{marks.clock_text(0)}</p>
-      <button class="primary" on.click={watch.start()}><Icon name={icons.play}/>"Start heat {heat}"</button>
+      <button class="primary" on.click={watch.start()}>
+        <Icon name={icons.play}/>"Start heat {heat}"
+      </button>
     }
   </div>
 }

@@ -1,0 +1,56 @@
+// The form on which either judge counts the faults of one run.
+import calls { Edit }
+import drafts
+import editing { Draft }
+import icons { Icon }
+import ../../share/marks { FaultCount }
+import ./sheet_parts { SaveRow, confirm_clearing }
+
+// `subject` is a shearer or a pen, and `children` is the form's heading.
+pub view TallyForm(
+  id: Str,
+  subject: Str,
+  saved: FaultCount?,
+  on.save: Edit<FaultCount?>,
+  children: view(),
+) {
+  var draft = Draft.of(saved)
+
+  fn count(step: Int) {
+    if FaultCount.of((@draft.value() else 0) + step) is some(faults) { @draft.set(faults) }
+  }
+
+  <form class="card mark" edits={edit @draft} key={id} on.submit={await on.save(form)}>
+    children()
+    <div class="tally">
+      <button type="button" aria-label="One fault fewer for {subject}" on.click={count(-1)}>
+        <Icon name={icons.minus}/>
+      </button>
+      <div>
+        <input
+          aria-label="Faults for {subject}"
+          placeholder="–"
+          inputmode="numeric"
+          value={edit @draft}
+          required
+        />
+      </div>
+      <button type="button" aria-label="Add a fault for {subject}" on.click={count(1)}>
+        <Icon name={icons.plus}/>"Fault"
+      </button>
+    </div>
+    <SaveRow
+      subject={subject}
+      saved={saved.map(faults => faults.with_noun("fault", "faults"))}
+      is_changed={@draft.value() != saved}
+      on.click={
+        clearing = Edit.of(saved, none)
+        if await confirm_clearing(subject) {
+          await on.save(clearing)
+          form.reset()
+        }
+      }
+    />
+    <drafts.Autosave name="faults {id}"/>
+  </form>
+}

@@ -1,0 +1,34 @@
+// The sheet of the judge who watches the shearing.
+import calls { Edit }
+import server/backend { User }
+import ../share/marks { FaultCount }
+import ./access { Slot }
+import ./entries
+import ./stages
+import ./state { State }
+
+pub data BoardLine { slot: Slot, faults: FaultCount? }
+
+export query sheet(user: User, db: State, contest_id: Text) -> List<BoardLine> {
+  slots = access.lineup(db, user, contest_id, :board_judge)
+  slots.map(slot => BoardLine { slot, faults: db.board_faults.get((contest_id, slot.entry_id)) })
+}
+
+// Enters a count, corrects it or clears it.
+export mutation record(
+  user: User,
+  edit db: State,
+  contest_id: Text,
+  entry_id: Text,
+  change: Edit<FaultCount?>,
+) -> FaultCount? {
+  stages.check_shearing(access.contest_as(db, user, contest_id, :board_judge))
+  entries.check_is_shearing(db, contest_id, entry_id)
+  faults = change.over(db.board_faults.get((contest_id, entry_id)))
+  match faults {
+    some(count) => db.board_faults.put((contest_id, entry_id), count)
+    none => db.board_faults.remove((contest_id, entry_id))
+  }
+
+  faults
+}
