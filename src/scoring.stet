@@ -57,6 +57,10 @@ pub fn beats(format: Format, a: Run, b: Run) -> Bool {
   has_lower_total(format, a, b) or (not has_lower_total(format, b, a) and is_neater(a, b))
 }
 
+pub fn are_level(format: Format, a: Run, b: Run) -> Bool {
+  not beats(format, a, b) and not beats(format, b, a)
+}
+
 // Shearers who are level share a place, and the next place is skipped.
 pub fn place(format: Format, run: Run, field: [Run]) -> Int {
   1 + field.count(other => beats(format, other, run))

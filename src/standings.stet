@@ -1,0 +1,133 @@
+// Puts the officials' three parts together, and ranks the shearers.
+import ../share/contest { Format }
+import ../share/marks { FaultCount, Timing }
+import ./margins { Decider }
+import ./scoring { Points, Run }
+
+// All that has been recorded about one shearer.
+pub data Card {
+  entry_id: Text,
+  name: Text,
+  pen: Int?,
+  is_withdrawn: Bool,
+  timing: Timing?,
+  board_faults: FaultCount?,
+  pen_faults: FaultCount?,
+}
+
+// A judge's faults only become points once the sheep have been counted.
+pub data Breakdown { time: Points? = none, board: Points? = none, pen: Points? = none }
+
+// How a shearer compares with the one in the next place. Each gap is the shearer's points less the
+// rival's, so it's negative where they did better.
+pub data Duel {
+  rival: Text?,
+  decider: Decider,
+  time_gap: Points,
+  fault_gap: Points,
+  total_gap: Points,
+}
+
+pub data Placing {
+  place: Int,
+  is_shared: Bool,
+  total: Points,
+  above: Duel?,
+  below: Duel?,
+  tenths_needed: Int?,
+  faults_needed: Int?,
+}
+
+pub data Standing { card: Card, points: Breakdown, placing: Placing? }
+
+// The winner comes first. Those with no place come last, and the withdrawn after them.
+pub fn rank(format: Format, cards: [Card]) -> List<Standing> {
+  claim result.size == cards.size
+  claim every it in result { (it.placing is not none) == is_complete(it.card) }
+  claim every it in result {
+    if it.card.run() is some(run) {
+      it.placing?.place == scoring.place(format, run, runs_of(cards))
+    }
+  }
+
+  var ranked = cards.map(card => Standing {
+    card,
+    points: breakdown(format, card),
+    placing: placing(format, card, cards),
+  })
+
+  ranked.sort_by(it => (it.card.is_withdrawn, it.placing is none, it.placing?.place else 0))
+  ranked
+}
+
+spec fn is_complete(card: Card) -> Bool {
+  card.timing is not none
+    and card.board_faults is not none
+    and card.pen_faults is not none
+    and not card.is_withdrawn
+}
+
+fn Card.run(self) -> Run? {
+  if @is_withdrawn { return none }
+  Timing { time, sheep } = try @timing
+  Run { time, sheep, faults: (try @board_faults) + (try @pen_faults) }
+}
+
+fn runs_of(cards: [Card]) -> List<Run> { cards.filter_map(card => card.run()) }
+
+fn breakdown(format: Format, card: Card) -> Breakdown {
+  Timing { time, sheep } = card.timing else return Breakdown {}
+  Breakdown {
+    time: scoring.time_points(format, time, sheep),
+    board: card.board_faults.map(faults => scoring.fault_points(faults, sheep)),
+    pen: card.pen_faults.map(faults => scoring.fault_points(faults, sheep)),
+  }
+}
+
+fn placing(format: Format, card: Card, cards: [Card]) -> Placing? {
+  run = try card.run()
+  field = runs_of(cards)
+  (above, below) = neighbours(format, run, cards)
+  Placing {
+    place: scoring.place(format, run, field),
+    is_shared: field.count(other => scoring.are_level(format, run, other)) > 1,
+    total: scoring.total_points(format, run),
+    above: above.map(rival => duel(format, run, rival)),
+    below: below.map(rival => duel(format, run, rival)),
+    tenths_needed: margins.tenths_needed(format, run, field),
+    faults_needed: margins.faults_needed(format, run, field),
+  }
+}
+
+data Rival { name: Text, run: Run }
+
+// The worst of those who beat this run, and the best of those whom it beat.
+fn neighbours(format: Format, run: Run, cards: [Card]) -> (Rival?, Rival?) {
+  var above: Rival? = none, below: Rival? = none
+  for card in cards {
+    other = card.run() else continue
+    if scoring.beats(format, other, run) {
+      is_nearer = above.map(nearest => scoring.beats(format, nearest.run, other)) else true
+      if is_nearer { above = Rival { name: card.name, run: other } }
+    } else if scoring.beats(format, run, other) {
+      is_nearer = below.map(nearest => scoring.beats(format, other, nearest.run)) else true
+      if is_nearer { below = Rival { name: card.name, run: other } }
+    }
+  }
+
+  (above, below)
+}
+
+fn duel(format: Format, run: Run, rival: Rival) -> Duel {
+  other = rival.run
+  (winner, loser) = if scoring.beats(format, run, other) { (run, other) } else { (other, run) }
+  Duel {
+    rival: rival.name,
+    decider: margins.decider(format, winner, loser),
+    time_gap: scoring.time_points(format, run.time, run.sheep)
+      - scoring.time_points(format, other.time, other.sheep),
+    fault_gap: scoring.fault_points(run.faults, run.sheep)
+      - scoring.fault_points(other.faults, other.sheep),
+    total_gap: scoring.total_points(format, run) - scoring.total_points(format, other),
+  }
+}
