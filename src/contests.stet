@@ -22,10 +22,10 @@ export query one(user: User, db: State, contest_id: Text) -> Summary {
   summary(db, user, contest_id, access.any_contest(db, user, contest_id))
 }
 
-export mutation create(staff: Staff, edit db: State, edit tx: Tx, details: Details) -> Text {
+export mutation create(_: Staff, edit db: State, edit tx: Tx, details: Details) -> Text {
   id = tx.new_id()
   db.contests.insert(id, Contest { details })
-  db.posts.insert((id, staff.id), Post { job: :organiser })
+  db.posts.insert((id, tx.user_id), Post { job: :organiser })
   id
 }
 
