@@ -5,6 +5,7 @@ import server/backend { User }
 import server/private_rows
 import ../share/contest { Job }
 import ./roles { Role }
+import ./standings { Card, Standing }
 import ./state { Contest, Post, State }
 
 // Everyone who is signed in may see a contest's details.
@@ -34,12 +35,12 @@ pub fn contest_as_admin(db: State, user: User, contest_id: Str) -> Contest {
 }
 
 pub fn own_entry_id(db: State, user: User, contest_id: Str) -> Text? {
-  for row in db.entries.all().under(contest_id) {
-    if row.value().user_id == user.id { return row.key().1 }
-  }
-
-  none
+  entries = db.entries.all().under(contest_id).to_list()
+  (key, _) = try entries.first_where(((_, entry)) => entry.user_id == user.id)
+  key.1
 }
+
+// ## The officials' sheets
 
 // Where and when someone shears.
 pub data Slot { entry_id: Text, name: Text, heat: Int, stand: Int }
@@ -66,24 +67,68 @@ pub fn pens_to_judge(db: State, user: User, contest_id: Str) -> List<Int> {
   pens.filter(((_, pen)) => not pen.is_empty).map(((key, _)) => key.1)
 }
 
+// ## Whose pen is whose
+
 // Each entry's pen number. It's empty for anyone but the organiser, until the results are released.
 pub fn pens_by_entry(db: State, user: User, contest_id: Str) -> Map<Text, Int> {
-  claim result.size == 0
-    or db.contests.row(contest_id)?.stage == :released
-    or db.posts.row((contest_id, user.id)) == Post { job: :organiser, is_active: true }
+  claim result.size == 0 or may_know_draw(db, user, contest_id)
 
-  var pens = Map<Text, Int>()
-  if not sees_everything(db, user, contest_id) { return pens }
-  reader = private_rows.read_as(contest_id)
-  for row in db.draw.all().under(contest_id) {
-    sealed = row.value()
-    entry_id = sealed.read(reader) else panic("a contest owns its draw")
-    pens[entry_id] = row.key().1
+  if sees_everything(db, user, contest_id) { open_draw(db, contest_id) } else { Map() }
+}
+
+// Until release, the organiser gets them all, a shearer gets their own, and nobody else gets any.
+// A named score would tell the pen judge whose pen they had just marked.
+pub fn visible_standings(db: State, user: User, contest_id: Str) -> List<Standing> {
+  claim if succeeds and not may_know_draw(db, user, contest_id) {
+    every it in result {
+      it.card.pen is none and it.card.entry_id == own_entry_id(db, user, contest_id)
+    }
   }
 
-  pens
+  format = any_contest(db, user, contest_id).details.format
+  if sees_everything(db, user, contest_id) {
+    return standings.rank(format, all_cards(db, contest_id))
+  }
+
+  own_id = own_entry_id(db, user, contest_id) else return []
+  cards = all_cards(db, contest_id)
+  own_card = cards.first_where(card => card.entry_id == own_id) else panic("every entry has a card")
+  [standings.standing(format, own_card, cards).without_secrets()]
+}
+
+spec fn may_know_draw(db: State, user: User, contest_id: Str) -> Bool {
+  db.contests.row(contest_id)?.stage == :released
+    or db.posts.row((contest_id, user.id)) == Post { job: :organiser, is_active: true }
 }
 
 fn sees_everything(db: State, user: User, contest_id: Str) -> Bool {
   db.stage_of(contest_id) == :released or job_of(db, user, contest_id) == :organiser
+}
+
+fn all_cards(db: State, contest_id: Str) -> List<Card> {
+  pens = open_draw(db, contest_id)
+  db.entries.all().under(contest_id).to_list().map(((key, entry)) => Card {
+    entry_id: key.1,
+    name: entry.name,
+    pen: pens.get(key.1),
+    is_withdrawn: entry.is_withdrawn,
+    timing: db.timings.get(key)?.timing,
+    board_faults: db.board_faults.get(key),
+    pen_faults: if pens.get(key.1) is some(number) {
+      db.pen_faults.get((contest_id, number))
+    } else {
+      none
+    },
+  })
+}
+
+fn open_draw(db: State, contest_id: Str) -> Map<Text, Int> {
+  var pens = Map<Text, Int>()
+  reader = private_rows.read_as(contest_id)
+  for (key, sealed) in db.draw.all().under(contest_id).to_list() {
+    entry_id = sealed.read(reader) else panic("a contest owns its draw")
+    pens[entry_id] = key.1
+  }
+
+  pens
 }

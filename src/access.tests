@@ -15,6 +15,7 @@ test "each route keeps users apart" with scenarios {
     :shared("/_calls/contests/list"),
     :shared("/_calls/contests/one"),
     :shared("/_calls/officials/list"),
+    :shared("/_calls/results/progress"),
     :shared("/_calls/draw/still_needed"),
   ])
 }

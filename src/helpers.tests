@@ -1,5 +1,5 @@
 // What the scenes share.
-import calls { Edit, Seen }
+import calls { Edit, ExportCall, Seen }
 import time
 import server/scenarios { TestClient }
 import ../share/contest { Details, Format, Job }
@@ -8,10 +8,12 @@ import ./contests
 import ./entries { Entrant }
 import ./officials
 import ./people { invited }
+import ./standings { Standing }
 import ./draw
 import ./timekeeping
 import ./board_judging
 import ./pen_judging
+import ./results
 
 // Four sheep each, on two stands, at a point for every 20 seconds.
 pub fn open_final() -> Details {
@@ -73,6 +75,12 @@ pub fn Shed.stand_down(self, name: Str) {
 
 pub fn Shed.enter(self, name: Str) { @organiser.send(Server.entries.add(@id, name, none)) }
 
+pub fn Shed.enter_with_account(self, name: Str) -> TestClient {
+  (shearer, user_id) = invited(name)
+  @organiser.send(Server.entries.add(@id, name, user_id))
+  shearer
+}
+
 pub fn Shed.entrants(self) -> List<Entrant> { @organiser.send(Server.entries.list(@id)) }
 
 pub fn Shed.entrant(self, name: Str) -> Entrant {
@@ -103,3 +111,27 @@ pub fn Shed.judge_pen(self, name: Str, faults: FaultCount) {
   change = Edit<FaultCount?>.of(none, faults)
   _ = @pen_judge.send(Server.pen_judging.record(@id, @pen_of(name), change))
 }
+
+pub fn Shed.score(
+  self,
+  name: Str,
+  seconds: Int,
+  board: FaultCount,
+  pen: FaultCount,
+  sheep: Int = 4,
+) {
+  @time(name, seconds, sheep)
+  @judge_board(name, board)
+  @judge_pen(name, pen)
+}
+
+pub fn Shed.standings(self) -> List<Standing> {
+  @organiser.send(Server.results.visible(@id)).standings
+}
+
+// The call that releases the standings as they are now.
+pub fn Shed.releasing(self) -> ExportCall<()> {
+  Server.results.release(@id, Seen.of(@standings().map(it => it.card)))
+}
+
+pub fn Shed.release(self) { @organiser.send(@releasing()) }

@@ -18,8 +18,8 @@ import ./people
 import ./routes
 import ./state { database }
 
-// Only this function can find out whose sheep are in a pen, and its own claim says for whom.
-claim never uses private_rows.read_as except [access.pens_by_entry]
+// Only these functions can find out whose sheep are in a pen, and their own claims say for whom.
+claim never uses private_rows.read_as except [access.pens_by_entry, access.visible_standings]
 
 fn main() {
   system.private_file_modes()  // so that this machine's other users can't read what it saves

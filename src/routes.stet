@@ -10,6 +10,7 @@ import ./draw
 import ./timekeeping
 import ./board_judging
 import ./pen_judging
+import ./results
 import ./people
 import ./reset
 import ./state { database }
@@ -31,6 +32,7 @@ pub fn add(edit router: backend.Router) {
   timekeeping.add_routes(edit router)
   board_judging.add_routes(edit router)
   pen_judging.add_routes(edit router)
+  results.add_routes(edit router)
   people.add_routes(edit router)
   reset.add_routes(edit router)
   backend.add_sign_out(edit router, database)

@@ -50,15 +50,22 @@ pub fn rank(format: Format, cards: [Card]) -> List<Standing> {
     }
   }
 
-  var ranked = cards.map(card => Standing {
-    card,
-    points: breakdown(format, card),
-    placing: placing(format, card, cards),
-  })
-
+  var ranked = cards.map(card => standing(format, card, cards))
   ranked.sort_by(it => (it.card.is_withdrawn, it.placing is none, it.placing?.place else 0))
   ranked
 }
+
+pub fn standing(format: Format, card: Card, cards: [Card]) -> Standing {
+  Standing { card, points: breakdown(format, card), placing: placing(format, card, cards) }
+}
+
+// Leaves out the pen number and the rivals' names.
+pub fn Standing.without_secrets(self) -> Standing {
+  placed = @placing.map(it => Placing { ..it, above: unnamed(it.above), below: unnamed(it.below) })
+  Standing { card: Card { ..@card, pen: none }, points: @points, placing: placed }
+}
+
+fn unnamed(named: Duel?) -> Duel? { named.map(it => Duel { ..it, rival: none }) }
 
 spec fn is_complete(card: Card) -> Bool {
   card.timing is not none

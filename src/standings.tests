@@ -54,8 +54,8 @@ test "places and rivals agree with a plain sort" (runs: List<(Few, Few, Few, Few
   expected = cards.sorted_by(in_twelfths)
   ranked = rank(three_sheep, cards)
   expect ranked.map(it => it.card) == expected
-  for standing in ranked {
-    (score, placed) = (in_twelfths(standing.card), standing.placing else never)
+  for row in ranked {
+    (score, placed) = (in_twelfths(row.card), row.placing else never)
     ahead = expected.filter(card => in_twelfths(card) < score)
     nearest = ahead.last().map(card => in_twelfths(card))
     expect placed.place == ahead.size + 1

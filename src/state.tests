@@ -63,9 +63,9 @@ test "nobody changes jobs once shearing starts" {
 
 test "each official enters only their own part, during the shearing" {
   (job, stage) = (each(Job.all), each(Stage.all))
-  timing = Timing { time: 2_000, sheep: 4 }
+  clocked = Clocked { timing: Timing { time: 2_000, sheep: 4 } }
   allowed = [
-    is_allowed(job.name, stage: stage, db => db.timings.put(("open", "1"), timing)),
+    is_allowed(job.name, stage: stage, db => db.timings.put(("open", "1"), clocked)),
     is_allowed(job.name, stage: stage, db => db.board_faults.put(("open", "1"), 3)),
     is_allowed(job.name, stage: stage, db => db.pen_faults.put(("open", 100), 3)),
   ]
@@ -87,4 +87,32 @@ test "a contest that has started keeps its scoring, and never reopens" {
 test "a pen never changes hands" {
   expect not is_allowed("organiser", db => db.draw.put(("open", 100), Private("open", Text("2"))))
   expect not is_allowed("organiser", db => db.draw.remove(("open", 100)))
+}
+
+test "only an organiser changes an entry, apart from one's own before the start" {
+  (user_id, stage) = (each("organiser", "shearer", "timekeeper"), each(Stage.all))
+  expected = match stage {
+    :entries_open => user_id != "timekeeper"
+    :shearing => user_id == "organiser"
+    :released => false
+  }
+
+  expect is_allowed(user_id, stage: stage, db => db.entries.remove(("open", "1"))) == expected
+}
+
+test "only an organiser draws or empties a pen" {
+  (user_id, stage) = (each("organiser", "pen_judge"), each(Stage.shearing, Stage.released))
+  expected = user_id == "organiser" and stage is :shearing
+  expect is_allowed(user_id, stage: stage, db => db.pens.put(("open", 100), Pen { is_empty: true }))
+    == expected
+  expect is_allowed(
+    user_id,
+    stage: stage,
+    db => db.draw.put(("open", 101), Private("open", Text("1"))),
+  ) == expected
+}
+
+test "a released contest can't be reopened" {
+  reopened = Contest { details: open_final(), stage: :shearing }
+  expect not is_allowed("organiser", stage: :released, db => db.contests.put("open", reopened))
 }

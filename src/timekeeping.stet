@@ -5,7 +5,7 @@ import ../share/marks { Reading }
 import ./access { Slot }
 import ./entries
 import ./stages
-import ./state { State }
+import ./state { Clocked, State }
 
 pub data TimeLine { slot: Slot, reading: Reading? }
 
@@ -26,7 +26,7 @@ export mutation record(
   entries.check_is_shearing(db, contest_id, entry_id)
   reading = change.over(saved_reading(db, contest_id, entry_id))
   match reading {
-    some(given) => db.timings.put((contest_id, entry_id), given.timing())
+    some(given) => db.timings.put((contest_id, entry_id), Clocked { timing: given.timing() })
     none => db.timings.remove((contest_id, entry_id))
   }
 
@@ -34,5 +34,5 @@ export mutation record(
 }
 
 fn saved_reading(db: State, contest_id: Str, entry_id: Str) -> Reading? {
-  db.timings.get((contest_id, entry_id))?.reading()
+  db.timings.get((contest_id, entry_id))?.timing.reading()
 }

@@ -1,0 +1,144 @@
+// The rules that every change has to follow, whichever mutation, job or sign-up made it.
+part of state
+
+pub State is saved_state.Stored {
+  keeps_members = true
+  keeps_jobs = true
+  staff_role = Role.organiser.rank()  // The lowest rank for an export that takes `Staff`.
+
+  // A change that breaks a rule isn't saved. `proved require` also has `stet prove` show that no
+  // mutation can break it.
+  fn rules(before: State, after: State, edit tx: saved_state.Tx) {
+    // A new table won't compile until it's listed here, as a reminder to give it a rule.
+    State {
+      names,
+      contests: _,
+      posts: _,
+      entries: _,
+      pens: _,
+      draw,
+      timings: _,
+      board_faults: _,
+      pen_faults: _,
+    } = after
+
+    only_own_name = names.all_changes(before.names, (user_id, _, _) => user_id == tx.user_id)
+    is_staff = tx.role >= Role.organiser.rank()
+    tx.guard_rule("only staff can set someone else's name", only_own_name or is_staff)
+
+    kept_contests = tx.keeps_rule(
+      "only its organiser changes a contest, and not after release",
+      may_change_contests(before, after, tx.user_id, is_staff),
+    )
+    proved require kept_contests
+
+    kept_scoring = tx.keeps_rule(
+      "a contest that has started keeps its scoring, and never reopens",
+      started_contests_hold(before, after),
+    )
+    proved require kept_scoring
+
+    kept_posts = tx.keeps_rule(
+      "only an organiser appoints an official",
+      may_change_posts(before, after, tx.user_id, tx.role),
+    )
+    proved require kept_posts
+
+    kept_jobs = tx.keeps_rule("nobody changes jobs once shearing starts", jobs_hold(before, after))
+    proved require kept_jobs
+
+    kept_entries = tx.keeps_rule(
+      "only an organiser changes an entry, apart from one's own before the start",
+      may_change_entries(before, after, tx.user_id),
+    )
+    proved require kept_entries
+
+    kept_pens = tx.keeps_rule(
+      "only an organiser draws or empties a pen",
+      may_change_pens(before, after, tx.user_id),
+    )
+    proved require kept_pens
+
+    kept_draw =
+      tx.keeps_rule("a pen never changes hands", draw.all_old_rows(before.draw, _ => false))
+    proved require kept_draw
+
+    kept_marks = tx.keeps_rule(
+      "each official enters only their own part, during the shearing",
+      may_change_marks(before, after, tx.user_id),
+    )
+    proved require kept_marks
+  }
+}
+
+fn may_change_contests(before: State, after: State, user_id: Str, is_staff: Bool) -> Bool {
+  after.contests.all_changes(before.contests, (id, old_contest, _) => {
+    is_staff and (old_contest is none or before.is_in_charge(id, user_id))
+  })
+}
+
+fn started_contests_hold(before: State, after: State) -> Bool {
+  after.contests.all_changes(before.contests, (_, old_contest, new_contest) => {
+    previous = old_contest else return true
+    if previous.stage is :entries_open { return true }
+    changed = new_contest else return false
+    changed.stage is not :entries_open and changed.details.format == previous.details.format
+  })
+}
+
+// People can also make themselves a shearer, or the organiser of a contest that they're creating.
+// An admin can make themselves the organiser of any.
+fn may_change_posts(before: State, after: State, user_id: Str, rank: Int) -> Bool {
+  after.posts.all_changes(before.posts, (key, old_post, new_post) => {
+    (contest_id, holder_id) = key
+    just_shears =
+      (old_post?.job else :shearer) == :shearer and (new_post?.job else :shearer) == :shearer
+    takes_charge = new_post?.job == :organiser
+      and (not before.contests.has(contest_id) or rank >= Role.admin.rank())
+    before.is_in_charge(contest_id, user_id)
+      or (holder_id == user_id and (just_shears or takes_charge))
+  })
+}
+
+fn jobs_hold(before: State, after: State) -> Bool {
+  after.posts.all_changes(before.posts, (key, old_post, new_post) => {
+    old_post is none or old_post?.job == new_post?.job or before.stage_of(key.0) == :entries_open
+  })
+}
+
+fn may_change_entries(before: State, after: State, user_id: Str) -> Bool {
+  after.entries.all_changes(before.entries, (key, old_entry, new_entry) => {
+    is_own = (old_entry is none or old_entry?.user_id == user_id)
+      and (new_entry is none or new_entry?.user_id == user_id)
+    before.is_in_charge(key.0, user_id) or (is_own and before.stage_of(key.0) == :entries_open)
+  })
+}
+
+fn may_change_pens(before: State, after: State, user_id: Str) -> Bool {
+  after.draw.all_changes(before.draw, (key, _, _) => before.is_in_charge(key.0, user_id))
+    and after.pens.all_changes(before.pens, (key, _, _) => before.is_in_charge(key.0, user_id))
+}
+
+fn may_change_marks(before: State, after: State, user_id: Str) -> Bool {
+  times = after.timings.all_changes(before.timings, (key, _, _) => {
+    before.is_on_duty(key.0, user_id, :timekeeper)
+  })
+
+  boards = after.board_faults.all_changes(before.board_faults, (key, _, _) => {
+    before.is_on_duty(key.0, user_id, :board_judge)
+  })
+
+  pens = after.pen_faults.all_changes(before.pen_faults, (key, _, _) => {
+    before.is_on_duty(key.0, user_id, :pen_judge)
+  })
+
+  times and boards and pens
+}
+
+fn State.is_in_charge(self, contest_id: Str, user_id: Str) -> Bool {
+  @stage_of(contest_id) != :released and @job_of(contest_id, user_id) == :organiser
+}
+
+fn State.is_on_duty(self, contest_id: Str, user_id: Str, job: Job) -> Bool {
+  @stage_of(contest_id) == :shearing and @job_of(contest_id, user_id) == job
+}
