@@ -135,3 +135,18 @@ pub fn Shed.releasing(self) -> ExportCall<()> {
 }
 
 pub fn Shed.release(self) { @organiser.send(@releasing()) }
+
+// A contest in which each place is decided in a different way, and a client for Jack.
+pub fn scored_shed() -> (Shed, TestClient) {
+  shed = shearing_shed(["Col", "Dot", "Wiremu", "Mere", "Sione", "Ruby"])
+  jack = shed.enter_with_account("Jack")
+  shed.score("Mere", 220, 4, 12)              // 11 + 1 + 3 = 15
+  shed.score("Jack", 180, 10, 18)             // 9 + 2.5 + 4.5 = 16
+  shed.score("Ruby", 240, 6, 14)              // 12 + 1.5 + 3.5 = 17
+  shed.score("Col", 200, 12, 16)              // 10 + 3 + 4 = 17
+  shed.score("Wiremu", 195, 9, 16, sheep: 3)  // 13 + 3 + 5.333 = 21.333
+  shed.time("Sione", 210)
+  shed.judge_pen("Sione", 5)
+  shed.set_withdrawn("Dot", true)
+  (shed, jack)
+}

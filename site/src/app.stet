@@ -10,6 +10,7 @@ import ./overview_screen
 import ./shearers_screen
 import ./clock_screen
 import ./judging_screens
+import ./results_screen
 import ./people_screen
 import ./reset_screens
 import ./welcome { Welcome }

@@ -21,6 +21,9 @@ pub view ContestLayout(id: Text, children: view()) at "/contests/{id}" in Shell 
     <ScreenLink id={id} screen="" label="Overview"/>
     if @job == :organiser { <ScreenLink id={id} screen="shearers" label="Shearers"/> }
     if sheet_screen(@job) is some(sheet) { <ScreenLink id={id} screen={sheet} label="My sheet"/> }
+    if @contest.stage is not :entries_open {
+      <ScreenLink id={id} screen="results" label="Results"/>
+    }
     <ScreenLink id={id} screen="officials" label="Officials"/>
   </nav>
   children()

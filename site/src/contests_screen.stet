@@ -49,8 +49,14 @@ view ContestsScreen() at "/" in Shell {
 }
 
 view ContestCard(summary: Summary) {
+  live address: Href = if summary.stage is :released {
+    "/contests/{summary.id}/results"
+  } else {
+    "/contests/{summary.id}"
+  }
+
   <article class="card contest-card">
-    <h3><a href="/contests/{summary.id}">{summary.details.title}</a></h3>
+    <h3><a href={@address}>{summary.details.title}</a></h3>
     <p class="muted">{when_and_where(summary.details)}</p>
     <Badges summary={summary}/>
   </article>

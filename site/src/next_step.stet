@@ -29,6 +29,23 @@ pub view NextStep(contest: Summary) {
         <a class="button primary" href="/contests/{contest.id}/{sheet}">"Open my sheet"</a>
       </Prompt>
     }
+    (:shearing, some(:organiser)) => {
+      <Prompt
+        title="Shearing is under way"
+        detail="Send each shearer’s sheep to their pen, and release the results when the marks are in."
+      >
+        <a class="button" href="/contests/{contest.id}/shearers">"See the pen draw"</a>
+        <a class="button primary" href="/contests/{contest.id}/results">"See the standings"</a>
+      </Prompt>
+    }
+    (:released, _) => {
+      <Prompt
+        title="The results are out"
+        detail="See who won, and whether speed or neatness did it."
+      >
+        <a class="button primary" href="/contests/{contest.id}/results">"See the results"</a>
+      </Prompt>
+    }
     else => {}
   }
 }

@@ -3,16 +3,36 @@ import router
 import widgets/dialog
 import ../../share/contest { Format }
 import ../../src/contests
+import ../../src/results
 import ./contest_layout { ContestLayout }
 import ./details_form { EditContestDialog }
 import ./next_step { NextStep }
 
 view OverviewScreen(id: Text) at "/contests/{id}" in ContestLayout {
   live contest = await Server.contests.one(id)
+  live progress = await Server.results.progress(id)
   live may_manage = @contest.my_job == :organiser and @contest.stage is not :released
   var is_editing = false
 
   <NextStep contest={@contest}/>
+  if @contest.stage is :shearing {
+    <div class="cards">
+      <Meter class="time" label="Runs timed" done={@progress.times} total={@progress.shearers}/>
+      <Meter
+        class="board"
+        label="Judged on the board"
+        done={@progress.boards}
+        total={@progress.shearers}
+      />
+      <Meter class="pen" label="Pens judged" done={@progress.pens} total={@progress.shearers}/>
+    </div>
+  } else {
+    <dl class="stats">
+      <div><dt>"Shearers"</dt><dd>{@progress.shearers}</dd></div>
+      <div><dt>"Sheep each"</dt><dd>{@contest.details.format.sheep}</dd></div>
+      <div><dt>"Stands"</dt><dd>{@contest.details.format.stands}</dd></div>
+    </dl>
+  }
   <section>
     <header>
       <h2>"How it’s scored"</h2>
@@ -26,6 +46,14 @@ view OverviewScreen(id: Text) at "/contests/{id}" in ContestLayout {
   if @is_editing {
     <EditContestDialog key={id} contest={@contest} on.close={@is_editing = false}/>
   }
+}
+
+view Meter(label: Str, done: Int, total: Int, ...label) {
+  <label class="card progress" ...>
+    <span class="muted">{label}</span>
+    <strong>"{done} of {total}"</strong>
+    <progress value={done} max={max(total, 1)}></progress>
+  </label>
 }
 
 view DeleteButton(contest_id: Str) {

@@ -1,0 +1,82 @@
+// Reads the results back from the page. helpers.scored_shed has the sums.
+import test_tabs { css }
+import server/scenarios { becomes_true }
+import ./account { joined }
+import ./helpers { scored_shed, shearing_shed }
+import ./main { play }
+
+with scenarios, test_tabs
+
+test "the table has each place, its points, what decided it and the time needed" {
+  play(() => {
+    (shed, _) = scored_shed()
+    shed.release()
+    tab = joined("sam").open_tab("/")
+    tab.click("Open Final")
+    names = ["Mere", "Jack", "Ruby", "Col", "Wiremu", "Sione", "Dot"]
+    expect tab.texts(css(".shearer a")) == names.map(name => Text(name))
+    expect tab.texts(css("td .pen-tag")) == names.map(name => "Pen {shed.pen_of(name)}")
+    expect tab.texts(css("td .place")) == ["1st", "2nd", "3rd", "4th", "5th", "–", "–"]
+    expect tab.texts(css("td.time span"))
+      == ["11.000", "9.000", "12.000", "10.000", "13.000", "10.500", "–"]
+    expect tab.texts(css("td.board span"))
+      == ["1.000", "2.500", "1.500", "3.000", "3.000", "–", "–"]
+    expect tab.texts(css("td.pen span"))
+      == ["3.000", "4.500", "3.500", "4.000", "5.333", "1.250", "–"]
+    expect tab.texts(css("td.total strong"))
+      == ["15.000", "16.000", "17.000", "17.000", "21.333", "–", "–"]
+    expect tab.texts(css("td.time small"))[4] == "3:15.0 for 3"
+    expect tab.texts(css("td.board small"))[4] == "9 faults"
+    expect tab.texts(css("td.pen small"))[4] == "16 faults"
+    expect tab.texts(css("td.decider")) == [
+      "Neatness ahead of Jack",
+      "Speed ahead of Ruby",
+      "Neatness, in a tie ahead of Col",
+      "Speed and neatness ahead of Wiremu",
+      "Speed and neatness behind Col",
+      "Missing board faults",
+      "Withdrawn",
+    ]
+    expect tab.texts(css("td.needed"))
+      == ["–", "20.1 s faster", "20.0 s faster", "0.1 s faster", "65.1 s faster", "–", "–"]
+  })
+}
+
+test "a dead heat shares a place, and a hopeless gap says so" {
+  play(() => {
+    shed = shearing_shed(["Ann", "Bo", "Cy"])
+    shed.score("Ann", 100, 40, 40)
+    shed.score("Bo", 200, 3, 5)
+    shed.score("Cy", 200, 5, 3)
+    tab = shed.organiser.open_tab("/contests/{shed.id}/results")
+    expect tab.texts(css("td .place")) == ["=1st", "=1st", "3rd"]
+    expect tab.texts(css("td.needed")) == ["–", "–", "Not by speed"]
+  })
+}
+
+test "the organiser is warned of who has no place, and the pen judge then sees the names" {
+  play(() => {
+    (shed, _) = scored_shed()
+    judge = shed.pen_judge.open_tab("/contests/{shed.id}/results")
+    expect judge.is_visible("The results aren’t out yet") and not judge.screen().contains("Mere")
+
+    office = shed.organiser.open_tab("/contests/{shed.id}/results")
+    expect office.is_visible("5 of 6 ranked")
+    office.click("Release results")
+    expect office.screen().contains("Sione will have no place.")
+    office.click("Release")
+    expect becomes_true(5s, () => judge.screen().contains("Mere"))
+  })
+}
+
+test "everyone can follow how many of each part are in, leaving out the withdrawn" {
+  play(() => {
+    shed = shearing_shed(["Ann", "Bo", "Cy", "Di"])
+    shed.score("Di", 200, 1, 1)
+    shed.set_withdrawn("Di", true)
+    for name in ["Ann", "Bo"] { shed.time(name, 200) }
+    shed.judge_board("Cy", 0)
+    tab = joined("sam").open_tab("/contests/{shed.id}")
+    expect tab.texts(css(".progress strong")) == ["2 of 3", "1 of 3", "0 of 3"]
+  })
+}
