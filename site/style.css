@@ -49,3 +49,23 @@ fieldset[name=code] { display: contents }
 .mark button { min-height: 2.75rem; touch-action: manipulation }
 .mark input { height: 3.25rem; font-size: 1.5rem; font-variant-numeric: tabular-nums; text-align: center }
 .mark > .row > button:first-child { flex: 1 }
+
+/* The first three places get a show's red, blue and yellow. */
+.rosette {
+  --ribbon: #6f625a;
+  display: grid;
+  flex: none;
+  place-items: center;
+  width: 4.5rem;
+  height: 4.5rem;
+  border-radius: 50%;
+  outline: 2px dashed #fffaf0aa;
+  outline-offset: -7px;
+  background: var(--ribbon);
+  color: #fffaf0;
+  font: 700 1.1rem var(--font-heading);
+  print-color-adjust: exact;
+}
+.rosette[data-place="1"] { --ribbon: #b02a1e }
+.rosette[data-place="2"] { --ribbon: #27548f }
+.rosette[data-place="3"] { --ribbon: #e9b925; color: #33261f }

@@ -11,6 +11,7 @@ import ./shearers_screen
 import ./clock_screen
 import ./judging_screens
 import ./results_screen
+import ./scorecard_screen
 import ./people_screen
 import ./reset_screens
 import ./welcome { Welcome }

@@ -21,6 +21,7 @@ pub view ContestLayout(id: Text, children: view()) at "/contests/{id}" in Shell 
     <ScreenLink id={id} screen="" label="Overview"/>
     if @job == :organiser { <ScreenLink id={id} screen="shearers" label="Shearers"/> }
     if sheet_screen(@job) is some(sheet) { <ScreenLink id={id} screen={sheet} label="My sheet"/> }
+    if @job == :shearer { <ScreenLink id={id} screen="scorecard" label="Scorecard"/> }
     if @contest.stage is not :entries_open {
       <ScreenLink id={id} screen="results" label="Results"/>
     }

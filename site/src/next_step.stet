@@ -38,6 +38,14 @@ pub view NextStep(contest: Summary) {
         <a class="button primary" href="/contests/{contest.id}/results">"See the standings"</a>
       </Prompt>
     }
+    (:shearing, some(:shearer)) => {
+      <Prompt
+        title="Shearing is under way"
+        detail="Your scorecard fills in as each official saves their part."
+      >
+        <a class="button primary" href="/contests/{contest.id}/scorecard">"See my scorecard"</a>
+      </Prompt>
+    }
     (:released, _) => {
       <Prompt
         title="The results are out"

@@ -78,7 +78,7 @@ view Shearer(contest_id: Str, row: Standing, longest: Points) {
   <div class="shearer">
     <span class="place">{row.placing.map(placed => wording.place(placed)) else "–"}</span>
     <div class="row">
-      <a href="/contests/{contest_id}/scorecard/{row.card.entry_id}">{row.card.name}</a>
+      <a href="/contests/{contest_id}/scorecard?entry={row.card.entry_id}">{row.card.name}</a>
       if row.card.pen is some(number) { <span class="pen-tag end">"Pen {number}"</span> }
     </div>
     if row.placing is not none { <PointsBar points={row.points} longest={longest}/> }
