@@ -42,6 +42,33 @@ test "the table has each place, its points, what decided it and the time needed"
   })
 }
 
+test "the podium, the bars and the chart show the same scores" {
+  play(() => {
+    (shed, jack) = scored_shed()
+    shed.release()
+    tab = jack.open_tab("/contests/{shed.id}/results")
+    expect tab.texts(css(".podium h2")) == ["Mere", "Jack", "Ruby"]
+    expect tab.texts(css(".podium p")) == ["15.000 points", "16.000 points", "17.000 points"]
+    expect tab.texts(css(".best p")) == ["Jack (2nd)", "Mere (1st)"]
+
+    // Mere's 11, 1 and 3, out of Wiremu's 21.333.
+    for (part, width) in [("time", "51.6%"), ("board", "4.7%"), ("pen", "14.1%")] {
+      segment = css("tr[aria-rowindex='2'] .points-bar .{part}")
+      expect tab.attribute(segment, "style") == "width: {width};"
+    }
+
+    // Time runs from 8 at x = 50 to 14 at 430, and faults from 3 at y = 250 to 9 at 10.
+    for (place, x, y) in [(1, "240", "210"), (2, "113", "90"), (5, "367", "37")] {
+      dot = css(".dot[data-place='{place}'] circle")
+      expect tab.attribute(dot, "cx") == x and tab.attribute(dot, "cy") == y
+    }
+
+    // A total of 15 runs from 8 + 7 to 12 + 3.
+    ends = ["x1", "y1", "x2", "y2"].filter_map(name => tab.attribute(css(".best-total"), name))
+    expect ends == ["50", "90", "303", "250"]
+  })
+}
+
 test "a dead heat shares a place, and a hopeless gap says so" {
   play(() => {
     shed = shearing_shed(["Ann", "Bo", "Cy"])

@@ -32,6 +32,7 @@ pub data Placing {
   place: Int,
   is_shared: Bool,
   total: Points,
+  fault_points: Points,
   above: Duel?,
   below: Duel?,
   tenths_needed: Int?,
@@ -99,6 +100,7 @@ fn placing(format: Format, card: Card, cards: [Card]) -> Placing? {
     place: scoring.place(format, run, field),
     is_shared: field.count(other => scoring.are_level(format, run, other)) > 1,
     total: scoring.total_points(format, run),
+    fault_points: scoring.fault_points(run.faults, run.sheep),
     above: above.map(rival => duel(format, run, rival)),
     below: below.map(rival => duel(format, run, rival)),
     tenths_needed: margins.tenths_needed(format, run, field),

@@ -7,6 +7,7 @@ import ../../src/contests
 import ../../src/results
 import ../../src/standings { Standing }
 import ./contest_layout { ContestLayout }
+import ./highlights { Podium, SpeedOrNeatness }
 import ./layout { PrintButton }
 import ./next_step { Prompt }
 import ./standings_table { StandingsTable }
@@ -21,6 +22,7 @@ view ResultsScreen(id: Text) at "/contests/{id}/results" in ContestLayout {
     if @contest.stage is :shearing {
       <ReleasePrompt contest_id={id} rows={@visible.standings}/>
     }
+    if @is_released { <Podium rows={@visible.standings}/> }
     <header>
       <h2>
         if @is_released { "Final results" } else { "Standings so far" }
@@ -28,6 +30,7 @@ view ResultsScreen(id: Text) at "/contests/{id}/results" in ContestLayout {
       <PrintButton label="Print"/>
     </header>
     <StandingsTable contest_id={id} rows={@visible.standings}/>
+    <SpeedOrNeatness rows={@visible.standings}/>
   } else {
     <div class="empty">
       <Icon name={icons.lock}/>
