@@ -5,7 +5,7 @@ import time
 pub type Title = Text
   where not it.is_blank() and it.char_count() <= 80, "Enter a name of up to 80 characters."
 
-pub type Venue = Text where it.char_count() <= 80, "Keep the place to 80 characters."
+pub type Venue = Text where it.char_count() <= 80, "Keep the venue to 80 characters."
 pub type SheepCount = Int where 1 <= it <= 50, "Enter from 1 to 50 sheep."
 pub type StandCount = Int where 1 <= it <= 12, "Enter from 1 to 12 stands."
 pub type SecondsPerPoint = Int where 1 <= it <= 120, "Enter from 1 to 120 seconds."

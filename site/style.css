@@ -10,11 +10,15 @@
   --radius: 10px;
 }
 
-h1, h2, h3 { overflow-wrap: anywhere }
+h1, h2, h3 { font-family: var(--font-heading); overflow-wrap: anywhere }
+.card > *, .card h2 { margin-block: 0 }
+.alert { max-width: none }
+[role=tablist] { flex-wrap: wrap; row-gap: 0 }
+[role=combobox] { width: 100% }
 .brand { font-family: var(--font-heading); font-size: 1.2rem }
 .empty { --sheep-size: 4.5rem }
-.cards { display: grid; grid-template-columns: repeat(auto-fill, minmax(min(100%, 19rem), 1fr)); gap: 1rem }
-.fields { display: grid; grid-template-columns: repeat(auto-fit, minmax(8.5rem, 1fr)); gap: .75rem }
+.cards { display: grid; width: 100%; max-width: none; align-items: stretch; grid-template-columns: repeat(auto-fill, minmax(min(100%, 19rem), 1fr)); gap: 1rem }
+.fields { display: grid; grid-template-columns: repeat(auto-fit, minmax(7rem, 1fr)); align-items: end; gap: .75rem }
 
 @media print { .screen-only { display: none } }
 
@@ -44,11 +48,13 @@ fieldset[name=code] { display: contents }
 }
 
 /* Officials work on phones in a busy shed, so their controls are large. */
-.mark { align-content: start; gap: .75rem }
-.mark h3 { font-size: 1.3rem }
+.mark { align-content: start; gap: .6rem; width: 100%; padding: 1rem }
+.mark hgroup { display: flex; flex-wrap: wrap; align-items: baseline; gap: 0 .6rem }
+.mark hgroup > * { margin: 0 }
+.mark h3 { font-size: 1.15rem }
 .mark button { min-height: 2.75rem; touch-action: manipulation }
 .mark input { height: 3.25rem; font-size: 1.5rem; font-variant-numeric: tabular-nums; text-align: center }
-.mark > .row > button:first-child { flex: 1 }
+.mark .status { flex: 1; margin: 0; font-size: .9rem; white-space: normal }
 
 /* The first three places get a show's red, blue and yellow. */
 .rosette {

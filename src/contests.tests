@@ -14,7 +14,7 @@ test "an organiser creates a contest, and is told of a mistake" with test_tabs {
     expect tab.is_visible("No contests yet")
     tab.click("New contest")
     tab.type("Name", "Novice")
-    tab.type("Place", "Top shed")
+    tab.type("Venue", "Top shed")
     tab.type("Date", "2027-03-06")
     tab.type("Sheep each", "0")
     tab.click("Create contest")

@@ -2,5 +2,5 @@
 
 /* Stop takes up no room, so that the next shearer's doesn't move when one is pressed. */
 .mark { position: relative }
-.mark hgroup { padding-inline-end: 7rem }
+.mark hgroup { flex-direction: column; min-height: 3.75rem; padding-inline-end: 7rem }
 .mark .stop { position: absolute; inset-block-start: 1rem; inset-inline-end: 1rem; width: 6.5rem; height: 3.75rem; font-size: 1.25rem }

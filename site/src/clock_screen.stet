@@ -66,7 +66,7 @@ view TimeForm(contest: Summary, line: TimeLine, watch: heat_watch) {
     key={@slot.entry_id}
     on.submit={await Server.timekeeping.record(contest.id, @slot.entry_id, form)}
   >
-    <hgroup><p>"Stand {@slot.stand}"</p><h3>{@slot.name}</h3></hgroup>
+    <hgroup><h3>{@slot.name}</h3><p>"Stand {@slot.stand}"</p></hgroup>
     if watch.is_started and line.reading is none and @stopped_at is none {
       <button
         type="button"

@@ -1,4 +1,5 @@
 // Goes around each of a contest's screens, with links to those that this person can use.
+import drafts
 import router
 import ../../share/contest { Job }
 import ../../src/contests
@@ -28,6 +29,7 @@ pub view ContestLayout(id: Text, children: view()) at "/contests/{id}" in Shell 
     <ScreenLink id={id} screen="officials" label="Officials"/>
   </nav>
   children()
+  <drafts.UnsavedDrafts/>
 }
 
 // The last part of the address at which an official enters their marks.

@@ -53,14 +53,14 @@ pub view EditContestDialog(contest: Summary, on.close) {
 view DetailsFields(edit details: Draft<Details>, is_format_fixed: Bool = false) {
   <Field label="Name" value={edit @details.title} placeholder="Open Final" required/>
   <div class="fields">
-    <Field label="Place" value={edit @details.venue}/>
+    <Field label="Venue" value={edit @details.venue}/>
     <Field label="Date" type="date" value={edit @details.date} required/>
   </div>
   <fieldset class="fields" disabled={is_format_fixed}>
     <Field label="Sheep each" inputmode="numeric" value={edit @details.format.sheep} required/>
     <Field label="Stands" inputmode="numeric" value={edit @details.format.stands} required/>
     <Field
-      label="Seconds per point"
+      label="Seconds a point"
       inputmode="numeric"
       value={edit @details.format.seconds_per_point}
       required

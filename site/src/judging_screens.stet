@@ -32,7 +32,7 @@ view BoardScreen(id: Text, edit heat: Int = 0) at "/contests/{id}/board" in Cont
             saved={line.faults}
             on.save={_ = await Server.board_judging.record(id, slot.entry_id, value)}
           >
-            <hgroup><p>"Stand {slot.stand}"</p><h3>{slot.name}</h3></hgroup>
+            <hgroup><h3>{slot.name}</h3><p>"Stand {slot.stand}"</p></hgroup>
           </TallyForm>
         }
       </fieldset>

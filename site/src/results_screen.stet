@@ -47,6 +47,7 @@ view ReleasePrompt(contest_id: Str, rows: List<Standing>) {
 
   fn release() {
     // This is taken first, so that a mark that arrives while they're deciding stops the release.
+    // allow(unchecked-edit): the standings are meant to change as the organiser watches.
     seen = Seen.of(rows.map(row => row.card))
     var detail = "Everyone will see the names and the pens, and no mark can be changed afterwards."
     if not @unfinished.is_empty() { detail += " {wording.list(@unfinished)} will have no place." }

@@ -22,20 +22,20 @@ pub fn confirm_clearing(subject: Str) -> Bool {
 // go to the Clear button.
 pub view SaveRow(subject: Str, saved: Text?, is_changed: Bool, ...button) {
   <div class="row">
-    <button class.primary={is_changed} aria-label="Save {subject}">"Save"</button>
+    <p
+      class="status"
+      class.warning={is_changed}
+      class.success={saved is not none and not is_changed}
+      role="status"
+    >
+      match saved {
+        some(mark) => if is_changed { "Not saved. It’s still {mark}" } else { "Saved: {mark}" }
+        none => if is_changed { "Not saved yet" } else { "To do" }
+      }
+    </p>
     if saved is not none {
       <button type="button" class="ghost" aria-label="Clear {subject}" ...>"Clear"</button>
     }
+    <button class.primary={is_changed} aria-label="Save {subject}">"Save"</button>
   </div>
-  <p
-    class="status"
-    class.warning={is_changed}
-    class.success={saved is not none and not is_changed}
-    role="status"
-  >
-    match saved {
-      some(mark) => if is_changed { "Not saved. It’s still {mark}" } else { "Saved: {mark}" }
-      none => if is_changed { "Not saved yet" } else { "To do" }
-    }
-  </p>
 }

@@ -36,13 +36,25 @@ pub view StandingsTable(contest_id: Str, rows: List<Standing>) {
   live lines = List.filled_by(rows.size, i => line_of(i, rows[i]))
   live longest = rows.filter_map(row => row.placing?.total).max() else 0
   live columns = [
-    data_table.column("position", "Place", cell_class: "who"),
-    data_table.column("time", "Time", cell_class: "time"),
-    data_table.column("board", "Board", cell_class: "board"),
-    data_table.column("pen", "Pen", cell_class: "pen"),
-    data_table.column("total", "Total", cell_class: "total"),
-    data_table.column("decider", "Decided by", cell_class: "decider wrap", has_data: false),
-    data_table.column("needed", "To gain a place", cell_class: "needed", has_data: false),
+    data_table.column("position", "Place", width: 310, cell_class: "card-top"),
+    data_table.column("time", "Time", width: 120, cell_class: "time wide-only"),
+    data_table.column("board", "Board", width: 95, cell_class: "board wide-only"),
+    data_table.column("pen", "Pen", width: 95, cell_class: "pen wide-only"),
+    data_table.column("total", "Total", width: 100, cell_class: "total"),
+    data_table.column(
+      "decider",
+      "Decided by",
+      width: 245,
+      cell_class: "decider wrap",
+      has_data: false,
+    ),
+    data_table.column(
+      "needed",
+      "To gain a place",
+      width: 135,
+      cell_class: "needed",
+      has_data: false,
+    ),
   ]
   live table =
     data_table.table(@lines, line => line.id, @columns, default_sort: "position", is_paged: false)

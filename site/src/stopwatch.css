@@ -10,6 +10,6 @@
   background: #2b211b;
   color: #fffaf0;
 }
-p { font: 1.5rem var(--font-heading) }
+p { margin: 0; font: 1.5rem var(--font-heading) }
 [role=timer] { font: 700 clamp(2.25rem, 9vw, 4rem)/1 var(--font-sans); font-variant-numeric: tabular-nums }
 button { min-height: 3.25rem }
