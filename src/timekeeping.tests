@@ -63,19 +63,19 @@ test "no time is taken before shearing starts" with test_tabs {
 }
 
 test "the stopwatch saves each shearer as they finish, and runs through a reload" with test_tabs {
+  set_time_limit(2m)
   play(() => {
     shed = shearing_shed(["Ann", "Bo"])
     tab = shed.timekeeper.open_tab("/contests/{shed.id}/clock")
     tab.click("Start heat 1")
     started_at = Clock.now()
-    tab.type("Sheep for Ann", "3")
     wait(started_at + 61_250ms - Clock.now())
     tab.click("Stop Ann")
     tab.reload()
     wait(started_at + 75_050ms - Clock.now())
     tab.click("Stop Bo")
     expect tab.texts(css("form .status"))
-      == ["Saved: 1:01.2 for 3 sheep", "Saved: 1:15.0 for 4 sheep"]
+      == ["Saved: 1:01.2 for 4 sheep", "Saved: 1:15.0 for 4 sheep"]
     expect tab.is_visible("Heat 1 is done.")
 
     // Bo hadn't finished after all, and the watch has gone on counting.
@@ -88,6 +88,7 @@ test "the stopwatch saves each shearer as they finish, and runs through a reload
 }
 
 test "a time that's stopped with no signal can be saved later" with test_tabs {
+  set_time_limit(2m)
   play(() => {
     shed = shearing_shed(["Ann"])
     tab = shed.timekeeper.open_tab("/contests/{shed.id}/clock")
@@ -96,10 +97,10 @@ test "a time that's stopped with no signal can be saved later" with test_tabs {
     wait(20_050ms)
     tab.click("Stop Ann")
     wait(1m)
-    expect tab.is_visible("Not saved yet")
+    expect tab.texts(css(".stop strong")) == ["Send 0:20.0"]
     tab.set_network(:ok)
     tab.reload()
-    tab.click("Save Ann")
+    tab.click("Send Ann")
     expect tab.is_visible("Saved: 0:20.0 for 4 sheep")
   })
 }

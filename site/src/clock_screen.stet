@@ -37,11 +37,11 @@ view HeatSheet(contest: Summary, heat: Int, lines: List<TimeLine>) {
   live watch = heat_watch(contest.id, heat)
 
   if contest.stage is :shearing {
-    <Stopwatch
-      watch={@watch}
-      heat={heat}
-      is_finished={lines.all(line => line.reading is not none)}
-    />
+    <Stopwatch watch={@watch} heat={heat} is_finished={lines.all(line => line.reading is not none)}>
+      for line in lines key line.slot.entry_id {
+        <StopButton contest={contest} line={line} watch={@watch}/>
+      }
+    </Stopwatch>
   }
   <fieldset class="cards" disabled={contest.stage is not :shearing}>
     for line in lines key line.slot.entry_id {
@@ -50,14 +50,48 @@ view HeatSheet(contest: Summary, heat: Int, lines: List<TimeLine>) {
   </fieldset>
 }
 
+// If the save fails, the watch keeps the time, and the button offers to send it again.
+view StopButton(contest: Summary, line: TimeLine, watch: heat_watch) {
+  live slot = line.slot
+  live time: RunTime? = if line.reading is some(saved) {
+    saved.timing().time
+  } else {
+    watch.stop_of(@slot.entry_id)
+  }
+
+  live verb = if line.reading is not none {
+    "Done"
+  } else if @time is none {
+    "Stop"
+  } else {
+    "Send"
+  }
+
+  fn stop() {
+    stopped_at = watch.stop(@slot.entry_id)
+      else fail calls.invalid("The stopwatch has run for too long. Reset it.")
+    reading: Reading? = Timing { time: stopped_at, sheep: contest.details.format.sheep }.reading()
+    _ = await Server.timekeeping.record(contest.id, @slot.entry_id, Edit.of(none, reading))
+  }
+
+  <button
+    class="stop"
+    class.primary={line.reading is none}
+    aria-label="{@verb} {@slot.name}"
+    disabled={not watch.is_started or line.reading is not none}
+    on.click={await stop()}
+  >
+    <strong>
+      {@verb} if @time is some(tenths) { " {marks.clock_text(tenths)}" }
+    </strong>
+    <span>"{@slot.stand} · {@slot.name}"</span>
+  </button>
+}
+
 view TimeForm(contest: Summary, line: TimeLine, watch: heat_watch) {
   live slot = line.slot
-  live stopped_at = watch.stop_of(@slot.entry_id)
-  var draft = Draft.of(line.reading).preset((edit new) => if line.reading is none {
-    new.sheep.set(contest.details.format.sheep)
-    if @stopped_at is some(time) { show_time(edit new, time) }
-  })
-
+  var draft = Draft.of(line.reading)
+    .preset((edit new) => if line.reading is none { new.sheep.set(contest.details.format.sheep) })
   live saved = line.reading.map(it => "{marks.clock_text(it.timing().time)} for {it.sheep} sheep")
 
   <form
@@ -67,21 +101,6 @@ view TimeForm(contest: Summary, line: TimeLine, watch: heat_watch) {
     on.submit={await Server.timekeeping.record(contest.id, @slot.entry_id, form)}
   >
     <hgroup><h3>{@slot.name}</h3><p>"Stand {@slot.stand}"</p></hgroup>
-    if watch.is_started and line.reading is none and @stopped_at is none {
-      <button
-        type="button"
-        class="primary stop"
-        aria-label="Stop {@slot.name}"
-        on.click={
-          time = watch.stop(@slot.entry_id)
-            else fail calls.invalid("The stopwatch has run for too long. Reset it.")
-          show_time(edit @draft, time)
-          form.submit()
-        }
-      >
-        "Stop"
-      </button>
-    }
     <ReadingFields name={@slot.name} reading={edit @draft}/>
     <SaveRow
       subject={@slot.name}
@@ -97,13 +116,6 @@ view TimeForm(contest: Summary, line: TimeLine, watch: heat_watch) {
       }
     />
   </form>
-}
-
-// Leaves the sheep count as it was typed.
-fn show_time(edit draft: Draft<Reading?>, time: RunTime) {
-  Reading { minutes, seconds, .. } = Timing { time, sheep: 1 }.reading()
-  draft.minutes.set(minutes)
-  draft.seconds.set(seconds)
 }
 
 view ReadingFields(name: Str, edit reading: Draft<Reading?>) {

@@ -13,3 +13,4 @@
 p { margin: 0; font: 1.5rem var(--font-heading) }
 [role=timer] { font: 700 clamp(2.25rem, 9vw, 4rem)/1 var(--font-sans); font-variant-numeric: tabular-nums }
 button { min-height: 3.25rem }
+.stops { display: grid; flex-basis: 100%; grid-template-columns: repeat(auto-fit, minmax(8.5rem, 1fr)); gap: .6rem; margin-block: .4rem }

@@ -25,7 +25,9 @@ pub helper heat_watch(contest_id: Str, heat: Int) {
   pub fn start() { @stored.set(Watch { started_at: Clock.now() }) }
   pub fn reset() { @stored.set(Watch {}) }
 
+  // Stopping someone again gives the time that they already have.
   pub fn stop(entry_id: Str) -> RunTime? {
+    if stop_of(entry_id) is some(earlier) { return earlier }
     time = try time_at(Clock.now())
     @stored.change(watch => { watch.stops[entry_id] = time })
     time
@@ -36,7 +38,7 @@ pub helper heat_watch(contest_id: Str, heat: Int) {
   }
 }
 
-pub view Stopwatch(watch: heat_watch, heat: Int, is_finished: Bool) {
+pub view Stopwatch(watch: heat_watch, heat: Int, is_finished: Bool, children: view()) {
   var now = Clock.now()
 
   task tick {
@@ -71,5 +73,6 @@ pub view Stopwatch(watch: heat_watch, heat: Int, is_finished: Bool) {
         <Icon name={icons.play}/>"Start heat {heat}"
       </button>
     }
+    if not is_finished { <div class="stops">children()</div> }
   </div>
 }
