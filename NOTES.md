@@ -19,7 +19,7 @@ Each person has at most one job in a contest. Until its results are released:
 | Timekeeper | Names, heats and times | Enters times and sheep counts |
 | Board judge | Names, heats and board faults | Enters the faults made during the shearing |
 | Pen judge | Pen numbers and pen faults | Enters the faults found on the shorn sheep |
-| Shearer | Their own scorecard, with no pen number and no rival's name | Can pull out before shearing starts |
+| Shearer | Their own heat, stand and scorecard, with no pen number and no rival's name | Can pull out before shearing starts |
 | Anyone else who is signed in | The contest's details, officials and progress | Can enter before shearing starts |
 
 After release, everyone who is signed in sees the results, the pen numbers and every scorecard. Visitors see nothing.

@@ -3,7 +3,7 @@
 import calls
 import server/backend { User }
 import server/private_rows
-import ../share/contest { Job }
+import ../share/contest { Format, Job }
 import ./roles { Role }
 import ./standings { Card, Standing }
 import ./state { Contest, Post, State }
@@ -40,7 +40,7 @@ pub fn own_entry_id(db: State, user: User, contest_id: Str) -> Text? {
   key.1
 }
 
-// ## The officials' sheets
+// ## Heats and pens
 
 // Where and when someone shears.
 pub data Slot { entry_id: Text, name: Text, heat: Int, stand: Int }
@@ -49,7 +49,17 @@ pub data Slot { entry_id: Text, name: Text, heat: Int, stand: Int }
 pub fn lineup(db: State, user: User, contest_id: Str, job: Job) -> List<Slot> {
   proved require job is :timekeeper | :board_judge
 
-  format = contest_as(db, user, contest_id, job).details.format
+  slots_in(db, contest_id, contest_as(db, user, contest_id, job).details.format)
+}
+
+// It's none if they aren't entered, or have been withdrawn.
+pub fn own_slot(db: State, user: User, contest_id: Str) -> Slot? {
+  format = any_contest(db, user, contest_id).details.format
+  own_id = try own_entry_id(db, user, contest_id)
+  copy slots_in(db, contest_id, format).first_where(slot => slot.entry_id == own_id)
+}
+
+fn slots_in(db: State, contest_id: Str, format: Format) -> List<Slot> {
   var slots = List<Slot>()
   for position, (key, entry) in db.entries.all().under(contest_id).to_list() {
     (heat, stand) = format.heat_and_stand(position)

@@ -47,6 +47,10 @@ export query list(user: User, db: State, contest_id: Text) -> List<Entrant> {
   entrants
 }
 
+export query my_slot(user: User, db: State, contest_id: Text) -> access.Slot? {
+  access.own_slot(db, user, contest_id)
+}
+
 // A shearer needs no account, unless they want to follow their own score.
 export mutation add(
   _user: User,

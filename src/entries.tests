@@ -39,7 +39,7 @@ test "a member enters themselves, and pulls out" with test_tabs {
     shed.enter("Bo")
     tab = joined("ann").open_tab("/contests/{shed.id}")
     tab.click("Enter this contest")
-    expect tab.is_visible("You’re in") and shed.entrant("ann").has_account
+    expect tab.is_visible("You’re in heat 1, on stand 2") and shed.entrant("ann").has_account
     tab.click("Pull out")
     expect shed.entrants().map(it => it.name) == ["Bo"]
   })
@@ -74,5 +74,23 @@ test "a name is entered once, however it's spelled and however many try at once"
     renaming = Server.entries.rename(shed.id, shed.entrant("Bo").id, Edit.of("Bo", "Ann Lee"))
     expect shed.organiser.send(renaming) fails e
       and e.message.contains("Ann Lee is already entered")
+  })
+}
+
+test "after the start, it's the organiser who withdraws a shearer" with test_tabs {
+  play(() => {
+    shed = staffed_shed()
+    ann = shed.enter_with_account("Ann")
+    shed.start()
+    expect ann.send(Server.entries.pull_out(shed.id)) fails e and e.message.contains("too late")
+
+    office = shed.organiser.open_tab("/contests/{shed.id}/shearers")
+    office.click("Change Ann")
+    office.click("Withdraw")
+    tab = ann.open_tab("/contests/{shed.id}")
+    expect tab.is_visible("You’ve been withdrawn")
+    office.click("Change Ann")
+    office.click("Reinstate")
+    expect becomes_true(5s, () => tab.is_visible("You’re in heat 1, on stand 1"))
   })
 }

@@ -10,6 +10,7 @@ test "a shearer sees their breakdown, and their rivals' names after release" {
   play(() => {
     (shed, jack) = scored_shed()
     tab = jack.open_tab("/contests/{shed.id}")
+    expect tab.is_visible("You’re in heat 4, on stand 1")
     tab.click("See my scorecard")
     expect tab.texts(css(".rosette")) == ["2nd"] and tab.is_visible("Provisional")
     expect tab.is_visible("16.000 penalty points") and tab.count(css(".pen-tag")) == 0

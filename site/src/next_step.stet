@@ -7,54 +7,62 @@ import ./contest_layout { sheet_screen }
 import ./wording
 
 pub view NextStep(contest: Summary) {
+  live id = contest.id
+
   match (contest.stage, contest.my_job) {
-    (:entries_open, none) => {
-      <Prompt title="Fancy your chances?" detail="Entries are open until shearing starts.">
-        <button class="primary" on.click={await Server.entries.enter_myself(contest.id)}>
-          "Enter this contest"
-        </button>
-      </Prompt>
-    }
-    (:entries_open, some(:shearer)) => {
-      <Prompt title="You’re in" detail="Your scorecard will be here once shearing starts.">
-        <button on.click={await Server.entries.pull_out(contest.id)}>"Pull out"</button>
-      </Prompt>
-    }
-    (:entries_open, some(:organiser)) => <StartPrompt contest_id={contest.id}/>
-    (:shearing, job) if sheet_screen(job) is some(sheet) => {
-      <Prompt
-        title="Shearing is under way"
-        detail="You can correct your own marks until the results are released."
-      >
-        <a class="button primary" href="/contests/{contest.id}/{sheet}">"Open my sheet"</a>
-      </Prompt>
-    }
-    (:shearing, some(:organiser)) => {
-      <Prompt
-        title="Shearing is under way"
-        detail="Send each shearer’s sheep to their pen, and release the results when the marks are in."
-      >
-        <a class="button" href="/contests/{contest.id}/shearers">"See the pen draw"</a>
-        <a class="button primary" href="/contests/{contest.id}/results">"See the standings"</a>
-      </Prompt>
-    }
-    (:shearing, some(:shearer)) => {
-      <Prompt
-        title="Shearing is under way"
-        detail="Your scorecard fills in as each official saves their part."
-      >
-        <a class="button primary" href="/contests/{contest.id}/scorecard">"See my scorecard"</a>
-      </Prompt>
-    }
     (:released, _) => {
       <Prompt
         title="The results are out"
         detail="See who won, and whether speed or neatness did it."
       >
-        <a class="button primary" href="/contests/{contest.id}/results">"See the results"</a>
+        <a class="button primary" href="/contests/{@id}/results">"See the results"</a>
+      </Prompt>
+    }
+    (_, some(:shearer)) => <ShearerPrompt contest={contest}/>
+    (:entries_open, some(:organiser)) => <StartPrompt contest_id={@id}/>
+    (:shearing, some(:organiser)) => {
+      <Prompt
+        title="Shearing is under way"
+        detail="Send each shearer’s sheep to their pen, and release the results at the end."
+      >
+        <a class="button" href="/contests/{@id}/shearers">"See the pen draw"</a>
+        <a class="button primary" href="/contests/{@id}/results">"See the standings"</a>
+      </Prompt>
+    }
+    (:shearing, job) if sheet_screen(job) is some(sheet) => {
+      <Prompt
+        title="Shearing is under way"
+        detail="You can correct your own marks until the results are released."
+      >
+        <a class="button primary" href="/contests/{@id}/{sheet}">"Open my sheet"</a>
+      </Prompt>
+    }
+    (:entries_open, none) => {
+      <Prompt title="Fancy your chances?" detail="Entries are open until shearing starts.">
+        <button class="primary" on.click={await Server.entries.enter_myself(@id)}>
+          "Enter this contest"
+        </button>
       </Prompt>
     }
     else => {}
+  }
+}
+
+view ShearerPrompt(contest: Summary) {
+  live my_slot = Server.entries.my_slot(contest.id)
+
+  loaded = @my_slot else return
+  title = loaded.map(slot => "You’re in heat {slot.heat}, on stand {slot.stand}")
+    else "You’ve been withdrawn"
+
+  if contest.stage is :entries_open {
+    <Prompt title={title} detail="That can change until shearing starts.">
+      <button on.click={await Server.entries.pull_out(contest.id)}>"Pull out"</button>
+    </Prompt>
+  } else {
+    <Prompt title={title} detail="Your scorecard has each part that the officials have saved.">
+      <a class="button primary" href="/contests/{contest.id}/scorecard">"See my scorecard"</a>
+    </Prompt>
   }
 }
 
