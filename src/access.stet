@@ -35,6 +35,7 @@ pub fn contest_as_admin(db: State, user: User, contest_id: Str) -> Contest {
 }
 
 pub fn own_entry_id(db: State, user: User, contest_id: Str) -> Text? {
+  if job_of(db, user, contest_id) != :shearer { return none }
   entries = db.entries.all().under(contest_id).to_list()
   (key, _) = try entries.first_where(((_, entry)) => entry.user_id == user.id)
   key.1
@@ -48,13 +49,14 @@ pub data Slot { entry_id: Text, name: Text, heat: Int, stand: Int }
 // The shearers who haven't withdrawn, for an official who watches them shear.
 pub fn lineup(db: State, user: User, contest_id: Str, job: Job) -> List<Slot> {
   proved require job is :timekeeper | :board_judge
+  claim if succeeds { db.job_of(contest_id, user.id) == job }
 
   slots_in(db, contest_id, contest_as(db, user, contest_id, job).details.format)
 }
 
-// It's none if they aren't entered, or have been withdrawn.
+// It's none if they've been withdrawn.
 pub fn own_slot(db: State, user: User, contest_id: Str) -> Slot? {
-  format = any_contest(db, user, contest_id).details.format
+  format = contest_as(db, user, contest_id, :shearer).details.format
   own_id = try own_entry_id(db, user, contest_id)
   copy slots_in(db, contest_id, format).first_where(slot => slot.entry_id == own_id)
 }
@@ -89,6 +91,10 @@ pub fn pens_by_entry(db: State, user: User, contest_id: Str) -> Map<Text, Int> {
 // Until release, the organiser gets them all, a shearer gets their own, and nobody else gets any.
 // A named score would tell the pen judge whose pen they had just marked.
 pub fn visible_standings(db: State, user: User, contest_id: Str) -> List<Standing> {
+  claim if succeeds and not may_know_draw(db, user, contest_id) {
+    result.is_empty() or db.job_of(contest_id, user.id) == :shearer
+  }
+
   claim if succeeds and not may_know_draw(db, user, contest_id) {
     every it in result {
       it.card.pen is none and it.card.entry_id == own_entry_id(db, user, contest_id)

@@ -1,23 +1,39 @@
+import calls { Edit, Seen }
 import server/access_test { Customer }
 import server/scenarios { anonymous }
 import server/two_worlds
 import ./account { joined, signed_in }
+import ./helpers { open_final, reading_of, shearing_shed, staffed_shed }
 import ./main { play }
 import ./people { invited }
+import ./entries
+import ./contests
+import ./officials
+import ./results
+import ./timekeeping
+import ./board_judging
+import ./pen_judging
 
 // This fails if a user can see or change what's another's, or use what's only for staff. It finds
 // each export by itself, so whatever is meant to be shared has to be listed.
 test "each route keeps users apart" with scenarios {
   set_time_limit(5m)
-  access_test.run(play, set_up_users, [
-    :shared("/_calls/account/join"),
-    :shared("/_calls/reset/*"),
-    :shared("/_calls/contests/list"),
-    :shared("/_calls/contests/one"),
-    :shared("/_calls/officials/list"),
-    :shared("/_calls/results/progress"),
-    :shared("/_calls/draw/still_needed"),
-  ])
+  access_test.run(
+    play,
+    set_up_users,
+    open_to_all + [
+      // These need a job in a contest, so the test of that, below, has them.
+      :untested("/_calls/contests/update"),
+      :untested("/_calls/contests/delete"),
+      :untested("/_calls/officials/*"),
+      :untested("/_calls/entries/*"),
+      :untested("/_calls/draw/*"),
+      :untested("/_calls/timekeeping/*"),
+      :untested("/_calls/board_judging/*"),
+      :untested("/_calls/pen_judging/*"),
+      :untested("/_calls/results/*"),
+    ],
+  )
 }
 
 // The test above lets a `:shared` route send anything. This one plays a scene twice, changing only
@@ -41,8 +57,7 @@ const only_for_admins = """
   /_calls/people/set_disabled
   """
 
-// This is called for each of two users, on one server. If the test can't make an export work, it
-// prints a line to add here, and a release waits for that.
+// This is called for each of two users, on one server.
 fn set_up_users(name: Str) -> Customer {
   (user, signed_out, admin) = (joined(name), joined("old-{name}"), signed_in("admin"))
   expect signed_out.post("/_calls/sign_out", "").status() == 204
@@ -55,4 +70,107 @@ fn set_up_users(name: Str) -> Customer {
     refused: [(signed_out, "/_calls/account/my_name"), (clerk, only_for_admins)],
     leavers: [(leaver, admin.new_call(Server.people.set_disabled(leaver_id, true)))],
   }
+}
+
+// Anyone may join, follow a contest and enter it.
+const open_to_all: List<access_test.Exception> = [
+  :shared("/_calls/account/join"),
+  :shared("/_calls/reset/*"),
+  :shared("/_calls/contests/list"),
+  :shared("/_calls/contests/one"),
+  :shared("/_calls/officials/list"),
+  :shared("/_calls/draw/still_needed"),
+  :shared("/_calls/results/progress"),
+  :shared("/_calls/entries/enter_myself"),
+]
+
+test "a job in one contest gives nothing in another" with scenarios {
+  set_time_limit(10m)
+  access_test.run(
+    play,
+    set_up_contests,
+    open_to_all + [
+      // An organiser may give a job to anyone.
+      :shared_input("POST /_calls/entries/add", "user_id"),
+      :shared_input("POST /_calls/officials/appoint", "user_id"),
+      // Anyone may ask for results. results.tests has what each of them gets.
+      :shared_input("POST /_calls/results/visible", "contest_id"),
+      :grants_access("POST /_calls/results/release"),
+      :untested("/_calls/people/*"),           // The first test has these.
+      :untested("/_calls/officials/step_in"),  // It's for admins, and is in officials.tests.
+    ],
+  )
+}
+
+// Takes a contest through each of its routes, so that the test has a working request to copy.
+fn set_up_contests(name: Str) -> Customer {
+  shed = staffed_shed(suffix: "-{name}")
+  shearer = shed.enter_with_account("ann-{name}")
+  shearer.send(Server.entries.pull_out(shed.id))
+  shearer.send(Server.entries.enter_myself(shed.id))
+  shed.enter("bo-{name}")
+  spare = shed.entrant("bo-{name}")
+  shed.organiser.send(Server.entries.remove(shed.id, spare.id, Seen.of(spare.name)))
+  _ = shed.organiser.send(Server.contests.update(shed.id, Edit.of(open_final(), open_final())))
+  shed.start()
+  shed.score("ann-{name}", 200, 4, 4)
+  Customer { people: [shed.organiser, shed.timekeeper, shed.board_judge, shed.pen_judge, shearer] }
+}
+
+test "each sheet is read and written by its own official, and by nobody else" with scenarios {
+  play(() => {
+    shed = shearing_shed(["Ann"])
+    (entry_id, pen) = (shed.entrant("Ann").id, shed.pen_of("Ann"))
+    officials_first = [
+      shed.timekeeper,
+      shed.board_judge,
+      shed.pen_judge,
+      shed.organiser,
+      shed.enter_with_account("Bo"),
+      signed_in("admin"),
+      joined("sam"),
+    ]
+    for i, person in officials_first {
+      reads = [
+        person.post_call(Server.timekeeping.sheet(shed.id)),
+        person.post_call(Server.board_judging.sheet(shed.id)),
+        person.post_call(Server.pen_judging.sheet(shed.id)),
+      ]
+      writes = [
+        person.post_call(
+          Server.timekeeping.record(shed.id, entry_id, Edit.of(none, reading_of(200)))
+        ),
+        person.post_call(Server.board_judging.record(shed.id, entry_id, Edit.of(none, some(1)))),
+        person.post_call(Server.pen_judging.record(shed.id, pen, Edit.of(none, some(1)))),
+      ]
+      for sheet in 0..3 {
+        expected = if sheet == i { 200 } else { 403 }
+        expect reads[sheet].status() == expected and writes[sheet].status() == expected
+      }
+    }
+  })
+}
+
+test "a pen judge who is also an admin still can't get at the draw" with scenarios {
+  play(() => {
+    shed = shearing_shed(["Ann"])
+    shed.organiser.send(Server.officials.appoint(shed.id, :pen_judge, shed.user_id("Admin")))
+    admin = signed_in("admin")
+    expect admin.send(Server.entries.list(shed.id)) fails e and e.kind is :forbidden
+    expect admin.send(Server.results.visible(shed.id)).standings.is_empty()
+    expect admin.send(Server.officials.step_in(shed.id)) fails e and e.message.contains("one job")
+    shed.stand_down("Admin")
+    expect admin.send(Server.officials.step_in(shed.id)) fails e
+      and e.message.contains("can't change jobs")
+  })
+}
+
+test "an official who has stood down loses their sheet, and their marks stay" with scenarios {
+  play(() => {
+    shed = shearing_shed(["Ann", "Bo"])
+    shed.judge_board("Ann", 6)
+    shed.stand_down("Bea")
+    expect shed.judge_board("Bo", 2) fails e and e.kind is :forbidden
+    expect shed.standings().map(it => it.card.board_faults) == [some(6), none]
+  })
 }

@@ -41,6 +41,7 @@ test "a member enters themselves, and pulls out" with test_tabs {
     tab.click("Enter this contest")
     expect tab.is_visible("You’re in heat 1, on stand 2") and shed.entrant("ann").has_account
     tab.click("Pull out")
+    expect tab.is_visible("Enter this contest") and not tab.screen().contains("only for")
     expect shed.entrants().map(it => it.name) == ["Bo"]
   })
 }

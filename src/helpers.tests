@@ -36,13 +36,13 @@ pub data Shed {
 }
 
 // Olive organises, Tim keeps time, Bea judges on the board, and Pat judges the pens.
-pub fn staffed_shed() -> Shed {
-  (organiser, _) = invited("Olive", :organiser)
+pub fn staffed_shed(suffix: Str = "") -> Shed {
+  (organiser, _) = invited("Olive{suffix}", :organiser)
   id = organiser.send(Server.contests.create(open_final()))
   Shed {
-    timekeeper: appointed(organiser, id, "Tim", :timekeeper),
-    board_judge: appointed(organiser, id, "Bea", :board_judge),
-    pen_judge: appointed(organiser, id, "Pat", :pen_judge),
+    timekeeper: appointed(organiser, id, "Tim{suffix}", :timekeeper),
+    board_judge: appointed(organiser, id, "Bea{suffix}", :board_judge),
+    pen_judge: appointed(organiser, id, "Pat{suffix}", :pen_judge),
     id,
     organiser,
   }

@@ -16,6 +16,7 @@ import ./access
 import ./fairness  // so that its claims are proved
 import ./people
 import ./routes
+import ./secrecy  // so that its claim is proved
 import ./state { database }
 
 // Only these functions can find out whose sheep are in a pen, and their own claims say for whom.
