@@ -1,0 +1,153 @@
+"""Scores 200 shearers on the real server, and checks their places with Python's fractions."""
+import http.cookiejar
+import json
+import os
+import random
+import re
+import socket
+import subprocess
+import sys
+import tempfile
+import time
+import urllib.error
+import urllib.request
+from fractions import Fraction
+from pathlib import Path
+
+SHEARERS, SHEEP, SECONDS_PER_POINT = 200, 50, 120
+PASSWORD = "a-long-password"
+
+
+class Person:
+    def __init__(self, site):
+        self.site = site
+        cookies = urllib.request.HTTPCookieProcessor(http.cookiejar.CookieJar())
+        self.browser = urllib.request.build_opener(urllib.request.ProxyHandler({}), cookies)
+
+    def call(self, export, **arguments):
+        headers = {"content-type": "application/json", "origin": self.site}
+        body = json.dumps(arguments, ensure_ascii=False).encode()
+        request = urllib.request.Request(f"{self.site}/_calls/{export}", body, headers)
+        with self.browser.open(request, timeout=60) as reply:
+            return json.load(reply)
+
+
+def eventually(attempt):
+    for _ in range(600):
+        try:
+            if found := attempt():
+                return found
+        except OSError:
+            pass
+        time.sleep(0.1)
+    raise TimeoutError("the server didn't get there within a minute")
+
+
+def signed_in(site, name):
+    person = Person(site)
+    person.call("account/sign_in", email=f"{name}@example.com", password=PASSWORD)
+    return person
+
+
+def appointed(admin, contest_id, job, log):
+    """Invites an official, who accepts by the link that the server prints."""
+    email, seen = f"{job}@example.com", len(log.read_text())
+    admin.call("people/invite", name=job, email=email, role="member")
+    link = eventually(lambda: re.search(r"/reset#([\w.-]+)", log.read_text()[seen:]))
+    Person(admin.site).call("reset/set_password", code=link[1], password=PASSWORD)
+    [user_id] = [it["id"] for it in admin.call("people/list") if it["email"] == email]
+    admin.call("officials/appoint", contest_id=contest_id, job=job, user_id=user_id)
+    return signed_in(admin.site, job)
+
+
+def fill_entries(admin, contest_id):
+    for number in range(SHEARERS):
+        admin.call("entries/add", contest_id=contest_id, name=f"{number:03}".ljust(100, "ā"))
+    try:
+        admin.call("entries/add", contest_id=contest_id, name="One too many")
+    except urllib.error.HTTPError as refusal:
+        assert "full" in json.load(refusal)["message"]
+    else:
+        raise AssertionError("a full contest took another entry")
+
+
+def score(tenths, sheep, faults):
+    time_points = Fraction(tenths, 10) / sheep * SHEEP / SECONDS_PER_POINT
+    return time_points + Fraction(faults, sheep), Fraction(faults, sheep)
+
+
+def check_places(standings, runs):
+    scores = [score(*run) for run in runs.values()]
+
+    def place(*run):
+        own = score(*run)
+        return 1 + sum(other < own for other in scores)
+
+    assert len(standings) == SHEARERS
+    for row in standings:
+        tenths, sheep, faults = runs[row["card"]["entry_id"]]
+        given, needed = row["placing"]["place"], row["placing"].get("tenths_needed")
+        assert given == place(tenths, sheep, faults)
+        if needed is None:
+            assert place(1, sheep, faults) == given
+        else:
+            assert place(tenths - needed, sheep, faults) < given
+            assert place(tenths - needed + 1, sheep, faults) == given
+
+
+def run_contest(site, log):
+    admin = signed_in(site, "admin")
+    scoring = {"sheep": SHEEP, "stands": 12, "seconds_per_point": SECONDS_PER_POINT}
+    details = {"title": "Open", "venue": "", "date": "2027-03-06", "format": scoring}
+    contest_id = admin.call("contests/create", details=details)
+    timekeeper, board_judge, pen_judge = [
+        appointed(admin, contest_id, job, log) for job in ["timekeeper", "board_judge", "pen_judge"]
+    ]
+    fill_entries(admin, contest_id)
+    admin.call("draw/start", contest_id=contest_id)
+
+    def record(official, sheet, mark, **subject):
+        change = {"was": None, "now": mark}
+        official.call(f"{sheet}/record", contest_id=contest_id, change=change, **subject)
+
+    runs, dice = {}, random.Random(1)
+    for entrant in admin.call("entries/list", contest_id=contest_id):
+        tenths, sheep = dice.randint(1, 59_999), dice.randint(1, SHEEP)
+        board, pen = dice.randint(0, 999), dice.randint(0, 999)
+        reading = {"minutes": tenths // 600, "seconds": tenths % 600 / 10, "sheep": sheep}
+        record(timekeeper, "timekeeping", reading, entry_id=entrant["id"])
+        record(board_judge, "board_judging", board, entry_id=entrant["id"])
+        record(pen_judge, "pen_judging", pen, number=entrant["pen"])
+        runs[entrant["id"]] = (tenths, sheep, board + pen)
+
+    standings = admin.call("results/visible", contest_id=contest_id)["standings"]
+    admin.call("results/release", contest_id=contest_id, seen=[row["card"] for row in standings])
+    began = time.monotonic()
+    released = pen_judge.call("results/visible", contest_id=contest_id)["standings"]
+    print(f"The results took {time.monotonic() - began:.3f} s.")
+    check_places(released, runs)
+
+
+def main():
+    with socket.create_server(("127.0.0.1", 0)) as probe:
+        port = probe.getsockname()[1]
+    with tempfile.TemporaryDirectory() as folder:
+        site, log = f"http://127.0.0.1:{port}", Path(folder, "log")
+        settings = os.environ | {
+            "PORT": str(port),
+            "SMTP": "log",
+            "DATA": f"{folder}/data",
+            "ADMIN_EMAIL": "admin@example.com",
+            "ADMIN_PASSWORD": PASSWORD,
+        }
+        with log.open("w") as output:
+            server = subprocess.Popen([sys.argv[1]], env=settings, stdout=output, stderr=output)
+        try:
+            eventually(lambda: Person(site).browser.open(f"{site}/healthz"))
+            run_contest(site, log)
+        finally:
+            server.terminate()
+            server.wait()
+
+
+main()
