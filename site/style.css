@@ -13,6 +13,7 @@
 h1, h2, h3 { font-family: var(--font-heading); overflow-wrap: anywhere }
 .card > *, .card h2 { margin-block: 0 }
 .alert { max-width: none }
+dialog:has(.fields) { width: 32rem }
 [role=tablist] { flex-wrap: wrap; row-gap: 0 }
 [role=combobox] { width: 100% }
 .brand { font-family: var(--font-heading); font-size: 1.2rem }
@@ -20,7 +21,7 @@ h1, h2, h3 { font-family: var(--font-heading); overflow-wrap: anywhere }
 .cards { display: grid; width: 100%; max-width: none; align-items: stretch; grid-template-columns: repeat(auto-fill, minmax(min(100%, 19rem), 1fr)); gap: 1rem }
 .fields { display: grid; grid-template-columns: repeat(auto-fit, minmax(7rem, 1fr)); align-items: end; gap: .75rem }
 
-@media print { .screen-only { display: none } }
+@media print { .screen-only, .shell > header { display: none } }
 
 .sign-in { width: 100%; max-width: 24rem; margin-inline: auto }
 .signed-out { visibility: hidden }

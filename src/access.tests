@@ -95,7 +95,7 @@ test "a job in one contest gives nothing in another" with scenarios {
       :shared_input("POST /_calls/officials/appoint", "user_id"),
       // Anyone may ask for results. results.tests has what each of them gets.
       :shared_input("POST /_calls/results/visible", "contest_id"),
-      :untested("/_calls/results/release"),  // It's in results.tests.
+      :untested("/_calls/results/release"),    // It's in results.tests.
       :untested("/_calls/people/*"),           // The first test has these.
       :untested("/_calls/officials/step_in"),  // It's for admins, and is in officials.tests.
     ],

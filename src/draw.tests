@@ -85,7 +85,7 @@ test "once shearing starts, the scoring is fixed and entries are closed" with te
 
     tab = shed.organiser.open_tab("/contests/{shed.id}")
     tab.click("Edit details")
-    expect tab.is_disabled("Seconds a point")
+    expect tab.is_disabled("Seconds per point")
     tab.type("Name", "Grand Final")
     tab.click("Save")
     expect tab.texts(css("h1")) == ["Grand Final"]

@@ -40,7 +40,9 @@ test "a member enters themselves, and pulls out" with test_tabs {
     tab = joined("ann").open_tab("/contests/{shed.id}")
     tab.click("Enter this contest")
     expect tab.is_visible("You’re in heat 1, on stand 2") and shed.entrant("ann").has_account
+    expect tab.texts(css(".stats dd")) == ["2", "4", "2"]
     tab.click("Pull out")
+    expect tab.texts(css(".stats dd")) == ["1", "4", "2"]
     expect tab.is_visible("Enter this contest") and not tab.screen().contains("only for")
     expect shed.entrants().map(it => it.name) == ["Bo"]
   })

@@ -12,6 +12,7 @@ test "the table has each place, its points, what decided it and the time needed"
     (shed, _) = scored_shed()
     shed.release()
     tab = joined("sam").open_tab("/")
+    tab.resize(1280, 900)
     tab.click("Open Final")
     names = ["Mere", "Jack", "Ruby", "Col", "Wiremu", "Sione", "Dot"]
     expect tab.texts(css(".shearer a")) == names.map(name => Text(name))

@@ -7,5 +7,6 @@ a {
   text-decoration: none;
   white-space: nowrap;
 }
+@media print { .contest-nav { display: none } }
 a:hover, a[aria-current] { color: var(--foreground) }
 a[aria-current] { border-color: var(--primary) }

@@ -60,7 +60,7 @@ view DetailsFields(edit details: Draft<Details>, is_format_fixed: Bool = false) 
     <Field label="Sheep each" inputmode="numeric" value={edit @details.format.sheep} required/>
     <Field label="Stands" inputmode="numeric" value={edit @details.format.stands} required/>
     <Field
-      label="Seconds a point"
+      label="Seconds per point"
       inputmode="numeric"
       value={edit @details.format.seconds_per_point}
       required

@@ -32,19 +32,36 @@ fn line_of(position: Size, row: Standing) -> Line {
   }
 }
 
+// In a narrower window the three parts are left to the bars and the scorecards.
+const too_narrow = "screen and (max-width: 74rem)"
+
+var is_narrow = Window.matches_media(too_narrow)
+
+task follow_width {
+  loop {
+    await Window.wait_for(["resize"])
+    @is_narrow = Window.matches_media(too_narrow)
+  }
+}
+
 pub view StandingsTable(contest_id: Str, rows: List<Standing>) {
   live lines = List.filled_by(rows.size, i => line_of(i, rows[i]))
   live longest = rows.filter_map(row => row.placing?.total).max() else 0
   live columns = [
-    data_table.column("position", "Place", width: 310, cell_class: "card-top"),
-    data_table.column("time", "Time", width: 120, cell_class: "time wide-only"),
-    data_table.column("board", "Board", width: 95, cell_class: "board wide-only"),
-    data_table.column("pen", "Pen", width: 95, cell_class: "pen wide-only"),
+    data_table.column(
+      "position",
+      "Place",
+      width: if @is_narrow { 250 } else { 320 },
+      cell_class: "card-top",
+    ),
+    data_table.column("time", "Time", hidden: @is_narrow, width: 120, cell_class: "time"),
+    data_table.column("board", "Board", hidden: @is_narrow, width: 95, cell_class: "board"),
+    data_table.column("pen", "Pen", hidden: @is_narrow, width: 95, cell_class: "pen"),
     data_table.column("total", "Total", width: 100, cell_class: "total"),
     data_table.column(
       "decider",
       "Decided by",
-      width: 245,
+      width: 235,
       cell_class: "decider wrap",
       has_data: false,
     ),
