@@ -36,7 +36,6 @@ pub proof fn fewer_sheep_gain_nothing(format: Format, a: Run, b: Run, field: [Ru
 
   prove every other in field { beats(format, other, a) == beats(format, other, b) } by {
     beating_is_transitive(format, other, a, b)
-    beating_is_transitive(format, other, b, a)
   }
 }
 

@@ -63,6 +63,7 @@ fn least_up_to(most: Size, is_enough: pure fn(Int) -> Bool) -> Int? {
   if not is_enough(most) { return none }
   var too_little = 0, enough: Int = most
   while enough - too_little > 1 {
+    // The answer always lies above `too_little`, and no higher than `enough`.
     invariant 0 <= too_little < enough <= most and is_enough(enough) and not is_enough(too_little)
 
     middle = (too_little + enough) / 2
