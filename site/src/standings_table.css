@@ -1,6 +1,5 @@
 .shearer { display: grid; grid-template-columns: 3.7rem minmax(0, 1fr); align-items: center; gap: .35rem .25rem; width: 100%; text-align: start; white-space: normal }
 .shearer a { color: inherit; font-weight: 700; overflow-wrap: anywhere }
-.shearer .row { flex-wrap: nowrap }
 .shearer .pen-tag { font-size: .75rem }
 .place { grid-row: span 2; font: 700 1.1rem var(--font-heading) }
 small { display: block; color: var(--muted-foreground) }
