@@ -22,9 +22,10 @@ pub fn decider(format: Format, winner: Run, loser: Run) -> Decider {
 // The fewest tenths of a second that would have gained a place, or none if no time would have.
 pub fn tenths_needed(format: Format, run: Run, field: [Run]) -> Int? {
   claim match result {
-    some(tenths) => gains_if_faster(format, run, field, tenths)
-      and not gains_if_faster(format, run, field, tenths - 1)
-    none => not gains_if_faster(format, run, field, run.time - 1)
+    some(tenths) => 0 < tenths < run.time
+      and places_gained(format, run, field, tenths, 0) > 0
+      and places_gained(format, run, field, tenths - 1, 0) <= 0
+    none => places_gained(format, run, field, run.time - 1, 0) <= 0
   }
 
   least_up_to(run.time - 1, tenths => gains_if_faster(format, run, field, tenths))
@@ -33,12 +34,21 @@ pub fn tenths_needed(format: Format, run: Run, field: [Run]) -> Int? {
 // How many fewer faults would have gained a place, or none if even a faultless run wouldn't have.
 pub fn faults_needed(format: Format, run: Run, field: [Run]) -> Int? {
   claim match result {
-    some(faults) => gains_if_neater(format, run, field, faults)
-      and not gains_if_neater(format, run, field, faults - 1)
-    none => not gains_if_neater(format, run, field, run.faults)
+    some(faults) => 0 < faults <= run.faults
+      and places_gained(format, run, field, 0, faults) > 0
+      and places_gained(format, run, field, 0, faults - 1) <= 0
+    none => places_gained(format, run, field, 0, run.faults) <= 0
   }
 
   least_up_to(run.faults, faults => gains_if_neater(format, run, field, faults))
+}
+
+// The claims use this, and not the two functions below, so that a slip in those would be noticed.
+spec fn places_gained(format: Format, run: Run, field: [Run], tenths: Int, faults: Int) -> Int {
+  require 0 <= tenths < run.time and 0 <= faults <= run.faults
+
+  better = Run { time: run.time - tenths, sheep: run.sheep, faults: run.faults - faults }
+  place(format, run, field) - place(format, better, field)
 }
 
 fn gains_if_faster(format: Format, run: Run, field: [Run], tenths: Int) -> Bool {
