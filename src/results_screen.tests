@@ -108,3 +108,15 @@ test "everyone can follow how many of each part are in, leaving out the withdraw
     expect tab.texts(css(".progress strong")) == ["2 of 3", "1 of 3", "0 of 3"]
   })
 }
+
+test "nothing decides a place when there's nobody above or below" {
+  play(() => {
+    shed = shearing_shed(["Ann", "Bo"])
+    tab = shed.organiser.open_tab("/contests/{shed.id}/results")
+    expect tab.is_disabled("Release results")
+    shed.score("Ann", 200, 3, 5)
+    expect becomes_true(5s, () => tab.texts(css("td.decider"))[0] == "Unopposed")
+    shed.score("Bo", 200, 3, 5)
+    expect becomes_true(5s, () => tab.texts(css("td.decider")) == ["A dead heat", "A dead heat"])
+  })
+}

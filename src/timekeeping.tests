@@ -70,6 +70,7 @@ test "the stopwatch saves each shearer as they finish, and runs through a reload
     tab.click("Start heat 1")
     started_at = Clock.now()
     wait(started_at + 61_250ms - Clock.now())
+    expect tab.texts(css("[role=timer]"))[0].starts_with("1:01.")
     tab.click("Stop Ann")
     tab.reload()
     wait(started_at + 75_050ms - Clock.now())
@@ -102,5 +103,14 @@ test "a time that's stopped with no signal can be saved later" with test_tabs {
     tab.reload()
     tab.click("Send Ann")
     expect tab.is_visible("Saved: 0:20.0 for 4 sheep")
+  })
+}
+
+test "a heat is ticked off only when all of its times are in" with test_tabs {
+  play(() => {
+    shed = shearing_shed(["Ann", "Bo", "Cy"])
+    for name in ["Ann", "Cy"] { shed.time(name, 200) }
+    tab = shed.timekeeper.open_tab("/contests/{shed.id}/clock")
+    expect tab.texts(css("[role=tab]:has(svg)")) == ["Heat 2"]
   })
 }
