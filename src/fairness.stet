@@ -13,6 +13,24 @@ pub proof fn lowest_total_wins(format: Format, a: Run, b: Run) {
   claim beats(format, a, b) == (total_a < total_b or (total_a == total_b and a.faults < b.faults))
 }
 
+// For any other number of sheep, the time is scaled to the contest's, and a tie goes by the faults
+// for each sheep.
+pub proof fn lowest_scaled_total_wins(format: Format, a: Run, b: Run) {
+  // The common denominator is now rate * a.sheep * b.sheep.
+  spec rate = 10 * format.seconds_per_point
+  spec faults_a = a.faults * b.sheep
+  spec faults_b = b.faults * a.sheep
+  spec total_a = a.time * format.sheep * b.sheep + faults_a * rate
+  spec total_b = b.time * format.sheep * a.sheep + faults_b * rate
+  claim beats(format, a, b) == (total_a < total_b or (total_a == total_b and faults_a < faults_b))
+}
+
+pub proof fn places_run_from_first_to_last(format: Format, run: Run, field: [Run]) {
+  require field.has(run)
+  claim 1 <= place(format, run, field) <= field.size
+  claim (place(format, run, field) == 1) == every other in field { not beats(format, other, run) }
+}
+
 pub proof fn winner_is_placed_higher(format: Format, a: Run, b: Run, field: [Run]) {
   require field.has(a) and beats(format, a, b)
   claim place(format, a, field) < place(format, b, field)

@@ -7,16 +7,26 @@ pub type Decider = speed | neatness | both | tie_break
 // `winner` has to have beaten `loser`.
 pub fn decider(format: Format, winner: Run, loser: Run) -> Decider {
   require scoring.beats(format, winner, loser)
-  claim match result {
-    :speed => is_faster(winner, loser) and not is_neater(winner, loser)
-    :neatness => is_neater(winner, loser) and not is_faster(winner, loser)
-    :both => is_faster(winner, loser) and is_neater(winner, loser)
-    :tie_break => is_neater(winner, loser) and is_faster(loser, winner)
-  }
+  claim is_decided_by(format, winner, loser, result)
 
   if not has_lower_total(format, winner, loser) { return :tie_break }
   if not is_neater(winner, loser) { return :speed }
   if is_faster(winner, loser) { :both } else { :neatness }
+}
+
+// Just one decider fits a win, and none fits a loss or a dead heat. This does its own sums, so that
+// a slip in the scoring's comparisons would be noticed.
+pub spec fn is_decided_by(format: Format, winner: Run, loser: Run, said: Decider) -> Bool {
+  // Each lead is for one sheep, multiplied by both sheep counts.
+  time_lead = loser.time * winner.sheep - winner.time * loser.sheep
+  fault_lead = loser.faults * winner.sheep - winner.faults * loser.sheep
+  total_lead = time_lead * format.sheep + fault_lead * 10 * format.seconds_per_point
+  match said {
+    :speed => total_lead > 0 and time_lead > 0 and fault_lead <= 0
+    :neatness => total_lead > 0 and time_lead <= 0 and fault_lead > 0
+    :both => time_lead > 0 and fault_lead > 0
+    :tie_break => total_lead == 0 and time_lead < 0 and fault_lead > 0
+  }
 }
 
 // The fewest tenths of a second that would have gained a place, or none if no time would have.

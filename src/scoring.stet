@@ -16,13 +16,27 @@ pub data Run { time: RunTime, sheep: SheepCount, faults: AllFaults }
 
 // The time is scaled to the contest's number of sheep, or stopping early would win.
 pub fn time_points(format: Format, time: RunTime, sheep: SheepCount) -> Points {
+  claim is_nearest(result, time * format.sheep, 10 * format.seconds_per_point * sheep)
+
   total_points(format, Run { time, sheep, faults: 0 })
 }
 
-pub fn fault_points(faults: AllFaults, sheep: SheepCount) -> Points { rounded(faults, sheep) }
+pub fn fault_points(faults: AllFaults, sheep: SheepCount) -> Points {
+  claim is_nearest(result, faults, sheep)
+
+  rounded(faults, sheep)
+}
 
 pub fn total_points(format: Format, run: Run) -> Points {
+  spec rate = 10 * format.seconds_per_point
+  claim is_nearest(result, run.time * format.sheep + run.faults * rate, rate * run.sheep)
+
   rounded(penalty(format, run), run.sheep * tenths_per_point(format))
+}
+
+// Whether `shown` is this fraction to the nearest thousandth, with a half rounded up.
+spec fn is_nearest(shown: Points, numerator: Int, denominator: Int) -> Bool {
+  -denominator < 2 * (shown.units * denominator - 1_000 * numerator) <= denominator
 }
 
 fn rounded(numerator: Int, denominator: Int) -> Points {
