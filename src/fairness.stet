@@ -57,6 +57,14 @@ pub proof fn fewer_sheep_gain_nothing(format: Format, a: Run, b: Run, field: [Ru
   }
 }
 
+pub proof fn wins_carry_down_the_field(format: Format) {
+  claim every a: Run, b: Run, c: Run {
+    if beats(format, a, b) and beats(format, b, c) { beats(format, a, c) }
+  } by {
+    beating_is_transitive(format, a, b, c)
+  }
+}
+
 // ## Lemmas
 
 proof fn beating_is_transitive(format: Format, a: Run, b: Run, c: Run) {

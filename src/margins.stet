@@ -31,26 +31,34 @@ pub spec fn is_decided_by(format: Format, winner: Run, loser: Run, said: Decider
 
 // The fewest tenths of a second that would have gained a place, or none if no time would have.
 pub fn tenths_needed(format: Format, run: Run, field: [Run]) -> Int? {
-  claim match result {
-    some(tenths) => 0 < tenths < run.time
-      and places_gained(format, run, field, tenths, 0) > 0
-      and places_gained(format, run, field, tenths - 1, 0) <= 0
-    none => places_gained(format, run, field, run.time - 1, 0) <= 0
-  }
+  claim is_time_needed(format, run, field, result)
 
   least_up_to(run.time - 1, tenths => gains_if_faster(format, run, field, tenths))
 }
 
 // How many fewer faults would have gained a place, or none if even a faultless run wouldn't have.
 pub fn faults_needed(format: Format, run: Run, field: [Run]) -> Int? {
-  claim match result {
+  claim is_faults_needed(format, run, field, result)
+
+  least_up_to(run.faults, faults => gains_if_neater(format, run, field, faults))
+}
+
+pub spec fn is_time_needed(format: Format, run: Run, field: [Run], said: Int?) -> Bool {
+  match said {
+    some(tenths) => 0 < tenths < run.time
+      and places_gained(format, run, field, tenths, 0) > 0
+      and places_gained(format, run, field, tenths - 1, 0) <= 0
+    none => places_gained(format, run, field, run.time - 1, 0) <= 0
+  }
+}
+
+pub spec fn is_faults_needed(format: Format, run: Run, field: [Run], said: Int?) -> Bool {
+  match said {
     some(faults) => 0 < faults <= run.faults
       and places_gained(format, run, field, 0, faults) > 0
       and places_gained(format, run, field, 0, faults - 1) <= 0
     none => places_gained(format, run, field, 0, run.faults) <= 0
   }
-
-  least_up_to(run.faults, faults => gains_if_neater(format, run, field, faults))
 }
 
 // The claims use this, and not the two functions below, so that a slip in those would be noticed.

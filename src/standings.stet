@@ -1,6 +1,9 @@
 // Puts the officials' three parts together, and ranks the shearers.
+part standings_spec
+
 import ../share/contest { Format }
 import ../share/marks { FaultCount, Timing }
+import ./fairness
 import ./margins { Decider }
 import ./scoring { Points, Run }
 
@@ -43,13 +46,7 @@ pub data Standing { card: Card, points: Breakdown, placing: Placing? }
 
 // The winner comes first. Those with no place come last, and the withdrawn after them.
 pub fn rank(format: Format, cards: [Card]) -> List<Standing> {
-  claim result.size == cards.size
-  claim every it in result { (it.placing is not none) == is_complete(it.card) }
-  claim every it in result {
-    if it.card.run() is some(run) {
-      it.placing?.place == scoring.place(format, run, runs_of(cards))
-    }
-  }
+  claim is_ranking_of(format, cards, result)
 
   var ranked = cards.map(card => standing(format, card, cards))
   ranked.sort_by(it => (it.card.is_withdrawn, it.placing is none, it.placing?.place else 0))
@@ -57,6 +54,9 @@ pub fn rank(format: Format, cards: [Card]) -> List<Standing> {
 }
 
 pub fn standing(format: Format, card: Card, cards: [Card]) -> Standing {
+  claim result.card == card and is_scored_rightly(format, cards, result)
+  claim result.names_rivals()
+
   Standing { card, points: breakdown(format, card), placing: placing(format, card, cards) }
 }
 
@@ -68,20 +68,19 @@ pub fn Standing.without_secrets(self) -> Standing {
 
 fn unnamed(named: Duel?) -> Duel? { named.map(it => Duel { ..it, rival: none }) }
 
-spec fn is_complete(card: Card) -> Bool {
-  card.timing is not none
-    and card.board_faults is not none
-    and card.pen_faults is not none
-    and not card.is_withdrawn
-}
-
 fn Card.run(self) -> Run? {
+  claim result == ranked_run(self)
+
   if @is_withdrawn { return none }
   Timing { time, sheep } = try @timing
   Run { time, sheep, faults: (try @board_faults) + (try @pen_faults) }
 }
 
-fn runs_of(cards: [Card]) -> List<Run> { cards.filter_map(card => card.run()) }
+fn runs_of(cards: [Card]) -> List<Run> {
+  claim result == field_of(cards)
+
+  cards.filter_map(card => card.run())
+}
 
 fn breakdown(format: Format, card: Card) -> Breakdown {
   Timing { time, sheep } = card.timing else return Breakdown {}
@@ -93,6 +92,11 @@ fn breakdown(format: Format, card: Card) -> Breakdown {
 }
 
 fn placing(format: Format, card: Card, cards: [Card]) -> Placing? {
+  claim match ranked_run(card) {
+    some(own) => result is some(placed) and is_placing_of(format, cards, own, placed)
+    none => result is none
+  }
+
   run = try card.run()
   field = runs_of(cards)
   (above, below) = neighbours(format, run, cards)
@@ -112,8 +116,15 @@ data Rival { name: Text, run: Run }
 
 // The worst of those who beat this run, and the best of those whom it beat.
 fn neighbours(format: Format, run: Run, cards: [Card]) -> (Rival?, Rival?) {
+  claim is_nearest_above(format, cards, run, result.0)
+  claim is_nearest_below(format, cards, run, result.1)
+
+  proof fairness.wins_carry_down_the_field(format)
   var above: Rival? = none, below: Rival? = none
-  for card in cards {
+  for at, card in cards {
+    invariant is_nearest_above(format, cards[..at], run, above)
+    invariant is_nearest_below(format, cards[..at], run, below)
+
     other = card.run() else continue
     if scoring.beats(format, other, run) {
       is_nearer = above.map(nearest => scoring.beats(format, nearest.run, other)) else true
@@ -128,6 +139,16 @@ fn neighbours(format: Format, run: Run, cards: [Card]) -> (Rival?, Rival?) {
 }
 
 fn duel(format: Format, run: Run, rival: Rival) -> Duel {
+  claim result.rival == rival.name
+    and is_comparison_with(format, run, rival.name, rival.run, result)
+  claim if scoring.beats(format, run, rival.run) {
+    margins.is_decided_by(format, run, rival.run, result.decider)
+  }
+
+  claim if scoring.beats(format, rival.run, run) {
+    margins.is_decided_by(format, rival.run, run, result.decider)
+  }
+
   other = rival.run
   (winner, loser) = if scoring.beats(format, run, other) { (run, other) } else { (other, run) }
   Duel {
