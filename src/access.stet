@@ -35,10 +35,20 @@ pub fn contest_as_admin(db: State, user: User, contest_id: Str) -> Contest {
 }
 
 pub fn own_entry_id(db: State, user: User, contest_id: Str) -> Text? {
+  claim match result {
+    some(id) => is_own_entry(db, user, contest_id, id)
+    none => every id: Text { not is_own_entry(db, user, contest_id, id) }
+  }
+
   if job_of(db, user, contest_id) != :shearer { return none }
   entries = db.entries.all().under(contest_id).to_list()
   (key, _) = try entries.first_where(((_, entry)) => entry.user_id == user.id)
   key.1
+}
+
+pub spec fn is_own_entry(db: State, user: User, contest_id: Str, entry_id: Str) -> Bool {
+  db.posts.row((contest_id, user.id)) == Post { job: :shearer, is_active: true }
+    and db.entries.row((contest_id, entry_id))?.user_id == user.id
 }
 
 // ## Heats and pens
@@ -97,8 +107,16 @@ pub fn visible_standings(db: State, user: User, contest_id: Str) -> List<Standin
 
   claim if succeeds and not may_know_draw(db, user, contest_id) {
     every it in result {
-      it.card.pen is none and it.card.entry_id == own_entry_id(db, user, contest_id)
+      is_own_entry(db, user, contest_id, it.card.entry_id)
+        and it.card.pen is none
+        and it.names_no_rival()
     }
+  }
+
+  // Whoever may see a standing gets it, and it's worked out from every card in the contest.
+  claim match db.contests.row(contest_id) {
+    some(saved) => succeeds and are_due_to(db, user, contest_id, saved.details.format, result)
+    none => fails
   }
 
   format = any_contest(db, user, contest_id).details.format
@@ -112,6 +130,28 @@ pub fn visible_standings(db: State, user: User, contest_id: Str) -> List<Standin
   [standings.standing(format, own_card, cards).without_secrets()]
 }
 
+spec fn are_due_to(
+  db: State,
+  user: User,
+  contest_id: Str,
+  format: Format,
+  rows: [Standing],
+) -> Bool {
+  is_released = db.contests.row(contest_id)?.stage == :released
+  if is_released or (may_know_draw(db, user, contest_id) and user.role >= Role.organiser.rank()) {
+    return standings.is_ranking_of(format, all_cards(db, contest_id), rows)
+  }
+
+  if rows.is_empty() {
+    return every id: Text { not is_own_entry(db, user, contest_id, id) }
+  }
+
+  cards = all_cards(db, contest_id)
+  rows.size == 1
+    and standings.is_scored_rightly(format, cards, rows[0])
+    and any card in cards { rows[0].card == Card { ..card, pen: none } }
+}
+
 spec fn may_know_draw(db: State, user: User, contest_id: Str) -> Bool {
   db.contests.row(contest_id)?.stage == :released
     or db.posts.row((contest_id, user.id)) == Post { job: :organiser, is_active: true }
@@ -122,6 +162,18 @@ fn sees_everything(db: State, user: User, contest_id: Str) -> Bool {
 }
 
 fn all_cards(db: State, contest_id: Str) -> List<Card> {
+  // Each entry has just one card, which has that shearer's marks and nobody else's.
+  claim every card in result { is_as_recorded(db, contest_id, card) }
+  claim every j in 0..result.size {
+    every i in 0..j { result[i].entry_id != result[j].entry_id }
+  }
+
+  claim every id: Text {
+    if db.entries.row((contest_id, id)) is not none {
+      any card in result { card.entry_id == id }
+    }
+  }
+
   pens = open_draw(db, contest_id)
   db.entries.all().under(contest_id).to_list().map(((key, entry)) => Card {
     entry_id: key.1,
@@ -138,7 +190,26 @@ fn all_cards(db: State, contest_id: Str) -> List<Card> {
   })
 }
 
+spec fn is_as_recorded(db: State, contest_id: Str, card: Card) -> Bool {
+  entry = db.entries.row((contest_id, card.entry_id)) else return false
+  card.name == entry.name
+    and card.is_withdrawn == entry.is_withdrawn
+    and card.timing == db.timings.row((contest_id, card.entry_id))?.timing
+    and card.board_faults == db.board_faults.row((contest_id, card.entry_id))
+    and match card.pen {
+      some(number) => db.is_pen_of(contest_id, number, card.entry_id)
+        and card.pen_faults == db.pen_faults.row((contest_id, number))
+      none => card.pen_faults is none
+        and every number: Int { not db.is_pen_of(contest_id, number, card.entry_id) }
+    }
+}
+
 fn open_draw(db: State, contest_id: Str) -> Map<Text, Int> {
+  claim every id, number in result { db.is_pen_of(contest_id, number, id) }
+  claim every id: Text, number: Int {
+    if db.is_pen_of(contest_id, number, id) { result.has(id) }
+  }
+
   var pens = Map<Text, Int>()
   reader = private_rows.read_as(contest_id)
   for (key, sealed) in db.draw.all().under(contest_id).to_list() {

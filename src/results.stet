@@ -26,6 +26,11 @@ pub data Results { standings: List<Standing>, my_entry_id: Text? }
 
 // As much of the standings as this person may see, which may be none of them.
 export query visible(user: User, db: State, contest_id: Text) -> Results {
+  claim succeeds == db.contests.has(contest_id)
+  claim if succeeds {
+    result.standings == access.visible_standings(db, user, contest_id)
+  }
+
   Results {
     standings: access.visible_standings(db, user, contest_id),
     my_entry_id: access.own_entry_id(db, user, contest_id),

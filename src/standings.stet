@@ -62,6 +62,8 @@ pub fn standing(format: Format, card: Card, cards: [Card]) -> Standing {
 
 // Leaves out the pen number and the rivals' names.
 pub fn Standing.without_secrets(self) -> Standing {
+  claim result.card == Card { ..@card, pen: none } and result.names_no_rival()
+
   placed = @placing.map(it => Placing { ..it, above: unnamed(it.above), below: unnamed(it.below) })
   Standing { card: Card { ..@card, pen: none }, points: @points, placing: placed }
 }

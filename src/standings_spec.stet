@@ -34,6 +34,10 @@ spec fn Standing.names_rivals(self) -> Bool {
     and (@placing?.below is none or @placing?.below?.rival is not none)
 }
 
+pub spec fn Standing.names_no_rival(self) -> Bool {
+  @placing?.above?.rival is none and @placing?.below?.rival is none
+}
+
 // A shearer is ranked when all three parts are in, and both judges' counts go into their run.
 spec fn ranked_run(card: Card) -> Run? {
   match (card.is_withdrawn, card.timing, card.board_faults, card.pen_faults) {

@@ -72,3 +72,7 @@ pub fn State.job_of(self, contest_id: Str, user_id: Str) -> Job? {
 }
 
 pub fn State.stage_of(self, contest_id: Str) -> Stage? { @contests.get(contest_id)?.stage }
+
+pub spec fn State.is_pen_of(self, contest_id: Text, number: Int, entry_id: Text) -> Bool {
+  @draw.row((contest_id, number)) == Private(contest_id, entry_id)
+}
