@@ -22,6 +22,14 @@ export mutation record(
   entry_id: Text,
   change: Edit<FaultCount?>,
 ) -> FaultCount? {
+  // What was entered is saved for this shearer, and for nobody else.
+  spec key = (contest_id, entry_id)
+  claim if succeeds {
+    db.board_faults.row(key) == change.over((old db).board_faults.row(key))
+  }
+
+  claim db.board_faults.differs_only_at(old db.board_faults, key)
+
   stages.check_shearing(access.contest_as(db, user, contest_id, :board_judge))
   entries.check_is_shearing(db, contest_id, entry_id)
   faults = change.over(db.board_faults.get((contest_id, entry_id)))

@@ -27,6 +27,16 @@ pub Entrant is fields.Fields
 
 // The organiser's list, in order of entry.
 export query list(user: User, db: State, contest_id: Text) -> List<Entrant> {
+  // The sheep are penned from this list, so it has to agree with the draw that they're scored by.
+  claim if succeeds {
+    every it in result {
+      it.name == db.entries.row((contest_id, it.id))?.name and match it.pen {
+        some(number) => db.is_pen_of(contest_id, number, it.id)
+        none => every number: Int { not db.is_pen_of(contest_id, number, it.id) }
+      }
+    }
+  }
+
   format = access.contest_as(db, user, contest_id, :organiser).details.format
   pens = access.pens_by_entry(db, user, contest_id)
   var entrants = List<Entrant>()
@@ -48,6 +58,11 @@ export query list(user: User, db: State, contest_id: Text) -> List<Entrant> {
 }
 
 export query my_slot(user: User, db: State, contest_id: Text) -> access.Slot? {
+  claim if succeeds and result is some(slot) {
+    access.is_own_entry(db, user, contest_id, slot.entry_id)
+      and slot.name == db.entries.row((contest_id, slot.entry_id))?.name
+  }
+
   access.own_slot(db, user, contest_id)
 }
 

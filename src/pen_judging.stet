@@ -23,6 +23,14 @@ export mutation record(
   number: Int,
   change: Edit<FaultCount?>,
 ) -> FaultCount? {
+  // What was entered is saved for this pen, and for no other.
+  spec key = (contest_id, number)
+  claim if succeeds {
+    db.pen_faults.row(key) == change.over((old db).pen_faults.row(key))
+  }
+
+  claim db.pen_faults.differs_only_at(old db.pen_faults, key)
+
   stages.check_shearing(access.contest_as(db, user, contest_id, :pen_judge))
   pen = db.pens.get((contest_id, number)) else fail calls.not_found("There's no pen {number}.")
   if pen.is_empty { fail calls.invalid("Pen {number} has been withdrawn.") }

@@ -22,6 +22,15 @@ export mutation record(
   entry_id: Text,
   change: Edit<Reading?>,
 ) -> Reading? {
+  // What was entered is saved for this shearer, and for nobody else.
+  spec key = (contest_id, entry_id)
+  claim if succeeds {
+    db.timings.row(key)?.timing
+      == change.over(saved_reading(old db, contest_id, entry_id))?.timing()
+  }
+
+  claim db.timings.differs_only_at(old db.timings, key)
+
   stages.check_shearing(access.contest_as(db, user, contest_id, :timekeeper))
   entries.check_is_shearing(db, contest_id, entry_id)
   reading = change.over(saved_reading(db, contest_id, entry_id))
