@@ -72,7 +72,9 @@ pub fn own_slot(db: State, user: User, contest_id: Str) -> Slot? {
 }
 
 fn slots_in(db: State, contest_id: Str, format: Format) -> List<Slot> {
-  claim every slot in result { slot.name == db.entries.row((contest_id, slot.entry_id))?.name }
+  claim every slot in result {
+    slot.name == db.entries.row((contest_id, slot.entry_id))?.name
+  }
 
   var slots = List<Slot>()
   for position, (key, entry) in db.entries.all().under(contest_id).to_list() {

@@ -38,20 +38,34 @@ Start is backend.Change {
       fail calls.invalid("Shearing can't start without {job.noun}.")
     }
 
-    give_pens(
-      edit db,
-      @contest_id,
-      db.entries.all().under(@contest_id).keys().map(key => key.1),
-      @seed,
-    )
     db.contests.put(@contest_id, Contest { ..saved, stage: :shearing })
+    entry_ids = entered_ids(db, @contest_id)
+    prove if (old db).is_every_draw_whole() { db.awaits_pens(@contest_id, entry_ids) }
+    give_pens(edit db, @contest_id, entry_ids, @seed)
   }
+}
+
+fn entered_ids(db: State, contest_id: Str) -> List<Text> {
+  claim every id: Text {
+    result.has(id) == (db.entries.row((contest_id, id)) is not none)
+  }
+
+  claim every j in 0..result.size {
+    every i in 0..j { result[i] != result[j] }
+  }
+
+  db.entries.all().under(contest_id).keys().map(key => key.1)
 }
 
 pub fn new_seed() -> Int { Random.below(1 << 52) }
 
 // The numbers come from far more than are needed, so they say nothing about the order of shearing.
 pub fn give_pens(edit db: State, contest_id: Str, entry_ids: [Text], seed: Int) {
+  claim adds_pens_for(old db, db, contest_id, entry_ids)
+  claim if (old db).awaits_pens(contest_id, entry_ids) { db.is_every_draw_whole() } by {
+    new_pens_make_it_whole(old db, db, contest_id, entry_ids)
+  }
+
   var free = List<Int>()
   for number in 100..=999 {
     if not db.draw.has((contest_id, number)) { free.push(number) }
@@ -59,9 +73,52 @@ pub fn give_pens(edit db: State, contest_id: Str, entry_ids: [Text], seed: Int) 
 
   var rng = random.new(seed)
   rng.shuffle(edit free)
-  for entry_id in entry_ids {
+  for at, entry_id in entry_ids {
+    invariant adds_pens_for(old db, db, contest_id, entry_ids[..at])
+
     number = free.pop() else panic("there are more numbers than a contest has shearers")
     db.draw.insert((contest_id, number), Private(contest_id, copy entry_id))
     db.pens.put((contest_id, number), Pen {})
   }
+}
+
+// Each of these entries has one new pen, and nothing else has changed.
+spec fn adds_pens_for(before: State, after: State, contest_id: Str, entry_ids: [Text]) -> Bool {
+  are_distinct = every j in 0..entry_ids.size {
+    every i in 0..j { entry_ids[i] != entry_ids[j] }
+  }
+
+  each_has_one = every id in entry_ids {
+    any number: Int { after.is_pen_of(contest_id, number, id) }
+  }
+
+  none_has_two = every first: Int, second: Int {
+    if first != second
+        and before.draw.row((contest_id, first)) is none
+        and before.draw.row((contest_id, second)) is none
+        and after.drawn_for(contest_id, first) is some(id) {
+      after.drawn_for(contest_id, second) != id
+    }
+  }
+
+  others_stay = every owner: Text, number: Int {
+    key = (owner, number)
+    if after.draw.row(key) != before.draw.row(key) or after.pens.row(key) != before.pens.row(key) {
+      owner == contest_id
+        and before.draw.row(key) is none
+        and after.pens.row(key) == Pen { is_empty: false }
+        and any id in entry_ids { after.is_pen_of(contest_id, number, id) }
+    }
+  }
+
+  each_has_one
+    and (none_has_two or not are_distinct)
+    and others_stay
+    and identical(after, State { ..before, draw: after.draw, pens: after.pens })
+}
+
+proof fn new_pens_make_it_whole(before: State, after: State, contest_id: Str, entry_ids: [Text]) {
+  require before.awaits_pens(contest_id, entry_ids)
+  require adds_pens_for(before, after, contest_id, entry_ids)
+  claim after.is_every_draw_whole()
 }

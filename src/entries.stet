@@ -73,19 +73,22 @@ export mutation add(
   name: UserName,
   user_id: Text?,
 ) -> After<NewEntry, ()> {
-  After(NewEntry { contest_id, entry: Entry { name, user_id }, seed: draw.new_seed() })
+  After(NewEntry { contest_id, name, user_id, seed: draw.new_seed() })
 }
 
 // The seed draws a late entry's pen.
-data NewEntry { contest_id: Text, entry: Entry, seed: Int }
+data NewEntry { contest_id: Text, name: UserName, user_id: Text?, seed: Int }
 
 NewEntry is backend.Change {
   fn save(self, user: User, edit db: State, edit tx: Tx) {
     contest = access.contest_as(db, user, @contest_id, :organiser)
     stages.check_not_released(contest)
-    if @entry.user_id is some(user_id) { _ = posts.rank_of_account(tx, user_id) }
-    id = insert(edit db, edit tx, @contest_id, @entry)
-    if contest.stage is :shearing { draw.give_pens(edit db, @contest_id, [id], @seed) }
+    if @user_id is some(user_id) { _ = posts.rank_of_account(tx, user_id) }
+    id = insert(edit db, edit tx, @contest_id, Entry { name: @name, user_id: @user_id })
+    if contest.stage is :shearing {
+      prove if (old db).is_every_draw_whole() { db.awaits_pens(@contest_id, [id]) }
+      draw.give_pens(edit db, @contest_id, [id], @seed)
+    }
   }
 }
 

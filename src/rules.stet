@@ -53,6 +53,12 @@ pub State is saved_state.Stored {
     )
     proved require kept_entries
 
+    kept_field = tx.keeps_rule(
+      "an entry keeps its account, and stays once shearing starts",
+      entries_hold(before, after),
+    )
+    proved require kept_field
+
     kept_pens = tx.keeps_rule(
       "only an organiser draws or empties a pen",
       may_change_pens(before, after, tx.user_id),
@@ -68,6 +74,16 @@ pub State is saved_state.Stored {
       may_change_marks(before, after, tx.user_id),
     )
     proved require kept_marks
+
+    if not tx.skips_proof {
+      proved require if before.is_every_draw_whole() { after.is_every_draw_whole() }
+    }
+  }
+
+  // These are tested after each change, and on all the rows that another build has saved.
+  fn invariants(before: State, after: State, edit checks: saved_state.Checks) {
+    are_whole = contests_touched(before, after).all(id => after.has_whole_draw(id))
+    checks.guard_rule("once shearing starts, each shearer has exactly one pen", are_whole)
   }
 }
 
@@ -111,6 +127,15 @@ fn may_change_entries(before: State, after: State, user_id: Str) -> Bool {
     is_own = (old_entry is none or old_entry?.user_id == user_id)
       and (new_entry is none or new_entry?.user_id == user_id)
     before.is_in_charge(key.0, user_id) or (is_own and before.stage_of(key.0) == :entries_open)
+  })
+}
+
+// Whoever has an entry's account is sent its scorecard.
+fn entries_hold(before: State, after: State) -> Bool {
+  after.entries.all_changes(before.entries, (key, old_entry, new_entry) => {
+    previous = old_entry else return true
+    changed = new_entry else return before.stage_of(key.0) == :entries_open
+    changed.user_id == previous.user_id
   })
 }
 

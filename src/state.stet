@@ -1,6 +1,7 @@
 // What the server saves. Rows are held in memory, and each change is synced to a log on disk before
 // the reply is sent.
 part rules
+part whole_draw
 
 import server/members
 import server/private_rows { Private }
@@ -74,5 +75,10 @@ pub fn State.job_of(self, contest_id: Str, user_id: Str) -> Job? {
 pub fn State.stage_of(self, contest_id: Str) -> Stage? { @contests.get(contest_id)?.stage }
 
 pub spec fn State.is_pen_of(self, contest_id: Text, number: Int, entry_id: Text) -> Bool {
-  @draw.row((contest_id, number)) == Private(contest_id, entry_id)
+  @drawn_for(contest_id, number) == entry_id
+}
+
+pub spec fn State.drawn_for(self, contest_id: Text, number: Int) -> Text? {
+  sealed = try @draw.row((contest_id, number))
+  sealed.read(private_rows.read_as(contest_id))
 }

@@ -11,22 +11,44 @@ fn sample_state(stage: Stage) -> State {
   sample.contests.insert("open", Contest { details: open_final(), stage })
   for job in Job.all { sample.posts.insert(("open", job.name), Post { job }) }
   sample.entries.insert(("open", "1"), Entry { name: "Ann", user_id: "shearer" })
-  sample.draw.insert(("open", 100), Private("open", Text("1")))
+  if stage is not :entries_open { add_pen(edit sample, 100, "1") }
   sample
 }
 
-// Returns whether the rules let `user_id` make this edit to the sample.
+fn add_pen(edit db: State, number: Int, entry_id: Str, owner: Str = "open") {
+  db.draw.put(("open", number), Private(owner, Text(entry_id)))
+  db.pens.put(("open", number), Pen {})
+}
+
+fn add_bo(edit db: State) {
+  db.entries.put(("open", "2"), Entry { name: "Bo", user_id: none })
+}
+
+fn withdraw_ann(edit db: State) {
+  _ = db.entries.update(("open", "1"), entry => { entry.is_withdrawn = true })
+}
+
+// The first rule that stops `user_id` from making this edit to the sample.
+fn broken_rule(
+  user_id: Str,
+  role: Int = organiser_rank,
+  stage: Stage = :shearing,
+  make_edit: fn(edit State),
+) -> Text? {
+  before = sample_state(stage)
+  var after = copy before, tx = saved_state.fake_tx(user_id, Moment.epoch(), role)
+  make_edit(edit after)
+  saved_state.run_rules(before, after, edit tx)
+  tx.broken_rule.map(name => "{name}")
+}
+
 fn is_allowed(
   user_id: Str,
   role: Int = organiser_rank,
   stage: Stage = :shearing,
   make_edit: fn(edit State),
 ) -> Bool {
-  before = sample_state(stage)
-  var after = copy before, tx = saved_state.fake_tx(user_id, Moment.epoch(), role)
-  make_edit(edit after)
-  saved_state.run_rules(before, after, edit tx)
-  tx.broken_rule is none
+  broken_rule(user_id, role, stage, make_edit) is none
 }
 
 test "only staff can set someone else's name" {
@@ -74,19 +96,23 @@ test "each official enters only their own part, during the shearing" {
 }
 
 test "a contest that has started keeps its scoring, and never reopens" {
+  rule = "a contest that has started keeps its scoring, and never reopens"
   rescored = Contest { details: Details { ..open_final(), format: Format {} }, stage: :shearing }
-  expect is_allowed("organiser", stage: :entries_open, db => db.contests.put("open", rescored))
-  expect not is_allowed("organiser", db => db.contests.put("open", rescored))
-  expect not is_allowed("organiser", db => db.contests.put("open", Contest {
-    details: open_final(),
-  }))
+  expect is_allowed("organiser", stage: :entries_open, db => {
+    db.contests.put("open", rescored)
+    add_pen(edit db, 100, "1")
+  })
 
-  expect not is_allowed("organiser", db => db.contests.remove("open"))
+  reopened = Contest { details: open_final() }
+  expect broken_rule("organiser", db => db.contests.put("open", rescored)) == rule
+  expect broken_rule("organiser", db => db.contests.put("open", reopened)) == rule
+  expect broken_rule("organiser", db => db.contests.remove("open")) == rule
 }
 
 test "a pen never changes hands" {
-  expect not is_allowed("organiser", db => db.draw.put(("open", 100), Private("open", Text("2"))))
-  expect not is_allowed("organiser", db => db.draw.remove(("open", 100)))
+  rule = "a pen never changes hands"
+  expect broken_rule("organiser", db => add_pen(edit db, 100, "2")) == rule
+  expect broken_rule("organiser", db => db.draw.remove(("open", 100))) == rule
 }
 
 test "only an organiser changes an entry, apart from one's own before the start" {
@@ -97,19 +123,78 @@ test "only an organiser changes an entry, apart from one's own before the start"
     :released => false
   }
 
-  expect is_allowed(user_id, stage: stage, db => db.entries.remove(("open", "1"))) == expected
+  renamed = Entry { name: "Anne", user_id: "shearer" }
+  expect is_allowed(user_id, stage: stage, db => db.entries.put(("open", "1"), renamed)) == expected
+  expect is_allowed(user_id, stage: stage, db => db.entries.remove(("open", "1")))
+    == (expected and stage is :entries_open)
+}
+
+test "an entry keeps its account, and stays once shearing starts" {
+  rule = "an entry keeps its account, and stays once shearing starts"
+  relinked = Entry { name: "Ann", user_id: each(some("pen_judge"), none) }
+  expect broken_rule("organiser", db => db.entries.put(("open", "1"), relinked)) == rule
+  expect broken_rule("organiser", db => db.entries.remove(("open", "1"))) == rule
 }
 
 test "only an organiser draws or empties a pen" {
+  rule = "only an organiser draws or empties a pen"
   (user_id, stage) = (each("organiser", "pen_judge"), each(Stage.shearing, Stage.released))
   expected = user_id == "organiser" and stage is :shearing
-  expect is_allowed(user_id, stage: stage, db => db.pens.put(("open", 100), Pen { is_empty: true }))
-    == expected
-  expect is_allowed(
-    user_id,
-    stage: stage,
-    db => db.draw.put(("open", 101), Private("open", Text("1"))),
-  ) == expected
+  emptied = Pen { is_empty: true }
+  expect is_allowed(user_id, stage: stage, db => {
+    withdraw_ann(edit db)
+    db.pens.put(("open", 100), emptied)
+  }) == expected
+
+  expect is_allowed(user_id, stage: stage, db => {
+    add_bo(edit db)
+    add_pen(edit db, 101, "2")
+  }) == expected
+
+  if not expected {
+    expect broken_rule(user_id, stage: stage, db => db.pens.put(("open", 100), emptied)) == rule
+    expect broken_rule(
+      user_id,
+      stage: stage,
+      db => db.draw.put(("open", 101), Private("open", Text("1"))),
+    ) == rule
+  }
+}
+
+const one_pen_each = "once shearing starts, each shearer has exactly one pen"
+
+test "nobody is left without a pen, or given two" {
+  expect broken_rule("organiser", db => add_bo(edit db)) == one_pen_each
+  expect broken_rule("organiser", db => add_pen(edit db, 101, "1")) == one_pen_each
+
+  // The counts agree here, but the new pen is Ann's, nobody's or another contest's.
+  (entry_id, owner) = each(("1", "open"), ("3", "open"), ("2", "novice"))
+  expect broken_rule("organiser", db => {
+    add_bo(edit db)
+    add_pen(edit db, 101, entry_id, owner)
+  }) == one_pen_each
+}
+
+test "pens are drawn as shearing starts, and no sooner" {
+  started = Contest { details: open_final(), stage: :shearing }
+  for refusal in [
+    broken_rule("organiser", stage: :entries_open, db => db.contests.put("open", started)),
+    broken_rule("organiser", stage: :entries_open, db => add_pen(edit db, 100, "1")),
+    broken_rule("organiser", stage: :entries_open, db => withdraw_ann(edit db)),
+  ] {
+    expect refusal == one_pen_each
+  }
+}
+
+test "the pen judge's sheet has just the pens of those who are still in" {
+  for refusal in [
+    broken_rule("organiser", db => withdraw_ann(edit db)),
+    broken_rule("organiser", db => db.pens.put(("open", 100), Pen { is_empty: true })),
+    broken_rule("organiser", db => db.pens.put(("open", 101), Pen {})),
+    broken_rule("organiser", db => db.pens.remove(("open", 100))),
+  ] {
+    expect refusal == one_pen_each
+  }
 }
 
 test "a released contest can't be reopened" {
