@@ -38,6 +38,9 @@ pub State is saved_state.Stored {
     )
     proved require kept_scoring
 
+    kept_stages = tx.keeps_rule("a contest skips no stage", skips_no_stage(before, after))
+    proved require kept_stages
+
     kept_posts = tx.keeps_rule(
       "only an organiser appoints an official",
       may_change_posts(before, after, tx.user_id, tx.role),
@@ -102,15 +105,24 @@ fn started_contests_hold(before: State, after: State) -> Bool {
   })
 }
 
-// People can also make themselves a shearer, or the organiser of a contest that they're creating.
-// An admin can make themselves the organiser of any.
+fn skips_no_stage(before: State, after: State) -> Bool {
+  after.contests.all_changes(before.contests, (_, old_contest, new_contest) => {
+    (old_contest?.stage, new_contest?.stage) is not (none, some(:shearing | :released))
+      | (some(:entries_open), some(:released))
+  })
+}
+
+// People can also make themselves a shearer while entries are open, or the organiser of a contest
+// that they're creating. An admin can make themselves the organiser of any, until its release.
 fn may_change_posts(before: State, after: State, user_id: Str, rank: Int) -> Bool {
   after.posts.all_changes(before.posts, (key, old_post, new_post) => {
     (contest_id, holder_id) = key
-    just_shears =
-      (old_post?.job else :shearer) == :shearer and (new_post?.job else :shearer) == :shearer
+    stage = before.stage_of(contest_id)
+    just_shears = stage == :entries_open
+      and (old_post?.job else :shearer) == :shearer
+      and (new_post?.job else :shearer) == :shearer
     takes_charge = new_post?.job == :organiser
-      and (not before.contests.has(contest_id) or rank >= Role.admin.rank())
+      and (stage is none or (rank >= Role.admin.rank() and stage != :released))
     before.is_in_charge(contest_id, user_id)
       or (holder_id == user_id and (just_shears or takes_charge))
   })

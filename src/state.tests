@@ -74,6 +74,24 @@ test "only an organiser appoints an official" {
     == (post.job is :organiser)
 }
 
+test "nobody gives themselves a job once it's too late" {
+  (stage, job) = (each(Stage.all), each(Job.shearer, Job.organiser))
+  is_in_time = if job is :shearer { stage is :entries_open } else { stage is not :released }
+  expect is_allowed("ann", Role.admin.rank(), stage, db => db.posts.put(("open", "ann"), Post {
+    job,
+  })) == is_in_time
+}
+
+test "a contest skips no stage" {
+  stage = each(Stage.all)
+  contest = Contest { details: open_final(), stage }
+  expect is_allowed("organiser", db => db.contests.put("new", contest)) == (stage is :entries_open)
+  expect is_allowed("organiser", stage: :entries_open, db => {
+    db.contests.put("open", contest)
+    if stage is not :entries_open { add_pen(edit db, 100, "1") }
+  }) == (stage is not :released)
+}
+
 test "nobody changes jobs once shearing starts" {
   stage = each(Stage.entries_open, Stage.shearing)
   key: (Text, Text) = ("open", "timekeeper")
