@@ -1,40 +1,169 @@
-// A proof that the pen judge works blind. Nothing calls it.
+// Proofs that the judges work blind. Each changes a secret and compares what someone is sent,
+// including any refusal. Nothing calls them.
+import calls { Edit }
 import server/backend { User }
 import server/private_rows { Private }
 import server/store
+import ../share/contest { Job }
+import ../share/marks { FaultCount, Reading }
+import ./board_judging
+import ./contests
+import ./draw
+import ./entries
+import ./officials
 import ./pen_judging
 import ./results
-import ./state { State }
+import ./state { Clocked, State }
+import ./timekeeping
 
-// Until release, replacing the whole draw makes no difference to the pen judge's sheet, or to the
-// progress and the results that they're sent.
-pub fn draw_is_hidden(
-  edit db: State,
-  user: User,
-  contest_id: Text,
-  take other_draw: store.Table<(Text, Int), Private<Text>>,
-) -> Bool fails nothing {
+// Something that could have been otherwise.
+pub type Secret =
+  | draw(store.Table<(Text, Int), Private<Text>>)
+  | shearers(State)
+  | time(entry_id: Text, clocked: Clocked)
+  | board_count(entry_id: Text, faults: FaultCount)
+  | pen_count(number: Int, faults: FaultCount)
+
+pub data Trial { db: State, user: User, contest_id: Text, secret: Secret }
+
+// Whether an official or an onlooker gets the same reply or refusal either way. What a shearer is
+// sent has claims of its own, in access.visible_standings.
+fn Trial.is_kept_by<T, E>(self, request: fn(edit State, User, Text) -> T fails E) -> ProofOnly<Bool>
+    fails nothing {
+  job = @db.job_of(@contest_id, @user.id)
+  is_released = @db.contests.get(@contest_id)?.stage == :released
+  if is_released or job is some(:organiser | :shearer) { return proof_only(true) }
+
+  first = @outcome(copy @db, request)
+  second = @outcome(with_secret(copy @db, @contest_id, job, @secret), request)
+  proof_only(identical(first, second))
+}
+
+// Leaves alone whatever someone with this job may know. Anyone may know how many marks are in, so
+// a mark is only corrected.
+fn with_secret(take db: State, contest_id: Str, job: Job?, secret: Secret) -> State {
+  match secret {
+    :draw(other) => db.draw = copy other
+    // Who is entered, and which of them withdrew or came late. `db.pens` stays as it is, since the
+    // pen judge does see that a pen has come or gone.
+    :shearers(other) => if job == :pen_judge {
+      db.entries = copy other.entries
+      db.draw = copy other.draw
+      db.timings = copy other.timings
+      db.board_faults = copy other.board_faults
+    }
+    :time(id, clocked) => if job != :timekeeper and db.timings.has((contest_id, id)) {
+      db.timings.put((contest_id, id), clocked)
+    }
+    :board_count(id, faults) => if job != :board_judge and db.board_faults.has((contest_id, id)) {
+      db.board_faults.put((contest_id, id), faults)
+    }
+    :pen_count(number, faults) => if job != :pen_judge and db.pen_faults.has((contest_id, number)) {
+      db.pen_faults.put((contest_id, number), faults)
+    }
+  }
+
+  db
+}
+
+type Outcome<T, E> = replied(T) | refused(E)
+
+fn Trial.outcome<T, E>(
+  self,
+  take db: State,
+  request: fn(edit State, User, Text) -> T fails E,
+) -> Outcome<T, E> {
+  reply = request(edit db, @user, @contest_id) catch refusal { return :refused(refusal) }
+  :replied(reply)
+}
+
+// ## Every query about a contest, and every save of a mark
+
+pub fn contest_list(trial: Trial) -> ProofOnly<Bool> fails nothing {
   claim result
 
-  if db.job_of(contest_id, user.id) != :pen_judge or db.stage_of(contest_id) == :released {
-    return true
-  }
-
-  before = replies(db, user, contest_id)
-  db.draw = other_draw
-  before == replies(db, user, contest_id)
+  trial.is_kept_by((edit db, user, _) => contests.list(user, db))
 }
 
-data Replies {
-  sheet: List<pen_judging.PenLine>,
-  progress: results.Progress,
-  visible: results.Results,
+pub fn one_contest(trial: Trial) -> ProofOnly<Bool> fails nothing {
+  claim result
+
+  trial.is_kept_by((edit db, user, id) => contests.one(user, db, id))
 }
 
-fn replies(db: State, user: User, contest_id: Text) -> Replies? {
-  Replies {
-    sheet: pen_judging.sheet(user, db, contest_id) catch _ { return none },
-    progress: results.progress(user, db, contest_id) catch _ { return none },
-    visible: results.visible(user, db, contest_id) catch _ { return none },
-  }
+pub fn official_list(trial: Trial) -> ProofOnly<Bool> fails nothing {
+  claim result
+
+  trial.is_kept_by((edit db, user, id) => officials.list(user, db, id))
+}
+
+pub fn still_needed(trial: Trial) -> ProofOnly<Bool> fails nothing {
+  claim result
+
+  if trial.secret is :shearers(_) { return proof_only(true) }  // It says whether there are any.
+  trial.is_kept_by((edit db, user, id) => draw.still_needed(user, db, id))
+}
+
+pub fn progress(trial: Trial) -> ProofOnly<Bool> fails nothing {
+  claim result
+
+  if trial.secret is :shearers(_) { return proof_only(true) }  // It counts them.
+  trial.is_kept_by((edit db, user, id) => results.progress(user, db, id))
+}
+
+pub fn visible_results(trial: Trial) -> ProofOnly<Bool> fails nothing {
+  claim result
+
+  trial.is_kept_by((edit db, user, id) => results.visible(user, db, id))
+}
+
+pub fn entry_list(trial: Trial) -> ProofOnly<Bool> fails nothing {
+  claim result
+
+  trial.is_kept_by((edit db, user, id) => entries.list(user, db, id))
+}
+
+pub fn my_slot(trial: Trial) -> ProofOnly<Bool> fails nothing {
+  claim result
+
+  trial.is_kept_by((edit db, user, id) => entries.my_slot(user, db, id))
+}
+
+pub fn time_sheet(trial: Trial) -> ProofOnly<Bool> fails nothing {
+  claim result
+
+  trial.is_kept_by((edit db, user, id) => timekeeping.sheet(user, db, id))
+}
+
+pub fn board_sheet(trial: Trial) -> ProofOnly<Bool> fails nothing {
+  claim result
+
+  trial.is_kept_by((edit db, user, id) => board_judging.sheet(user, db, id))
+}
+
+pub fn pen_sheet(trial: Trial) -> ProofOnly<Bool> fails nothing {
+  claim result
+
+  trial.is_kept_by((edit db, user, id) => pen_judging.sheet(user, db, id))
+}
+
+pub fn saved_time(trial: Trial, entry_id: Text, change: Edit<Reading?>) -> ProofOnly<Bool>
+    fails nothing {
+  claim result
+
+  trial.is_kept_by((edit db, user, id) => timekeeping.record(user, edit db, id, entry_id, change))
+}
+
+pub fn saved_board_count(trial: Trial, entry_id: Text, change: Edit<FaultCount?>) -> ProofOnly<Bool>
+    fails nothing {
+  claim result
+
+  trial.is_kept_by((edit db, user, id) => board_judging.record(user, edit db, id, entry_id, change))
+}
+
+pub fn saved_pen_count(trial: Trial, number: Int, change: Edit<FaultCount?>) -> ProofOnly<Bool>
+    fails nothing {
+  claim result
+
+  trial.is_kept_by((edit db, user, id) => pen_judging.record(user, edit db, id, number, change))
 }
