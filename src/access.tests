@@ -3,7 +3,7 @@ import server/access_test { Customer }
 import server/scenarios { anonymous }
 import server/two_worlds
 import ./account { joined, signed_in }
-import ./helpers { open_final, reading_of, shearing_shed, staffed_shed }
+import ./helpers { Shed, open_final, reading_of, shearing_shed, staffed_shed }
 import ./main { play }
 import ./people { invited }
 import ./entries
@@ -48,6 +48,7 @@ test "only staff can tell what a member's email address is" with scenarios {
       () => admin.post_call(Server.people.invite("Ann", "ann@example.com", :member)),
       () => admin.post_call(Server.people.invite("Ann", "amy@example.com", :member)),
     )
+    _ = bo.post_call(Server.timekeeping.record("", "", Edit.of(none, reading_of(200))))
   })
 }
 
@@ -95,9 +96,8 @@ test "a job in one contest gives nothing in another" with scenarios {
       :shared_input("POST /_calls/officials/appoint", "user_id"),
       // Anyone may ask for results. results.tests has what each of them gets.
       :shared_input("POST /_calls/results/visible", "contest_id"),
-      :untested("/_calls/results/release"),    // It's in results.tests.
-      :untested("/_calls/people/*"),           // The first test has these.
-      :untested("/_calls/officials/step_in"),  // It's for admins, and is in officials.tests.
+      :grants_access("POST /_calls/results/release"),
+      :untested("/_calls/people/*"),  // The first test has these.
     ],
   )
 }
@@ -114,7 +114,27 @@ fn set_up_contests(name: Str) -> Customer {
   _ = shed.organiser.send(Server.contests.update(shed.id, Edit.of(open_final(), open_final())))
   shed.start()
   shed.score("ann-{name}", 200, 4, 4)
-  Customer { people: [shed.organiser, shed.timekeeper, shed.board_judge, shed.pen_judge, shearer] }
+  release_another_contest(shed)
+  Customer {
+    people: [shed.organiser, shed.timekeeper, shed.board_judge, shed.pen_judge, shearer],
+    staff: [signed_in("admin")],
+    staff_only: ["/_calls/officials/step_in"],
+  }
+}
+
+// Releasing the first would stop all its other routes from working. Results are public, so this
+// shearer's name doesn't have the customer's in it.
+fn release_another_contest(first: Shed) {
+  second = Shed { ..first, id: first.organiser.send(Server.contests.create(open_final())) }
+  for official in first.organiser.send(Server.officials.list(first.id)) {
+    if official.is_me { continue }
+    first.organiser.send(Server.officials.appoint(second.id, official.job, official.user_id))
+  }
+
+  second.enter("Cy")
+  second.start()
+  second.score("Cy", 200, 4, 4)
+  second.release()
 }
 
 test "each sheet is read and written by its own official, and by nobody else" with scenarios {

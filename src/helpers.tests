@@ -125,6 +125,14 @@ pub fn Shed.score(
   @judge_pen(name, pen)
 }
 
+// Sends the writes whose arguments a generated test can't make up, so that it has them to copy.
+pub fn Shed.try_hard_writes(self, person: TestClient, entry_id: Str) {
+  _ = person.post_call(Server.timekeeping.record(@id, entry_id, Edit.of(none, reading_of(300))))
+  _ = person.post_call(Server.entries.remove(@id, entry_id, Seen.of("Ann")))
+  _ = person.post_call(Server.contests.update(@id, Edit.of(open_final(), open_final())))
+  _ = person.post_call(Server.results.release(@id, Seen.of(List<standings.Card>())))
+}
+
 pub fn Shed.standings(self) -> List<Standing> {
   @organiser.send(Server.results.visible(@id)).standings
 }

@@ -73,6 +73,7 @@ fn Trial.outcome<T, E>(
   take db: State,
   request: fn(edit State, User, Text) -> T fails E,
 ) -> Outcome<T, E> {
+  // allow(lost-edit): only the reply is compared.
   reply = request(edit db, @user, @contest_id) catch refusal { return :refused(refusal) }
   :replied(reply)
 }

@@ -3,7 +3,7 @@
 import calls { Edit, Seen }
 import server/scenarios { anonymous }
 import server/two_worlds
-import ./helpers { Shed, shearing_shed }
+import ./helpers { Shed, reading_of, shearing_shed, staffed_shed }
 import ./main { play }
 import ./entries
 import ./board_judging
@@ -32,34 +32,88 @@ test "the pen judge can't tell whose pen is whose" {
   })
 }
 
+// The same pen is emptied in both worlds, but it's Ann's in one and Bo's in the other.
+test "the pen judge can't tell who was withdrawn, or reinstated" {
+  set_time_limit(10m)
+  two_worlds.run(play, worlds => {
+    shed = shearing_shed(["Cy"])
+    _ = worlds.secretly_either(
+      owner: shed.organiser,
+      outsiders: [shed.pen_judge],
+      () => enter_both(shed, "Ann", "Bo"),
+      () => enter_both(shed, "Bo", "Ann"),
+    )
+    [_, gone, back] = shed.entrants() else never
+    for entrant in [gone, back] {
+      shed.set_withdrawn(entrant.name, true)
+      expect shed.judge_pen(entrant.name, 9) fails e and e.message.contains("withdrawn")
+    }
+
+    shed.set_withdrawn(back.name, false)
+    shed.judge_pen(back.name, 9)
+    shed.try_hard_writes(shed.pen_judge, gone.id)
+  })
+}
+
 fn enter_both(shed: Shed, first: Str, second: Str) -> scenarios.Reply {
   shed.enter(first)
   shed.organiser.post_call(Server.entries.add(shed.id, second, none))
 }
 
-test "neither judge can tell what the other has counted" {
+test "no official can tell what another has entered" {
   set_time_limit(10m)
-  is_board_secret = each(true, false)
+  job = each(Job.timekeeper, Job.board_judge, Job.pen_judge)
   two_worlds.run(play, worlds => {
     shed = shearing_shed(["Ann"])
-    (entry_id, pen) = (shed.entrant("Ann").id, shed.pen_of("Ann"))
-    counts = [3, 8].map(faults => if is_board_secret {
-      Server.board_judging.record(shed.id, entry_id, Edit.of(none, some(faults)))
-    } else {
-      Server.pen_judging.record(shed.id, pen, Edit.of(none, some(faults)))
-    })
-
-    (owner, other) = if is_board_secret {
-      (shed.board_judge, shed.pen_judge)
-    } else {
-      (shed.pen_judge, shed.board_judge)
+    ann = shed.entrant("Ann")
+    (owner, others) = match job {
+      :timekeeper => (shed.timekeeper, [shed.board_judge, shed.pen_judge])
+      :board_judge => (shed.board_judge, [shed.timekeeper, shed.pen_judge])
+      else => (shed.pen_judge, [shed.timekeeper, shed.board_judge])
     }
 
     _ = worlds.secretly_either(
       owner: owner,
-      outsiders: [other],
-      () => owner.post_call(counts[0]),
-      () => owner.post_call(counts[1]),
+      outsiders: others,
+      () => save_mark(shed, job, ann, 3),
+      () => save_mark(shed, job, ann, 8),
     )
+    for other in others { shed.try_hard_writes(other, ann.id) }
+  })
+}
+
+fn save_mark(
+  shed: Shed,
+  job: Job,
+  entrant: entries.Entrant,
+  amount: FaultCount,
+) -> scenarios.Reply {
+  (time, count) = (Edit.of(none, reading_of(60 * amount)), Edit.of(none, some(amount)))
+  match job {
+    :timekeeper => shed.timekeeper.post_call(Server.timekeeping.record(shed.id, entrant.id, time))
+    :board_judge =>
+      shed.board_judge.post_call(Server.board_judging.record(shed.id, entrant.id, count))
+    else =>
+      shed.pen_judge.post_call(Server.pen_judging.record(shed.id, entrant.pen else never, count))
+  }
+}
+
+test "a shearer can't tell who their rivals are" {
+  set_time_limit(10m)
+  two_worlds.run(play, worlds => {
+    shed = staffed_shed()
+    jack = shed.enter_with_account("Jack")
+    _ = worlds.secretly_either(
+      owner: shed.organiser,
+      outsiders: [jack],
+      () => enter_both(shed, "Ann", "Bo"),
+      () => enter_both(shed, "Cy", "Dot"),
+    )
+    shed.start()
+    [_, ahead, behind] = shed.entrants() else never
+    shed.score(ahead.name, 200, 4, 4)
+    shed.score("Jack", 210, 4, 4)
+    shed.score(behind.name, 220, 4, 4)
+    shed.try_hard_writes(jack, ahead.id)
   })
 }
