@@ -125,12 +125,7 @@ fn set_up_contests(name: Str) -> Customer {
 // Releasing the first would stop all its other routes from working. Results are public, so this
 // shearer's name doesn't have the customer's in it.
 fn release_another_contest(first: Shed) {
-  second = Shed { ..first, id: first.organiser.send(Server.contests.create(open_final())) }
-  for official in first.organiser.send(Server.officials.list(first.id)) {
-    if official.is_me { continue }
-    first.organiser.send(Server.officials.appoint(second.id, official.job, official.user_id))
-  }
-
+  second = first.with_another_contest()
   second.enter("Cy")
   second.start()
   second.score("Cy", 200, 4, 4)

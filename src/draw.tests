@@ -52,6 +52,25 @@ test "pens are all different, are in no order, and stay when someone enters late
   })
 }
 
+// The pen judge's sheet is in order of number, so that order mustn't follow the order of entry.
+test "the same entries get other pens in each contest, in every order" {
+  set_time_limit(2m)
+  play(() => {
+    first = staffed_shed()
+    var orders = Set<List<Text>>(), late_pens = Set<Int>()
+    for _ in 0..40 {
+      shed = first.with_another_contest()
+      for name in ["Ann", "Bo", "Cy"] { shed.enter(name) }
+      shed.start()
+      _ = orders.add(shed.entrants().sorted_by(it => it.pen else never).map(it => Text(it.name)))
+      shed.enter("Dot")
+      _ = late_pens.add(shed.pen_of("Dot"))
+    }
+
+    expect orders.size == 6 and late_pens.size > 30
+  })
+}
+
 test "someone who has seen the draw can't become the pen judge, or the other way round" {
   play(() => {
     shed = shearing_shed(["Ann"])

@@ -55,6 +55,17 @@ pub fn shearing_shed(names: [Text]) -> Shed {
   shed
 }
 
+// The same people, with the same jobs.
+pub fn Shed.with_another_contest(self) -> Shed {
+  id = @organiser.send(Server.contests.create(open_final()))
+  for official in @organiser.send(Server.officials.list(@id)) {
+    if official.is_me { continue }
+    @organiser.send(Server.officials.appoint(id, official.job, official.user_id))
+  }
+
+  Shed { ..self, id }
+}
+
 pub fn Shed.start(self) { @organiser.send(Server.draw.start(@id)) }
 
 fn appointed(organiser: TestClient, contest_id: Str, name: Str, job: Job) -> TestClient {
