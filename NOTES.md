@@ -3,6 +3,7 @@
 ## Open questions
 The brief leaves these open. Each says what the app does today.
 
+- **Must a late entry or a withdrawal be hidden from the pen judge?** Today that one pen joins or leaves their sheet at once, with no name. A judge who hears who it was then knows the pen, which matters for a late or reinstated shearer. The organiser is warned not to tell them. Hiding it would mean refusing late entries, and leaving withdrawn pens on the sheet.
 - **What is a second worth?** One point for every 20 seconds, as at most shows. The organiser can choose another rate before shearing starts. A judge's points are the faults that they counted, divided by the sheep shorn.
 - **What if shearers shear different numbers of sheep?** On the bare clock, stopping early would win. So a contest sets a number of sheep, and any other run's time is scaled to that number at the same pace.
 - **Does "fewer faults" mean in all, or for each sheep?** For each sheep, with both judges' counts added. The two readings only differ when sheep counts do. Shearers who are level on that too share the place.
@@ -27,7 +28,7 @@ After release, everyone who is signed in sees the results, the pen numbers and e
 1. Each official enters only their own part, and only while shearing is under way. An organiser enters none.
 2. The pen judge sees no name beside a pen number until the results are released.
 3. Once shearing starts, nobody changes jobs, even after standing down. So nobody who has seen the pen draw can become the pen judge.
-4. Pen numbers are drawn at random. No two shearers in a contest share one, and none is ever changed.
+4. Pen numbers are drawn at random. Once shearing starts, each shearer has exactly one. No two in a contest share one, and none is ever changed.
 5. A shearer is ranked only when all three parts are in.
 6. The lowest total wins. Equal totals go to the one with fewer faults.
 7. Nobody loses a place by being faster or neater, and nobody gains one just by shearing fewer sheep.

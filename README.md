@@ -30,7 +30,7 @@ Anyone can join, with a code that's mailed to them. Organisers can invite and di
 ## What's only tested
 `stet test --scripts` needs Chromium and Python 3 too. It covers everything on the page, the rounded points that are shown, how pens are drawn, the judges not seeing each other's counts, and a shearer not seeing rivals' names. It also tries races, stale screens, lost replies and crashes, and runs 200 shearers through the built server.
 
-The app goes by accounts, so it can't tell if an organiser or an admin has a second one. Nor can it keep the pen judge from watching the board.
+The app goes by accounts, so it can't tell if an organiser or an admin has a second one. Nor can it keep the pen judge from watching the board. Their sheet gains just one pen at a late entry or a reinstatement, and loses just one at a withdrawal, so if they hear who it was, they know that shearer's pen. The organiser's screen warns of that. With only one shearer there's no secret at all.
 
 ## Finding your way
 Start at src/state.stet for the data, and src/access.stet for who sees what. The screens are in site/src/, and share/ has the types that both sides use.

@@ -38,3 +38,18 @@ test "a withdrawn shearer's pen leaves the sheet, until they're reinstated" {
     shed.judge_pen("Ann", 3)
   })
 }
+
+// This is where blind judging stops, as README.md says.
+test "a late entry adds just their pen to the sheet, and the organiser is warned" with test_tabs {
+  play(() => {
+    shed = shearing_shed(["Ann", "Bo"])
+    office = shed.organiser.open_tab("/contests/{shed.id}/shearers")
+    expect office.screen().contains("don’t tell them who entered late, withdrew or was reinstated")
+
+    before = shed.pen_judge.send(Server.pen_judging.sheet(shed.id))
+    shed.enter("Cy")
+    after = shed.pen_judge.send(Server.pen_judging.sheet(shed.id))
+    expect after.filter(line => not before.has(line)).map(line => line.number)
+      == [shed.pen_of("Cy")]
+  })
+}

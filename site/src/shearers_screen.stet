@@ -28,7 +28,8 @@ view ShearersScreen(id: Text) at "/contests/{id}/shearers" in ContestLayout {
   </header>
   if @contest.stage is :shearing {
     <p class="alert warning">
-      "Only organisers can see whose pen is whose. Keep this list away from the pen judge."
+      "Only organisers can see whose pen is whose. Keep this list away from the pen judge. "
+      "They’ll see a pen come or go, so don’t tell them who entered late, withdrew or was reinstated."
     </p>
   }
   <data_table.Table
