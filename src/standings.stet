@@ -124,6 +124,7 @@ fn neighbours(format: Format, run: Run, cards: [Card]) -> (Rival?, Rival?) {
   proof fairness.wins_carry_down_the_field(format)
   var above: Rival? = none, below: Rival? = none
   for at, card in cards {
+    // Each is the nearest among the cards so far.
     invariant is_nearest_above(format, cards[..at], run, above)
     invariant is_nearest_below(format, cards[..at], run, below)
 
