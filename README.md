@@ -19,17 +19,29 @@ Open http://127.0.0.1:8081 and sign in. Mail is printed in the terminal.
 Anyone can join, with a code that's mailed to them. Organisers can invite and disable members. Admins give roles, and can demote or disable each other.
 
 ## What's proved
-`stet prove` shows these for every input.
+`stet prove` shows these for every input. They're about the server's calls that return, and take Stet's store and sign-in on trust.
 
-- **Scoring** (src/fairness.stet, src/scoring.stet). Between runs of the contest's number of sheep, the lower total wins, and equal totals go to fewer faults. For any runs, whoever wins is placed higher, being faster or neater never costs a place, and the same pace and faults per sheep get the same place.
-- **Ranking** (src/standings.stet). In the standings, a shearer has a place just when all three parts are in and they haven't withdrawn, and it's the place that the scoring gives. Gathering each shearer's marks is only tested.
-- **Margins** (src/margins.stet). The time that's worked out would gain a place, and a tenth less wouldn't. The same goes for faults. "Speed" is only said of a winner who was faster and no neater, and "neatness" the other way round. Picking the rival, and getting these to the scorecard, are only tested.
-- **Changes** (src/rules.stet). Each official changes only their own part, and only during the shearing. Once that starts, nobody changes jobs, the scoring is fixed and no pen changes hands. After release, a contest's details, entries, pens and marks never change.
-- **The blind judge** (src/secrecy.stet, src/access.stet). Until release, the pen judge's sheet, progress and results are the same whoever drew which pen. Only two functions can read the draw, and until then they give a pen number to nobody but that contest's organisers.
+- **Scoring** (src/fairness.stet, src/scoring.stet). The lower total wins, with each time scaled to the contest's number of sheep, and equal totals go to fewer faults per sheep. Whoever wins is placed higher, being faster or neater never costs a place, and the same pace and faults per sheep get the same place. Points are right to the nearest thousandth.
+- **Marks** (each `record`, src/access.stet, src/entries.stet). A save stores what was entered, for just that shearer or pen. Each shearer's card has their own time, their own board faults and their own pen's faults. The pens on the organiser's list are those that are scored.
+- **Standings** (src/standings_spec.stet, src/margins.stet). The standings that are sent list each shearer once, in order of place. A shearer has a place just when all three parts are in and they haven't withdrawn, and it comes from their time and both judges' counts. Their rivals are from the places just above and below. The seconds needed would gain a place, and a tenth less wouldn't, and the same goes for faults. "Tie-break" is said just when the totals are equal, and otherwise "speed", "neatness" or "both" is what the winner did better.
+- **Who is sent them** (src/access.stet). The organiser gets all the standings, and after release so does everyone. Until then a shearer gets just their own, with no pen number and no rival's name, and nobody else gets any. The list of shearers is only for organisers, and the heats' line-up for the timekeeper and the board judge.
+- **Changes** (src/rules.stet). Each official changes only their own part, and only during the shearing. Only a contest's organiser starts or releases it, and no stage is skipped. An entry never changes accounts. Once shearing starts, nobody changes jobs, the scoring is fixed, no entry is removed and no pen changes hands. After release, a contest's details, jobs, entries, pens and marks never change.
+- **One pen each** (src/whole_draw.stet). Once shearing starts, each shearer has exactly one pen, and each pen is one shearer's. It's marked empty just when they've withdrawn. That's true of a new server, and every change keeps it true.
+- **Blind judging** (src/secrecy.stet). Until release, an official or an onlooker gets the same reply or refusal whoever drew which pen, and whatever another official's mark is. That covers each query about the contest, and each save of a mark. The pen judge's are also the same whoever is entered, came late or withdrew, given the same pens, apart from the two queries that count shearers. The proof lists those calls by hand, and leaves out the other saves and how long a reply takes.
+- **Opening the draw** (src/main.stet). Only two functions can open it, and until release they give a pen number to nobody but that contest's organisers. Any code can test a guess at whose pen it is, so a new query still needs its proof in src/secrecy.stet.
+
+## What's checked as it runs
+Each change is also checked against Changes and One pen each before it's saved. So are rows that another build saved, for One pen each, and the server won't start if they break it. That only staff can set someone else's account name is checked on every change, and isn't proved.
 
 ## What's only tested
-`stet test --scripts` needs Chromium and Python 3 too. It covers everything on the page, the rounded points that are shown, how pens are drawn, the judges not seeing each other's counts, and a shearer not seeing rivals' names. It also tries races, stale screens, lost replies and crashes, and runs 200 shearers through the built server.
+`stet test --scripts` needs Chromium and Python 3 too. It covers:
+- Everything on the page, including which rival a place is said to be decided against, and turning a typed time into tenths.
+- That valid requests are accepted, and that the progress and the pen judge's sheet are right. src/contest_day.tests compares generated days with a plain list.
+- That pens are drawn at random, that heats fill in order, and that the right people get each job and account.
+- That a job in one contest gives nothing in another, and that no other route gives away the draw, an official's mark or a shearer's rivals.
+- Races, stale screens, lost replies and crashes, and 200 shearers on the built server.
 
+## Where blind judging stops
 The app goes by accounts, so it can't tell if an organiser or an admin has a second one. Nor can it keep the pen judge from watching the board. Their sheet gains just one pen at a late entry or a reinstatement, and loses just one at a withdrawal, so if they hear who it was, they know that shearer's pen. The organiser's screen warns of that. With only one shearer there's no secret at all.
 
 ## Finding your way

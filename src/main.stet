@@ -19,7 +19,7 @@ import ./routes
 import ./secrecy  // so that its claim is proved
 import ./state { database }
 
-// Only these functions can find out whose sheep are in a pen, and their own claims say for whom.
+// Only these functions can open the draw, and their own claims say for whom.
 claim never uses private_rows.read_as except [access.pens_by_entry, access.visible_standings]
 
 fn main() {
