@@ -1,7 +1,9 @@
 import test_tabs { css }
 import server/scenarios { wait }
-import ./helpers { shearing_shed, staffed_shed }
+import ./helpers { reading_of, shearing_shed, staffed_shed }
 import ./main { play }
+import ./officials
+import ./people { invited }
 
 with scenarios
 
@@ -112,5 +114,22 @@ test "a heat is ticked off only when all of its times are in" with test_tabs {
     for name in ["Ann", "Cy"] { shed.time(name, 200) }
     tab = shed.timekeeper.open_tab("/contests/{shed.id}/clock")
     expect tab.texts(css("[role=tab]:has(svg)")) == ["Heat 2"]
+  })
+}
+
+test "a time that a relief timekeeper clears goes back on the running clock" with test_tabs {
+  set_time_limit(2m)
+  play(() => {
+    (shed, (relief, relief_id)) = (shearing_shed(["Ann", "Bo"]), invited("Rua"))
+    shed.organiser.send(Server.officials.appoint(shed.id, :timekeeper, relief_id))
+    tab = shed.timekeeper.open_tab("/contests/{shed.id}/clock")
+    tab.click("Start heat 1")
+    wait(5_050ms)
+    tab.click("Stop Ann")
+
+    clearing = Edit.of(reading_of(5), none)
+    _ = relief.send(Server.timekeeping.record(shed.id, shed.entrant("Ann").id, clearing))
+    wait(5s)
+    expect tab.texts(css(".stop strong")) == ["Stop", "Stop"]
   })
 }
