@@ -1,0 +1,107 @@
+// Times a shearer through each kind of mishap, and compares her button with a plain record.
+import calls { Edit }
+import test_tabs { BrowserTab, css }
+import server/scenarios { wait }
+import ../share/marks { clock_text }
+import ./helpers { Shed, reading_of, shearing_shed }
+import ./main { play }
+import ./timekeeping
+
+with scenarios, test_tabs
+
+type Step =
+  | press
+  | press_with_no_signal
+  | press_and_change_heat
+  | clear
+  | save_elsewhere
+  | clear_elsewhere
+  | reload
+
+// Ann's time in seconds, as the server has it or as only the stopwatch does.
+type Time = running | unsent(Int) | saved(Int)
+
+fn Time.after(self, step: Step, now: Int) -> Time {
+  match (step, self) {
+    (:press | :press_and_change_heat, :running) => :saved(now)
+    (:press | :press_and_change_heat, :unsent(seconds)) => :saved(seconds)
+    (:press_with_no_signal, :running) => :unsent(now)
+    (:save_elsewhere, _) => :saved(now)
+    (:clear | :clear_elsewhere, :saved(_)) => :running
+    else => self
+  }
+}
+
+fn Time.button(self) -> Text {
+  match self {
+    :running => "Stop"
+    :unsent(seconds) => "Send {clock_text(10 * seconds)}"
+    :saved(seconds) => "Done {clock_text(10 * seconds)}"
+  }
+}
+
+fn take_step(shed: Shed, tab: BrowserTab, time: Time, step: Step, now: Int) {
+  match step {
+    :press => press(tab, time)
+    :press_with_no_signal => {
+      tab.set_network(:lost_request(99), optional: true)
+      press(tab, time)
+      tab.reload()  // so that the page stops trying
+      tab.set_network(:ok)
+    }
+    :press_and_change_heat => {
+      tab.set_network(:late_reply(1s), optional: true)
+      press(tab, time)
+      tab.click("Heat 2")
+      wait(2s)
+      tab.set_network(:ok)
+      tab.click("Heat 1")
+    }
+    :clear => if time is :saved(_) {
+      tab.click("Clear Ann")
+      tab.click("Clear")
+    }
+    :save_elsewhere => record_elsewhere(shed, reading_of(now))
+    :clear_elsewhere => record_elsewhere(shed, none)
+    :reload => tab.reload()
+  }
+}
+
+fn press(tab: BrowserTab, time: Time) {
+  match time {
+    :running => tab.click("Stop Ann")
+    :unsent(_) => tab.click("Send Ann")
+    :saved(_) => {}
+  }
+}
+
+fn record_elsewhere(shed: Shed, reading: marks.Reading?) {
+  line = copy shed.timekeeper.send(Server.timekeeping.sheet(shed.id))[0]
+  change = Edit.of(line.reading, reading)
+  _ = shed.timekeeper.send(Server.timekeeping.record(shed.id, line.slot.entry_id, change))
+}
+
+test "the stopwatch offers a time just until one is saved" {
+  set_time_limit(10m)
+  steps: List<Step> = [
+    each(:press, :press_with_no_signal, :press_and_change_heat),
+    each(Step.all),
+    each(:clear, :clear_elsewhere),
+    :press,
+  ]
+  play(() => {
+    shed = shearing_shed(["Ann", "Bo", "Cy"])
+    tab = shed.timekeeper.open_tab("/contests/{shed.id}/clock")
+    tab.click("Start heat 1")
+    started_at = Clock.now()
+    var time = Time.running
+    for i, step in steps {
+      now = 1 + 5 * i
+      wait(started_at + 1s * now + 50ms - Clock.now())
+      take_step(shed, tab, time, step, now)
+      time = time.after(step, now)
+      wait(2s)
+      expect tab.texts(css(".stop strong")) == [time.button(), "Stop"]
+    }
+  })
+}
