@@ -35,6 +35,14 @@ view ClockScreen(id: Text, edit heat: Int = 0) at "/contests/{id}/clock" in Cont
 
 view HeatSheet(contest: Summary, heat: Int, lines: List<TimeLine>) {
   live watch = heat_watch(contest.id, heat)
+  live timed = lines.filter(line => line.reading is not none).map(line => line.slot.entry_id)
+
+  // So that a time that anyone clears isn't offered again.
+  task forget_saved_times {
+    restart on @timed
+
+    for entry_id in @timed { @watch.forget(entry_id) }
+  }
 
   if contest.stage is :shearing {
     <Stopwatch watch={@watch} heat={heat} is_finished={lines.all(line => line.reading is not none)}>
@@ -72,6 +80,7 @@ view StopButton(contest: Summary, line: TimeLine, watch: heat_watch) {
       else fail calls.invalid("The stopwatch has run for too long. Reset it.")
     reading: Reading? = Timing { time: stopped_at, sheep: contest.details.format.sheep }.reading()
     _ = await Server.timekeeping.record(contest.id, @slot.entry_id, Edit.of(none, reading))
+    watch.forget(@slot.entry_id)  // The sheet can't, if it has moved on to another heat.
   }
 
   <button
@@ -110,7 +119,6 @@ view TimeForm(contest: Summary, line: TimeLine, watch: heat_watch) {
         clearing = Edit.of(line.reading, none)
         if await sheet_parts.confirm_clearing(@slot.name) {
           _ = await Server.timekeeping.record(contest.id, @slot.entry_id, clearing)
-          watch.resume(@slot.entry_id)
           form.reset()
         }
       }

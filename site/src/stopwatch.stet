@@ -6,7 +6,7 @@ import storage
 import widgets/dialog
 import ../../share/marks { RunTime }
 
-// `stops` has the time of each shearer who has finished, by entry.
+// `stops` has each time that the server doesn't have yet, by entry.
 data Watch { started_at: Moment? = none, stops: Map<Text, RunTime> = Map() }
 
 Watch is Json
@@ -33,7 +33,7 @@ pub helper heat_watch(contest_id: Str, heat: Int) {
     time
   }
 
-  pub fn resume(entry_id: Str) {
+  pub fn forget(entry_id: Str) {
     @stored.change(watch => { _ = watch.stops.swap_remove(entry_id) })
   }
 }
