@@ -1,6 +1,7 @@
-import test_tabs { css }
+import test_tabs { BrowserTab, css }
 import server/scenarios { wait }
-import ./helpers { reading_of, shearing_shed, staffed_shed }
+import ./account { sign_in_by_form }
+import ./helpers { Shed, reading_of, shearing_shed, staffed_shed }
 import ./main { play }
 import ./officials
 import ./people { invited }
@@ -132,4 +133,38 @@ test "a time that a relief timekeeper clears goes back on the running clock" wit
     wait(5s)
     expect tab.texts(css(".stop strong")) == ["Stop", "Stop"]
   })
+}
+
+test "a typed time is still there after a look at another heat" with test_tabs {
+  play(() => {
+    shed = shearing_shed(["Ann", "Bo", "Cy"])
+    tab = shed.timekeeper.open_tab("/contests/{shed.id}/clock")
+    tab.type("Minutes for Ann", "3")
+    tab.click("Heat 2")
+    tab.click("Heat 1")
+    expect tab.value("Minutes for Ann") == "3"
+  })
+}
+
+test "a sign-out loses neither the running clock nor an unsent time" with test_tabs {
+  set_time_limit(2m)
+  play(() => {
+    shed = shearing_shed(["Ann", "Bo"])
+    tab = with_anns_time_unsent(shed)
+    tab.click("Sign out")
+    sign_in_by_form(tab, "tim", "a-password")
+    tab.visit("/contests/{shed.id}/clock")
+    expect tab.texts(css(".stop strong")) == ["Send 0:05.0", "Stop"] and tab.is_enabled("Stop Bo")
+  })
+}
+
+fn with_anns_time_unsent(shed: Shed) -> BrowserTab {
+  tab = shed.timekeeper.open_tab("/contests/{shed.id}/clock")
+  tab.click("Start heat 1")
+  wait(5_050ms)
+  tab.set_network(:lost_request(99))
+  tab.click("Stop Ann")
+  tab.reload()  // so that the page stops trying
+  tab.set_network(:ok)
+  tab
 }
