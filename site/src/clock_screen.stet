@@ -1,5 +1,6 @@
 // The timekeeper's sheet.
 import calls { Edit }
+import drafts
 import editing { Draft }
 import ../../src/contests { Summary }
 import ../../src/timekeeping { TimeLine }
@@ -123,6 +124,7 @@ view TimeForm(contest: Summary, line: TimeLine, watch: heat_watch) {
         }
       }
     />
+    <drafts.Autosave name="time {@slot.entry_id}"/>
   </form>
 }
 

@@ -1,5 +1,5 @@
 // A heat's stopwatch. It's kept on the timekeeper's device, so it needs no signal, and it runs on
-// through a reload.
+// through a reload or a sign-out.
 import icons { Icon }
 import json { Json }
 import storage
@@ -12,7 +12,7 @@ data Watch { started_at: Moment? = none, stops: Map<Text, RunTime> = Map() }
 Watch is Json
 
 pub helper heat_watch(contest_id: Str, heat: Int) {
-  live stored = storage.slot("stopwatch {contest_id} {heat}", Watch {})
+  live stored = storage.slot("stopwatch {contest_id} {heat}", Watch {}, area: :unsent)
   pub live is_started = @stored.value.started_at is not none
 
   // It's none once the watch has been running for longer than any run can take.
