@@ -168,3 +168,14 @@ fn with_anns_time_unsent(shed: Shed) -> BrowserTab {
   tab.set_network(:ok)
   tab
 }
+
+test "resetting the stopwatch says which times it would lose" with test_tabs {
+  set_time_limit(2m)
+  play(() => {
+    tab = with_anns_time_unsent(shearing_shed(["Ann", "Bo"]))
+    tab.click("Reset")
+    expect tab.has_text(css("dialog"), "Ann (0:05.0)")
+    tab.click("Reset it")
+    expect tab.texts(css(".stop strong")) == ["Stop", "Stop"] and tab.is_visible("Start heat 1")
+  })
+}
