@@ -17,6 +17,7 @@ type Step =
   | save_elsewhere
   | clear_elsewhere
   | reload
+  | nearly_reset
 
 // Ann's time in seconds, as the server has it or as only the stopwatch does.
 type Time = running | unsent(Int) | saved(Int)
@@ -64,6 +65,17 @@ fn take_step(shed: Shed, tab: BrowserTab, time: Time, step: Step, now: Int) {
     :save_elsewhere => record_elsewhere(shed, reading_of(now))
     :clear_elsewhere => record_elsewhere(shed, none)
     :reload => tab.reload()
+    :nearly_reset => {
+      tab.click("Reset")
+      warning: Text = if time is :unsent(seconds) {
+        " You’ll lose what hasn’t been sent for Ann ({clock_text(10 * seconds)})."
+      } else {
+        ""
+      }
+
+      expect tab.is_visible("Times that are saved will stay.{warning}")
+      tab.click("Cancel")
+    }
   }
 }
 
