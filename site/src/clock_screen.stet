@@ -37,6 +37,9 @@ view ClockScreen(id: Text, edit heat: Int = 0) at "/contests/{id}/clock" in Cont
 view HeatSheet(contest: Summary, heat: Int, lines: List<TimeLine>) {
   live watch = heat_watch(contest.id, heat)
   live timed = lines.filter(line => line.reading is not none).map(line => line.slot.entry_id)
+  live unsent = lines.filter_map(line => {
+    "{line.slot.name} ({marks.clock_text(try @watch.stop_of(line.slot.entry_id))})"
+  })
 
   // So that a time that anyone clears isn't offered again.
   task forget_saved_times {
@@ -46,7 +49,7 @@ view HeatSheet(contest: Summary, heat: Int, lines: List<TimeLine>) {
   }
 
   if contest.stage is :shearing {
-    <Stopwatch watch={@watch} heat={heat} is_finished={lines.all(line => line.reading is not none)}>
+    <Stopwatch watch={@watch} heat={heat} is_finished={@timed.size == lines.size} unsent={@unsent}>
       for line in lines key line.slot.entry_id {
         <StopButton contest={contest} line={line} watch={@watch}/>
       }

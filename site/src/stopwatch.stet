@@ -5,6 +5,7 @@ import json { Json }
 import storage
 import widgets/dialog
 import ../../share/marks { RunTime }
+import ./wording
 
 // `stops` has each time that the server doesn't have yet, by entry.
 data Watch { started_at: Moment? = none, stops: Map<Text, RunTime> = Map() }
@@ -38,7 +39,8 @@ pub helper heat_watch(contest_id: Str, heat: Int) {
   }
 }
 
-pub view Stopwatch(watch: heat_watch, heat: Int, is_finished: Bool, children: view()) {
+// `unsent` describes each time that only the watch has.
+pub view Stopwatch(watch: heat_watch, heat: Int, is_finished: Bool, unsent: List<Text>, children: view()) {
   var now = Clock.now()
 
   task tick {
@@ -51,9 +53,14 @@ pub view Stopwatch(watch: heat_watch, heat: Int, is_finished: Bool, children: vi
   }
 
   fn reset() {
+    var detail = "Times that are saved will stay."
+    if not unsent.is_empty() {
+      detail += " You’ll lose what hasn’t been sent for {wording.list(unsent)}."
+    }
+
     if await dialog.confirm(
       "Reset the stopwatch?",
-      detail: "Times that are saved will stay.",
+      detail: detail,
       accept: "Reset it",
       is_destructive: true,
     ) {
