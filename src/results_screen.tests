@@ -1,9 +1,14 @@
 // Reads the results back from the page. helpers.scored_shed has the sums.
+import calls { Edit }
 import test_tabs { css }
 import server/scenarios { becomes_true }
+import ../share/contest { Details, Format }
+import ../share/marks { Timing }
 import ./account { joined }
-import ./helpers { scored_shed, shearing_shed }
+import ./contests
+import ./helpers { open_final, scored_shed, shearing_shed, staffed_shed }
 import ./main { play }
+import ./timekeeping
 
 with scenarios, test_tabs
 
@@ -118,5 +123,27 @@ test "nothing decides a place when there's nobody above or below" {
     expect becomes_true(5s, () => tab.texts(css("td.decider"))[0] == "Unopposed")
     shed.score("Bo", 200, 3, 5)
     expect becomes_true(5s, () => tab.texts(css("td.decider")) == ["A dead heat", "A dead heat"])
+  })
+}
+
+// Both times come to 2.003 points.
+test "a lead that's too small to show in the points is still a lead" {
+  play(() => {
+    shed = staffed_shed()
+    slow_clock = Details { ..open_final(), format: Format { sheep: 4, seconds_per_point: 120 } }
+    _ = shed.organiser.send(Server.contests.update(shed.id, Edit.of(open_final(), slow_clock)))
+    for name in ["Ann", "Bo"] { shed.enter(name) }
+    shed.start()
+    for (name, time) in [("Ann", 2_403), ("Bo", 2_404)] {
+      change = Edit.of(none, some(Timing { time, sheep: 4 }.reading()))
+      _ = shed.timekeeper.send(Server.timekeeping.record(shed.id, shed.entrant(name).id, change))
+      shed.judge_board(name, 1)
+      shed.judge_pen(name, 1)
+    }
+
+    tab = shed.organiser.open_tab("/contests/{shed.id}/results")
+    expect tab.texts(css(".best p")) == ["Ann (1st)", "Ann (1st) and Bo (2nd)"]
+    tab.click("Bo")
+    expect tab.texts(css(".duel dd")) == ["0.001 worse", "Level", "0.001 worse"]
   })
 }
