@@ -40,7 +40,13 @@ pub helper heat_watch(contest_id: Str, heat: Int) {
 }
 
 // `unsent` describes each time that only the watch has.
-pub view Stopwatch(watch: heat_watch, heat: Int, is_finished: Bool, unsent: List<Text>, children: view()) {
+pub view Stopwatch(
+  watch: heat_watch,
+  heat: Int,
+  is_finished: Bool,
+  unsent: List<Text>,
+  children: view(),
+) {
   var now = Clock.now()
 
   task tick {
