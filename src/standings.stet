@@ -34,6 +34,8 @@ pub data Duel {
 pub data Placing {
   place: Int,
   is_shared: Bool,
+  is_fastest: Bool,
+  is_neatest: Bool,
   total: Points,
   fault_points: Points,
   above: Duel?,
@@ -105,6 +107,13 @@ fn placing(format: Format, card: Card, cards: [Card]) -> Placing? {
   Placing {
     place: scoring.place(format, run, field),
     is_shared: field.count(other => scoring.are_level(format, run, other)) > 1,
+    is_fastest: field.all(other => {
+      scoring.time_points(format, run.time, run.sheep)
+        <= scoring.time_points(format, other.time, other.sheep)
+    }),
+    is_neatest: field.all(other => {
+      scoring.fault_points(run.faults, run.sheep) <= scoring.fault_points(other.faults, other.sheep)
+    }),
     total: scoring.total_points(format, run),
     fault_points: scoring.fault_points(run.faults, run.sheep),
     above: above.map(rival => duel(format, run, rival)),

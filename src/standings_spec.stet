@@ -68,6 +68,10 @@ spec fn is_placing_of(format: Format, cards: [Card], run: Run, placed: Placing) 
 
   placed.place == 1 + field.count(other => scoring.beats(format, other, run))
     and placed.is_shared == (level > 1)
+    and placed.is_fastest
+      == (every other in field { run.time * other.sheep <= other.time * run.sheep })
+    and placed.is_neatest
+      == (every other in field { run.faults * other.sheep <= other.faults * run.sheep })
     and placed.total == scoring.total_points(format, run)
     and placed.fault_points == scoring.fault_points(run.faults, run.sheep)
     and margins.is_time_needed(format, run, field, placed.tenths_needed)
@@ -129,6 +133,7 @@ spec fn is_just_ahead(format: Format, cards: [Card], winner: Run, loser: Run) ->
 
 spec fn is_comparison_with(format: Format, run: Run, name: Str, other: Run, shown: Duel) -> Bool {
   (shown.rival is none or shown.rival == name)
+    and says_who_did_better(format, run, other, shown)
     and shown.time_gap.units
       == scoring.time_points(format, run.time, run.sheep).units
         - scoring.time_points(format, other.time, other.sheep).units
@@ -137,4 +142,19 @@ spec fn is_comparison_with(format: Format, run: Run, name: Str, other: Run, show
         - scoring.fault_points(other.faults, other.sheep).units
     and shown.total_gap.units
       == scoring.total_points(format, run).units - scoring.total_points(format, other).units
+}
+
+// However the points were rounded, a gap is better, level or worse just when the exact one is.
+spec fn says_who_did_better(format: Format, run: Run, other: Run, shown: Duel) -> Bool {
+  // Each is for one sheep, multiplied by both sheep counts.
+  time = run.time * other.sheep - other.time * run.sheep
+  faults = run.faults * other.sheep - other.faults * run.sheep
+  total = time * format.sheep + faults * 10 * format.seconds_per_point
+  has_sign_of(shown.time_gap, time)
+    and has_sign_of(shown.fault_gap, faults)
+    and has_sign_of(shown.total_gap, total)
+}
+
+spec fn has_sign_of(shown: Points, exact: Int) -> Bool {
+  (shown.units < 0) == (exact < 0) and (shown.units > 0) == (exact > 0)
 }

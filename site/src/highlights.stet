@@ -18,8 +18,8 @@ pub view Podium(rows: List<Standing>) {
 
 pub view SpeedOrNeatness(rows: List<Standing>) {
   live dots = dots_of(rows)
-  live least_time = @dots.map(dot => dot.time).min()
-  live least_faults = @dots.map(dot => dot.faults).min()
+  live fastest = dots_of(rows.filter(row => row.placing?.is_fastest == true))
+  live neatest = dots_of(rows.filter(row => row.placing?.is_neatest == true))
 
   if @dots.size < 2 { return }
   <section>
@@ -27,12 +27,8 @@ pub view SpeedOrNeatness(rows: List<Standing>) {
     <div class="story">
       <div class="card"><TradeOffChart dots={@dots}/></div>
       <div class="stack">
-        <Best class="time" title="Fastest" winners={@dots.filter(dot => dot.time == @least_time)}/>
-        <Best
-          class="pen"
-          title="Neatest"
-          winners={@dots.filter(dot => dot.faults == @least_faults)}
-        />
+        <Best class="time" title="Fastest" winners={@fastest}/>
+        <Best class="pen" title="Neatest" winners={@neatest}/>
         <p class="muted">
           "Each dot is a shearer, numbered by place. Every point on the dashed line adds up to the best total, so the nearer a dot is to that line, the better its place."
         </p>
