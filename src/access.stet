@@ -131,7 +131,9 @@ pub fn visible_standings(db: State, user: User, contest_id: Str) -> List<Standin
   own_id = own_entry_id(db, user, contest_id) else return []
   cards = all_cards(db, contest_id)
   own_card = cards.first_where(card => card.entry_id == own_id) else panic("every entry has a card")
-  [standings.standing(format, own_card, cards).without_secrets()]
+  own = standings.standing(format, own_card, cards)
+  proof standings.secrets_change_no_score(format, cards, own)  // This saves a long search.
+  [own.without_secrets()]
 }
 
 spec fn are_due_to(

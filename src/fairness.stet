@@ -1,6 +1,6 @@
 // What's proved about the scoring, for every format and every field of shearers. None of it runs.
 import ../share/contest { Format }
-import ./scoring { Run, beats, penalty, place }
+import ./scoring { Points, Run, beats, fault_points, penalty, place, time_points, total_points }
 
 // When both shear the contest's number of sheep, the scoring is just what's on the show's poster.
 pub proof fn lowest_total_wins(format: Format, a: Run, b: Run) {
@@ -65,6 +65,36 @@ pub proof fn wins_carry_down_the_field(format: Format) {
   }
 }
 
+// Whoever did no worse is never shown with more points.
+pub proof fn rounding_never_swaps(format: Format, a: Run, b: Run) {
+  spec (time_a, time_b) =
+    (time_points(format, a.time, a.sheep), time_points(format, b.time, b.sheep))
+  spec (faults_a, faults_b) = (fault_points(a.faults, a.sheep), fault_points(b.faults, b.sheep))
+  spec (total_a, total_b) = (total_points(format, a), total_points(format, b))
+  claim scoring.is_faster(b, a) or time_a <= time_b
+  claim scoring.is_neater(b, a) or faults_a <= faults_b
+  claim scoring.has_lower_total(format, b, a) or total_a <= total_b
+
+  rate = 10 * format.seconds_per_point
+  nearest_are_ordered(
+    time_a,
+    a.time * format.sheep,
+    rate * a.sheep,
+    time_b,
+    b.time * format.sheep,
+    rate * b.sheep,
+  )
+  nearest_are_ordered(faults_a, a.faults, a.sheep, faults_b, b.faults, b.sheep)
+  nearest_are_ordered(
+    total_a,
+    penalty(format, a),
+    rate * a.sheep,
+    total_b,
+    penalty(format, b),
+    rate * b.sheep,
+  )
+}
+
 // ## Lemmas
 
 proof fn beating_is_transitive(format: Format, a: Run, b: Run, c: Run) {
@@ -87,4 +117,9 @@ proof fn fractions_are_ordered(a: Int, x: Int, b: Int, y: Int, c: Int, z: Int) {
   claim if a * y <= b * x and b * z <= c * y { a * z <= c * x }
   claim if a * y < b * x and b * z <= c * y { a * z < c * x }
   claim if a * y <= b * x and b * z < c * y { a * z < c * x }
+}
+
+proof fn nearest_are_ordered(first: Points, a: Int, x: Int, second: Points, b: Int, y: Int) {
+  require x > 0 and y > 0 and scoring.is_nearest(first, a, x) and scoring.is_nearest(second, b, y)
+  claim if a * y <= b * x { first <= second }
 }

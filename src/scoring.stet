@@ -35,7 +35,7 @@ pub fn total_points(format: Format, run: Run) -> Points {
 }
 
 // Whether `shown` is this fraction to the nearest thousandth, with a half rounded up.
-spec fn is_nearest(shown: Points, numerator: Int, denominator: Int) -> Bool {
+pub spec fn is_nearest(shown: Points, numerator: Int, denominator: Int) -> Bool {
   -denominator < 2 * (shown.units * denominator - 1_000 * numerator) <= denominator
 }
 

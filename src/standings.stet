@@ -70,6 +70,11 @@ pub fn Standing.without_secrets(self) -> Standing {
   Standing { card: Card { ..@card, pen: none }, points: @points, placing: placed }
 }
 
+pub proof fn secrets_change_no_score(format: Format, cards: [Card], row: Standing) {
+  require is_scored_rightly(format, cards, row)
+  claim is_scored_rightly(format, cards, row.without_secrets())
+}
+
 fn unnamed(named: Duel?) -> Duel? { named.map(it => Duel { ..it, rival: none }) }
 
 fn Card.run(self) -> Run? {
@@ -107,13 +112,8 @@ fn placing(format: Format, card: Card, cards: [Card]) -> Placing? {
   Placing {
     place: scoring.place(format, run, field),
     is_shared: field.count(other => scoring.are_level(format, run, other)) > 1,
-    is_fastest: field.all(other => {
-      scoring.time_points(format, run.time, run.sheep)
-        <= scoring.time_points(format, other.time, other.sheep)
-    }),
-    is_neatest: field.all(other => {
-      scoring.fault_points(run.faults, run.sheep) <= scoring.fault_points(other.faults, other.sheep)
-    }),
+    is_fastest: not field.any(other => scoring.is_faster(other, run)),
+    is_neatest: not field.any(other => scoring.is_neater(other, run)),
     total: scoring.total_points(format, run),
     fault_points: scoring.fault_points(run.faults, run.sheep),
     above: above.map(rival => duel(format, run, rival)),
@@ -162,14 +162,33 @@ fn duel(format: Format, run: Run, rival: Rival) -> Duel {
   }
 
   other = rival.run
+  proof fairness.rounding_never_swaps(format, run, other)
+  proof fairness.rounding_never_swaps(format, other, run)
   (winner, loser) = if scoring.beats(format, run, other) { (run, other) } else { (other, run) }
   Duel {
     rival: rival.name,
     decider: margins.decider(format, winner, loser),
-    time_gap: scoring.time_points(format, run.time, run.sheep)
-      - scoring.time_points(format, other.time, other.sheep),
-    fault_gap: scoring.fault_points(run.faults, run.sheep)
-      - scoring.fault_points(other.faults, other.sheep),
-    total_gap: scoring.total_points(format, run) - scoring.total_points(format, other),
+    time_gap: gap(
+      scoring.time_points(format, run.time, run.sheep)
+        - scoring.time_points(format, other.time, other.sheep),
+      scoring.is_faster(run, other),
+      scoring.is_faster(other, run),
+    ),
+    fault_gap: gap(
+      scoring.fault_points(run.faults, run.sheep) - scoring.fault_points(other.faults, other.sheep),
+      scoring.is_neater(run, other),
+      scoring.is_neater(other, run),
+    ),
+    total_gap: gap(
+      scoring.total_points(format, run) - scoring.total_points(format, other),
+      scoring.has_lower_total(format, run, other),
+      scoring.has_lower_total(format, other, run),
+    ),
   }
+}
+
+// A lead that rounding hides is shown as the smallest that can be, since it may decide a place.
+fn gap(rounded: Points, is_better: Bool, is_worse: Bool) -> Points {
+  if rounded != 0 { return rounded }
+  if is_better { -0.001 } else if is_worse { 0.001 } else { 0 }
 }

@@ -134,14 +134,25 @@ spec fn is_just_ahead(format: Format, cards: [Card], winner: Run, loser: Run) ->
 spec fn is_comparison_with(format: Format, run: Run, name: Str, other: Run, shown: Duel) -> Bool {
   (shown.rival is none or shown.rival == name)
     and says_who_did_better(format, run, other, shown)
-    and shown.time_gap.units
-      == scoring.time_points(format, run.time, run.sheep).units
-        - scoring.time_points(format, other.time, other.sheep).units
-    and shown.fault_gap.units
-      == scoring.fault_points(run.faults, run.sheep).units
-        - scoring.fault_points(other.faults, other.sheep).units
-    and shown.total_gap.units
-      == scoring.total_points(format, run).units - scoring.total_points(format, other).units
+    and is_gap_between(
+      shown.time_gap,
+      scoring.time_points(format, run.time, run.sheep),
+      scoring.time_points(format, other.time, other.sheep),
+    )
+    and is_gap_between(
+      shown.fault_gap,
+      scoring.fault_points(run.faults, run.sheep),
+      scoring.fault_points(other.faults, other.sheep),
+    )
+    and is_gap_between(
+      shown.total_gap,
+      scoring.total_points(format, run),
+      scoring.total_points(format, other),
+    )
+}
+
+spec fn is_gap_between(shown: Points, own: Points, other: Points) -> Bool {
+  if own == other { -1 <= shown.units <= 1 } else { shown.units == own.units - other.units }
 }
 
 // However the points were rounded, a gap is better, level or worse just when the exact one is.
