@@ -97,3 +97,12 @@ test "after the start, it's the organiser who withdraws a shearer" with test_tab
     expect becomes_true(5s, () => tab.is_visible("You’re in heat 1, on stand 1"))
   })
 }
+
+test "a name that only differs by a space, or by a phone's apostrophe, is already entered" {
+  (first, again) = each(("Ann Lee", "Ann  Lee"), ("Bo O'Neil", "Bo O’Neil"))
+  play(() => {
+    shed = staffed_shed()
+    shed.enter(first)
+    expect shed.enter(again) fails e and e.message.contains("is already entered")
+  })
+}
