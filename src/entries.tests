@@ -106,3 +106,33 @@ test "a name that only differs by a space, or by a phone's apostrophe, is alread
     expect shed.enter(again) fails e and e.message.contains("is already entered")
   })
 }
+
+table Word         | plain: Str | typed: Str {
+  ann              | "Ann"      | "ANN"
+  anne             | "Anne"     | "An\u{ad}ne"
+  lee              | "Lee"      | "\u{200e}Lee"
+  annlee           | "Annlee"   | "Ann\u{200b}lee"
+  rene             | "Rene"     | "rene"
+  rene_with_accent | "René"     | "Rene\u{301}"
+  o_neil           | "O'Neil"   | "O’Neil"
+}
+
+table Gap         | typed: Str {
+  space           | " "
+  two_spaces      | "  "
+  tab             | "\t"
+  new_line        | "\n"
+  no_break        | "\u{a0}"
+  with_zero_width | " \u{200b} "
+}
+
+type Spelling = List<(Word, Gap)> where it.size <= 3
+
+test "names are the same just when they read the same" (first: Spelling, other: Spelling) {
+  words = first.map(it => it.0)
+  for second in [first, other] {
+    typed = second.map(((word, gap)) => "{gap.typed}{word.typed}").join("")
+    expect is_same_name(words.map(word => word.plain).join(" "), typed)
+      == (words == second.map(it => it.0))
+  }
+}
