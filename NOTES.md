@@ -42,7 +42,7 @@ After release, everyone who is signed in sees the results, the pen numbers and e
 - Several people may share a job, as with a relief judge. They share one sheet, and can correct each other.
 - An organiser can't stand themselves down.
 - A contest's date is only a label. It may be in the past, and nothing happens when it comes.
-- A contest takes up to 200 shearers, and no two may have the same name. A shearer needs no account, and one can only be linked as they're entered.
+- A contest takes up to 200 shearers, and no two may have the same name, ignoring case, extra spaces, invisible characters and the shape of an apostrophe. A shearer needs no account, and one can only be linked as they're entered.
 - Shearing can start once there's a shearer and all three officials. Until then the organiser can delete the contest.
 - Shearers fill the heats in order of entry. After the start only an organiser can add one, who takes the next stand and gets a pen at once.
 - After the start a shearer is withdrawn, and not removed. They leave the officials' sheets and have no place, but keep their marks in case they're reinstated.

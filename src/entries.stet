@@ -186,4 +186,15 @@ fn check_name_is_free(db: State, contest_id: Str, name: Str) {
   }
 }
 
-fn is_same_name(a: Str, b: Str) -> Bool { unicode.name_key(a) == unicode.name_key(b) }
+fn is_same_name(a: Str, b: Str) -> Bool { as_read(a) == as_read(b) }
+
+// Leaves out what a reader wouldn't notice: invisible characters, extra spaces, the shape of an
+// apostrophe, and case.
+fn as_read(name: Str) -> Text {
+  var visible = ""
+  for letter in name.chars {
+    if not unicode.is_default_ignorable(letter) { visible.push_char(letter) }
+  }
+
+  unicode.name_key(unicode.words(visible.replace("’", "'")).join(" "))
+}
