@@ -71,3 +71,15 @@ test "an organiser can't abandon a contest, and an admin can step in" with test_
     expect tab.texts(css("article strong")) == ["Tim", "Bea", "Pat", "Admin"]
   })
 }
+
+test "a judge whose invitation is deleted leaves a vacancy" {
+  play(() => {
+    shed = staffed_shed()
+    shed.enter("Ann")
+    shed.stand_down("Pat")
+    shed.organiser.send(Server.people.invite("Gus", "mistyped@example.com", :member))
+    shed.organiser.send(Server.officials.appoint(shed.id, :pen_judge, shed.user_id("Gus")))
+    shed.organiser.send(Server.people.withdraw(shed.user_id("Gus")))
+    expect shed.start() fails e and e.message == "Shearing can't start without a pen judge."
+  })
+}
