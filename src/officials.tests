@@ -1,10 +1,12 @@
 import test_tabs { css }
 import server/scenarios
 import ./account { joined, signed_in }
-import ./helpers { staffed_shed }
+import ./helpers { Shed, staffed_shed }
 import ./main { play }
 import ./people { invited }
 import ./contests
+import ./draw
+import ./entries
 
 with scenarios
 
@@ -81,5 +83,52 @@ test "a judge whose invitation is deleted leaves a vacancy" {
     shed.organiser.send(Server.officials.appoint(shed.id, :pen_judge, shed.user_id("Gus")))
     shed.organiser.send(Server.people.withdraw(shed.user_id("Gus")))
     expect shed.start() fails e and e.message == "Shearing can't start without a pen judge."
+  })
+}
+
+type Fate = kept | disabled | enabled_again | deleted
+
+fn meet(shed: Shed, user_id: Str, fate: Fate) {
+  if fate is :disabled | :enabled_again {
+    shed.organiser.send(Server.people.set_disabled(user_id, true))
+  }
+
+  if fate is :enabled_again {
+    shed.organiser.send(Server.people.set_disabled(user_id, false))
+  }
+
+  if fate is :deleted { shed.organiser.send(Server.people.withdraw(user_id)) }
+}
+
+test "shearing starts just when each sheet has someone whose account works" {
+  set_time_limit(3m)
+  (job, holder) = each((Job.timekeeper, "Tim"), (Job.board_judge, "Bea"), (Job.pen_judge, "Pat"))
+  (fate, is_relief) = (each(Fate.all), each(false, true))
+  play(() => {
+    shed = staffed_shed()
+    shed.enter("Ann")
+    if not is_relief { shed.stand_down(holder) }
+    shed.organiser.send(Server.people.invite("Gus", "gus@example.com", :member))
+    gus_id = shed.user_id("Gus")
+    shed.organiser.send(Server.officials.appoint(shed.id, job, gus_id))
+    meet(shed, gus_id, fate)
+
+    listed = shed.organiser.send(Server.officials.list(shed.id))
+    expect listed.any(it => it.user_id == gus_id) == (fate is not :deleted)
+    expect shed.organiser.send(Server.draw.still_needed(shed.id)).has(job)
+      == (fate is :deleted and not is_relief)
+    expect shed.organiser.post_call(Server.draw.start(shed.id)).status()
+      == if is_relief or fate is :kept | :enabled_again { 200 } else { 400 }
+  })
+}
+
+test "a shearer has an account until it's deleted" {
+  fate = each(Fate.all)
+  play(() => {
+    shed = staffed_shed()
+    shed.organiser.send(Server.people.invite("Gus", "gus@example.com", :member))
+    shed.organiser.send(Server.entries.add(shed.id, "Gus", shed.user_id("Gus")))
+    meet(shed, shed.user_id("Gus"), fate)
+    expect shed.entrant("Gus").has_account == (fate is not :deleted)
   })
 }
