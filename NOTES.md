@@ -43,7 +43,7 @@ After release, everyone who is signed in sees the results, the pen numbers and e
 - An organiser can't stand themselves down.
 - A contest's date is only a label. It may be in the past, and nothing happens when it comes.
 - A contest takes up to 200 shearers, and no two may have the same name, ignoring case, extra spaces, invisible characters and the shape of an apostrophe. A shearer needs no account, and one can only be linked as they're entered.
-- Shearing can start once there's a shearer and all three officials. Until then the organiser can delete the contest.
+- Shearing can start once there's a shearer and all three officials. Someone who hasn't accepted their invitation counts, but not if it's been deleted or their account is disabled. Until the start the organiser can delete the contest.
 - Shearers fill the heats in order of entry. After the start only an organiser can add one, who takes the next stand and gets a pen at once.
 - After the start a shearer is withdrawn, and not removed. They leave the officials' sheets and have no place, but keep their marks in case they're reinstated.
 - Times are kept to a tenth of a second, and are under 100 minutes. A run has 1 to 50 sheep, and each judge counts up to 999 faults.

@@ -5,6 +5,7 @@ import server/backend { After, Tx, User }
 import server/private_rows { Private }
 import ../share/contest { Job }
 import ./access
+import ./posts
 import ./stages
 import ./state { Contest, Pen, State }
 
@@ -14,11 +15,10 @@ export query still_needed(user: User, db: State, contest_id: Text) -> List<Job> 
   unfilled_jobs(db, contest_id)
 }
 
+const marking_jobs = [Job.timekeeper, Job.board_judge, Job.pen_judge]
+
 fn unfilled_jobs(db: State, contest_id: Str) -> List<Job> {
-  posts = db.posts.all().under(contest_id).values()
-  var unfilled = [Job.timekeeper, Job.board_judge, Job.pen_judge].filter(
-    job => not posts.any(post => post.is_active and post.job == job)
-  )
+  var unfilled = marking_jobs.filter(job => posts.holders(db, contest_id, job).is_empty())
   if db.entries.count_under(contest_id) == 0 { unfilled.push(:shearer) }
   unfilled
 }
@@ -31,11 +31,17 @@ export mutation start(_user: User, contest_id: Text) -> After<Start, ()> {
 data Start { contest_id: Text, seed: Int }
 
 Start is backend.Change {
-  fn save(self, user: User, edit db: State, edit _tx: Tx) {
+  fn save(self, user: User, edit db: State, edit tx: Tx) {
     saved = access.contest_as(db, user, @contest_id, :organiser)
     stages.check_entries_open(saved)
     if unfilled_jobs(db, @contest_id).first() is some(job) {
       fail calls.invalid("Shearing can't start without {job.noun}.")
+    }
+
+    for job in marking_jobs {
+      if not posts.holders(db, @contest_id, job).any(id => posts.has_working_account(tx, id)) {
+        fail calls.invalid("Shearing can't start without {job.noun} whose account is enabled.")
+      }
     }
 
     db.contests.put(@contest_id, Contest { ..saved, stage: :shearing })

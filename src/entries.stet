@@ -48,7 +48,7 @@ export query list(user: User, db: State, contest_id: Text) -> List<Entrant> {
     entrants.push(Entrant {
       id,
       name: entry.name,
-      has_account: entry.user_id is not none,
+      has_account: entry.user_id is some(user_id) and db.has_account(user_id),
       heat,
       stand,
       pen: pens.get(id),

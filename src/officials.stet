@@ -18,7 +18,7 @@ export query list(user: User, db: State, contest_id: Text) -> List<Official> {
 
 fn official(db: State, user: User, contest_id: Str, user_id: Str) -> Official? {
   job = try db.job_of(contest_id, user_id)
-  if job is :shearer { return none }
+  if job is :shearer or not db.has_account(user_id) { return none }
   Official { user_id, name: account.name_of(db, user_id), job, is_me: user_id == user.id }
 }
 

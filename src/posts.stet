@@ -28,6 +28,16 @@ pub fn end(edit db: State, contest_id: Str, user_id: Str) {
   }
 }
 
+// The ids of those who have this job now.
+pub fn holders(db: State, contest_id: Str, job: Job) -> List<Text> {
+  user_ids = db.posts.all().under(contest_id).keys().map(key => key.1)
+  user_ids.filter(id => db.job_of(contest_id, id) == job and db.has_account(id))
+}
+
+pub fn has_working_account(tx: Tx, user_id: Str) -> Bool {
+  tx.members.get(user_id)?.disabled == false
+}
+
 // Fails if this account couldn't do a job.
 pub fn rank_of_account(tx: Tx, user_id: Str) -> Int {
   if tx.members.get(user_id) is some(member) and not member.disabled { return member.role }

@@ -72,6 +72,10 @@ pub fn State.job_of(self, contest_id: Str, user_id: Str) -> Job? {
   if post.is_active { post.job } else { none }
 }
 
+// Deleting an invitation removes its name, but can't touch the contests in which it was given a
+// job.
+pub fn State.has_account(self, user_id: Str) -> Bool { @names.has(user_id) }
+
 pub fn State.stage_of(self, contest_id: Str) -> Stage? { @contests.get(contest_id)?.stage }
 
 pub spec fn State.is_pen_of(self, contest_id: Text, number: Int, entry_id: Text) -> Bool {
