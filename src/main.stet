@@ -2,6 +2,7 @@
 // STET_BEHIND_PROXY, ADMIN_EMAIL, ADMIN_PASSWORD and those in mail_settings.stet.
 
 import cores
+import random
 import settings
 import system
 import server/backend
@@ -21,6 +22,10 @@ import ./state { database }
 
 // Only these functions can open the draw, and their own claims say for whom.
 claim never uses private_rows.read_as except [access.pens_by_entry, access.visible_standings]
+
+// Pen numbers from a seeded generator would give away its seed, and so whose they are.
+claim never uses random.new
+claim never uses random.stream
 
 fn main() {
   system.private_file_modes()  // so that this machine's other users can't read what it saves
