@@ -20,7 +20,7 @@ CountingRandom is Random {
 test "a draw has enough chance in it to give ten shearers any pens"
     with Random = CountingRandom {} {
   var db = State {}, possible_draws = 1.0
-  draw.give_pens(edit db, "open", List.filled_by(10, i => "{i}"), draw.new_seed())
+  draw.give_pens(edit db, "open", List.filled_by(10, i => "{i}"), draw.shuffled_numbers())
   for taken in 0..10 { possible_draws *= F64(900 - taken) }
   expect Random.outcomes >= possible_draws
 }

@@ -1,6 +1,5 @@
 // Starting the shearing, which draws each shearer's pen.
 import calls
-import random
 import server/backend { After, Tx, User }
 import server/private_rows { Private }
 import ../share/contest { Job }
@@ -23,12 +22,12 @@ fn unfilled_jobs(db: State, contest_id: Str) -> List<Job> {
   unfilled
 }
 
-// A transaction can't draw a random number, so it's given a seed.
+// A transaction can't draw a random number, so the shuffle comes first.
 export mutation start(_user: User, contest_id: Text) -> After<Start, ()> {
-  After(Start { contest_id, seed: new_seed() })
+  After(Start { contest_id, numbers: shuffled_numbers() })
 }
 
-data Start { contest_id: Text, seed: Int }
+data Start { contest_id: Text, numbers: List<Int> }
 
 Start is backend.Change {
   fn save(self, user: User, edit db: State, edit tx: Tx) {
@@ -47,7 +46,7 @@ Start is backend.Change {
     db.contests.put(@contest_id, Contest { ..saved, stage: :shearing })
     entry_ids = entered_ids(db, @contest_id)
     prove if (old db).is_every_draw_whole() { db.awaits_pens(@contest_id, entry_ids) }
-    give_pens(edit db, @contest_id, entry_ids, @seed)
+    give_pens(edit db, @contest_id, entry_ids, @numbers)
   }
 }
 
@@ -63,22 +62,21 @@ fn entered_ids(db: State, contest_id: Str) -> List<Text> {
   db.entries.all().under(contest_id).keys().map(key => key.1)
 }
 
-pub fn new_seed() -> Int { Random.below(1 << 52) }
+// There are far more than are needed, so those that are drawn say nothing about the order of
+// shearing.
+pub fn shuffled_numbers() -> List<Int> {
+  var numbers = List.filled_by(900, i => 100 + i)
+  for last in reverse 1..numbers.size { numbers.swap(last, Random.below(last + 1)) }
+  numbers
+}
 
-// The numbers come from far more than are needed, so they say nothing about the order of shearing.
-pub fn give_pens(edit db: State, contest_id: Str, entry_ids: [Text], seed: Int) {
+pub fn give_pens(edit db: State, contest_id: Str, entry_ids: [Text], numbers: [Int]) {
   claim adds_pens_for(old db, db, contest_id, entry_ids)
   claim if (old db).awaits_pens(contest_id, entry_ids) { db.is_every_draw_whole() } by {
     new_pens_make_it_whole(old db, db, contest_id, entry_ids)
   }
 
-  var free = List<Int>()
-  for number in 100..=999 {
-    if not db.draw.has((contest_id, number)) { free.push(number) }
-  }
-
-  var rng = random.new(seed)
-  rng.shuffle(edit free)
+  var free = numbers.filter(number => not db.draw.has((contest_id, number)))
   for at, entry_id in entry_ids {
     invariant adds_pens_for(old db, db, contest_id, entry_ids[..at])
 

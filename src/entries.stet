@@ -75,11 +75,11 @@ export mutation add(
   name: UserName,
   user_id: Text?,
 ) -> After<NewEntry, ()> {
-  After(NewEntry { contest_id, name, user_id, seed: draw.new_seed() })
+  After(NewEntry { contest_id, name, user_id, numbers: draw.shuffled_numbers() })
 }
 
-// The seed draws a late entry's pen.
-data NewEntry { contest_id: Text, name: UserName, user_id: Text?, seed: Int }
+// A late entry's pen comes from `numbers`.
+data NewEntry { contest_id: Text, name: UserName, user_id: Text?, numbers: List<Int> }
 
 NewEntry is backend.Change {
   fn save(self, user: User, edit db: State, edit tx: Tx) {
@@ -89,7 +89,7 @@ NewEntry is backend.Change {
     id = insert(edit db, edit tx, @contest_id, Entry { name: @name, user_id: @user_id })
     if contest.stage is :shearing {
       prove if (old db).is_every_draw_whole() { db.awaits_pens(@contest_id, [id]) }
-      draw.give_pens(edit db, @contest_id, [id], @seed)
+      draw.give_pens(edit db, @contest_id, [id], @numbers)
     }
   }
 }
