@@ -28,7 +28,7 @@ Anyone can join, with a code that's mailed to them. Organisers can invite and di
 - **Changes** (src/rules.stet). Each official changes only their own part, and only during the shearing. Only a contest's organiser starts or releases it, and no stage is skipped. An entry never changes accounts. Once shearing starts, nobody changes jobs, the scoring is fixed, no entry is removed and no pen changes hands. After release, a contest's details, jobs, entries, pens and marks never change.
 - **One pen each** (src/whole_draw.stet). Once shearing starts, each shearer has exactly one pen, and each pen is one shearer's. It's marked empty just when they've withdrawn. That's true of a new server, and every change keeps it true.
 - **Blind judging** (src/secrecy.stet). Until release, an official or an onlooker gets the same reply or refusal whoever drew which pen, and whatever another official's mark is. That covers each query about the contest, and each save of a mark. The pen judge's are also the same whoever is entered, came late or withdrew, given the same pens, apart from the two queries that count shearers. The proof lists those calls by hand, and leaves out the other saves and how long a reply takes.
-- **Opening the draw** (src/main.stet). Only two functions can open it, and until release they give a pen number to nobody but that contest's organisers. Any code can test a guess at whose pen it is, so a new query still needs its proof in src/secrecy.stet.
+- **Opening the draw** (src/main.stet). Only two functions can open it, and until release they give a pen number to nobody but that contest's organisers. Only the drawing and the check of One pen each can make a sealed row, which is what testing a guess takes. The server never seeds a generator from `random`, whose numbers could be retraced. A new query still needs its proof in src/secrecy.stet, since marks and names aren't sealed.
 
 ## What's checked as it runs
 Each change is also checked against Changes and One pen each before it's saved. So are rows that another build saved, for One pen each, and the server won't start if they break it. That only staff can set someone else's account name is checked on every change, and isn't proved.

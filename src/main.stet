@@ -14,6 +14,7 @@ import server/http
 import server/private_rows
 import server/saved_state
 import ./access
+import ./draw
 import ./fairness  // so that its claims are proved
 import ./people
 import ./routes
@@ -22,6 +23,9 @@ import ./state { database }
 
 // Only these functions can open the draw, and their own claims say for whom.
 claim never uses private_rows.read_as except [access.pens_by_entry, access.visible_standings]
+
+// Sealed rows can be compared, so code that could make one could test a guess at whose pen it is.
+claim never uses private_rows.Private.new except [draw.give_pens, state.State.invariants]
 
 // Pen numbers from a seeded generator would give away its seed, and so whose they are.
 claim never uses random.new
