@@ -24,7 +24,7 @@ Anyone can join, with a code that's mailed to them. Organisers can invite and di
 - **Scoring** (src/fairness.stet, src/scoring.stet). The lower total wins, with each time scaled to the contest's number of sheep, and equal totals go to fewer faults per sheep. Whoever wins is placed higher, being faster or neater never costs a place, and the same pace and faults per sheep get the same place. Points are right to the nearest thousandth.
 - **Marks** (each `record`, src/access.stet, src/entries.stet). A save stores what was entered, for just that shearer or pen. Each shearer's card has their own time, their own board faults and their own pen's faults. The pens on the organiser's list are those that are scored.
 - **Standings** (src/standings_spec.stet, src/margins.stet). The standings that are sent list each shearer once, in order of place. A shearer has a place just when all three parts are in and they haven't withdrawn, and it comes from their time and both judges' counts. Their rivals are from the places just above and below. The seconds needed would gain a place, and a tenth less wouldn't, and the same goes for faults. "Tie-break" is said just when the totals are equal, and otherwise "speed", "neatness" or "both" is what the winner did better. The fastest, the neatest, and whether a gap to a rival is better, level or worse all agree with the exact fractions.
-- **Who is sent them** (src/access.stet). The organiser gets all the standings, and after release so does everyone. Until then a shearer gets just their own, with no pen number and no rival's name, and nobody else gets any. The list of shearers is only for organisers, and the heats' line-up for the timekeeper and the board judge.
+- **Who is sent them** (src/access.stet). The organiser gets all the standings, and after release so does everyone. Until then a shearer gets just their own, with no pen number and no rival's name, and nobody else gets any. Each sheet goes only to its own official. The list of shearers is only for organisers, and not while they're demoted.
 - **Changes** (src/rules.stet). Each official changes only their own part, and only during the shearing. Only a contest's organiser starts or releases it, and no stage is skipped. An entry never changes accounts. Once shearing starts, nobody changes jobs, the scoring is fixed, no entry is removed and no pen changes hands. After release, a contest's details, jobs, entries, pens and marks never change.
 - **One pen each** (src/whole_draw.stet). Once shearing starts, each shearer has exactly one pen, and each pen is one shearer's. It's marked empty just when they've withdrawn. That's true of a new server, and every change keeps it true.
 - **Blind judging** (src/secrecy.stet). Until release, an official or an onlooker gets the same reply or refusal whoever drew which pen, and whatever another official's mark is. That covers each query about the contest, and each save of a mark. The pen judge's are also the same whoever is entered, came late or withdrew, given the same pens, apart from the two queries that count shearers. The proof lists those calls by hand, and leaves out the other saves and how long a reply takes.

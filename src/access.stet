@@ -21,12 +21,19 @@ pub fn job_of(db: State, user: User, contest_id: Str) -> Job? {
 
 // Returns the contest if `user` has this job in it. Being an admin makes no difference.
 pub fn contest_as(db: State, user: User, contest_id: Str, job: Job) -> Contest {
+  claim succeeds == (db.contests.has(contest_id) and holds_job(db, user, contest_id, job))
+
   found = any_contest(db, user, contest_id)
   if job_of(db, user, contest_id) != job {
     fail calls.forbidden("That's only for {job.noun} of this contest.")
   }
 
   found
+}
+
+pub spec fn holds_job(db: State, user: User, contest_id: Str, job: Job) -> Bool {
+  db.posts.row((contest_id, user.id)) == Post { job, is_active: true }
+    and (job is not :organiser or user.role >= Role.organiser.rank())
 }
 
 pub fn contest_as_admin(db: State, user: User, contest_id: Str) -> Contest {
@@ -143,8 +150,7 @@ spec fn are_due_to(
   format: Format,
   rows: [Standing],
 ) -> Bool {
-  is_released = db.contests.row(contest_id)?.stage == :released
-  if is_released or (may_know_draw(db, user, contest_id) and user.role >= Role.organiser.rank()) {
+  if may_know_draw(db, user, contest_id) {
     return standings.is_ranking_of(format, all_cards(db, contest_id), rows)
   }
 
@@ -159,8 +165,7 @@ spec fn are_due_to(
 }
 
 spec fn may_know_draw(db: State, user: User, contest_id: Str) -> Bool {
-  db.contests.row(contest_id)?.stage == :released
-    or db.posts.row((contest_id, user.id)) == Post { job: :organiser, is_active: true }
+  db.contests.row(contest_id)?.stage == :released or holds_job(db, user, contest_id, :organiser)
 }
 
 fn sees_everything(db: State, user: User, contest_id: Str) -> Bool {

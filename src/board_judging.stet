@@ -10,6 +10,8 @@ import ./state { State }
 pub data BoardLine { slot: Slot, faults: FaultCount? }
 
 export query sheet(user: User, db: State, contest_id: Text) -> List<BoardLine> {
+  claim if succeeds { access.holds_job(db, user, contest_id, :board_judge) }
+
   slots = access.lineup(db, user, contest_id, :board_judge)
   slots.map(slot => BoardLine { slot, faults: db.board_faults.get((contest_id, slot.entry_id)) })
 }

@@ -27,7 +27,7 @@ pub Entrant is fields.Fields
 
 // The organiser's list, in order of entry.
 export query list(user: User, db: State, contest_id: Text) -> List<Entrant> {
-  claim if succeeds { db.job_of(contest_id, user.id) == :organiser }
+  claim if succeeds { access.holds_job(db, user, contest_id, :organiser) }
 
   // The sheep are penned from this list, so it has to agree with the draw that they're scored by.
   claim if succeeds {

@@ -11,6 +11,8 @@ pub data PenLine { key number: Int, faults: FaultCount? }
 
 // The pens come in order of number, and not of shearing.
 export query sheet(user: User, db: State, contest_id: Text) -> List<PenLine> {
+  claim if succeeds { access.holds_job(db, user, contest_id, :pen_judge) }
+
   numbers = access.pens_to_judge(db, user, contest_id)
   numbers.map(number => PenLine { number, faults: db.pen_faults.get((contest_id, number)) })
 }

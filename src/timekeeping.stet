@@ -10,6 +10,8 @@ import ./state { Clocked, State }
 pub data TimeLine { slot: Slot, reading: Reading? }
 
 export query sheet(user: User, db: State, contest_id: Text) -> List<TimeLine> {
+  claim if succeeds { access.holds_job(db, user, contest_id, :timekeeper) }
+
   slots = access.lineup(db, user, contest_id, :timekeeper)
   slots.map(slot => TimeLine { slot, reading: saved_reading(db, contest_id, slot.entry_id) })
 }
