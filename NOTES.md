@@ -4,6 +4,9 @@
 The brief leaves these open. Each says what the app does today.
 
 - **Must a late entry or a withdrawal be hidden from the pen judge?** Today that one pen joins or leaves their sheet at once, with no name. A judge who hears who it was then knows the pen, which matters for a late or reinstated shearer. The organiser is warned not to tell them. Hiding it would mean refusing late entries, and leaving withdrawn pens on the sheet.
+- **Should a shearer see their pen faults and rivals' gaps before release?** Today their card fills in as each mark is saved. A shearer who tells the pen judge their count gives away their pen, while that count can still be changed. The gaps also give each unnamed rival's time and fault points, and anyone who watched can put a name to a time. Holding both back until release would end that, and provisional places with it.
+- **Should a late entry join a heat that's already shorn?** Today they take its next stand, and its stopwatch is still running from that heat's start. The timekeeper has to reset it first, or Stop saves far too long a time. They could be given a new heat.
+- **How far are accounts trusted?** Today anyone can join, and nothing slows a member's calls. So one can keep the server busy, and someone with 200 addresses can fill a contest. Any organiser can also disable a member who is judging another's contest. The alternatives are joining by invitation, a limit on calls, and leaving disabling to admins.
 - **What is a second worth?** One point for every 20 seconds, as at most shows. The organiser can choose another rate before shearing starts. A judge's points are the faults that they counted, divided by the sheep shorn.
 - **What if shearers shear different numbers of sheep?** On the bare clock, stopping early would win. So a contest sets a number of sheep, and any other run's time is scaled to that number at the same pace.
 - **Does "fewer faults" mean in all, or for each sheep?** For each sheep, with both judges' counts added. The two readings only differ when sheep counts do. Shearers who are level on that too share the place.
@@ -47,6 +50,7 @@ After release, everyone who is signed in sees the results, the pen numbers and e
 - Shearers fill the heats in order of entry. After the start only an organiser can add one, who takes the next stand and gets a pen at once.
 - After the start a shearer is withdrawn, and not removed. They leave the officials' sheets and have no place, but keep their marks in case they're reinstated.
 - Times are kept to a tenth of a second, and are under 100 minutes. A run has 1 to 50 sheep, and each judge counts up to 999 faults.
-- The stopwatch runs on the timekeeper's own device. Stop saves that shearer's time at once, with the contest's number of sheep, which the timekeeper corrects if it differs. Clearing a time puts them back on the running clock.
+- The stopwatch runs on the timekeeper's own device. Stop saves that shearer's time at once, with the contest's number of sheep, which the timekeeper corrects if it differs. Clearing a time puts them back on the running clock, whoever clears it. Reset drops any time that hasn't been sent, and names those first.
+- A mark that isn't saved yet stays on its official's device, even through a sign-out.
 - Points are shown to three decimal places, but places are decided on the exact fractions. So the parts may differ from the total by 0.001, and a lead that rounding would hide is shown as 0.001.
 - After a shared place the next is skipped, as in =1st, =1st, 3rd. Drawing level with the shearer above counts as gaining a place.

@@ -36,13 +36,14 @@ Each change is also checked against Changes and One pen each before it's saved. 
 ## What's only tested
 `stet test --scripts` needs Chromium and Python 3 too. It covers:
 - Everything on the page, including which rival a place is said to be decided against, and turning a typed time into tenths.
-- That valid requests are accepted, and that the progress and the pen judge's sheet are right. src/contest_day.tests compares generated days with a plain list.
-- That pens are drawn at random, that heats fill in order, and that the right people get each job and account.
+- That valid requests are accepted, and that the progress and what's on the three sheets are right. src/contest_day.tests compares generated days with a plain list.
+- That pens are drawn at random, that heats fill in order, that a name is entered only once, that the right people get each job and account, and that shearing starts only with all three officials.
+- That the stopwatch offers the right time, and that an unsaved mark outlasts a reload, a change of screen and a sign-out.
 - That a job in one contest gives nothing in another, and that no other route gives away the draw, an official's mark or a shearer's rivals.
 - Races, stale screens, lost replies and crashes, and 200 shearers on the built server.
 
 ## Where blind judging stops
-The app goes by accounts, so it can't tell if an organiser or an admin has a second one. Nor can it keep the pen judge from watching the board. Their sheet gains just one pen at a late entry or a reinstatement, and loses just one at a withdrawal, so if they hear who it was, they know that shearer's pen. The organiser's screen warns of that. With only one shearer there's no secret at all.
+The app goes by accounts, so it can't tell if someone has a second one, or if an official is also entered by name alone. Nor can it keep the pen judge from watching the board. Their sheet gains just one pen at a late entry or a reinstatement, and loses just one at a withdrawal, so if they hear who it was, they know that shearer's pen. The organiser's screen warns of that. A shearer sees their own pen faults as soon as they're saved, so telling the pen judge that count can give away the pen too. With only one shearer there's no secret at all.
 
 ## Finding your way
 Start at src/state.stet for the data, and src/access.stet for who sees what. The screens are in site/src/, and share/ has the types that both sides use.
