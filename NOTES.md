@@ -1,18 +1,7 @@
 # Notes
 
 ## Open questions
-The brief leaves these open. Each says what the app does today.
-
-- **Must a late entry or a withdrawal be hidden from the pen judge?** Today that one pen joins or leaves their sheet at once, with no name. A judge who hears who it was then knows the pen, which matters for a late or reinstated shearer. The organiser is warned not to tell them. Hiding it would mean refusing late entries, and leaving withdrawn pens on the sheet.
-- **Should a shearer see their pen faults and rivals' gaps before release?** Today their card fills in as each mark is saved. A shearer who tells the pen judge their count gives away their pen, while that count can still be changed. The gaps also give each unnamed rival's time and fault points, and anyone who watched can put a name to a time. Holding both back until release would end that, and provisional places with it.
 - **Should a late entry join a heat that's already shorn?** Today they take its next stand, and its stopwatch is still running from that heat's start. The timekeeper has to reset it first, or Stop saves far too long a time. They could be given a new heat.
-- **How far are accounts trusted?** Today anyone can join, and nothing slows a member's calls. So one can keep the server busy, and someone with 200 addresses can fill a contest. Any organiser can also disable a member who is judging another's contest. The alternatives are joining by invitation, a limit on calls, and leaving disabling to admins.
-- **What is a second worth?** One point for every 20 seconds, as at most shows. The organiser can choose another rate before shearing starts. A judge's points are the faults that they counted, divided by the sheep shorn.
-- **What if shearers shear different numbers of sheep?** On the bare clock, stopping early would win. So a contest sets a number of sheep, and any other run's time is scaled to that number at the same pace.
-- **Does "fewer faults" mean in all, or for each sheep?** For each sheep, with both judges' counts added. The two readings only differ when sheep counts do. Shearers who are level on that too share the place.
-- **What "decided" a place?** Whatever kept the shearer ahead of the next one down: speed, neatness, both, or the tie-break. Last place shows what it was lost on.
-- **May results be released with parts missing?** Yes, after a warning, if at least one shearer is ranked. The others are listed with no place.
-- **Can a result be corrected after release?** No, since the pen judge then knows whose sheep were whose.
 
 ## Rules that always hold
 Each person has at most one job in a contest. Until its results are released:
@@ -23,7 +12,7 @@ Each person has at most one job in a contest. Until its results are released:
 | Timekeeper | Names, heats and times | Enters times and sheep counts |
 | Board judge | Names, heats and board faults | Enters the faults made during the shearing |
 | Pen judge | Pen numbers and pen faults | Enters the faults found on the shorn sheep |
-| Shearer | Their own heat, stand and scorecard, with no pen number and no rival's name | Can pull out before shearing starts |
+| Shearer | Their own heat, stand, time, sheep count and board faults, with the points for those | Can pull out before shearing starts |
 | Anyone else who is signed in | The contest's details, officials and progress | Can enter before shearing starts |
 
 After release, everyone who is signed in sees the results, the pen numbers and every scorecard. Visitors see nothing.
@@ -33,22 +22,32 @@ After release, everyone who is signed in sees the results, the pen numbers and e
 3. Once shearing starts, nobody changes jobs, even after standing down. So nobody who has seen the pen draw can become the pen judge.
 4. Pen numbers are drawn at random. Once shearing starts, each shearer has exactly one. No two in a contest share one, and none is ever changed.
 5. A shearer is ranked only when all three parts are in.
-6. The lowest total wins. Equal totals go to the one with fewer faults.
+6. The lowest total wins. Equal totals go to the one with fewer faults for each sheep, with both judges' counts added. Shearers who are level on that too share the place.
 7. Nobody loses a place by being faster or neater, and nobody gains one just by shearing fewer sheep.
-8. The seconds that a shearer is told they needed would have gained a place, and a tenth less would not.
+8. The seconds that a shearer is told they needed would have gained a place, and a tenth less would not, short runs included.
 9. The scoring can't change once shearing starts.
 10. Only a contest's organiser starts it or releases it, and released results never change.
+11. Until release, no pen judge's count and no rival's mark changes anything that a shearer is sent, apart from the progress counts and a late entry's heat. Their card says that the rest comes with the results.
+12. Only an admin disables or enables an account. An organiser can't delete the invitation of someone who has a job or an entry in a contest that they don't run.
+13. A new version of the app leaves every saved contest with the heats, stands, totals and places that it had.
 
 ## Other rules
 - Only an account with the organiser or admin role can create or organise a contest. A demoted organiser loses their contests until the role is given back.
 - An admin has no say in a contest unless they step in as its organiser, which they can do if they have no other job in it.
 - Several people may share a job, as with a relief judge. They share one sheet, and can correct each other.
 - An organiser can't stand themselves down.
+- A withdrawn shearer, or an official in a released contest, still keeps other organisers from deleting their invitation. An official who has stood down doesn't. An admin can delete any invitation. People offers only what's allowed.
 - A contest's date is only a label. It may be in the past, and nothing happens when it comes.
 - A contest takes up to 200 shearers, and no two may have the same name, ignoring case, extra spaces, invisible characters and the shape of an apostrophe. A shearer needs no account, and one can only be linked as they're entered.
 - Shearing can start once there's a shearer and all three officials. Someone who hasn't accepted their invitation counts, but not if it's been deleted or their account is disabled. Until the start the organiser can delete the contest.
 - Shearers fill the heats in order of entry. After the start only an organiser can add one, who takes the next stand and gets a pen at once.
 - After the start a shearer is withdrawn, and not removed. They leave the officials' sheets and have no place, but keep their marks in case they're reinstated.
+- A late entry, a withdrawal or a reinstatement changes the pen judge's sheet at once, with no name. The organiser is warned not to tell them who it was.
+- Time costs one point for every 20 seconds, unless the organiser chooses another rate. A judge's points are the faults that they counted, divided by the sheep shorn.
+- A contest sets a number of sheep, and any other run's time is scaled to that number at the same pace. With "Unshorn sheep count double" on, each sheep that a run is short by is charged at twice the shearer's average time for a sheep. The charged time is their time for points, places, "speed" and "Fastest", but the seconds needed come off their real clock. The scorecard explains the charge.
+- That setting is part of the scoring. It's on for a new contest unless the organiser turns it off, and off in any contest that was saved before it existed.
+- A place is "decided" by whatever kept the shearer ahead of the next one down: speed, neatness, both, or the tie-break. Last place shows what it was lost on.
+- Results may be released with parts missing, after a warning, if at least one shearer is ranked. The others are listed with no place.
 - Times are kept to a tenth of a second, and are under 100 minutes. A run has 1 to 50 sheep, and each judge counts up to 999 faults.
 - The stopwatch runs on the timekeeper's own device. Stop saves that shearer's time at once, with the contest's number of sheep, which the timekeeper corrects if it differs. Clearing a time puts them back on the running clock, whoever clears it. Reset drops any time that hasn't been sent, and names those first.
 - A mark that isn't saved yet stays on its official's device, even through a sign-out.

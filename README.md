@@ -16,7 +16,9 @@ Open http://127.0.0.1:8081 and sign in. Mail is printed in the terminal.
 3. Start the shearing, and print the pen draw for whoever pens the sheep.
 4. Each official fills in My sheet. When the marks are in, release the results.
 
-Anyone can join, with a code that's mailed to them. Organisers can invite and disable members. Admins give roles, and can demote or disable each other.
+Anyone can join, with a code that's mailed to them, and calls aren't limited. So one member can keep the server busy, and someone with 200 addresses can fill a contest. Look-alike letters from other alphabets pass as different names.
+
+Organisers can invite and disable members. Admins give roles, and can demote or disable each other.
 
 ## What's proved
 `stet prove` shows these for every input. They're about the server's calls that return, and take Stet's store and sign-in on trust.
