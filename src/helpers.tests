@@ -36,9 +36,9 @@ pub data Shed {
 }
 
 // Olive organises, Tim keeps time, Bea judges on the board, and Pat judges the pens.
-pub fn staffed_shed(suffix: Str = "") -> Shed {
+pub fn staffed_shed(suffix: Str = "", format: Format = open_final().format) -> Shed {
   (organiser, _) = invited("Olive{suffix}", :organiser)
-  id = organiser.send(Server.contests.create(open_final()))
+  id = organiser.send(Server.contests.create(Details { ..open_final(), format }))
   Shed {
     timekeeper: appointed(organiser, id, "Tim{suffix}", :timekeeper),
     board_judge: appointed(organiser, id, "Bea{suffix}", :board_judge),
@@ -48,8 +48,8 @@ pub fn staffed_shed(suffix: Str = "") -> Shed {
   }
 }
 
-pub fn shearing_shed(names: [Text]) -> Shed {
-  shed = staffed_shed()
+pub fn shearing_shed(names: [Text], format: Format = open_final().format) -> Shed {
+  shed = staffed_shed(format: format)
   for name in names { shed.enter(name) }
   shed.start()
   shed
@@ -110,6 +110,11 @@ pub fn reading_of(seconds: Int, sheep: Int = 4) -> Reading? {
 
 pub fn Shed.time(self, name: Str, seconds: Int, sheep: Int = 4) {
   change = Edit.of(none, reading_of(seconds, sheep))
+  _ = @timekeeper.send(Server.timekeeping.record(@id, @entrant(name).id, change))
+}
+
+pub fn Shed.clear_time(self, name: Str, seconds: Int) {
+  change = Edit.of(reading_of(seconds), none)
   _ = @timekeeper.send(Server.timekeeping.record(@id, @entrant(name).id, change))
 }
 
