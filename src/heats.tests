@@ -1,8 +1,11 @@
 import test_tabs
 import server/scenarios { kill, start }
 import ../share/contest { Format }
-import ./helpers { Shed, shearing_shed }
+import ./board_judging
+import ./entries
+import ./helpers { Shed, shearing_shed, staffed_shed }
 import ./main { play }
+import ./timekeeping
 
 with scenarios
 
@@ -44,5 +47,79 @@ test "a late entry takes the next stand in a heat that has no time yet" {
     shed = shearing_shed(["Ann", "Bo"], four_stands)
     shed.enter("Cy")
     expect heats_and_stands(shed) == [(1, 1), (1, 2), (1, 3)]
+  })
+}
+
+// ## Generated days, against heats that are written on a board
+
+// A step counts back from the latest entry, since the last heat is the one that matters.
+type Back = Int where 0 <= it <= 3
+type Step = toggle_time(Back) | toggle_withdrawal(Back) | restart
+type Steps = List<Step> where it.size <= 4
+type Few = Int where 1 <= it <= 4
+
+data Chalked { name: Text, heat: Int, stand: Int, is_timed: Bool = false, is_out: Bool = false }
+
+fn chalk_up(edit board: List<Chalked>, stands: Int) -> Text {
+  (name, heat) = ("shearer-{board.size}", board.last()?.heat else 1)
+  others = board.filter(it => it.heat == heat)
+  if others.size < stands and not others.any(it => it.is_timed) {
+    board.push(Chalked { name, heat, stand: others.size + 1 })
+  } else {
+    board.push(Chalked { name, heat: heat + 1, stand: 1 })
+  }
+
+  name
+}
+
+fn take_step(shed: Shed, edit board: List<Chalked>, step: Step) {
+  match step {
+    :toggle_time(back) => {
+      edit line = board[max(0, board.size - 1 - back)]
+      if line.is_out { return }
+      if line.is_timed { shed.clear_time(line.name, 300) } else { shed.time(line.name, 300) }
+      line.is_timed = not line.is_timed
+    }
+    :toggle_withdrawal(back) => {
+      edit line = board[max(0, board.size - 1 - back)]
+      line.is_out = not line.is_out
+      shed.set_withdrawn(line.name, line.is_out)
+    }
+    :restart => {
+      kill()
+      start([])
+    }
+  }
+}
+
+fn compare(shed: Shed, board: [Chalked]) {
+  expect heats_and_stands(shed) == board.map(it => (it.heat, it.stand))
+  still_in = board.filter(it => not it.is_out).map(it => (it.name, it.heat, it.stand))
+  for slots in [
+    shed.timekeeper.send(Server.timekeeping.sheet(shed.id)).map(it => it.slot),
+    shed.board_judge.send(Server.board_judging.sheet(shed.id)).map(it => it.slot),
+  ] {
+    expect slots.map(it => (it.name, it.heat, it.stand)) == still_in
+  }
+}
+
+// Each round of steps ends with a late entry.
+test "every list of heats agrees with the board" (early: Few, rounds: [Steps; 12]) {
+  set_time_limit(5m)
+  stands = each(1, 2, 4)
+  play(() => {
+    shed = staffed_shed(format: Format { stands })
+    var board = List<Chalked>()
+    for _ in 0..early { shed.enter(chalk_up(edit board, stands)) }
+    shed.start()
+    for steps in rounds {
+      for step in steps { take_step(shed, edit board, step) }
+      shed.enter(chalk_up(edit board, stands))
+      compare(shed, board)
+    }
+
+    latecomer = shed.enter_with_account(chalk_up(edit board, stands))
+    own = latecomer.send(Server.entries.my_slot(shed.id)) else never
+    expect (own.heat, own.stand) == board.last().map(it => (it.heat, it.stand))
   })
 }
