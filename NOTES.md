@@ -1,7 +1,7 @@
 # Notes
 
 ## Open questions
-- **Should a late entry join a heat that's already shorn?** Today they take its next stand, and its stopwatch is still running from that heat's start. The timekeeper has to reset it first, or Stop saves far too long a time. They could be given a new heat.
+None.
 
 ## Rules that always hold
 Each person has at most one job in a contest. Until its results are released:
@@ -30,6 +30,7 @@ After release, everyone who is signed in sees the results, the pen numbers and e
 11. Until release, no pen judge's count and no rival's mark changes anything that a shearer is sent, apart from the progress counts and a late entry's heat. Their card says that the rest comes with the results.
 12. Only an admin disables or enables an account. An organiser can't delete the invitation of someone who has a job or an entry in a contest that they don't run.
 13. A new version of the app leaves every saved contest with the heats, stands, totals and places that it had.
+14. Once shearing starts, nobody's heat or stand changes.
 
 ## Other rules
 - Only an account with the organiser or admin role can create or organise a contest. A demoted organiser loses their contests until the role is given back.
@@ -40,7 +41,7 @@ After release, everyone who is signed in sees the results, the pen numbers and e
 - A contest's date is only a label. It may be in the past, and nothing happens when it comes.
 - A contest takes up to 200 shearers, and no two may have the same name, ignoring case, extra spaces, invisible characters and the shape of an apostrophe. A shearer needs no account, and one can only be linked as they're entered.
 - Shearing can start once there's a shearer and all three officials. Someone who hasn't accepted their invitation counts, but not if it's been deleted or their account is disabled. Until the start the organiser can delete the contest.
-- Shearers fill the heats in order of entry. After the start only an organiser can add one, who takes the next stand and gets a pen at once.
+- Shearers fill the heats in order of entry. After the start only an organiser can add one, who gets a pen at once. They take the last heat's next stand if one is free and nobody in that heat, withdrawn or not, has a saved time. Otherwise they open a new heat, at stand 1.
 - After the start a shearer is withdrawn, and not removed. They leave the officials' sheets and have no place, but keep their marks in case they're reinstated.
 - A late entry, a withdrawal or a reinstatement changes the pen judge's sheet at once, with no name. The organiser is warned not to tell them who it was.
 - Time costs one point for every 20 seconds, unless the organiser chooses another rate. A judge's points are the faults that they counted, divided by the sheep shorn.

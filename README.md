@@ -16,6 +16,8 @@ Open http://127.0.0.1:8081 and sign in. Mail is printed in the terminal.
 3. Start the shearing, and print the pen draw for whoever pens the sheep.
 4. Each official fills in My sheet. When the marks are in, release the results.
 
+A late entry gets a new heat if the last one is full or has a saved time. Until a time is saved, the app can't tell that a heat has begun, since the stopwatch is on the timekeeper's device. So add a latecomer between heats, or once the first time is in.
+
 Anyone can join, with a code that's mailed to them, and calls aren't limited. So one member can keep the server busy, and someone with 200 addresses can fill a contest. Look-alike letters from other alphabets pass as different names.
 
 Organisers can invite and disable members. Admins give roles, and can demote or disable each other.

@@ -17,11 +17,6 @@ pub data Format {
   seconds_per_point: SecondsPerPoint = 20,
 }
 
-// Shearers fill the heats in the order that they entered, and `position` counts from 0.
-pub fn Format.heat_and_stand(self, position: Size) -> (Int, Int) {
-  (position / @stands + 1, position % @stands + 1)
-}
-
 pub data Details { title: Title, venue: Venue, date: time.Date, format: Format }
 
 pub table Stage | label: Str {

@@ -4,9 +4,10 @@ import calls
 import server/backend { User }
 import server/private_rows
 import ../share/contest { Format, Job }
+import ./heats
 import ./roles { Role }
 import ./standings { Card, Standing }
-import ./state { Contest, Post, State }
+import ./state { Contest, Post, Spot, State }
 
 // Everyone who is signed in may see a contest's details.
 pub fn any_contest(db: State, _user: User, contest_id: Str) -> Contest {
@@ -85,7 +86,7 @@ fn slots_in(db: State, contest_id: Str, format: Format) -> List<Slot> {
 
   var slots = List<Slot>()
   for position, (key, entry) in db.entries.all().under(contest_id).to_list() {
-    (heat, stand) = format.heat_and_stand(position)
+    Spot { heat, stand } = heats.spot_of(format, position, entry)
     if not entry.is_withdrawn {
       slots.push(Slot { entry_id: key.1, name: entry.name, heat, stand })
     }

@@ -6,9 +6,10 @@ import server/backend { After, Tx, User }
 import ./access
 import ./account { UserName }
 import ./draw
+import ./heats
 import ./posts
 import ./stages
-import ./state { Entry, Pen, State }
+import ./state { Entry, Pen, Spot, State }
 
 // Every shearer is compared with every other after each save, which this keeps quick.
 const max_entries = 200
@@ -44,7 +45,7 @@ export query list(user: User, db: State, contest_id: Text) -> List<Entrant> {
   var entrants = List<Entrant>()
   for row in db.entries.all().under(contest_id) {
     (id, entry) = (row.key().1, row.value())
-    (heat, stand) = format.heat_and_stand(entrants.size)
+    Spot { heat, stand } = heats.spot_of(format, entrants.size, entry)
     entrants.push(Entrant {
       id,
       name: entry.name,
@@ -86,7 +87,12 @@ NewEntry is backend.Change {
     contest = access.contest_as(db, user, @contest_id, :organiser)
     stages.check_not_released(contest)
     if @user_id is some(user_id) { _ = posts.rank_of_account(tx, user_id) }
-    id = insert(edit db, edit tx, @contest_id, Entry { name: @name, user_id: @user_id })
+    var entry = Entry { name: @name, user_id: @user_id }
+    if contest.stage is :shearing {
+      entry.late_spot = heats.spot_for_late_entry(db, @contest_id, contest.details.format)
+    }
+
+    id = insert(edit db, edit tx, @contest_id, entry)
     if contest.stage is :shearing {
       prove if (old db).is_every_draw_whole() { db.awaits_pens(@contest_id, [id]) }
       draw.give_pens(edit db, @contest_id, [id], @numbers)

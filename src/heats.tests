@@ -1,3 +1,4 @@
+import tasks
 import test_tabs
 import server/scenarios { kill, start }
 import ../share/contest { Format }
@@ -47,6 +48,29 @@ test "a late entry takes the next stand in a heat that has no time yet" {
     shed = shearing_shed(["Ann", "Bo"], four_stands)
     shed.enter("Cy")
     expect heats_and_stands(shed) == [(1, 1), (1, 2), (1, 3)]
+  })
+}
+
+test "a withdrawn shearer's time still closes their heat" {
+  play(() => {
+    shed = shearing_shed(["Ann", "Bo"], four_stands)
+    shed.time("Bo", 300)
+    shed.set_withdrawn("Bo", true)
+    shed.enter("Cy")
+    expect heats_and_stands(shed) == [(1, 1), (1, 2), (2, 1)]
+  })
+}
+
+test "late entries that race a time each get a stand of their own" {
+  set_time_limit(2m)
+  play(() => {
+    shed = shearing_shed(["Ann"], four_stands)
+    simulate(only: [], () => {
+      _ = tasks.map_index(3, i => if i == 0 { shed.time("Ann", 300) } else { shed.enter("{i}") })
+      expect heats_and_stands(shed) is [(1, 1), (1, 2), (1, 3)]
+        | [(1, 1), (1, 2), (2, 1)]
+        | [(1, 1), (2, 1), (2, 2)]
+    })
   })
 }
 

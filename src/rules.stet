@@ -62,6 +62,12 @@ pub State is saved_state.Stored {
     )
     proved require kept_field
 
+    kept_spots = tx.keeps_rule(
+      "a late entry has its heat and stand saved, and keeps them",
+      late_spots_hold(before, after),
+    )
+    proved require kept_spots
+
     kept_pens = tx.keeps_rule(
       "only an organiser draws or empties a pen",
       may_change_pens(before, after, tx.user_id),
@@ -148,6 +154,16 @@ fn entries_hold(before: State, after: State) -> Bool {
     previous = old_entry else return true
     changed = new_entry else return before.stage_of(key.0) == :entries_open
     changed.user_id == previous.user_id
+  })
+}
+
+fn late_spots_hold(before: State, after: State) -> Bool {
+  after.entries.all_changes(before.entries, (key, old_entry, new_entry) => {
+    changed = new_entry else return true
+    match old_entry {
+      some(previous) => changed.late_spot == previous.late_spot
+      none => (changed.late_spot is none) == (before.stage_of(key.0) == :entries_open)
+    }
   })
 }
 

@@ -21,8 +21,16 @@ pub data Contest { details: Details, stage: Stage = :entries_open }
 // of what they may have seen.
 pub data Post { job: Job, is_active: Bool = true }
 
-// A shearer in one contest.
-pub data Entry { name: UserName, user_id: Text?, is_withdrawn: Bool = false }
+pub data Spot { heat: Int, stand: Int }
+
+// A shearer in one contest. A late entry's heat depends on which times were saved at that moment,
+// so it's kept. Use `heats.spot_of` for anyone's.
+pub data Entry {
+  name: UserName,
+  user_id: Text?,
+  is_withdrawn: Bool = false,
+  late_spot: Spot? = none,
+}
 
 // A pen as its judge may know it. It's empty if its shearer has withdrawn.
 pub data Pen { is_empty: Bool = false }

@@ -20,8 +20,10 @@ fn add_pen(edit db: State, number: Int, entry_id: Str, owner: Str = "open") {
   db.pens.put(("open", number), Pen {})
 }
 
+const second_stand = Spot { heat: 1, stand: 2 }
+
 fn add_bo(edit db: State) {
-  db.entries.put(("open", "2"), Entry { name: "Bo", user_id: none })
+  db.entries.put(("open", "2"), Entry { name: "Bo", user_id: none, late_spot: second_stand })
 }
 
 fn withdraw_ann(edit db: State) {
@@ -152,6 +154,15 @@ test "an entry keeps its account, and stays once shearing starts" {
   relinked = Entry { name: "Ann", user_id: each(some("pen_judge"), none) }
   expect broken_rule("organiser", db => db.entries.put(("open", "1"), relinked)) == rule
   expect broken_rule("organiser", db => db.entries.remove(("open", "1"))) == rule
+}
+
+test "a late entry has its heat and stand saved, and keeps them" {
+  rule = "a late entry has its heat and stand saved, and keeps them"
+  moved = Entry { name: "Ann", user_id: "shearer", late_spot: second_stand }
+  unplaced = Entry { name: "Bo", user_id: none }
+  expect broken_rule("organiser", db => db.entries.put(("open", "1"), moved)) == rule
+  expect broken_rule("organiser", db => db.entries.put(("open", "2"), unplaced)) == rule
+  expect broken_rule("organiser", stage: :entries_open, db => add_bo(edit db)) == rule
 }
 
 test "only an organiser draws or empties a pen" {
