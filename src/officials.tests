@@ -1,5 +1,5 @@
 import test_tabs { css }
-import server/scenarios
+import server/scenarios { becomes_true }
 import ./account { joined, signed_in }
 import ./helpers { Shed, staffed_shed }
 import ./main { play }
@@ -83,6 +83,46 @@ test "a judge whose invitation is deleted leaves a vacancy" {
     shed.organiser.send(Server.officials.appoint(shed.id, :pen_judge, shed.user_id("Gus")))
     shed.organiser.send(Server.people.withdraw(shed.user_id("Gus")))
     expect shed.start() fails e and e.message == "Shearing can't start without a pen judge."
+  })
+}
+
+test "the page isn't ready while the only pen judge is disabled" with test_tabs {
+  is_replaced = each(false, true)
+  play(() => {
+    (shed, admin, (_, ann_id)) = (staffed_shed(), signed_in("admin"), invited("ann"))
+    shed.enter("Bo")
+    tab = shed.organiser.open_tab("/contests/{shed.id}")
+    expect tab.is_visible("Ready when you are")
+    admin.send(Server.people.set_disabled(shed.user_id("Pat"), true))
+    expect becomes_true(5s, () => tab.is_visible("You still need a pen judge."))
+    expect not tab.is_visible("Ready when you are")
+    expect shed.start() fails e
+      and e.message == "Shearing can't start without a pen judge whose account is enabled."
+
+    if is_replaced {
+      shed.organiser.send(Server.officials.appoint(shed.id, :pen_judge, ann_id))
+    } else {
+      admin.send(Server.people.set_disabled(shed.user_id("Pat"), false))
+    }
+
+    expect becomes_true(5s, () => tab.is_visible("Ready when you are"))
+    tab.click("Start shearing")
+    tab.click("Draw pens and start")
+    expect tab.is_visible("Shearing is under way")
+  })
+}
+
+test "a disabled official is marked for the organiser, and can be stood down" with test_tabs {
+  play(() => {
+    shed = staffed_shed()
+    signed_in("admin").send(Server.people.set_disabled(shed.user_id("Pat"), true))
+    address = "/contests/{shed.id}/officials"
+    expect shed.timekeeper.open_tab(address).count(css("article .badge")) == 0
+    tab = shed.organiser.open_tab(address)
+    expect tab.texts(css("article .row:has(.badge) strong")) == ["Pat"]
+    expect tab.texts(css("article .badge")) == ["Account disabled"]
+    tab.click("Stand down Pat")
+    expect tab.is_visible("Nobody yet")
   })
 }
 
