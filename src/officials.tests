@@ -140,7 +140,7 @@ fn meet(shed: Shed, user_id: Str, fate: Fate) {
   if fate is :deleted { shed.organiser.send(Server.people.withdraw(user_id)) }
 }
 
-test "shearing starts just when each sheet has someone whose account works" {
+test "nothing is needed, and shearing starts, just when each sheet has someone whose account works" {
   set_time_limit(3m)
   (job, holder) = each((Job.timekeeper, "Tim"), (Job.board_judge, "Bea"), (Job.pen_judge, "Pat"))
   (fate, is_relief) = (each(Fate.all), each(false, true))
@@ -155,10 +155,11 @@ test "shearing starts just when each sheet has someone whose account works" {
 
     listed = shed.organiser.send(Server.officials.list(shed.id))
     expect listed.any(it => it.user_id == gus_id) == (fate is not :deleted)
-    expect shed.organiser.send(Server.draw.still_needed(shed.id)).has(job)
-      == (fate is :deleted and not is_relief)
+    is_filled = is_relief or fate is :kept | :enabled_again
+    expect shed.organiser.send(Server.draw.still_needed(shed.id))
+      == if is_filled { [] } else { [job] }
     expect shed.organiser.post_call(Server.draw.start(shed.id)).status()
-      == if is_relief or fate is :kept | :enabled_again { 200 } else { 400 }
+      == if is_filled { 200 } else { 400 }
   })
 }
 
