@@ -40,7 +40,7 @@ After release, everyone who is signed in sees the results, the pen numbers and e
 - A withdrawn shearer, or an official in a released contest, still keeps other organisers from deleting their invitation. An official who has stood down doesn't. An admin can delete any invitation. People offers only what's allowed.
 - A contest's date is only a label. It may be in the past, and nothing happens when it comes.
 - A contest takes up to 200 shearers, and no two may have the same name, ignoring case, extra spaces, invisible characters and the shape of an apostrophe. A shearer needs no account, and one can only be linked as they're entered.
-- Shearing can start once there's a shearer and all three officials. Someone who hasn't accepted their invitation counts, but not if it's been deleted or their account is disabled. Until the start the organiser can delete the contest.
+- Shearing can start once there's a shearer and all three officials. Someone who hasn't accepted their invitation counts, but not if it's been deleted or their account is disabled. The organiser's page then lists that job as still needed, and marks a disabled official for organisers alone. Until the start the organiser can delete the contest.
 - Shearers fill the heats in order of entry. After the start only an organiser can add one, who gets a pen at once. They take the last heat's next stand if one is free and nobody in that heat, withdrawn or not, has a saved time. Otherwise they open a new heat, at stand 1.
 - After the start a shearer is withdrawn, and not removed. They leave the officials' sheets and have no place, but keep their marks in case they're reinstated.
 - A late entry, a withdrawal or a reinstatement changes the pen judge's sheet at once, with no name. The organiser is warned not to tell them who it was.

@@ -1,23 +1,33 @@
 // Starting the shearing, which draws each shearer's pen.
 import calls
-import server/backend { After, Tx, User }
+import server/backend { After, Request, Tx, User }
+import server/members { Members }
 import server/private_rows { Private }
 import ../share/contest { Job }
 import ./access
 import ./posts
 import ./stages
-import ./state { Contest, Pen, State }
+import ./state { Contest, Pen, State, database }
 
 // What the organiser still has to do before shearing can start.
-export query still_needed(user: User, db: State, contest_id: Text) -> List<Job> {
+export query still_needed(request: Request, user: User, contest_id: Text) -> List<Job> {
+  accounts = database.members()
+  database.read(request, db => still_needed_in(user, db, accounts, contest_id))
+}
+
+// A query can't take both the State and the accounts, so src/secrecy.stet's proof is of this.
+pub fn still_needed_in(user: User, db: State, accounts: Members, contest_id: Str) -> List<Job> {
   _ = access.any_contest(db, user, contest_id)
-  unfilled_jobs(db, contest_id)
+  unfilled_jobs(db, accounts, contest_id)
 }
 
 const marking_jobs = [Job.timekeeper, Job.board_judge, Job.pen_judge]
 
-fn unfilled_jobs(db: State, contest_id: Str) -> List<Job> {
-  var unfilled = marking_jobs.filter(job => posts.holders(db, contest_id, job).is_empty())
+fn unfilled_jobs(db: State, accounts: Members, contest_id: Str) -> List<Job> {
+  var unfilled = marking_jobs.filter(job => {
+    not posts.holders(db, contest_id, job).any(id => posts.has_working_account(accounts, id))
+  })
+
   if db.entries.count_under(contest_id) == 0 { unfilled.push(:shearer) }
   unfilled
 }
@@ -33,14 +43,10 @@ Start is backend.Change {
   fn save(self, user: User, edit db: State, edit tx: Tx) {
     saved = access.contest_as(db, user, @contest_id, :organiser)
     stages.check_entries_open(saved)
-    if unfilled_jobs(db, @contest_id).first() is some(job) {
-      fail calls.invalid("Shearing can't start without {job.noun}.")
-    }
-
-    for job in marking_jobs {
-      if not posts.holders(db, @contest_id, job).any(id => posts.has_working_account(tx, id)) {
-        fail calls.invalid("Shearing can't start without {job.noun} whose account is enabled.")
-      }
+    if unfilled_jobs(db, tx.members, @contest_id).first() is some(job) {
+      is_vacant = posts.holders(db, @contest_id, job).is_empty()
+      proviso = if is_vacant { "" } else { " whose account is enabled" }
+      fail calls.invalid("Shearing can't start without {job.noun}{proviso}.")
     }
 
     db.contests.put(@contest_id, Contest { ..saved, stage: :shearing })

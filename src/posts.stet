@@ -1,6 +1,7 @@
 // Giving out a contest's jobs, and taking them back.
 import calls
 import server/backend { Tx }
+import server/members { Members }
 import ../share/contest { Job }
 import ./account
 import ./state { Post, State }
@@ -34,8 +35,8 @@ pub fn holders(db: State, contest_id: Str, job: Job) -> List<Text> {
   user_ids.filter(id => db.job_of(contest_id, id) == job and db.has_account(id))
 }
 
-pub fn has_working_account(tx: Tx, user_id: Str) -> Bool {
-  tx.members.get(user_id)?.disabled == false
+pub fn has_working_account(accounts: Members, user_id: Str) -> Bool {
+  accounts.get(user_id)?.disabled == false
 }
 
 // Fails if this account couldn't do a job.

@@ -2,6 +2,7 @@
 // including any refusal. Nothing calls them.
 import calls { Edit }
 import server/backend { User }
+import server/members { Members }
 import server/private_rows { Private }
 import server/store
 import ../share/contest { Job }
@@ -92,17 +93,17 @@ pub fn one_contest(trial: Trial) -> ProofOnly<Bool> fails nothing {
   trial.is_kept_by((edit db, user, id) => contests.one(user, db, id))
 }
 
-pub fn official_list(trial: Trial) -> ProofOnly<Bool> fails nothing {
+pub fn official_list(trial: Trial, accounts: Members) -> ProofOnly<Bool> fails nothing {
   claim result
 
-  trial.is_kept_by((edit db, user, id) => officials.list(user, db, id))
+  trial.is_kept_by((edit db, user, id) => officials.list_in(user, db, accounts, id))
 }
 
-pub fn still_needed(trial: Trial) -> ProofOnly<Bool> fails nothing {
+pub fn still_needed(trial: Trial, accounts: Members) -> ProofOnly<Bool> fails nothing {
   claim result
 
   if trial.secret is :shearers(_) { return proof_only(true) }  // It says whether there are any.
-  trial.is_kept_by((edit db, user, id) => draw.still_needed(user, db, id))
+  trial.is_kept_by((edit db, user, id) => draw.still_needed_in(user, db, accounts, id))
 }
 
 pub fn progress(trial: Trial) -> ProofOnly<Bool> fails nothing {

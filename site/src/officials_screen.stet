@@ -60,6 +60,7 @@ view Holder(contest_id: Str, official: Official, may_stand_down: Bool) {
   <div class="row">
     <Avatar name={official.name}/>
     <strong>{official.name}</strong>
+    if official.is_disabled { <span class="badge danger">"Account disabled"</span> }
     if may_stand_down {
       <button
         class="ghost small end"
