@@ -20,7 +20,7 @@ A late entry gets a new heat if the last one is full or has a saved time. Until 
 
 Anyone can join, with a code that's mailed to them, and calls aren't limited. So one member can keep the server busy, and someone with 200 addresses can fill a contest. Look-alike letters from other alphabets pass as different names.
 
-Organisers can invite and disable members. Admins give roles, and can demote or disable each other.
+Organisers can invite members, and delete an invitation unless that person is in a contest that they don't run. Only admins give roles and disable or enable accounts, and they can demote or disable each other.
 
 ## What's proved
 `stet prove` shows these for every input. They're about the server's calls that return, and take Stet's store and sign-in on trust.

@@ -42,6 +42,11 @@ pub fn contest_as_admin(db: State, user: User, contest_id: Str) -> Contest {
   any_contest(db, user, contest_id)
 }
 
+// Otherwise one organiser could take a judge or a shearer out of another's contest.
+pub fn may_delete_invitation(db: State, staff_id: Str, rank: Int, invitee_id: Str) -> Bool {
+  rank >= Role.admin.rank() or not db.has_job_beyond(invitee_id, staff_id)
+}
+
 pub fn own_entry_id(db: State, user: User, contest_id: Str) -> Text? {
   claim match result {
     some(id) => is_own_entry(db, user, contest_id, id)

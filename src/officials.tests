@@ -39,7 +39,7 @@ test "a job needs an account that can do it" {
     (shed, (_, ann_id)) = (staffed_shed(), invited("ann"))
     expect shed.organiser.send(Server.officials.appoint(shed.id, :organiser, ann_id)) fails e
       and e.message.contains("make them an organiser first")
-    shed.organiser.send(Server.people.set_disabled(ann_id, true))
+    signed_in("admin").send(Server.people.set_disabled(ann_id, true))
     for user_id in [ann_id, "nobody"] {
       expect shed.organiser.send(Server.officials.appoint(shed.id, :timekeeper, user_id)) fails e
         and e.message.contains("working account")
@@ -130,11 +130,11 @@ type Fate = kept | disabled | enabled_again | deleted
 
 fn meet(shed: Shed, user_id: Str, fate: Fate) {
   if fate is :disabled | :enabled_again {
-    shed.organiser.send(Server.people.set_disabled(user_id, true))
+    signed_in("admin").send(Server.people.set_disabled(user_id, true))
   }
 
   if fate is :enabled_again {
-    shed.organiser.send(Server.people.set_disabled(user_id, false))
+    signed_in("admin").send(Server.people.set_disabled(user_id, false))
   }
 
   if fate is :deleted { shed.organiser.send(Server.people.withdraw(user_id)) }

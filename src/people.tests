@@ -1,7 +1,10 @@
-import test_tabs { open_tab }
+import test_tabs { css, open_tab }
 import server/scenarios { TestClient, anonymous, checkpoint }
 import ./account { mailed_code, signed_in }
+import ./entries
+import ./helpers { Shed, shearing_shed, staffed_shed }
 import ./main { play }
+import ./officials
 import ./people
 import ./reset
 import ./roles { Role }
@@ -57,5 +60,95 @@ test "an admin can disable another, even the first, but not themselves" with sce
     ann.send(Server.people.set_disabled(id_of(ann, "admin"), true))
     expect first.send(Server.people.list()) fails e and e.kind is :signed_out
     expect ann.send(Server.people.set_disabled(ann_id, true)) fails e and e.kind is :forbidden
+  })
+}
+
+test "only an admin disables or enables an account" with scenarios, test_tabs {
+  play(() => {
+    (first, second, admin) = (staffed_shed(), staffed_shed("2"), signed_in("admin"))
+    pat_id = first.user_id("Pat")
+    for is_disabled in [true, false] {
+      changing = Server.people.set_disabled(pat_id, is_disabled)
+      for shed in [first, second] {
+        expect shed.organiser.send(changing) fails e and e.kind is :forbidden
+      }
+
+      admin.send(changing)
+      tab = first.organiser.open_tab("/people")
+      expect tab.is_visible("member, disabled") == is_disabled
+      expect tab.count(css("li button")) == 0
+    }
+  })
+}
+
+// Where Gus, who hasn't accepted his invitation, stands in the first organiser's contest.
+table Tie    | keeps_him: Bool {
+  no_job     | false
+  judge      | true
+  stood_down | false
+  shearer    | true
+  withdrawn  | true
+  past_judge | true
+}
+
+fn tie_gus(shed: Shed, gus_id: Str, tie: Tie) {
+  if tie is :judge | :stood_down | :past_judge {
+    shed.organiser.send(Server.officials.appoint(shed.id, :pen_judge, gus_id))
+  }
+
+  if tie is :shearer | :withdrawn {
+    shed.organiser.send(Server.entries.add(shed.id, "Gus", gus_id))
+  }
+
+  if tie is :stood_down { shed.stand_down("Gus") }
+  if tie is :withdrawn { shed.set_withdrawn("Gus", true) }
+  if tie is :past_judge {
+    shed.score("Ann", 200, 4, 4)
+    shed.release()
+  }
+}
+
+type Deleter = own_organiser | other_organiser | admin
+
+test "an invitation can be deleted, and that's offered, unless it's in someone else's contest"
+    with scenarios, test_tabs {
+  set_time_limit(3m)
+  (tie, who) = (each(Tie.all), each(Deleter.all))
+  play(() => {
+    shed = shearing_shed(["Ann"])
+    shed.organiser.send(Server.people.invite("Gus", "gus@example.com", :member))
+    gus_id = shed.user_id("Gus")
+    tie_gus(shed, gus_id, tie)
+    deleter = match who {
+      :own_organiser => copy shed.organiser
+      :other_organiser => staffed_shed("2").organiser
+      :admin => signed_in("admin")
+    }
+
+    is_refused = who is :other_organiser and tie.keeps_him
+    tab = deleter.open_tab("/people")
+    if is_refused {
+      expect tab.count(css("li button")) == 0
+      expect deleter.send(Server.people.withdraw(gus_id)) fails e and e.kind is :forbidden
+    } else {
+      tab.click("Delete gus@example.com")
+    }
+
+    expect deleter.send(Server.people.list()).any(it => it.id == gus_id) == is_refused
+  })
+}
+
+test "an organiser can't delete an invitation that two contests share, or an equal's"
+    with scenarios {
+  play(() => {
+    (first, second) = (staffed_shed(), staffed_shed("2"))
+    signed_in("admin").send(Server.people.invite("Oscar", "oscar@example.com", :organiser))
+    first.organiser.send(Server.people.invite("Gus", "gus@example.com", :member))
+    for shed in [first, second] { tie_gus(shed, shed.user_id("Gus"), :judge) }
+    for person in first.organiser.send(Server.people.list()).filter(it => it.is_invited) {
+      expect not person.may_delete
+      expect first.organiser.send(Server.people.withdraw(person.id)) fails e
+        and e.kind is :forbidden
+    }
   })
 }

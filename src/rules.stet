@@ -26,6 +26,12 @@ pub State is saved_state.Stored {
     is_staff = tx.role >= Role.organiser.rank()
     tx.guard_rule("only staff can set someone else's name", only_own_name or is_staff)
 
+    kept_people = tx.keeps_rule(
+      "only an admin removes someone from a contest that they don't run",
+      may_remove_people(before, after, tx.user_id, tx.role),
+    )
+    proved require kept_people
+
     kept_contests = tx.keeps_rule(
       "only its organiser changes a contest, and not after release",
       may_change_contests(before, after, tx.user_id, is_staff),
@@ -94,6 +100,12 @@ pub State is saved_state.Stored {
     are_whole = contests_touched(before, after).all(id => after.has_whole_draw(id))
     checks.guard_rule("once shearing starts, each shearer has exactly one pen", are_whole)
   }
+}
+
+fn may_remove_people(before: State, after: State, user_id: Str, rank: Int) -> Bool {
+  after.names.all_changes(before.names, (id, _, new_name) => {
+    new_name is not none or rank >= Role.admin.rank() or not before.has_job_beyond(id, user_id)
+  })
 }
 
 fn may_change_contests(before: State, after: State, user_id: Str, is_staff: Bool) -> Bool {

@@ -80,6 +80,20 @@ pub fn State.job_of(self, contest_id: Str, user_id: Str) -> Job? {
   if post.is_active { post.job } else { none }
 }
 
+// Whether someone has a job in a contest that this organiser doesn't run. An entry comes with the
+// job of shearer, which a withdrawal doesn't end.
+pub fn State.has_job_beyond(self, user_id: Str, organiser_id: Str) -> Bool {
+  claim result == any id: Text {
+    @contests.row(id) is not none
+      and @posts.row((id, user_id))?.is_active == true
+      and @posts.row((id, organiser_id)) != Post { job: :organiser, is_active: true }
+  }
+
+  @contests.all().keys().any(id => {
+    @job_of(id, user_id) is not none and @job_of(id, organiser_id) != :organiser
+  })
+}
+
 // Deleting an invitation removes its name, but can't touch the contests in which it was given a
 // job.
 pub fn State.has_account(self, user_id: Str) -> Bool { @names.has(user_id) }

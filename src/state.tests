@@ -9,7 +9,11 @@ const organiser_rank = Role.organiser.rank()
 fn sample_state(stage: Stage) -> State {
   var sample = State {}
   sample.contests.insert("open", Contest { details: open_final(), stage })
-  for job in Job.all { sample.posts.insert(("open", job.name), Post { job }) }
+  for job in Job.all {
+    sample.names.insert(job.name, job.label)
+    sample.posts.insert(("open", job.name), Post { job })
+  }
+
   sample.entries.insert(("open", "1"), Entry { name: "Ann", user_id: "shearer" })
   if stage is not :entries_open { add_pen(edit sample, 100, "1") }
   sample
@@ -57,6 +61,13 @@ test "only staff can set someone else's name" {
   expect is_allowed("ann", role: 0, current => current.names.put("ann", "Ann"))
   expect not is_allowed("bo", role: 0, current => current.names.put("ann", "Ann"))
   expect is_allowed("bo", current => current.names.put("ann", "Ann"))
+}
+
+test "only an admin removes someone from a contest that they don't run" {
+  (user_id, rank) = (each("organiser", "stranger"), each(organiser_rank, Role.admin.rank()))
+  (removed, stage) = (each("pen_judge", "shearer"), each(Stage.all))
+  expect is_allowed(user_id, rank, stage, db => db.names.remove(removed))
+    == (user_id == "organiser" or rank == Role.admin.rank())
 }
 
 test "only its organiser changes a contest" {
