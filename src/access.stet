@@ -7,7 +7,7 @@ import ../share/contest { Format, Job }
 import ./heats
 import ./roles { Role }
 import ./standings { Card, Standing }
-import ./state { Contest, Post, Spot, State }
+import ./state { Contest, Entry, Post, Spot, State }
 
 // Everyone who is signed in may see a contest's details.
 pub fn any_contest(db: State, _user: User, contest_id: Str) -> Contest {
@@ -115,8 +115,9 @@ pub fn pens_by_entry(db: State, user: User, contest_id: Str) -> Map<Text, Int> {
   if sees_everything(db, user, contest_id) { open_draw(db, contest_id) } else { Map() }
 }
 
-// Until release, the organiser gets them all, a shearer gets their own, and nobody else gets any.
-// A named score would tell the pen judge whose pen they had just marked.
+// Until release, the organiser gets them all, and a shearer gets their own time and board faults.
+// Nobody else gets any. A named score would tell the pen judge whose pen they had just marked, and
+// so would a shearer who could quote their count.
 pub fn visible_standings(db: State, user: User, contest_id: Str) -> List<Standing> {
   claim if succeeds and not may_know_draw(db, user, contest_id) {
     result.is_empty() or db.job_of(contest_id, user.id) == :shearer
@@ -126,11 +127,13 @@ pub fn visible_standings(db: State, user: User, contest_id: Str) -> List<Standin
     every it in result {
       is_own_entry(db, user, contest_id, it.card.entry_id)
         and it.card.pen is none
-        and it.names_no_rival()
+        and it.card.pen_faults is none
+        and it.points.pen is none
+        and it.placing is none
     }
   }
 
-  // Whoever may see a standing gets it, and it's worked out from every card in the contest.
+  // Whoever may see a standing gets it, and it's worked out from the marks that were saved.
   claim match db.contests.row(contest_id) {
     some(saved) => succeeds and are_due_to(db, user, contest_id, saved.details.format, result)
     none => fails
@@ -142,11 +145,8 @@ pub fn visible_standings(db: State, user: User, contest_id: Str) -> List<Standin
   }
 
   own_id = own_entry_id(db, user, contest_id) else return []
-  cards = all_cards(db, contest_id)
-  own_card = cards.first_where(card => card.entry_id == own_id) else panic("every entry has a card")
-  own = standings.standing(format, own_card, cards)
-  proof standings.secrets_change_no_score(format, cards, own)  // This saves a long search.
-  [own.without_secrets()]
+  entry = db.entries.get((contest_id, own_id)) else panic("that entry was just found")
+  [standings.standing(format, card_of(db, contest_id, own_id, entry, pen: none), [])]
 }
 
 spec fn are_due_to(
@@ -164,10 +164,9 @@ spec fn are_due_to(
     return every id: Text { not is_own_entry(db, user, contest_id, id) }
   }
 
-  cards = all_cards(db, contest_id)
   rows.size == 1
-    and standings.is_scored_rightly(format, cards, rows[0])
-    and any card in cards { rows[0].card == Card { ..card, pen: none } }
+    and has_own_marks(db, contest_id, rows[0].card)
+    and standings.is_scored_rightly(format, [], rows[0])
 }
 
 spec fn may_know_draw(db: State, user: User, contest_id: Str) -> Bool {
@@ -192,27 +191,33 @@ fn all_cards(db: State, contest_id: Str) -> List<Card> {
   }
 
   pens = open_draw(db, contest_id)
-  db.entries.all().under(contest_id).to_list().map(((key, entry)) => Card {
-    entry_id: key.1,
-    name: entry.name,
-    pen: pens.get(key.1),
-    is_withdrawn: entry.is_withdrawn,
-    timing: db.timings.get(key)?.timing,
-    board_faults: db.board_faults.get(key),
-    pen_faults: if pens.get(key.1) is some(number) {
-      db.pen_faults.get((contest_id, number))
-    } else {
-      none
-    },
-  })
+  entries = db.entries.all().under(contest_id).to_list()
+  entries.map(((key, entry)) => card_of(db, contest_id, key.1, entry, pens.get(key.1)))
 }
 
-spec fn is_as_recorded(db: State, contest_id: Str, card: Card) -> Bool {
+fn card_of(db: State, contest_id: Str, entry_id: Str, entry: Entry, pen: Int?) -> Card {
+  Card {
+    entry_id,
+    name: entry.name,
+    pen,
+    is_withdrawn: entry.is_withdrawn,
+    timing: db.timings.get((contest_id, entry_id))?.timing,
+    board_faults: db.board_faults.get((contest_id, entry_id)),
+    pen_faults: if pen is some(number) { db.pen_faults.get((contest_id, number)) } else { none },
+  }
+}
+
+// Whether a card is right, apart from its pen.
+spec fn has_own_marks(db: State, contest_id: Str, card: Card) -> Bool {
   entry = db.entries.row((contest_id, card.entry_id)) else return false
   card.name == entry.name
     and card.is_withdrawn == entry.is_withdrawn
     and card.timing == db.timings.row((contest_id, card.entry_id))?.timing
     and card.board_faults == db.board_faults.row((contest_id, card.entry_id))
+}
+
+spec fn is_as_recorded(db: State, contest_id: Str, card: Card) -> Bool {
+  has_own_marks(db, contest_id, card)
     and match card.pen {
       some(number) => db.is_pen_of(contest_id, number, card.entry_id)
         and card.pen_faults == db.pen_faults.row((contest_id, number))

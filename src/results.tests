@@ -8,7 +8,7 @@ import ./contests
 
 with scenarios
 
-test "until release, only the organiser sees the standings, and a shearer their own card" {
+test "until release, only the organiser sees the standings, and a shearer part of their own" {
   play(() => {
     shed = shearing_shed(["Ann", "Cy"])
     (bo, stranger) = (shed.enter_with_account("Bo"), joined("sam"))
@@ -22,9 +22,8 @@ test "until release, only the organiser sees the standings, and a shearer their 
 
     [own] = bo.send(Server.results.visible(shed.id)).standings else panic("Bo sees just one card")
     expect own.card.name == "Bo" and own.card.pen is none
-    placed = own.placing else never
-    expect placed.place == 2 and placed.tenths_needed == 100
-    expect placed.above?.rival is none and placed.below?.rival is none
+    expect own.card.timing?.time == 2_100 and own.card.board_faults == 4
+    expect own.card.pen_faults is none and own.points.pen is none and own.placing is none
 
     shed.release()
     for other in others {
@@ -32,6 +31,9 @@ test "until release, only the organiser sees the standings, and a shearer their 
     }
 
     expect shed.standings()[0].card.pen == shed.pen_of("Ann")
+    expect shed.standings()[1].placing is some(placed)
+      and placed.place == 2
+      and placed.tenths_needed == 100
   })
 }
 

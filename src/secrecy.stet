@@ -1,11 +1,10 @@
-// Proofs that the judges work blind. Each changes a secret and compares what someone is sent,
-// including any refusal. Nothing calls them.
+// Proofs that the judges work blind, and that a shearer learns only their own marks. Each changes a
+// secret and compares what someone is sent, including any refusal. Nothing calls them.
 import calls { Edit }
 import server/backend { User }
 import server/members { Members }
 import server/private_rows { Private }
 import server/store
-import ../share/contest { Job }
 import ../share/marks { FaultCount, Reading }
 import ./board_judging
 import ./contests
@@ -24,25 +23,30 @@ pub type Secret =
   | time(entry_id: Text, clocked: Clocked)
   | board_count(entry_id: Text, faults: FaultCount)
   | pen_count(number: Int, faults: FaultCount)
+  | judged_pens(store.Table<(Text, Int), FaultCount>)
+  | rival_marks(entry_id: Text, clocked: Clocked?, faults: FaultCount?)
 
 pub data Trial { db: State, user: User, contest_id: Text, secret: Secret }
 
-// Whether an official or an onlooker gets the same reply or refusal either way. What a shearer is
-// sent has claims of its own, in access.visible_standings.
+// Whether anyone but an organiser gets the same reply or refusal either way.
 fn Trial.is_kept_by<T, E>(self, request: fn(edit State, User, Text) -> T fails E) -> ProofOnly<Bool>
     fails nothing {
   job = @db.job_of(@contest_id, @user.id)
   is_released = @db.contests.get(@contest_id)?.stage == :released
-  if is_released or job is some(:organiser | :shearer) { return proof_only(true) }
+  if is_released or job == :organiser { return proof_only(true) }
 
   first = @outcome(copy @db, request)
-  second = @outcome(with_secret(copy @db, @contest_id, job, @secret), request)
+  second = @outcome(with_secret(copy @db, @contest_id, @user.id, @secret), request)
   proof_only(identical(first, second))
 }
 
-// Leaves alone whatever someone with this job may know. Anyone may know how many marks are in, so
-// a mark is only corrected.
-fn with_secret(take db: State, contest_id: Str, job: Job?, secret: Secret) -> State {
+// Leaves alone whatever this user may know.
+fn with_secret(take db: State, contest_id: Str, user_id: Str, secret: Secret) -> State {
+  job = db.job_of(contest_id, user_id)
+  if secret is :time(id, _) | :board_count(id, _) | :rival_marks(id, _, _) {
+    if job == :shearer and db.entries.get((contest_id, id))?.user_id == user_id { return db }
+  }
+
   match secret {
     :draw(other) => db.draw = copy other
     // Who is entered, and which of them withdrew or came late. `db.pens` stays as it is, since the
@@ -53,6 +57,7 @@ fn with_secret(take db: State, contest_id: Str, job: Job?, secret: Secret) -> St
       db.timings = copy other.timings
       db.board_faults = copy other.board_faults
     }
+    // Anyone may know how many marks are in, so these three only correct one.
     :time(id, clocked) => if job != :timekeeper and db.timings.has((contest_id, id)) {
       db.timings.put((contest_id, id), clocked)
     }
@@ -61,6 +66,14 @@ fn with_secret(take db: State, contest_id: Str, job: Job?, secret: Secret) -> St
     }
     :pen_count(number, faults) => if job != :pen_judge and db.pen_faults.has((contest_id, number)) {
       db.pen_faults.put((contest_id, number), faults)
+    }
+    // These two also change which marks are in, such as whether a shearer's own pen is judged.
+    :judged_pens(other) => if job == :shearer { db.pen_faults = copy other }
+    :rival_marks(id, clocked, faults) => if job == :shearer {
+      db.timings.remove((contest_id, id))
+      db.board_faults.remove((contest_id, id))
+      if clocked is some(saved) { db.timings.put((contest_id, id), saved) }
+      if faults is some(saved) { db.board_faults.put((contest_id, id), saved) }
     }
   }
 
@@ -109,7 +122,11 @@ pub fn still_needed(trial: Trial, accounts: Members) -> ProofOnly<Bool> fails no
 pub fn progress(trial: Trial) -> ProofOnly<Bool> fails nothing {
   claim result
 
-  if trial.secret is :shearers(_) { return proof_only(true) }  // It counts them.
+  // It counts the shearers, and the marks that are in.
+  if trial.secret is :shearers(_) | :judged_pens(_) | :rival_marks(_, _, _) {
+    return proof_only(true)
+  }
+
   trial.is_kept_by((edit db, user, id) => results.progress(user, db, id))
 }
 

@@ -3,6 +3,7 @@
 import calls { Edit, Seen }
 import server/scenarios { anonymous }
 import server/two_worlds
+import ../share/contest { Job }
 import ./helpers { Shed, reading_of, shearing_shed, staffed_shed }
 import ./main { play }
 import ./entries
@@ -115,5 +116,40 @@ test "a shearer can't tell who their rivals are" {
     shed.score("Jack", 210, 4, 4)
     shed.score(behind.name, 220, 4, 4)
     shed.try_hard_writes(jack, ahead.id)
+  })
+}
+
+test "a shearer can't tell their own pen's count, or any mark of a rival's" {
+  set_time_limit(10m)
+  (job, name) = each(
+    (Job.pen_judge, "Jack"),
+    (Job.pen_judge, "Ann"),
+    (Job.board_judge, "Ann"),
+    (Job.timekeeper, "Ann"),
+  )
+  two_worlds.run(play, worlds => {
+    shed = shearing_shed(["Ann"])
+    jack = shed.enter_with_account("Jack")
+    marks = [
+      (Job.timekeeper, shed.timekeeper),
+      (Job.board_judge, shed.board_judge),
+      (Job.pen_judge, shed.pen_judge),
+    ]
+    for entrant in shed.entrants() {
+      for (marker, official) in marks {
+        if marker == job and entrant.name == name {
+          _ = worlds.secretly_either(
+            owner: official,
+            outsiders: [jack],
+            () => save_mark(shed, marker, entrant, 3),
+            () => save_mark(shed, marker, entrant, 8),
+          )
+        } else {
+          expect save_mark(shed, marker, entrant, 5).status() == 200
+        }
+      }
+    }
+
+    shed.try_hard_writes(jack, shed.entrant("Ann").id)
   })
 }

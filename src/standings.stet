@@ -24,7 +24,7 @@ pub data Breakdown { time: Points? = none, board: Points? = none, pen: Points? =
 // How a shearer compares with the one in the next place. Each gap is the shearer's points less the
 // rival's, so it's negative where they did better.
 pub data Duel {
-  rival: Text?,
+  rival: Text,
   decider: Decider,
   time_gap: Points,
   fault_gap: Points,
@@ -57,25 +57,9 @@ pub fn rank(format: Format, cards: [Card]) -> List<Standing> {
 
 pub fn standing(format: Format, card: Card, cards: [Card]) -> Standing {
   claim result.card == card and is_scored_rightly(format, cards, result)
-  claim result.names_rivals()
 
   Standing { card, points: breakdown(format, card), placing: placing(format, card, cards) }
 }
-
-// Leaves out the pen number and the rivals' names.
-pub fn Standing.without_secrets(self) -> Standing {
-  claim result.card == Card { ..@card, pen: none } and result.names_no_rival()
-
-  placed = @placing.map(it => Placing { ..it, above: unnamed(it.above), below: unnamed(it.below) })
-  Standing { card: Card { ..@card, pen: none }, points: @points, placing: placed }
-}
-
-pub proof fn secrets_change_no_score(format: Format, cards: [Card], row: Standing) {
-  require is_scored_rightly(format, cards, row)
-  claim is_scored_rightly(format, cards, row.without_secrets())
-}
-
-fn unnamed(named: Duel?) -> Duel? { named.map(it => Duel { ..it, rival: none }) }
 
 fn Card.run(self) -> Run? {
   claim result == ranked_run(self)
@@ -151,8 +135,7 @@ fn neighbours(format: Format, run: Run, cards: [Card]) -> (Rival?, Rival?) {
 }
 
 fn duel(format: Format, run: Run, rival: Rival) -> Duel {
-  claim result.rival == rival.name
-    and is_comparison_with(format, run, rival.name, rival.run, result)
+  claim is_comparison_with(format, run, rival.name, rival.run, result)
   claim if scoring.beats(format, run, rival.run) {
     margins.is_decided_by(format, run, rival.run, result.decider)
   }

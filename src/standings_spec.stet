@@ -8,7 +8,7 @@ pub spec fn is_ranking_of(format: Format, cards: [Card], rows: [Standing]) -> Bo
     and (every j in 0..rows.size {
       every i in 0..j { may_come_before(rows[i], rows[j]) }
     })
-    and every row in rows { is_scored_rightly(format, cards, row) and row.names_rivals() }
+    and every row in rows { is_scored_rightly(format, cards, row) }
 }
 
 spec fn may_come_before(first: Standing, second: Standing) -> Bool {
@@ -20,22 +20,12 @@ spec fn may_come_before(first: Standing, second: Standing) -> Bool {
   }
 }
 
-// This holds whether or not the rivals' names have been left out.
 pub spec fn is_scored_rightly(format: Format, cards: [Card], row: Standing) -> Bool {
   is_breakdown_of(format, row.card, row.points) and match (ranked_run(row.card), row.placing) {
     (some(run), some(placed)) => is_placing_of(format, cards, run, placed)
     (none, none) => true
     else => false
   }
-}
-
-spec fn Standing.names_rivals(self) -> Bool {
-  (@placing?.above is none or @placing?.above?.rival is not none)
-    and (@placing?.below is none or @placing?.below?.rival is not none)
-}
-
-pub spec fn Standing.names_no_rival(self) -> Bool {
-  @placing?.above?.rival is none and @placing?.below?.rival is none
 }
 
 // A shearer is ranked when all three parts are in, and both judges' counts go into their run.
@@ -132,7 +122,7 @@ spec fn is_just_ahead(format: Format, cards: [Card], winner: Run, loser: Run) ->
 }
 
 spec fn is_comparison_with(format: Format, run: Run, name: Str, other: Run, shown: Duel) -> Bool {
-  (shown.rival is none or shown.rival == name)
+  shown.rival == name
     and says_who_did_better(format, run, other, shown)
     and is_gap_between(
       shown.time_gap,

@@ -14,10 +14,10 @@ pub view Rivals(placed: Placing) {
   }
   <div class="duels">
     if placed.above is some(duel) {
-      <DuelCard title="Behind {duel.rival else "the shearer above"}" duel={duel}/>
+      <DuelCard title="Behind {duel.rival}" duel={duel}/>
     }
     if placed.below is some(duel) {
-      <DuelCard title="Ahead of {duel.rival else "the shearer below"}" duel={duel}/>
+      <DuelCard title="Ahead of {duel.rival}" duel={duel}/>
     }
   </div>
 }

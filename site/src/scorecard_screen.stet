@@ -16,10 +16,11 @@ view ScorecardScreen(id: Text, entry: Text? = none) at "/contests/{id}/scorecard
   live contest = await Server.contests.one(id)
   live visible = await Server.results.visible(id)
   live entry_id: Text? = if entry is none { @visible.my_entry_id } else { entry }
+  live is_held_back = @contest.stage is not :released and @contest.my_job == :shearer
 
   if @visible.standings.first_where(it => it.card.entry_id == @entry_id) is some(row) {
-    <Heading row={row} is_final={@contest.stage is :released}/>
-    <Parts row={row} format={@contest.details.format}/>
+    <Heading row={row} is_final={@contest.stage is :released} is_held_back={@is_held_back}/>
+    <Parts row={row} format={@contest.details.format} is_held_back={@is_held_back}/>
     if row.placing is some(placed) { <Rivals placed={placed}/> }
   } else {
     <div class="empty">
@@ -30,7 +31,7 @@ view ScorecardScreen(id: Text, entry: Text? = none) at "/contests/{id}/scorecard
   }
 }
 
-view Heading(row: Standing, is_final: Bool) {
+view Heading(row: Standing, is_final: Bool, is_held_back: Bool) {
   <div class="card heading">
     <span class="rosette" data-place={row.placing?.place}>
       {row.placing.map(placed => wording.place(placed)) else "–"}
@@ -39,7 +40,9 @@ view Heading(row: Standing, is_final: Bool) {
       <h2>{row.card.name}</h2>
       <div class="row">
         if row.card.pen is some(number) { <span class="pen-tag">"Pen {number}"</span> }
-        if row.placing is none {
+        if is_held_back and not row.card.is_withdrawn {
+          <span class="muted">"The rest of your scorecard comes with the results."</span>
+        } else if row.placing is none {
           <span class="muted">"Not ranked. {wording.why_unranked(row.card)}."</span>
         } else if not is_final {
           <span class="badge warning">"Provisional"</span>
@@ -55,8 +58,13 @@ view Heading(row: Standing, is_final: Bool) {
   </div>
 }
 
-view Parts(row: Standing, format: Format) {
+view Parts(row: Standing, format: Format, is_held_back: Bool) {
   live card = row.card
+  live pen_working: Text? = if is_held_back {
+    "Comes with the results"
+  } else {
+    @card.pen_faults.map(it => fault_working(it, @card.timing))
+  }
 
   <div class="cards">
     <Part
@@ -75,7 +83,7 @@ view Parts(row: Standing, format: Format) {
       class="pen"
       title="Pen"
       points={row.points.pen}
-      working={@card.pen_faults.map(it => fault_working(it, @card.timing))}
+      working={@pen_working}
     />
   </div>
 }

@@ -124,10 +124,10 @@ view Verdict(row: Standing) {
     if row.placing is some(placed) {
       if placed.below is some(duel) {
         <DeciderBadge decider={duel.decider}/> " "
-        <small>"ahead of {duel.rival else "the next"}"</small>
+        <small>"ahead of {duel.rival}"</small>
       } else if placed.above is some(duel) {
         <DeciderBadge decider={duel.decider}/> " "
-        <small>"behind {duel.rival else "the next"}"</small>
+        <small>"behind {duel.rival}"</small>
       } else {
         <small>
           if placed.is_shared { "A dead heat" } else { "Unopposed" }
