@@ -15,6 +15,12 @@ pub data Format {
   sheep: SheepCount = 5,
   stands: StandCount = 4,
   seconds_per_point: SecondsPerPoint = 20,
+  doubles_unshorn: Bool = true,
+}
+
+// A run's time is scaled to this many sheep, at the pace that it was shorn.
+pub fn Format.sheep_charged(self, shorn: SheepCount) -> Int {
+  if @doubles_unshorn and shorn < @sheep { shorn + 2 * (@sheep - shorn) } else { @sheep }
 }
 
 pub data Details { title: Title, venue: Venue, date: time.Date, format: Format }

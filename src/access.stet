@@ -217,13 +217,12 @@ spec fn has_own_marks(db: State, contest_id: Str, card: Card) -> Bool {
 }
 
 spec fn is_as_recorded(db: State, contest_id: Str, card: Card) -> Bool {
-  has_own_marks(db, contest_id, card)
-    and match card.pen {
-      some(number) => db.is_pen_of(contest_id, number, card.entry_id)
-        and card.pen_faults == db.pen_faults.row((contest_id, number))
-      none => card.pen_faults is none
-        and every number: Int { not db.is_pen_of(contest_id, number, card.entry_id) }
-    }
+  has_own_marks(db, contest_id, card) and match card.pen {
+    some(number) => db.is_pen_of(contest_id, number, card.entry_id)
+      and card.pen_faults == db.pen_faults.row((contest_id, number))
+    none => card.pen_faults is none
+      and every number: Int { not db.is_pen_of(contest_id, number, card.entry_id) }
+  }
 }
 
 fn open_draw(db: State, contest_id: Str) -> Map<Text, Int> {

@@ -90,7 +90,7 @@ test "once shearing starts, the scoring is fixed and entries are closed" with te
     shed = shearing_shed(["Ann"])
     rescored = Details {
       ..open_final(),
-      format: Format { sheep: 4, stands: 2, seconds_per_point: 5 },
+      format: Format { ..open_final().format, seconds_per_point: 5 },
     }
 
     expect shed.organiser.send(

@@ -15,14 +15,14 @@ import ./board_judging
 import ./pen_judging
 import ./results
 
-// Four sheep each, on two stands, at a point for every 20 seconds.
+// Four sheep each, on two stands, at a point for every 20 seconds, with no charge for stopping early.
 pub fn open_final() -> Details {
   date = time.Date.parse("2027-03-06") else never
   Details {
     title: "Open Final",
     venue: "Glenmore Station",
     date,
-    format: Format { sheep: 4, stands: 2 },
+    format: Format { sheep: 4, stands: 2, doubles_unshorn: false },
   }
 }
 

@@ -1,6 +1,6 @@
 // What kept one shearer ahead of another, and what it would have taken to gain a place.
 import ../share/contest { Format }
-import ./scoring { Run, has_lower_total, is_faster, is_neater, place }
+import ./scoring { Run, has_lower_total, is_faster, is_neater, place, sheep_due }
 
 pub type Decider = speed | neatness | both | tie_break
 
@@ -11,16 +11,17 @@ pub fn decider(format: Format, winner: Run, loser: Run) -> Decider {
 
   if not has_lower_total(format, winner, loser) { return :tie_break }
   if not is_neater(winner, loser) { return :speed }
-  if is_faster(winner, loser) { :both } else { :neatness }
+  if is_faster(format, winner, loser) { :both } else { :neatness }
 }
 
 // Just one decider fits a win, and none fits a loss or a dead heat. This does its own sums, so that
 // a slip in the scoring's comparisons would be noticed.
 pub spec fn is_decided_by(format: Format, winner: Run, loser: Run, said: Decider) -> Bool {
-  // Each lead is for one sheep, multiplied by both sheep counts.
-  time_lead = loser.time * winner.sheep - winner.time * loser.sheep
+  // Each lead is multiplied by both sheep counts.
+  time_lead = loser.time * sheep_due(format, loser.sheep) * winner.sheep
+    - winner.time * sheep_due(format, winner.sheep) * loser.sheep
   fault_lead = loser.faults * winner.sheep - winner.faults * loser.sheep
-  total_lead = time_lead * format.sheep + fault_lead * 10 * format.seconds_per_point
+  total_lead = time_lead + fault_lead * 10 * format.seconds_per_point
   match said {
     :speed => total_lead > 0 and time_lead > 0 and fault_lead <= 0
     :neatness => total_lead > 0 and time_lead <= 0 and fault_lead > 0

@@ -1,4 +1,4 @@
-const four_sheep = Format { sheep: 4 }
+const four_sheep = Format { sheep: 4, doubles_unshorn: false }
 
 // At this format a fault costs a quarter of a point, as five seconds do.
 fn run_of(seconds: Int, faults: Int) -> Run { Run { time: 10 * seconds, sheep: 4, faults } }
@@ -38,4 +38,9 @@ test "some gaps can't be closed by one thing alone" {
 test "a second counts for double in a run of half the sheep" {
   half = Run { time: 1_100, sheep: 2, faults: 2 }
   expect tenths_needed(four_sheep, half, [run_of(200, 4), half]) == 100
+}
+
+test "a second counts for triple in that run if unshorn sheep count double" {
+  half = Run { time: 1_100, sheep: 2, faults: 2 }
+  expect tenths_needed(Format { sheep: 4 }, half, [run_of(210, 4), half]) == 400
 }

@@ -1,4 +1,4 @@
-const four_sheep = Format { sheep: 4 }
+const four_sheep = Format { sheep: 4, doubles_unshorn: false }
 
 test "points are the time over the rate, plus the faults for each sheep" {
   expect time_points(four_sheep, 2_105, 4) == 10.525
@@ -32,8 +32,13 @@ test "a tie is broken on faults for each sheep, and not on the bare count" {
 // The sum as a scorer would do it on a calculator.
 fn by_calculator(format: Format, run: Run) -> F64 {
   seconds_a_sheep = F64(run.time) / 10.0 / F64(run.sheep)
-  seconds_a_sheep * F64(format.sheep) / F64(format.seconds_per_point)
-    + F64(run.faults) / F64(run.sheep)
+  var seconds = 0.0
+  for sheep in 1..=format.sheep {
+    is_doubled = format.doubles_unshorn and sheep > run.sheep
+    seconds += if is_doubled { 2.0 * seconds_a_sheep } else { seconds_a_sheep }
+  }
+
+  seconds / F64(format.seconds_per_point) + F64(run.faults) / F64(run.sheep)
 }
 
 test "totals and winners agree with a calculator" (format: Format, a: Run, b: Run) {

@@ -96,7 +96,7 @@ fn placing(format: Format, card: Card, cards: [Card]) -> Placing? {
   Placing {
     place: scoring.place(format, run, field),
     is_shared: field.count(other => scoring.are_level(format, run, other)) > 1,
-    is_fastest: not field.any(other => scoring.is_faster(other, run)),
+    is_fastest: not field.any(other => scoring.is_faster(format, other, run)),
     is_neatest: not field.any(other => scoring.is_neater(other, run)),
     total: scoring.total_points(format, run),
     fault_points: scoring.fault_points(run.faults, run.sheep),
@@ -154,8 +154,8 @@ fn duel(format: Format, run: Run, rival: Rival) -> Duel {
     time_gap: gap(
       scoring.time_points(format, run.time, run.sheep)
         - scoring.time_points(format, other.time, other.sheep),
-      scoring.is_faster(run, other),
-      scoring.is_faster(other, run),
+      scoring.is_faster(format, run, other),
+      scoring.is_faster(format, other, run),
     ),
     fault_gap: gap(
       scoring.fault_points(run.faults, run.sheep) - scoring.fault_points(other.faults, other.sheep),

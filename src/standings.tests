@@ -39,28 +39,33 @@ type Few = Int where 0 <= it <= 3
 
 // With one to four sheep, and times in whole points, twelfths of a point are exact. This gives the
 // total and then the faults.
-fn in_twelfths(card: Card) -> (Int, Int) {
+fn in_twelfths(card: Card, doubles_unshorn: Bool) -> (Int, Int) {
   Timing { time, sheep } = card.timing else never
   faults = 12 * ((card.board_faults else never) + (card.pen_faults else never)) / sheep
-  (12 * (time / 200) * 3 / sheep + faults, faults)
+  charged = if doubles_unshorn { [5, 4, 3, 3][sheep - 1] } else { 3 }
+  (12 * (time / 200) * charged / sheep + faults, faults)
 }
 
 test "places and rivals agree with a plain sort" (runs: List<(Few, Few, Few, Few)>) {
+  doubles_unshorn = each(false, true)
   var cards = List<Card>()
   for i, (time, board, pen, sheep) in runs {
     cards.push(card_of("{i}", 20 * (time + 1), board, pen, sheep: sheep + 1))
   }
 
-  expected = cards.sorted_by(in_twelfths)
-  ranked = rank(three_sheep, cards)
+  expected = cards.sorted_by(card => in_twelfths(card, doubles_unshorn))
+  ranked = rank(Format { ..three_sheep, doubles_unshorn }, cards)
   expect ranked.map(it => it.card) == expected
   for row in ranked {
-    (score, placed) = (in_twelfths(row.card), row.placing else never)
-    ahead = expected.filter(card => in_twelfths(card) < score)
-    nearest = ahead.last().map(card => in_twelfths(card))
+    (score, placed) = (in_twelfths(row.card, doubles_unshorn), row.placing else never)
+    ahead = expected.filter(card => in_twelfths(card, doubles_unshorn) < score)
+    nearest = ahead.last().map(card => in_twelfths(card, doubles_unshorn))
     expect placed.place == ahead.size + 1
-    expect placed.is_shared == (cards.count(card => in_twelfths(card) == score) > 1)
-    expect placed.above?.rival == ahead.first_where(card => in_twelfths(card) == nearest)?.name
-    expect placed.below?.rival == expected.first_where(card => in_twelfths(card) > score)?.name
+    expect placed.is_shared
+      == (cards.count(card => in_twelfths(card, doubles_unshorn) == score) > 1)
+    expect placed.above?.rival
+      == ahead.first_where(card => in_twelfths(card, doubles_unshorn) == nearest)?.name
+    expect placed.below?.rival
+      == expected.first_where(card => in_twelfths(card, doubles_unshorn) > score)?.name
   }
 }

@@ -58,8 +58,7 @@ spec fn is_placing_of(format: Format, cards: [Card], run: Run, placed: Placing) 
 
   placed.place == 1 + field.count(other => scoring.beats(format, other, run))
     and placed.is_shared == (level > 1)
-    and placed.is_fastest
-      == (every other in field { run.time * other.sheep <= other.time * run.sheep })
+    and placed.is_fastest == (every other in field { time_behind(format, run, other) <= 0 })
     and placed.is_neatest
       == (every other in field { run.faults * other.sheep <= other.faults * run.sheep })
     and placed.total == scoring.total_points(format, run)
@@ -147,13 +146,19 @@ spec fn is_gap_between(shown: Points, own: Points, other: Points) -> Bool {
 
 // However the points were rounded, a gap is better, level or worse just when the exact one is.
 spec fn says_who_did_better(format: Format, run: Run, other: Run, shown: Duel) -> Bool {
-  // Each is for one sheep, multiplied by both sheep counts.
-  time = run.time * other.sheep - other.time * run.sheep
+  // Each is multiplied by both sheep counts.
+  time = time_behind(format, run, other)
   faults = run.faults * other.sheep - other.faults * run.sheep
-  total = time * format.sheep + faults * 10 * format.seconds_per_point
+  total = time + faults * 10 * format.seconds_per_point
   has_sign_of(shown.time_gap, time)
     and has_sign_of(shown.fault_gap, faults)
     and has_sign_of(shown.total_gap, total)
+}
+
+// How much more time `run` is charged than `other`, multiplied by both sheep counts.
+spec fn time_behind(format: Format, run: Run, other: Run) -> Int {
+  run.time * scoring.sheep_due(format, run.sheep) * other.sheep
+    - other.time * scoring.sheep_due(format, other.sheep) * run.sheep
 }
 
 spec fn has_sign_of(shown: Points, exact: Int) -> Bool {

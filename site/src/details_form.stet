@@ -66,4 +66,12 @@ view DetailsFields(edit details: Draft<Details>, is_format_fixed: Bool = false) 
       required
     />
   </fieldset>
+  <label>
+    <input
+      type="checkbox"
+      checked={edit @details.format.doubles_unshorn}
+      disabled={is_format_fixed}
+    />
+    "Unshorn sheep count double"
+  </label>
 }

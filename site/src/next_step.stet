@@ -60,7 +60,10 @@ view ShearerPrompt(contest: Summary) {
       <button on.click={await Server.entries.pull_out(contest.id)}>"Pull out"</button>
     </Prompt>
   } else {
-    <Prompt title={title} detail="Your scorecard shows your time and board faults. The rest comes with the results.">
+    <Prompt
+      title={title}
+      detail="Your scorecard shows your time and board faults. The rest comes with the results."
+    >
       <a class="button primary" href="/contests/{contest.id}/scorecard">"See my scorecard"</a>
     </Prompt>
   }

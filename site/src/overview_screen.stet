@@ -78,7 +78,12 @@ view ScoringGuide(format: Format) {
     <div class="part time">
       <h3>"Time"</h3>
       <p>
-        "One point for every {format.seconds_per_point.with_noun("second", "seconds")} that it takes to shear {format.sheep} sheep. A run of more or fewer is scaled to that many."
+        "One point for every {format.seconds_per_point.with_noun("second", "seconds")} that it takes to shear {format.sheep} sheep. "
+        if format.doubles_unshorn {
+          "A run of more is scaled to that many. Unshorn sheep count double: each is charged at twice the shearer’s average time for a sheep."
+        } else {
+          "A run of more or fewer is scaled to that many."
+        }
       </p>
     </div>
     <div class="part board">

@@ -69,10 +69,7 @@ view PersonRow(person: Person) {
       </button>
     }
     if person.may_delete {
-      <button
-        aria-label="Delete {person.email}"
-        on.click={await Server.people.withdraw(person.id)}
-      >
+      <button aria-label="Delete {person.email}" on.click={await Server.people.withdraw(person.id)}>
         "Delete"
       </button>
     }

@@ -72,6 +72,7 @@ view Parts(row: Standing, format: Format, is_held_back: Bool) {
       title="Time"
       points={row.points.time}
       working={@card.timing.map(it => time_working(it, format))}
+      note={if @card.timing is some(timing) { charge_note(timing, format) } else { none }}
     />
     <Part
       class="board"
@@ -79,31 +80,29 @@ view Parts(row: Standing, format: Format, is_held_back: Bool) {
       points={row.points.board}
       working={@card.board_faults.map(it => fault_working(it, @card.timing))}
     />
-    <Part
-      class="pen"
-      title="Pen"
-      points={row.points.pen}
-      working={@pen_working}
-    />
+    <Part class="pen" title="Pen" points={row.points.pen} working={@pen_working}/>
   </div>
 }
 
-view Part(title: Str, points: Points?, working: Text?, ...div) {
+view Part(title: Str, points: Points?, working: Text?, note: Text? = none, ...div) {
   <div class="part" ...>
     <h3>{title}</h3>
     <strong>{wording.points(points)}</strong>
     <p class="muted">{working else "Not entered"}</p>
+    if note is some(text) { <p class="muted">{text}</p> }
   </div>
 }
 
 fn time_working(timing: Timing, format: Format) -> Text {
-  scaling: Text = if timing.sheep == format.sheep {
-    ""
-  } else {
-    " × {format.sheep}/{timing.sheep} sheep"
-  }
-
+  charged = format.sheep_charged(timing.sheep)
+  scaling: Text = if timing.sheep == charged { "" } else { " × {charged}/{timing.sheep} sheep" }
   "{marks.clock_text(timing.time)} is {wording.seconds(timing.time)} s{scaling} ÷ {format.seconds_per_point}"
+}
+
+fn charge_note(timing: Timing, format: Format) -> Text? {
+  (charged, unshorn) = (format.sheep_charged(timing.sheep), format.sheep - timing.sheep)
+  if charged == format.sheep { return none }
+  "Unshorn sheep count double, so {timing.sheep} shorn and {unshorn} unshorn are charged as {charged}."
 }
 
 fn fault_working(faults: Int, timing: Timing?) -> Text {

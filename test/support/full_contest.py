@@ -72,7 +72,8 @@ def fill_entries(admin, contest_id):
 
 
 def score(tenths, sheep, faults):
-    time_points = Fraction(tenths, 10) / sheep * SHEEP / SECONDS_PER_POINT
+    charged = min(sheep, SHEEP) + 2 * max(0, SHEEP - sheep)  # as in any new contest
+    time_points = Fraction(tenths, 10) / sheep * charged / SECONDS_PER_POINT
     return time_points + Fraction(faults, sheep), Fraction(faults, sheep)
 
 
