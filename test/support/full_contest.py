@@ -1,52 +1,16 @@
 """Scores 200 shearers on the real server, and checks their places with Python's fractions."""
-import http.cookiejar
 import json
-import os
 import random
 import re
-import socket
-import subprocess
 import sys
 import tempfile
 import time
 import urllib.error
-import urllib.request
 from fractions import Fraction
-from pathlib import Path
+
+from server import PASSWORD, Person, eventually, running, signed_in
 
 SHEARERS, SHEEP, SECONDS_PER_POINT = 200, 50, 120
-PASSWORD = "a-long-password"
-
-
-class Person:
-    def __init__(self, site):
-        self.site = site
-        cookies = urllib.request.HTTPCookieProcessor(http.cookiejar.CookieJar())
-        self.browser = urllib.request.build_opener(urllib.request.ProxyHandler({}), cookies)
-
-    def call(self, export, **arguments):
-        headers = {"content-type": "application/json", "origin": self.site}
-        body = json.dumps(arguments, ensure_ascii=False).encode()
-        request = urllib.request.Request(f"{self.site}/_calls/{export}", body, headers)
-        with self.browser.open(request, timeout=60) as reply:
-            return json.load(reply)
-
-
-def eventually(attempt):
-    for _ in range(600):
-        try:
-            if found := attempt():
-                return found
-        except OSError:
-            pass
-        time.sleep(0.1)
-    raise TimeoutError("the server didn't get there within a minute")
-
-
-def signed_in(site, name):
-    person = Person(site)
-    person.call("account/sign_in", email=f"{name}@example.com", password=PASSWORD)
-    return person
 
 
 def appointed(admin, contest_id, job, log):
@@ -129,26 +93,5 @@ def run_contest(site, log):
     check_places(released, runs)
 
 
-def main():
-    with socket.create_server(("127.0.0.1", 0)) as probe:
-        port = probe.getsockname()[1]
-    with tempfile.TemporaryDirectory() as folder:
-        site, log = f"http://127.0.0.1:{port}", Path(folder, "log")
-        settings = os.environ | {
-            "PORT": str(port),
-            "SMTP": "log",
-            "DATA": f"{folder}/data",
-            "ADMIN_EMAIL": "admin@example.com",
-            "ADMIN_PASSWORD": PASSWORD,
-        }
-        with log.open("w") as output:
-            server = subprocess.Popen([sys.argv[1]], env=settings, stdout=output, stderr=output)
-        try:
-            eventually(lambda: Person(site).browser.open(f"{site}/healthz"))
-            run_contest(site, log)
-        finally:
-            server.terminate()
-            server.wait()
-
-
-main()
+with tempfile.TemporaryDirectory() as folder, running(sys.argv[1], folder) as (site, log):
+    run_contest(site, log)
