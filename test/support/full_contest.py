@@ -10,7 +10,7 @@ from fractions import Fraction
 
 from server import PASSWORD, Person, eventually, running, signed_in
 
-SHEARERS, SHEEP, SECONDS_PER_POINT = 200, 50, 120
+SHEARERS, SHEEP, STANDS, SECONDS_PER_POINT = 200, 50, 12, 120
 
 
 def appointed(admin, contest_id, job, log):
@@ -60,9 +60,24 @@ def check_places(standings, runs):
             assert place(tenths - needed + 1, sheep, faults) == given
 
 
+def check_late_entries(admin, details, officials):
+    """Fills a second contest after its start. Nobody has a time, so each heat fills up."""
+    contest_id = admin.call("contests/create", details=details)
+    for it in filter(lambda it: not it["is_me"], officials):
+        admin.call("officials/appoint", contest_id=contest_id, job=it["job"], user_id=it["user_id"])
+    admin.call("entries/add", contest_id=contest_id, name="On time")
+    admin.call("draw/start", contest_id=contest_id)
+    began = time.monotonic()
+    for number in range(1, SHEARERS):
+        admin.call("entries/add", contest_id=contest_id, name=f"Late {number}")
+    print(f"The late entries took {time.monotonic() - began:.3f} s.")
+    spots = [(it["heat"], it["stand"]) for it in admin.call("entries/list", contest_id=contest_id)]
+    assert spots == [(at // STANDS + 1, at % STANDS + 1) for at in range(SHEARERS)]
+
+
 def run_contest(site, log):
     admin = signed_in(site, "admin")
-    scoring = {"sheep": SHEEP, "stands": 12, "seconds_per_point": SECONDS_PER_POINT}
+    scoring = {"sheep": SHEEP, "stands": STANDS, "seconds_per_point": SECONDS_PER_POINT}
     details = {"title": "Open", "venue": "", "date": "2027-03-06", "format": scoring}
     contest_id = admin.call("contests/create", details=details)
     timekeeper, board_judge, pen_judge = [
@@ -91,6 +106,7 @@ def run_contest(site, log):
     released = pen_judge.call("results/visible", contest_id=contest_id)["standings"]
     print(f"The results took {time.monotonic() - began:.3f} s.")
     check_places(released, runs)
+    check_late_entries(admin, details, admin.call("officials/list", contest_id=contest_id))
 
 
 with tempfile.TemporaryDirectory() as folder, running(sys.argv[1], folder) as (site, log):
