@@ -22,6 +22,14 @@ pub data Contest { details: Details, stage: Stage = :entries_open }
 // of what they may have seen.
 pub data Post { job: Job, is_active: Bool = true }
 
+pub data PostIndexes { holder: store.Index<Text> }
+
+pub PostIndexes is store.Indexes<(Text, Text), Post> {
+  fn add_keys(edit self, post_key: (Text, Text), post: Post) {
+    if post.is_active { @holder.add(post_key.1) }
+  }
+}
+
 pub data Spot { heat: Int, stand: Int }
 
 // A shearer in one contest. A late entry's heat depends on which times were saved at that moment,
@@ -42,8 +50,10 @@ pub type State {
   // By user id. Show these to others, and not email addresses.
   pub names: store.Table<Text, UserName> = store.Table(),
   pub contests: store.Table<Text, Contest> = store.Table(),       // by id
-  pub posts: store.Table<(Text, Text), Post> = store.Table(),     // by contest and user
   pub entries: store.Table<(Text, Text), Entry> = store.Table(),  // by contest and id
+
+  // By contest and user.
+  pub posts: store.Table<(Text, Text), Post, store.InMemory, PostIndexes> = store.Table(),
 
   // These go by contest and pen number. The draw has the id of each pen's entry, which is the
   // contest's secret.
@@ -85,14 +95,12 @@ pub fn State.job_of(self, contest_id: Str, user_id: Str) -> Job? {
 // job of shearer, which a withdrawal doesn't end.
 pub fn State.has_job_beyond(self, user_id: Str, organiser_id: Str) -> Bool {
   claim result == any id: Text {
-    @contests.row(id) is not none
-      and @posts.row((id, user_id))?.is_active == true
+    @posts.row((id, user_id))?.is_active == true
       and @posts.row((id, organiser_id)) != Post { job: :organiser, is_active: true }
   }
 
-  @contests.all().keys().any(id => {
-    @job_of(id, user_id) is not none and @job_of(id, organiser_id) != :organiser
-  })
+  held = @posts.all_with_key(it => it.holder, user_id).keys()
+  held.any(key => @job_of(key.0, organiser_id) != :organiser)
 }
 
 // Deleting an invitation removes its name, but can't touch the contests in which it was given a
