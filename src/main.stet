@@ -28,9 +28,10 @@ claim never uses private_rows.read_as except [access.pens_by_entry, access.visib
 // Sealed rows can be compared, so code that could make one could test a guess at whose pen it is.
 claim never uses private_rows.Private.new except [draw.give_pens, state.State.invariants]
 
-// Only an admin gets through `set_disabled`, and `State.rules` limits whom `withdraw` removes.
+// Only these mutations shut someone out or let them back, and their own claims say who may.
 claim never uses members.disable except [people.set_disabled]
 claim never uses members.enable except [people.set_disabled]
+claim never uses members.withdraw_invitation except [people.withdraw]
 
 // Pen numbers from a seeded generator would give away its seed, and so whose they are.
 claim never uses random.new

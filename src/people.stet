@@ -77,6 +77,10 @@ Invitation is backend.Change {
 
 // Removes someone who hasn't accepted, which ends their link and frees their address.
 export mutation withdraw(staff: Staff, edit db: State, edit tx: Tx, id: Text) {
+  claim if succeeds {
+    (old tx).role >= Role.admin.rank() or not (old db).has_job_beyond(id, (old tx).user_id)
+  }
+
   if not access.may_delete_invitation(db, tx.user_id, tx.role, id) {
     fail calls.forbidden("They're in a contest that you don't run, so ask an admin.")
   }

@@ -81,6 +81,16 @@ test "only an admin disables or enables an account" with scenarios, test_tabs {
   })
 }
 
+test "an organiser can't enable someone by inviting them again" with scenarios {
+  play(() => {
+    (shed, inviting) = (staffed_shed(), Server.people.invite("Gus", "gus@example.com", :member))
+    shed.organiser.send(inviting)
+    signed_in("admin").send(Server.people.set_disabled(shed.user_id("Gus"), true))
+    expect shed.organiser.send(inviting) fails e and e.kind is :invalid
+    expect shed.organiser.send(Server.people.list()).any(it => it.name == "Gus" and it.is_disabled)
+  })
+}
+
 // Where Gus, who hasn't accepted his invitation, stands in the first organiser's contest.
 table Tie    | keeps_him: Bool {
   no_job     | false
