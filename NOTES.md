@@ -1,7 +1,7 @@
 # Notes
 
 ## Open questions
-None.
+- **May an organiser invite another's judge again?** Today any organiser can re-invite a member who hasn't accepted. They keep their jobs, but their name is replaced, and a new link is mailed to them in place of the old one. It could be refused on the same terms as deleting the invitation.
 
 ## Rules that always hold
 Each person has at most one job in a contest. Until its results are released:
@@ -41,7 +41,7 @@ After release, everyone who is signed in sees the results, the pen numbers and e
 - A contest's date is only a label. It may be in the past, and nothing happens when it comes.
 - A contest takes up to 200 shearers, and no two may have the same name, ignoring case, extra spaces, invisible characters and the shape of an apostrophe. A shearer needs no account, and one can only be linked as they're entered.
 - Shearing can start once there's a shearer and all three officials. Someone who hasn't accepted their invitation counts, but not if it's been deleted or their account is disabled. The organiser's page then lists that job as still needed, and marks a disabled official for organisers alone. Until the start the organiser can delete the contest.
-- Shearers fill the heats in order of entry. After the start only an organiser can add one, who gets a pen at once. They take the last heat's next stand if one is free and nobody in that heat, withdrawn or not, has a saved time. Otherwise they open a new heat, at stand 1.
+- Shearers who enter before the start fill the heats in order of entry. After the start only an organiser can add one, who gets a pen at once. They take the last heat's next stand if one is free and nobody in that heat, withdrawn or not, has a saved time. Otherwise they open a new heat, at stand 1.
 - After the start a shearer is withdrawn, and not removed. They leave the officials' sheets and have no place, but keep their marks in case they're reinstated.
 - A late entry, a withdrawal or a reinstatement changes the pen judge's sheet at once, with no name. The organiser is warned not to tell them who it was.
 - Time costs one point for every 20 seconds, unless the organiser chooses another rate. A judge's points are the faults that they counted, divided by the sheep shorn.

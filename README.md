@@ -25,13 +25,15 @@ Organisers can invite members, and delete an invitation unless that person is in
 ## What's proved
 `stet prove` shows these for every input. They're about the server's calls that return, and take Stet's store and sign-in on trust.
 
-- **Scoring** (src/fairness.stet, src/scoring.stet). The lower total wins, with each time scaled to the contest's number of sheep, and equal totals go to fewer faults per sheep. Whoever wins is placed higher, being faster or neater never costs a place, and the same pace and faults per sheep get the same place. Points are right to the nearest thousandth.
+- **Scoring** (src/fairness.stet, src/scoring.stet). The lower total wins, with each time scaled to the contest's number of sheep and any charge for unshorn ones added, and equal totals go to fewer faults per sheep. Whoever wins is placed higher, and being faster or neater never costs a place. When unshorn sheep count double, a short run loses to any longer one that was no slower and no rougher for each sheep, and a full run's total is the same as without the setting. Where neither run is charged, the same pace and faults per sheep get the same place. Points are right to the nearest thousandth.
 - **Marks** (each `record`, src/access.stet, src/entries.stet). A save stores what was entered, for just that shearer or pen. Each shearer's card has their own time, their own board faults and their own pen's faults. The pens on the organiser's list are those that are scored.
-- **Standings** (src/standings_spec.stet, src/margins.stet). The standings that are sent list each shearer once, in order of place. A shearer has a place just when all three parts are in and they haven't withdrawn, and it comes from their time and both judges' counts. Their rivals are from the places just above and below. The seconds needed would gain a place, and a tenth less wouldn't, and the same goes for faults. "Tie-break" is said just when the totals are equal, and otherwise "speed", "neatness" or "both" is what the winner did better. The fastest, the neatest, and whether a gap to a rival is better, level or worse all agree with the exact fractions.
-- **Who is sent them** (src/access.stet). The organiser gets all the standings, and after release so does everyone. Until then a shearer gets just their own, with no pen number and no rival's name, and nobody else gets any. Each sheet goes only to its own official. The list of shearers is only for organisers, and not while they're demoted.
-- **Changes** (src/rules.stet). Each official changes only their own part, and only during the shearing. Only a contest's organiser starts or releases it, and no stage is skipped. An entry never changes accounts. Once shearing starts, nobody changes jobs, the scoring is fixed, no entry is removed and no pen changes hands. After release, a contest's details, jobs, entries, pens and marks never change.
+- **Standings** (src/standings_spec.stet, src/margins.stet). The full standings list each shearer once, in order of place. A shearer has a place just when all three parts are in and they haven't withdrawn, and it comes from their time and both judges' counts. Their rivals are from the places just above and below. The seconds needed, off the real clock, would gain a place, and a tenth less wouldn't, and the same goes for faults. "Tie-break" is said just when the totals are equal, and otherwise "speed", "neatness" or "both" is what the winner did better. The fastest, the neatest, and whether a gap to a rival is better, level or worse all agree with the exact fractions, using the charged time.
+- **Who is sent them** (src/access.stet). The organiser gets all the standings, and after release so does everyone. Until then a shearer gets just their own time, sheep count and board faults, with the points for those, and nobody else gets any. Each sheet goes only to its own official. The list of shearers is only for organisers, and not while they're demoted.
+- **Changes** (src/rules.stet). Each official changes only their own part, and only during the shearing. Only a contest's organiser starts or releases it, and no stage is skipped. An entry never changes accounts. Once shearing starts, nobody changes jobs, the scoring is fixed, no entry is removed and no pen changes hands. A late entry is saved with a heat and stand, which never change. After release, a contest's details, jobs, entries, pens and marks never change.
+- **Late entries** (src/heats.stet). Given the stands that are taken and which have a time, the one that's chosen is free, is within the contest's number of stands, and is in a heat that has no time. Gathering that list, and that it's the very next stand, are only tested.
+- **Accounts** (src/main.stet, src/people.stet, src/rules.stet). Only an admin disables or enables an account. Nobody else deletes the invitation of someone who has a job in a contest that they don't run. That an entry always comes with the job of shearer is only tested.
 - **One pen each** (src/whole_draw.stet). Once shearing starts, each shearer has exactly one pen, and each pen is one shearer's. It's marked empty just when they've withdrawn. That's true of a new server, and every change keeps it true.
-- **Blind judging** (src/secrecy.stet). Until release, an official or an onlooker gets the same reply or refusal whoever drew which pen, and whatever another official's mark is. That covers each query about the contest, and each save of a mark. The pen judge's are also the same whoever is entered, came late or withdrew, given the same pens, apart from the two queries that count shearers. The proof lists those calls by hand, and leaves out the other saves and how long a reply takes.
+- **Blind judging** (src/secrecy.stet). Until release, an official or an onlooker gets the same reply or refusal whoever drew which pen, and whatever another official's mark is. That covers each query about the contest, and each save of a mark. The pen judge's are also the same whoever is entered, came late or withdrew, given the same pens, apart from the two queries that count shearers. A shearer's are the same whatever the draw, the pen counts and each rival's marks are, and apart from the progress counts, whether or not those are in. That takes their heat and stand as already given. The proof lists those calls by hand, and leaves out the other saves and how long a reply takes. For the list of officials and what's still needed, it's of the function that the query passes its data to.
 - **Opening the draw** (src/main.stet). Only two functions can open it, and until release they give a pen number to nobody but that contest's organisers. Only the drawing and the check of One pen each can make a sealed row, which is what testing a guess takes. The server never seeds a generator from `random`, whose numbers could be retraced. A new query still needs its proof in src/secrecy.stet, since marks and names aren't sealed.
 
 ## What's checked as it runs
@@ -41,13 +43,14 @@ Each change is also checked against Changes and One pen each before it's saved. 
 `stet test --scripts` needs Chromium and Python 3 too. It covers:
 - Everything on the page, including which rival a place is said to be decided against, and turning a typed time into tenths.
 - That valid requests are accepted, and that the progress and what's on the three sheets are right. src/contest_day.tests compares generated days with a plain list.
-- That pens are drawn at random, that heats fill in order, that a name is entered only once, that the right people get each job and account, and that shearing starts only with all three officials.
+- That pens are drawn at random, that heats fill in order and those who entered on time keep theirs, that a name is entered only once, that the right people get each job and account, and that shearing starts, and the page says it's ready, only with all three officials.
 - That the stopwatch offers the right time, and that an unsaved mark outlasts a reload, a change of screen and a sign-out.
 - That a job in one contest gives nothing in another, and that no other route gives away the draw, an official's mark or a shearer's rivals.
+- That contests which the first release saved keep their heats, stands, totals and places, on data that it wrote.
 - Races, stale screens, lost replies and crashes, and 200 shearers on the built server.
 
 ## Where blind judging stops
-The app goes by accounts, so it can't tell if someone has a second one, or if an official is also entered by name alone. Nor can it keep the pen judge from watching the board. Their sheet gains just one pen at a late entry or a reinstatement, and loses just one at a withdrawal, so if they hear who it was, they know that shearer's pen. The organiser's screen warns of that. A shearer sees their own pen faults as soon as they're saved, so telling the pen judge that count can give away the pen too. With only one shearer there's no secret at all.
+The app goes by accounts, so it can't tell if someone has a second one, or if an official is also entered by name alone. Nor can it keep the pen judge from watching the board. Their sheet gains just one pen at a late entry or a reinstatement, and loses just one at a withdrawal, so if they hear who it was, they know that shearer's pen. The organiser's screen warns of that. Everyone sees how many pens are judged, so when that's none or all of them, a shearer can tell whether theirs is, but never its count. With only one shearer there's no secret at all.
 
 ## Finding your way
 Start at src/state.stet for the data, and src/access.stet for who sees what. The screens are in site/src/, and share/ has the types that both sides use.
@@ -61,5 +64,6 @@ For a hosting service, run `stet release --verify --target x86_64-linux-gnu` and
 - HOST=0.0.0.0 serves other machines, and PORT is 8080 by default. HOSTS lists the names that people call it by, separated by commas, such as notes.example.com or a router's nas.lan or nas.fritz.box. The server refuses any other, apart from an address or a local name such as localhost.
 - STET_BEHIND_PROXY=https says that a proxy in front of it handles TLS. With no proxy, as on a local network, set it to `none`. Passwords and cookies then travel unencrypted.
 - DATA is the folder that it saves in, which has to be on a disk that lasts. After the first start, set DATA_THERE=1, so that it won't start empty if that disk is missing. Back it up with `out/backup --from FOLDER --to NEW_FOLDER`, and never with cp.
+- The first release can't open data that this one has written, so take a backup before you upgrade from it.
 - ADMIN_EMAIL and ADMIN_PASSWORD add an admin. Use an address that's yours, since its mail can reset the password. If no admin can sign in, a new address adds another.
 - SMTP is the mail relay's HOST:PORT, and SMTP_LOGIN is user:password@HOST if it needs a login. MAIL_FROM is the sender's address, and SITE_URL is where a mail's links lead.
