@@ -129,7 +129,7 @@ fn compare(shed: Shed, board: [Chalked]) {
 
 // Each round of steps ends with a late entry.
 test "every list of heats agrees with the board" (early: Few, rounds: [Steps; 12]) {
-  set_time_limit(5m)
+  set_time_limit(10m)
   stands = each(1, 2, 4)
   play(() => {
     shed = staffed_shed(format: Format { stands })

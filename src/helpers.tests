@@ -15,8 +15,7 @@ import ./board_judging
 import ./pen_judging
 import ./results
 
-// Four sheep each, on two stands, at a point for every 20 seconds, with no charge for stopping
-// early.
+// Four sheep each, on two stands, at a point for every 20 seconds. Unshorn sheep cost no extra.
 pub fn open_final() -> Details {
   date = time.Date.parse("2027-03-06") else never
   Details {
