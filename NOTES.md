@@ -1,7 +1,8 @@
 # Notes
 
 ## Open questions
-- **May an organiser invite another's judge again?** Today any organiser can re-invite a member who hasn't accepted. They keep their jobs, but their name is replaced, and a new link is mailed to them in place of the old one. It could be refused on the same terms as deleting the invitation.
+- **May a final start with one finalist?** Today it can't, since the qualifiers' list would tell the pen judge whose the only pen is. For a walkover, the organiser restores someone, starts, and withdraws them.
+- **Who makes the final if a released contest's organisers have all gone?** Today nobody can, since an admin can't step in after release. An admin has to enable one of them again, or give them back their role.
 
 ## Rules that always hold
 Each person has at most one job in a contest. Until its results are released:
@@ -13,7 +14,7 @@ Each person has at most one job in a contest. Until its results are released:
 | Board judge | Names, heats and board faults | Enters the faults made during the shearing |
 | Pen judge | Pen numbers and pen faults | Enters the faults found on the shorn sheep |
 | Shearer | Their own heat, stand, time, sheep count and board faults, with the points for those | Can pull out before shearing starts |
-| Anyone else who is signed in | The contest's details, officials and progress | Can enter before shearing starts |
+| Anyone else who is signed in | The contest's details, officials and progress | Can enter before shearing starts, unless it's a final |
 
 After release, everyone who is signed in sees the results, the pen numbers and every scorecard. Visitors see nothing.
 
@@ -28,16 +29,19 @@ After release, everyone who is signed in sees the results, the pen numbers and e
 9. The scoring can't change once shearing starts.
 10. Only a contest's organiser starts it or releases it, and released results never change.
 11. Until release, no pen judge's count and no rival's mark changes anything that a shearer is sent, apart from the progress counts and a late entry's heat. Their card says that the rest comes with the results.
-12. Only an admin disables or enables an account. An organiser can't delete the invitation of someone who has a job or an entry in a contest that they don't run.
+12. Only an admin disables or enables an account. An organiser can't delete the invitation of someone who has a job or an entry in a contest that they don't run, or invite them again.
 13. A new version of the app leaves every saved contest with the heats, stands, totals and places that it had.
 14. Once shearing starts, nobody's heat or stand changes.
+15. A final's shearers are exactly those who qualified: each who was ranked in the earlier round, isn't scratched, and had fewer than the chosen number of unscratched shearers placed above them. Nobody is in it while an unscratched shearer who was placed as high or higher is left out.
+16. Nothing done in a later round changes a released round's results or overall list.
+17. Until a final is released, nothing in any round tells its pen judge whose pen is whose, or tells anyone more of its marks than in an ordinary contest.
 
 ## Other rules
 - Only an account with the organiser or admin role can create or organise a contest. A demoted organiser loses their contests until the role is given back.
 - An admin has no say in a contest unless they step in as its organiser, which they can do if they have no other job in it.
 - Several people may share a job, as with a relief judge. They share one sheet, and can correct each other.
 - An organiser can't stand themselves down.
-- A withdrawn shearer, or an official in a released contest, still keeps other organisers from deleting their invitation. An official who has stood down doesn't. An admin can delete any invitation. People offers only what's allowed.
+- A withdrawn shearer, or an official in a released contest, still keeps other organisers from deleting or repeating their invitation. An official who has stood down doesn't, and nor does being a reserve. An admin can delete or repeat any invitation. People offers only what's allowed.
 - A contest's date is only a label. It may be in the past, and nothing happens when it comes.
 - A contest takes up to 200 shearers, and no two may have the same name, ignoring case, extra spaces, invisible characters and the shape of an apostrophe. A shearer needs no account, and one can only be linked as they're entered.
 - Shearing can start once there's a shearer and all three officials. Someone who hasn't accepted their invitation counts, but not if it's been deleted or their account is disabled. The organiser's page then lists that job as still needed, and marks a disabled official for organisers alone. Until the start the organiser can delete the contest.
@@ -54,3 +58,16 @@ After release, everyone who is signed in sees the results, the pen numbers and e
 - A mark that isn't saved yet stays on its official's device, even through a sign-out.
 - Points are shown to three decimal places, but places are decided on the exact fractions. So the parts may differ from the total by 0.001, and a lead that rounding would hide is shown as 0.001.
 - After a shared place the next is skipped, as in =1st, =1st, 3rd. Drawing level with the shearer above counts as gaining a place.
+
+### Finals
+A final follows every rule of a contest, apart from these.
+- A released contest's organiser can make one final from it, with from 2 to the number ranked going through. That number can't be changed, but deleting the final before its start allows another. A released final can have its own, and each round links to all the others.
+- Its details and scoring start as the earlier round's. Organisers and officials keep their jobs, unless they stood down, their account is disabled or deleted, or they're a demoted organiser. No marks or pens carry over.
+- Finalists keep their names and accounts, even a disabled one. Nobody enters, or is added, removed or renamed. They fill the heats in order of earlier place, and then of earlier heat and stand.
+- The other ranked, unscratched shearers are reserves, who have no job in the final.
+- Before the start, a finalist who pulls out is scratched, and an organiser can scratch or restore anyone on the list. Finalists and stands follow at once.
+- Before the start, giving a reserve a job scratches them, as does an admin's stepping in. Nobody is restored while they hold a job, and standing down doesn't restore them. After the start a reserve can be given a job, and stays listed as a reserve.
+- A final needs two finalists to start. After that they can only be withdrawn or reinstated, and nobody replaces them.
+- Everyone signed in sees the qualifiers' list, which stops changing at the start. Anyone whose earlier place was outside the chosen number has the seconds that would have put them inside it, ignoring scratchings. A tenth less would not have.
+- While a final is being shorn, its pen judge isn't told how many times or board counts are in. The list gives the order of shearing, so those counts could show who had just been withdrawn.
+- A released final has an overall list: those ranked in it, then its other finalists, then everyone else who had an overall place. The last two groups go by the earlier round's overall places, and those who are level within a group share a place. Each row has the last round in which they were ranked, and links to that scorecard. Those never ranked come last, with no place, and link to their first round's.
