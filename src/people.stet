@@ -70,6 +70,7 @@ Invitation is backend.Change {
   fn save(self, staff: Staff, edit db: State, edit tx: Tx) {
     if @role is not :member { roles.check_at_least(staff.role, :admin) }
     member = password_reset.invite(edit tx, @email, members.as_staff(staff), database)
+    check_may_undo_invitation(db, tx, member.id)  // If this fails, no mail is sent.
     members.set_role(edit tx, member.id, @role.rank(), members.as_staff(staff), database)
     db.names.put(member.id, @name)
   }
@@ -81,12 +82,16 @@ export mutation withdraw(staff: Staff, edit db: State, edit tx: Tx, id: Text) {
     (old tx).role >= Role.admin.rank() or not (old db).has_job_beyond(id, (old tx).user_id)
   }
 
-  if not access.may_delete_invitation(db, tx.user_id, tx.role, id) {
-    fail calls.forbidden("They're in a contest that you don't run, so ask an admin.")
-  }
-
+  check_may_undo_invitation(db, tx, id)
   members.withdraw_invitation(edit tx, id, members.as_staff(staff), database)
   db.names.remove(id)
+}
+
+// Inviting someone again ends their first link too, so it's on the same terms as deleting it.
+fn check_may_undo_invitation(db: State, tx: Tx, invitee_id: Str) {
+  if not access.may_delete_invitation(db, tx.user_id, tx.role, invitee_id) {
+    fail calls.forbidden("They're in a contest that you don't run, so ask an admin.")
+  }
 }
 
 export mutation set_role(staff: Staff, edit _db: State, edit tx: Tx, id: Text, role: Role) {

@@ -1,5 +1,5 @@
 import test_tabs { css, open_tab }
-import server/scenarios { TestClient, anonymous, checkpoint }
+import server/scenarios { TestClient, anonymous, checkpoint, wait }
 import ./account { mailed_code, signed_in }
 import ./entries
 import ./helpers { Shed, shearing_shed, staffed_shed }
@@ -159,6 +159,37 @@ test "an organiser can't delete an invitation that two contests share, or an equ
       expect not person.may_delete
       expect first.organiser.send(Server.people.withdraw(person.id)) fails e
         and e.kind is :forbidden
+    }
+  })
+}
+
+test "inviting someone again is refused on the same terms as deleting their invitation"
+    with scenarios {
+  set_time_limit(3m)
+  (tie, who) = (each(Tie.all), each(Deleter.all))
+  play(() => {
+    (shed, other) = (shearing_shed(["Ann"]), invited("Oscar", :organiser).0)
+    start = checkpoint()
+    shed.organiser.send(Server.people.invite("Gus", "gus@example.com", :member))
+    (gus_id, first_code) = (shed.user_id("Gus"), mailed_code("Gus", start))
+    tie_gus(shed, gus_id, tie)
+    inviter = match who {
+      :own_organiser => copy shed.organiser
+      :other_organiser => other
+      :admin => signed_in("admin")
+    }
+
+    (since, again) = (checkpoint(), Server.people.invite("Angus", "Gus@Example.com", :member))
+    if who is :other_organiser and tie.keeps_him {
+      expect inviter.send(again) fails e and e.kind is :forbidden
+      wait(5m)
+      expect since.outgoing_calls("MAIL gus@example.com").is_empty()
+      expect shed.user_id("Gus") == gus_id
+      anonymous().send(Server.reset.set_password(first_code, "a-password"))
+    } else {
+      inviter.send(again)
+      expect shed.user_id("Angus") == gus_id
+      anonymous().send(Server.reset.set_password(mailed_code("Gus", since), "a-password"))
     }
   })
 }

@@ -27,7 +27,7 @@ pub State is saved_state.Stored {
     tx.guard_rule("only staff can set someone else's name", only_own_name or is_staff)
 
     kept_people = tx.keeps_rule(
-      "only an admin removes someone from a contest that they don't run",
+      "only an admin removes or renames someone in a contest that they don't run",
       may_remove_people(before, after, tx.user_id, tx.role),
     )
     proved require kept_people
@@ -103,8 +103,9 @@ pub State is saved_state.Stored {
 }
 
 fn may_remove_people(before: State, after: State, user_id: Str, rank: Int) -> Bool {
-  after.names.all_changes(before.names, (id, _, new_name) => {
-    new_name is not none or rank >= Role.admin.rank() or not before.has_job_beyond(id, user_id)
+  after.names.all_changes(before.names, (id, old_name, new_name) => {
+    is_new_or_own = new_name is not none and (old_name is none or id == user_id)
+    is_new_or_own or rank >= Role.admin.rank() or not before.has_job_beyond(id, user_id)
   })
 }
 

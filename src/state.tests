@@ -63,11 +63,12 @@ test "only staff can set someone else's name" {
   expect is_allowed("bo", current => current.names.put("ann", "Ann"))
 }
 
-test "only an admin removes someone from a contest that they don't run" {
+test "only an admin removes or renames someone in a contest that they don't run" {
   (user_id, rank) = (each("organiser", "stranger"), each(organiser_rank, Role.admin.rank()))
   (removed, stage) = (each("pen_judge", "shearer"), each(Stage.all))
-  expect is_allowed(user_id, rank, stage, db => db.names.remove(removed))
-    == (user_id == "organiser" or rank == Role.admin.rank())
+  expected = user_id == "organiser" or rank == Role.admin.rank()
+  expect is_allowed(user_id, rank, stage, db => db.names.remove(removed)) == expected
+  expect is_allowed(user_id, rank, stage, db => db.names.put(removed, "Gus")) == expected
 }
 
 test "only its organiser changes a contest" {
