@@ -37,6 +37,17 @@ pub fn tenths_needed(format: Format, run: Run, field: [Run]) -> Int? {
   least_up_to(run.time - 1, tenths => gains_if_faster(format, run, field, tenths))
 }
 
+// The fewest tenths that would have reached the place `cut` or a better one, or none if no time
+// would have.
+pub fn tenths_to_reach(format: Format, run: Run, field: [Run], cut: Int) -> Int? {
+  require place(format, run, field) > cut
+  claim is_time_to_reach(format, run, field, cut, result)
+
+  least_up_to(run.time - 1, tenths => {
+    0 <= tenths < run.time and place(format, Run { ..run, time: run.time - tenths }, field) <= cut
+  })
+}
+
 // How many fewer faults would have gained a place, or none if even a faultless run wouldn't have.
 pub fn faults_needed(format: Format, run: Run, field: [Run]) -> Int? {
   claim is_faults_needed(format, run, field, result)
@@ -53,6 +64,16 @@ pub spec fn is_time_needed(format: Format, run: Run, field: [Run], said: Int?) -
   }
 }
 
+pub spec fn is_time_to_reach(format: Format, run: Run, field: [Run], cut: Int, said: Int?) -> Bool {
+  short_by = place(format, run, field) - cut
+  match said {
+    some(tenths) => 0 < tenths < run.time
+      and places_gained(format, run, field, tenths, 0) >= short_by
+      and places_gained(format, run, field, tenths - 1, 0) < short_by
+    none => places_gained(format, run, field, run.time - 1, 0) < short_by
+  }
+}
+
 pub spec fn is_faults_needed(format: Format, run: Run, field: [Run], said: Int?) -> Bool {
   match said {
     some(faults) => 0 < faults <= run.faults
@@ -62,7 +83,7 @@ pub spec fn is_faults_needed(format: Format, run: Run, field: [Run], said: Int?)
   }
 }
 
-// The claims use this, and not the two functions below, so that a slip in those would be noticed.
+// The claims use this, and not the searches' own tests, so that a slip in those would be noticed.
 spec fn places_gained(format: Format, run: Run, field: [Run], tenths: Int, faults: Int) -> Int {
   require 0 <= tenths < run.time and 0 <= faults <= run.faults
 

@@ -44,3 +44,15 @@ test "a second counts for triple in that run if unshorn sheep count double" {
   half = Run { time: 1_100, sheep: 2, faults: 2 }
   expect tenths_needed(Format { sheep: 4 }, half, [run_of(210, 4), half]) == 400
 }
+
+test "reaching a cut may take several places, and drawing level with the last one in is enough" {
+  field = [run_of(200, 20), run_of(210, 20), run_of(220, 20), run_of(250, 20)]
+  expect [1, 2, 3].map(cut => tenths_to_reach(four_sheep, field[3], field, cut))
+    == [some(500), some(400), some(300)]
+}
+
+test "a run may be able to gain a place, and yet not reach the cut" {
+  field = [run_of(200, 4), run_of(200, 4), run_of(200, 30), run_of(150, 44)]
+  expect tenths_needed(four_sheep, field[3], field) == 201
+  expect tenths_to_reach(four_sheep, field[3], field, 2) is none
+}
