@@ -50,5 +50,6 @@ export mutation delete(user: User, edit db: State, contest_id: Text) {
   stages.check_entries_open(access.contest_as(db, user, contest_id, :organiser))
   for key in db.entries.all().under(contest_id).keys() { db.entries.remove((contest_id, key.1)) }
   for key in db.posts.all().under(contest_id).keys() { db.posts.remove((contest_id, key.1)) }
+  db.finals.remove(contest_id)
   db.contests.remove(contest_id)
 }

@@ -6,6 +6,7 @@ import server/backend { After, Tx, User }
 import ./access
 import ./account { UserName }
 import ./draw
+import ./finals
 import ./heats
 import ./posts
 import ./stages
@@ -86,6 +87,7 @@ NewEntry is backend.Change {
   fn save(self, user: User, edit db: State, edit tx: Tx) {
     contest = access.contest_as(db, user, @contest_id, :organiser)
     stages.check_not_released(contest)
+    finals.check_is_not_final(db, @contest_id)
     if @user_id is some(user_id) { _ = posts.rank_of_account(tx, user_id) }
     var entry = Entry { name: @name, user_id: @user_id }
     if contest.stage is :shearing {
@@ -102,6 +104,7 @@ NewEntry is backend.Change {
 
 export mutation enter_myself(user: User, edit db: State, edit tx: Tx, contest_id: Text) {
   stages.check_entries_open(access.any_contest(db, user, contest_id))
+  finals.check_is_not_final(db, contest_id)
   name = db.names.get(user.id) else panic("every account has a name")
   _ = insert(edit db, edit tx, contest_id, Entry { name, user_id: user.id })
 }
@@ -114,6 +117,7 @@ export mutation rename(
   change: Edit<UserName>,
 ) -> UserName {
   stages.check_not_released(access.contest_as(db, user, contest_id, :organiser))
+  finals.check_is_not_final(db, contest_id)
   saved = find(db, contest_id, entry_id)
   name = change.over(saved.name)
   if not is_same_name(name, saved.name) { check_name_is_free(db, contest_id, name) }
@@ -129,6 +133,7 @@ export mutation remove(
   seen: Seen<UserName>,
 ) {
   stages.check_entries_open(access.contest_as(db, user, contest_id, :organiser))
+  finals.check_is_not_final(db, contest_id)
   seen.check_unchanged(find(db, contest_id, entry_id).name)
   delete(edit db, contest_id, entry_id)
 }

@@ -6,6 +6,7 @@ import ../share/contest { Details, Format, Job }
 import ../share/marks { FaultCount, Reading, Timing }
 import ./contests
 import ./entries { Entrant }
+import ./finals
 import ./officials
 import ./people { invited }
 import ./standings { Standing }
@@ -173,4 +174,48 @@ pub fn scored_shed() -> (Shed, TestClient) {
   shed.judge_pen("Sione", 5)
   shed.set_withdrawn("Dot", true)
   (shed, jack)
+}
+
+// Ann is 1st, Bo 2nd, Dot and Cy =3rd, Eve 5th and Fay 6th. It comes with clients for Bo and Eve.
+pub fn scored_heats() -> (Shed, TestClient, TestClient) {
+  shed = staffed_shed(format: Format {})
+  details = Details { ..open_final(), format: Format {} }
+  heats = Details { ..details, title: "Heats" }
+  _ = shed.organiser.send(Server.contests.update(shed.id, Edit.of(details, heats)))
+  for name in ["Hal", "Gus", "Fay"] { shed.enter(name) }
+  eve = shed.enter_with_account("Eve")
+  for name in ["Dot", "Cy"] { shed.enter(name) }
+  bo = shed.enter_with_account("Bo")
+  shed.enter("Ann")
+  shed.start()
+  shed.set_withdrawn("Hal", true)
+  shed.time("Gus", 290, sheep: 5)
+  shed.judge_board("Gus", 5)
+  shed.score("Ann", 300, 5, 10, sheep: 5)   // 15 + 1 + 2 = 18
+  shed.score("Bo", 280, 6, 19, sheep: 5)    // 14 + 1.2 + 3.8 = 19
+  shed.score("Dot", 320, 10, 10, sheep: 5)  // 16 + 2 + 2 = 20
+  shed.score("Cy", 320, 5, 15, sheep: 5)    // 16 + 1 + 3 = 20
+  shed.score("Eve", 320, 10, 15, sheep: 5)  // 16 + 2 + 3 = 21
+  shed.score("Fay", 240, 4, 12)             // 18 + 1 + 3 = 22
+  (shed, bo, eve)
+}
+
+pub fn released_heats() -> (Shed, TestClient, TestClient) {
+  (shed, bo, eve) = scored_heats()
+  shed.release()
+  (shed, bo, eve)
+}
+
+// The call that makes a final of ten sheep, on four stands.
+pub fn Shed.making_final(self, cut: Int, title: Str = "Final") -> ExportCall<Text> {
+  Server.finals.create(@id, Details { ..open_final(), title, format: Format { sheep: 10 } }, cut)
+}
+
+pub fn Shed.final(self, cut: Int, title: Str = "Final") -> Shed {
+  Shed { ..self, id: @organiser.send(@making_final(cut, title)) }
+}
+
+// Each shearer's name, heat and stand, as in "Ann 1.1, Bo 1.2".
+pub fn Shed.stands(self) -> Text {
+  @entrants().map(it => "{it.name} {it.heat}.{it.stand}").join(", ")
 }

@@ -11,6 +11,7 @@ import ./timekeeping
 import ./board_judging
 import ./pen_judging
 import ./results
+import ./finals
 import ./people
 import ./reset
 import ./state { database }
@@ -33,6 +34,7 @@ pub fn add(edit router: backend.Router) {
   board_judging.add_routes(edit router)
   pen_judging.add_routes(edit router)
   results.add_routes(edit router)
+  finals.add_routes(edit router)
   people.add_routes(edit router)
   reset.add_routes(edit router)
   backend.add_sign_out(edit router, database)

@@ -13,6 +13,7 @@ pub State is saved_state.Stored {
     State {
       names,
       contests: _,
+      finals: _,
       posts: _,
       entries: _,
       pens: _,
@@ -74,6 +75,12 @@ pub State is saved_state.Stored {
     )
     proved require kept_spots
 
+    kept_finals = tx.keeps_rule(
+      "a final is made by a released round's organiser, and its list is fixed once it starts",
+      may_change_finals(before, after, tx.user_id),
+    )
+    proved require kept_finals
+
     kept_pens = tx.keeps_rule(
       "only an organiser draws or empties a pen",
       may_change_pens(before, after, tx.user_id),
@@ -133,6 +140,7 @@ fn skips_no_stage(before: State, after: State) -> Bool {
 
 // People can also make themselves a shearer while entries are open, or the organiser of a contest
 // that they're creating. An admin can make themselves the organiser of any, until its release.
+// A new final's officials come from the earlier round, and its shearers are those who qualify.
 fn may_change_posts(before: State, after: State, user_id: Str, rank: Int) -> Bool {
   after.posts.all_changes(before.posts, (key, old_post, new_post) => {
     (contest_id, holder_id) = key
@@ -142,8 +150,12 @@ fn may_change_posts(before: State, after: State, user_id: Str, rank: Int) -> Boo
       and (new_post?.job else :shearer) == :shearer
     takes_charge = new_post?.job == :organiser
       and (stage is none or (rank >= Role.admin.rank() and stage != :released))
+    comes_through = stage is none
+      and after.finals.read(contest_id, final => copy final.earlier_id) is some(earlier_id)
+      and (new_post?.job == :shearer or new_post?.job == before.job_of(earlier_id, holder_id))
     before.is_in_charge(contest_id, user_id)
       or (holder_id == user_id and (just_shears or takes_charge))
+      or comes_through
   })
 }
 
@@ -157,7 +169,9 @@ fn may_change_entries(before: State, after: State, user_id: Str) -> Bool {
   after.entries.all_changes(before.entries, (key, old_entry, new_entry) => {
     is_own = (old_entry is none or old_entry?.user_id == user_id)
       and (new_entry is none or new_entry?.user_id == user_id)
-    before.is_in_charge(key.0, user_id) or (is_own and before.stage_of(key.0) == :entries_open)
+    before.is_in_charge(key.0, user_id)
+      or (is_own and before.stage_of(key.0) == :entries_open)
+      or (after.finals.has(key.0) and before.stage_of(key.0) is none)
   })
 }
 
@@ -175,7 +189,19 @@ fn late_spots_hold(before: State, after: State) -> Bool {
     changed = new_entry else return true
     match old_entry {
       some(previous) => changed.late_spot == previous.late_spot
-      none => (changed.late_spot is none) == (before.stage_of(key.0) == :entries_open)
+      none => (changed.late_spot is none) == (before.stage_of(key.0) is none | some(:entries_open))
+    }
+  })
+}
+
+fn may_change_finals(before: State, after: State, user_id: Str) -> Bool {
+  after.finals.all_changes(before.finals, (id, old_final, new_final) => {
+    match (old_final, new_final) {
+      (none, some(made)) => before.stage_of(id) is none
+        and before.stage_of(made.earlier_id) == :released
+        and before.job_of(made.earlier_id, user_id) == :organiser
+      (_, none) => before.stage_of(id) == :entries_open and after.stage_of(id) is none
+      else => false
     }
   })
 }

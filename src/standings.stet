@@ -61,7 +61,7 @@ pub fn standing(format: Format, card: Card, cards: [Card]) -> Standing {
   Standing { card, points: breakdown(format, card), placing: placing(format, card, cards) }
 }
 
-fn Card.run(self) -> Run? {
+pub fn Card.run(self) -> Run? {
   claim result == ranked_run(self)
 
   if @is_withdrawn { return none }
@@ -69,7 +69,7 @@ fn Card.run(self) -> Run? {
   Run { time, sheep, faults: (try @board_faults) + (try @pen_faults) }
 }
 
-fn runs_of(cards: [Card]) -> List<Run> {
+pub fn runs_of(cards: [Card]) -> List<Run> {
   claim result == field_of(cards)
 
   cards.filter_map(card => card.run())

@@ -10,6 +10,7 @@ import server/saved_state
 import server/store
 import ../share/contest { Details, Job, Stage }
 import ../share/marks { FaultCount, Timing }
+import ./qualifying { Final }
 import ./roles { Role }
 
 // A form shows the message that follows each `where`.
@@ -46,11 +47,20 @@ pub data Pen { is_empty: Bool = false }
 
 pub data Clocked { timing: Timing }
 
+pub data FinalIndexes { earlier: store.Index<Text> }
+
+pub FinalIndexes is store.Indexes<Text, Final> {
+  fn add_keys(edit self, _id: Text, final: Final) { @earlier.add_unique(final.earlier_id) }
+}
+
 pub type State {
   // By user id. Show these to others, and not email addresses.
   pub names: store.Table<Text, UserName> = store.Table(),
   pub contests: store.Table<Text, Contest> = store.Table(),       // by id
   pub entries: store.Table<(Text, Text), Entry> = store.Table(),  // by contest and id
+
+  // A final is a contest that also has a row here, under the same id.
+  pub finals: store.Table<Text, Final, store.InMemory, FinalIndexes> = store.Table(),
 
   // By contest and user.
   pub posts: store.Table<(Text, Text), Post, store.InMemory, PostIndexes> = store.Table(),
@@ -108,6 +118,10 @@ pub fn State.has_job_beyond(self, user_id: Str, organiser_id: Str) -> Bool {
 pub fn State.has_account(self, user_id: Str) -> Bool { @names.has(user_id) }
 
 pub fn State.stage_of(self, contest_id: Str) -> Stage? { @contests.get(contest_id)?.stage }
+
+pub fn State.final_after(self, contest_id: Str) -> Text? {
+  @finals.find(it => it.earlier, contest_id)?.0
+}
 
 pub spec fn State.is_pen_of(self, contest_id: Text, number: Int, entry_id: Text) -> Bool {
   @drawn_for(contest_id, number) == entry_id

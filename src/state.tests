@@ -2,6 +2,7 @@
 // would notice if a rule were weakened or removed.
 import ../share/contest { Format }
 import ./helpers { open_final }
+import ./qualifying { Qualifier }
 
 const organiser_rank = Role.organiser.rank()
 
@@ -241,4 +242,37 @@ test "the pen judge's sheet has just the pens of those who are still in" {
 test "a released contest can't be reopened" {
   reopened = Contest { details: open_final(), stage: :shearing }
   expect not is_allowed("organiser", stage: :released, db => db.contests.put("open", reopened))
+}
+
+// Adds the final of "open", with the same organiser. Ann and Bo are in it, and Cy is its reserve.
+fn add_final(edit db: State) {
+  var qualifiers = Map<Text, Qualifier>()
+  for at, name in ["Ann", "Bo", "Cy"] {
+    qualifiers[name] = Qualifier {
+      earlier_entry_id: "{at + 1}",
+      name,
+      user_id: name,
+      place: at + 1,
+      tenths_needed: none,
+    }
+  }
+
+  db.contests.put("final", Contest { details: open_final() })
+  db.finals.put("final", Final { earlier_id: "open", cut: 2, qualifiers })
+  db.posts.put(("final", "organiser"), Post { job: :organiser })
+  for name in ["Ann", "Bo"] { seat(edit db, name) }
+}
+
+fn seat(edit db: State, name: Str) {
+  db.entries.put(("final", name), Entry { name, user_id: name })
+  db.posts.put(("final", name), Post { job: :shearer })
+}
+
+test "a final is made by a released round's organiser, with that round's officials" {
+  (user_id, stage) = (each("organiser", "timekeeper", "stranger"), each(Stage.all))
+  job = each(Job.pen_judge, Job.timekeeper)
+  expect is_allowed(user_id, stage: stage, db => {
+    add_final(edit db)
+    db.posts.put(("final", "pen_judge"), Post { job })
+  }) == (user_id == "organiser" and stage is :released and job is :pen_judge)
 }
