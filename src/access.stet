@@ -5,6 +5,7 @@ import server/backend { User }
 import server/private_rows
 import ../share/contest { Format, Job }
 import ./heats
+import ./qualifying { Final }
 import ./roles { Role }
 import ./standings { Card, Standing }
 import ./state { Contest, Entry, Post, Spot, State }
@@ -12,6 +13,11 @@ import ./state { Contest, Entry, Post, Spot, State }
 // Everyone who is signed in may see a contest's details.
 pub fn any_contest(db: State, _user: User, contest_id: Str) -> Contest {
   db.contests.get(contest_id) else fail calls.not_found("There's no such contest.")
+}
+
+// They may see who qualified for a final too, which only follows from results that are out.
+pub fn any_final(db: State, _user: User, contest_id: Str) -> Final {
+  db.finals.get(contest_id) else fail calls.not_found("There's no such final.")
 }
 
 // An organiser's job lapses while their account is demoted.

@@ -156,6 +156,7 @@ export mutation set_withdrawn(
 
 export mutation pull_out(user: User, edit db: State, contest_id: Text) {
   stages.check_entries_open(access.contest_as(db, user, contest_id, :shearer))
+  if db.finals.has(contest_id) { return finals.scratch_account(edit db, contest_id, user.id) }
   if access.own_entry_id(db, user, contest_id) is some(id) { delete(edit db, contest_id, id) }
 }
 

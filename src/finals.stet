@@ -1,12 +1,13 @@
 // Making a final from a released round, and keeping its entries in step with who qualifies.
 import calls
-import server/backend { Staff, Tx, User }
+import server/backend { Tx, User }
 import ../share/contest { Details, Format }
 import ./access
 import ./margins
 import ./posts
 import ./qualifying { Final, Qualifier }
 import ./roles { Role }
+import ./stages
 import ./standings
 import ./state { Contest, Post, State }
 
@@ -41,9 +42,8 @@ export mutation create(
   var qualifiers = Map<Text, Qualifier>()
   for qualifier in take ranked { qualifiers[tx.new_id()] = qualifier }
   db.contests.insert(id, Contest { details })
-  db.finals.insert(id, Final { earlier_id: contest_id, cut, qualifiers })
   keep_officials(edit db, tx, contest_id, id)
-  enter_finalists(edit db, id)
+  save(edit db, id, Final { earlier_id: contest_id, cut, qualifiers })
   id
 }
 
@@ -82,12 +82,56 @@ fn keep_officials(edit db: State, tx: Tx, earlier_id: Str, final_id: Str) {
   }
 }
 
-fn enter_finalists(edit db: State, final_id: Str) {
-  final = db.finals.get(final_id) else panic("only a final has finalists")
+export mutation set_scratched(
+  user: User,
+  edit db: State,
+  contest_id: Text,
+  entry_id: Text,
+  is_scratched: Bool,
+) {
+  stages.check_entries_open(access.contest_as(db, user, contest_id, :organiser))
+  var final = access.any_final(db, user, contest_id)
+  qualifier = final.qualifiers.get(entry_id) else fail calls.not_found("That shearer isn't listed.")
+  if is_scratched {
+    final.scratched.add(entry_id)
+  } else {
+    if qualifier.user_id is some(user_id)
+        and db.job_of(contest_id, user_id) is some(job)
+        and job is not :shearer {
+      fail calls.invalid("{qualifier.name} is {job.noun} here, so can't be restored.")
+    }
+
+    final.scratched.swap_remove(entry_id)
+  }
+
+  save(edit db, contest_id, final)
+}
+
+// For someone who pulls out or takes a job. It does nothing unless they're on the list of a final
+// that hasn't started.
+pub fn scratch_account(edit db: State, contest_id: Str, user_id: Str) {
+  if db.stage_of(contest_id) != :entries_open { return }
+  var final = db.finals.get(contest_id) else return
+  id = final.id_for_account(user_id) else return
+  final.scratched.add(id)
+  save(edit db, contest_id, final)
+}
+
+// Saves the list, and gives an entry and the job of shearer to just its finalists.
+fn save(edit db: State, final_id: Str, final: Final) {
+  db.finals.put(final_id, final)
   for id, qualifier in final.qualifiers {
-    if not final.is_finalist(id) { continue }
-    if qualifier.user_id is some(user_id) { posts.give(edit db, final_id, user_id, :shearer) }
-    db.entries.insert((final_id, id), qualifier.entry())
+    match (db.entries.has((final_id, id)), final.is_finalist(id)) {
+      (false, true) => {
+        if qualifier.user_id is some(user_id) { posts.give(edit db, final_id, user_id, :shearer) }
+        db.entries.insert((final_id, id), qualifier.entry())
+      }
+      (true, false) => {
+        if qualifier.user_id is some(user_id) { posts.end(edit db, final_id, user_id) }
+        db.entries.remove((final_id, id))
+      }
+      else => {}
+    }
   }
 }
 

@@ -15,6 +15,7 @@ import ./timekeeping
 import ./board_judging
 import ./pen_judging
 import ./results
+import ./rounds { Listed, Status }
 
 // Four sheep each, on two stands, at a point for every 20 seconds. Unshorn sheep cost no extra.
 pub fn open_final() -> Details {
@@ -219,3 +220,17 @@ pub fn Shed.final(self, cut: Int, title: Str = "Final") -> Shed {
 pub fn Shed.stands(self) -> Text {
   @entrants().map(it => "{it.name} {it.heat}.{it.stand}").join(", ")
 }
+
+pub fn Shed.qualifiers(self) -> List<Listed> { @pen_judge.send(Server.rounds.qualifiers(@id)).listed }
+
+pub fn Shed.names_of(self, status: Status) -> Text {
+  @qualifiers().filter(it => it.status == status).map(it => it.name).join(", ")
+}
+
+pub fn Shed.scratching(self, name: Str, is_scratched: Bool = true) -> ExportCall<()> {
+  entry_id = @qualifiers().first_where(it => it.name == name)?.entry_id else "not-listed"
+  Server.finals.set_scratched(@id, entry_id, is_scratched)
+}
+
+pub fn Shed.scratch(self, name: Str) { @organiser.send(@scratching(name)) }
+pub fn Shed.restore(self, name: Str) { @organiser.send(@scratching(name, is_scratched: false)) }

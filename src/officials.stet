@@ -5,6 +5,7 @@ import server/members { Members }
 import ../share/contest { Job }
 import ./access
 import ./account
+import ./finals
 import ./posts
 import ./roles { Role }
 import ./stages
@@ -57,6 +58,7 @@ export mutation appoint(
   }
 
   posts.give(edit db, contest_id, user_id, job)
+  finals.scratch_account(edit db, contest_id, user_id)
 }
 
 // Whatever they've entered stays, and their successor can correct it.
@@ -81,4 +83,5 @@ export mutation stand_down(
 export mutation step_in(user: User, edit db: State, contest_id: Text) {
   stages.check_not_released(access.contest_as_admin(db, user, contest_id))
   posts.give(edit db, contest_id, user.id, :organiser)
+  finals.scratch_account(edit db, contest_id, user.id)
 }

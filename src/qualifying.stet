@@ -31,3 +31,11 @@ pub fn Final.is_finalist(self, id: Str) -> Bool {
 
   above < @cut and not @scratched.has(id)
 }
+
+pub fn Final.id_for_account(self, user_id: Str) -> Text? {
+  for id, qualifier in @qualifiers {
+    if qualifier.user_id == user_id { return id }
+  }
+
+  none
+}

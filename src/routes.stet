@@ -12,6 +12,7 @@ import ./board_judging
 import ./pen_judging
 import ./results
 import ./finals
+import ./rounds
 import ./people
 import ./reset
 import ./state { database }
@@ -35,6 +36,7 @@ pub fn add(edit router: backend.Router) {
   pen_judging.add_routes(edit router)
   results.add_routes(edit router)
   finals.add_routes(edit router)
+  rounds.add_routes(edit router)
   people.add_routes(edit router)
   reset.add_routes(edit router)
   backend.add_sign_out(edit router, database)

@@ -76,7 +76,7 @@ pub State is saved_state.Stored {
     proved require kept_spots
 
     kept_finals = tx.keeps_rule(
-      "a final is made by a released round's organiser, and its list is fixed once it starts",
+      "only an organiser makes a final or scratches someone else, and not once it starts",
       may_change_finals(before, after, tx.user_id),
     )
     proved require kept_finals
@@ -104,8 +104,14 @@ pub State is saved_state.Stored {
 
   // These are tested after each change, and on all the rows that another build has saved.
   fn invariants(before: State, after: State, edit checks: saved_state.Checks) {
-    are_whole = contests_touched(before, after).all(id => after.has_whole_draw(id))
+    var touched = contests_touched(before, after)
+    are_whole = touched.all(id => after.has_whole_draw(id))
     checks.guard_rule("once shearing starts, each shearer has exactly one pen", are_whole)
+
+    _ = after.finals.all_changes(before.finals, (id, _, _) => note(edit touched, id))
+    _ = after.posts.all_changes(before.posts, (key, _, _) => note(edit touched, key.0))
+    are_exact = touched.all(id => after.has_just_its_finalists(id))
+    checks.guard_rule("a final's shearers are exactly those who qualified", are_exact)
   }
 }
 
@@ -140,21 +146,23 @@ fn skips_no_stage(before: State, after: State) -> Bool {
 
 // People can also make themselves a shearer while entries are open, or the organiser of a contest
 // that they're creating. An admin can make themselves the organiser of any, until its release.
-// A new final's officials come from the earlier round, and its shearers are those who qualify.
+// A new final's officials come from the earlier round. Its shearers follow its list, whoever
+// changes that, and src/finalists.stet allows no others.
 fn may_change_posts(before: State, after: State, user_id: Str, rank: Int) -> Bool {
   after.posts.all_changes(before.posts, (key, old_post, new_post) => {
     (contest_id, holder_id) = key
     stage = before.stage_of(contest_id)
-    just_shears = stage == :entries_open
+    just_shears = not before.has_started(contest_id)
       and (old_post?.job else :shearer) == :shearer
       and (new_post?.job else :shearer) == :shearer
     takes_charge = new_post?.job == :organiser
       and (stage is none or (rank >= Role.admin.rank() and stage != :released))
     comes_through = stage is none
       and after.finals.read(contest_id, final => copy final.earlier_id) is some(earlier_id)
-      and (new_post?.job == :shearer or new_post?.job == before.job_of(earlier_id, holder_id))
+      and new_post?.job == before.job_of(earlier_id, holder_id)
     before.is_in_charge(contest_id, user_id)
-      or (holder_id == user_id and (just_shears or takes_charge))
+      or (holder_id == user_id and ((just_shears and stage is not none) or takes_charge))
+      or (just_shears and after.finals.has(contest_id))
       or comes_through
   })
 }
@@ -165,13 +173,14 @@ fn jobs_hold(before: State, after: State) -> Bool {
   })
 }
 
+// Until a final starts, its entries follow its list, which has a rule of its own.
 fn may_change_entries(before: State, after: State, user_id: Str) -> Bool {
   after.entries.all_changes(before.entries, (key, old_entry, new_entry) => {
     is_own = (old_entry is none or old_entry?.user_id == user_id)
       and (new_entry is none or new_entry?.user_id == user_id)
     before.is_in_charge(key.0, user_id)
       or (is_own and before.stage_of(key.0) == :entries_open)
-      or (after.finals.has(key.0) and before.stage_of(key.0) is none)
+      or (after.finals.has(key.0) and not before.has_started(key.0))
   })
 }
 
@@ -189,7 +198,7 @@ fn late_spots_hold(before: State, after: State) -> Bool {
     changed = new_entry else return true
     match old_entry {
       some(previous) => changed.late_spot == previous.late_spot
-      none => (changed.late_spot is none) == (before.stage_of(key.0) is none | some(:entries_open))
+      none => (changed.late_spot is none) == not before.has_started(key.0)
     }
   })
 }
@@ -201,8 +210,17 @@ fn may_change_finals(before: State, after: State, user_id: Str) -> Bool {
         and before.stage_of(made.earlier_id) == :released
         and before.job_of(made.earlier_id, user_id) == :organiser
       (_, none) => before.stage_of(id) == :entries_open and after.stage_of(id) is none
-      else => false
+      (some(previous), some(changed)) => before.stage_of(id) == :entries_open
+        and changed == Final { ..previous, scratched: changed.scratched }
+        and (before.is_in_charge(id, user_id) or only_scratches_own(previous, changed, user_id))
     }
+  })
+}
+
+fn only_scratches_own(previous: Final, changed: Final, user_id: Str) -> Bool {
+  previous.qualifiers.all((id, qualifier) => {
+    previous.scratched.has(id) == changed.scratched.has(id)
+      or (changed.scratched.has(id) and qualifier.user_id == user_id)
   })
 }
 
@@ -225,6 +243,10 @@ fn may_change_marks(before: State, after: State, user_id: Str) -> Bool {
   })
 
   times and boards and pens
+}
+
+fn State.has_started(self, contest_id: Str) -> Bool {
+  @stage_of(contest_id) is some(:shearing | :released)
 }
 
 fn State.is_in_charge(self, contest_id: Str, user_id: Str) -> Bool {

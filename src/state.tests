@@ -42,7 +42,10 @@ fn broken_rule(
   stage: Stage = :shearing,
   make_edit: fn(edit State),
 ) -> Text? {
-  before = sample_state(stage)
+  rule_broken_from(sample_state(stage), user_id, role, make_edit)
+}
+
+fn rule_broken_from(before: State, user_id: Str, role: Int, make_edit: fn(edit State)) -> Text? {
   var after = copy before, tx = saved_state.fake_tx(user_id, Moment.epoch(), role)
   make_edit(edit after)
   saved_state.run_rules(before, after, edit tx)
@@ -275,4 +278,70 @@ test "a final is made by a released round's organiser, with that round's officia
     add_final(edit db)
     db.posts.put(("final", "pen_judge"), Post { job })
   }) == (user_id == "organiser" and stage is :released and job is :pen_judge)
+}
+
+fn unseat(edit db: State, name: Str) {
+  db.entries.remove(("final", name))
+  db.posts.remove(("final", name))
+}
+
+fn scratch(edit db: State, name: Str) {
+  _ = db.finals.update("final", final => { final.scratched.add(name) })
+}
+
+// The first rule that stops `user_id` from making this edit, once the final is at `stage`.
+fn broken_in_final(user_id: Str, stage: Stage = :entries_open, make_edit: fn(edit State)) -> Text? {
+  var before = sample_state(:released)
+  add_final(edit before)
+  before.contests.put("final", Contest { details: open_final(), stage })
+  for at, name in ["Ann", "Bo"] {
+    if stage is :entries_open { continue }
+    before.draw.put(("final", at), Private("final", Text(name)))
+    before.pens.put(("final", at), Pen {})
+  }
+
+  rule_broken_from(before, user_id, organiser_rank, make_edit)
+}
+
+const list_rule =
+  "only an organiser makes a final or scratches someone else, and not once it starts"
+
+test "a shearer is only scratched by an organiser or themselves, before the start" {
+  (user_id, stage) = (each("organiser", "Cy", "Ann", "stranger"), each(Stage.all))
+  may_scratch = user_id is "organiser" | "Cy" and stage is :entries_open
+  expect broken_in_final(user_id, stage, db => scratch(edit db, "Cy"))
+    == if may_scratch { none } else { some(Text(list_rule)) }
+}
+
+test "a final keeps its cut and its qualifiers, and stays a final" {
+  for refusal in [
+    broken_in_final("organiser", db => _ = db.finals.update("final", it => { it.cut = 3 })),
+    broken_in_final("organiser", db => _ = db.finals.update("final", it => it.qualifiers.clear())),
+    broken_in_final("organiser", db => db.finals.remove("final")),
+  ] {
+    expect refusal == list_rule
+  }
+}
+
+test "a final's shearers are exactly those who qualified" {
+  expect broken_in_final("Bo", db => {
+    scratch(edit db, "Bo")
+    unseat(edit db, "Bo")
+    seat(edit db, "Cy")
+  }) is none
+
+  renamed = Entry { name: "Anne", user_id: "Ann" }
+  for refusal in [
+    broken_in_final("organiser", db => scratch(edit db, "Bo")),
+    broken_in_final("organiser", db => unseat(edit db, "Bo")),
+    broken_in_final("organiser", db => seat(edit db, "Cy")),
+    broken_in_final("stranger", db => seat(edit db, "stranger")),
+    broken_in_final("organiser", db => db.entries.put(("final", "Ann"), renamed)),
+    broken_in_final("organiser", :shearing, db => db.entries.put(("final", "Ann"), renamed)),
+    broken_in_final("stranger", db => db.posts.remove(("final", "Ann"))),
+    broken_in_final("stranger", db => db.posts.put(("final", "Gus"), Post { job: :shearer })),
+    broken_in_final("organiser", db => db.posts.put(("final", "Cy"), Post { job: :pen_judge })),
+  ] {
+    expect refusal == "a final's shearers are exactly those who qualified"
+  }
 }

@@ -54,10 +54,6 @@ spec fn State.has_nobody_two_pens(self) -> Bool {
   }
 }
 
-spec fn State.has_started(self, contest_id: Str) -> Bool {
-  @contests.row(contest_id)?.stage is some(:shearing | :released)
-}
-
 // ## As it's checked before a change is saved
 
 fn contests_touched(before: State, after: State) -> Set<Text> {
