@@ -234,3 +234,14 @@ pub fn Shed.scratching(self, name: Str, is_scratched: Bool = true) -> ExportCall
 
 pub fn Shed.scratch(self, name: Str) { @organiser.send(@scratching(name)) }
 pub fn Shed.restore(self, name: Str) { @organiser.send(@scratching(name, is_scratched: false)) }
+
+// Cy and Bo have the same total and Cy is neater, Dot is 3rd, and Ann has been withdrawn.
+pub fn Shed.scored_final(self) -> Shed {
+  final = @final(3)
+  final.start()
+  final.set_withdrawn("Ann", true)
+  final.score("Bo", 560, 10, 30, sheep: 10)   // 28 + 1 + 3 = 32
+  final.score("Cy", 600, 5, 15, sheep: 10)    // 30 + 0.5 + 1.5 = 32
+  final.score("Dot", 540, 20, 40, sheep: 10)  // 27 + 2 + 4 = 33
+  final
+}

@@ -158,7 +158,7 @@ fn may_change_posts(before: State, after: State, user_id: Str, rank: Int) -> Boo
     takes_charge = new_post?.job == :organiser
       and (stage is none or (rank >= Role.admin.rank() and stage != :released))
     comes_through = stage is none
-      and after.finals.read(contest_id, final => copy final.earlier_id) is some(earlier_id)
+      and after.round_before(contest_id) is some(earlier_id)
       and new_post?.job == before.job_of(earlier_id, holder_id)
     before.is_in_charge(contest_id, user_id)
       or (holder_id == user_id and ((just_shears and stage is not none) or takes_charge))

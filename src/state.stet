@@ -120,6 +120,10 @@ pub fn State.has_account(self, user_id: Str) -> Bool { @names.has(user_id) }
 
 pub fn State.stage_of(self, contest_id: Str) -> Stage? { @contests.get(contest_id)?.stage }
 
+pub fn State.round_before(self, contest_id: Str) -> Text? {
+  @finals.read(contest_id, final => copy final.earlier_id)
+}
+
 pub fn State.final_after(self, contest_id: Str) -> Text? {
   @finals.find(it => it.earlier, contest_id)?.0
 }
