@@ -112,6 +112,14 @@ pub fn pens_to_judge(db: State, user: User, contest_id: Str) -> List<Int> {
   pens.filter(((_, pen)) => not pen.is_empty).map(((key, _)) => key.1)
 }
 
+// The qualifiers' list gives a final's order of shearing. So whether the count of times fell as a
+// pen left their sheet could tell its judge whose it was. One who has stood down may come back.
+pub fn sees_only_pens(db: State, user: User, contest_id: Str) -> Bool {
+  db.finals.has(contest_id)
+    and db.stage_of(contest_id) == :shearing
+    and db.posts.get((contest_id, user.id))?.job == :pen_judge
+}
+
 // ## Whose pen is whose
 
 // Each entry's pen number. It's empty for anyone but the organiser, until the results are released.

@@ -8,6 +8,7 @@ import ./main { play }
 import ./people { invited }
 import ./entries
 import ./contests
+import ./finals
 import ./officials
 import ./results
 import ./timekeeping
@@ -32,6 +33,7 @@ test "each route keeps users apart" with scenarios {
       :untested("/_calls/board_judging/*"),
       :untested("/_calls/pen_judging/*"),
       :untested("/_calls/results/*"),
+      :untested("/_calls/finals/*"),
     ],
   )
 }
@@ -49,6 +51,7 @@ test "only staff can tell what a member's email address is" with scenarios {
       () => admin.post_call(Server.people.invite("Ann", "amy@example.com", :member)),
     )
     _ = bo.post_call(Server.timekeeping.record("", "", Edit.of(none, reading_of(200))))
+    _ = bo.post_call(Server.finals.create("", open_final(), 2))
   })
 }
 
@@ -81,6 +84,7 @@ const open_to_all: List<access_test.Exception> = [
   :shared("/_calls/officials/list"),
   :shared("/_calls/draw/still_needed"),
   :shared("/_calls/results/progress"),
+  :shared("/_calls/rounds/*"),
   :shared("/_calls/entries/enter_myself"),
 ]
 
@@ -121,14 +125,21 @@ fn set_up_contests(name: Str) -> Customer {
   }
 }
 
-// Releasing the first would stop all its other routes from working. Results are public, so this
-// shearer's name doesn't have the customer's in it.
+// Releasing the first would stop all its other routes from working. Results are public, so these
+// shearers' names don't have the customer's in them.
 fn release_another_contest(first: Shed) {
   second = first.with_another_contest()
-  second.enter("Cy")
-  second.start()
-  second.score("Cy", 200, 4, 4)
-  second.release()
+  for name in ["Cy", "Di"] { second.enter(name) }
+  shear_and_release(second)
+  final = second.final(2)
+  shear_and_release(final)
+  final.final(2).scratch("Di")
+}
+
+fn shear_and_release(shed: Shed) {
+  shed.start()
+  for entrant in shed.entrants() { shed.score(entrant.name, 200, 4, 4) }
+  shed.release()
 }
 
 test "each sheet is read and written by its own official, and by nobody else" with scenarios {

@@ -28,7 +28,9 @@ fn unfilled_jobs(db: State, accounts: Members, contest_id: Str) -> List<Job> {
     not posts.holders(db, contest_id, job).any(id => posts.has_working_account(accounts, id))
   })
 
-  if db.entries.count_under(contest_id) == 0 { unfilled.push(:shearer) }
+  // Everyone sees who the finalists are, so with just one the pen judge would know whose pen it is.
+  fewest = if db.finals.has(contest_id) { 2 } else { 1 }
+  if db.entries.count_under(contest_id) < fewest { unfilled.push(:shearer) }
   unfilled
 }
 
@@ -44,6 +46,10 @@ Start is backend.Change {
     saved = access.contest_as(db, user, @contest_id, :organiser)
     stages.check_entries_open(saved)
     if unfilled_jobs(db, tx.members, @contest_id).first() is some(job) {
+      if job is :shearer and db.finals.has(@contest_id) {
+        fail calls.invalid("A final can't start without two finalists.")
+      }
+
       is_vacant = posts.holders(db, @contest_id, job).is_empty()
       proviso = if is_vacant { "" } else { " whose account is enabled" }
       fail calls.invalid("Shearing can't start without {job.noun}{proviso}.")

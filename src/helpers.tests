@@ -149,6 +149,7 @@ pub fn Shed.try_hard_writes(self, person: TestClient, entry_id: Str) {
   _ = person.post_call(Server.entries.remove(@id, entry_id, Seen.of("Ann")))
   _ = person.post_call(Server.contests.update(@id, Edit.of(open_final(), open_final())))
   _ = person.post_call(Server.results.release(@id, Seen.of(List<standings.Card>())))
+  _ = person.post_call(@making_final(2))
 }
 
 pub fn Shed.standings(self) -> List<Standing> {

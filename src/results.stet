@@ -8,17 +8,22 @@ import ./state { Contest, State }
 
 // How many shearers there are, and how many of each part are in. Everyone may know this, so it
 // doesn't say how many have all three, which would hint at whose pen was just judged.
-pub data Progress { shearers: Int, times: Int, boards: Int, pens: Int }
+pub data Progress { shearers: Int, times: Int?, boards: Int?, pens: Int }
 
 export query progress(user: User, db: State, contest_id: Text) -> Progress {
   _ = access.any_contest(db, user, contest_id)
   entries = db.entries.all().under(contest_id).to_list().filter(row => not row.1.is_withdrawn)
   pens = db.pens.all().under(contest_id).to_list().filter(row => not row.1.is_empty)
+  judged = pens.count(row => db.pen_faults.has(row.0))
+  if access.sees_only_pens(db, user, contest_id) {
+    return Progress { shearers: pens.size, times: none, boards: none, pens: judged }
+  }
+
   Progress {
     shearers: entries.size,
     times: entries.count(row => db.timings.has(row.0)),
     boards: entries.count(row => db.board_faults.has(row.0)),
-    pens: pens.count(row => db.pen_faults.has(row.0)),
+    pens: judged,
   }
 }
 

@@ -1,15 +1,17 @@
 // Each of these plays a scene twice, changing only a secret, and fails if any route then sends an
 // outsider something different.
 import calls { Edit, Seen }
+import test_tabs { css }
 import server/scenarios { anonymous }
 import server/two_worlds
 import ../share/contest { Job }
-import ./helpers { Shed, reading_of, shearing_shed, staffed_shed }
+import ./helpers { Shed, reading_of, released_heats, shearing_shed, staffed_shed }
 import ./main { play }
+import ./draw
 import ./entries
 import ./board_judging
 import ./pen_judging
-import ./results
+import ./results { Progress }
 import ./standings
 
 with scenarios
@@ -30,6 +32,7 @@ test "the pen judge can't tell whose pen is whose" {
     shed.judge_pen(shed.entrants()[1].name, 9)
     releasing = Server.results.release(shed.id, Seen.of(List<standings.Card>()))
     expect shed.pen_judge.send(releasing) fails e and e.kind is :forbidden
+    expect shed.pen_judge.send(shed.making_final(2)) fails e and e.kind is :forbidden
   })
 }
 
@@ -151,5 +154,66 @@ test "a shearer can't tell their own pen's count, or any mark of a rival's" {
     }
 
     shed.try_hard_writes(jack, shed.entrant("Ann").id)
+  })
+}
+
+test "no round tells an official, a finalist or a reserve of a mark in the final" {
+  set_time_limit(10m)
+  job = each(Job.timekeeper, Job.board_judge, Job.pen_judge)
+  two_worlds.run(play, worlds => {
+    heats = staffed_shed()
+    heats.enter("Ann")
+    (bo, eve) = (heats.enter_with_account("Bo"), heats.enter_with_account("Eve"))
+    heats.start()
+    for at, name in ["Ann", "Bo", "Eve"] { heats.score(name, 200 + at, 4, 4) }
+    heats.release()
+    final = heats.final(2)
+    final.start()
+    (owner, others) = match job {
+      :timekeeper => (final.timekeeper, [final.pen_judge, eve])
+      :board_judge => (final.board_judge, [final.pen_judge, bo])
+      else => (final.pen_judge, [final.timekeeper, bo])
+    }
+
+    ann = final.entrant("Ann")
+    _ = worlds.secretly_either(
+      owner: owner,
+      outsiders: others,
+      () => save_mark(final, job, ann, 3),
+      () => save_mark(final, job, ann, 8),
+    )
+    for other in others {
+      final.try_hard_writes(other, ann.id)
+      _ = other.post_call(Server.entries.enter_myself(final.id))
+      _ = other.post_call(Server.entries.pull_out(final.id))
+    }
+  })
+}
+
+// Eve is the last on the list, and the only one who hasn't shorn.
+test "a final's progress doesn't tell its pen judge whether a withdrawn shearer had shorn"
+    with test_tabs {
+  play(() => {
+    final = released_heats().0.final(5)
+    final.start()
+    for name in ["Ann", "Bo", "Dot", "Cy"] { final.score(name, 600, 5, 5, sheep: 10) }
+    final.judge_pen("Eve", 5)
+    final.set_withdrawn(each("Ann", "Eve"), true)
+    expect final.pen_judge.open_tab("/contests/{final.id}").texts(css(".progress strong"))
+      == ["4 of 4"]
+    final.stand_down("Pat")
+    expect final.pen_judge.send(Server.results.progress(final.id))
+      == Progress { shearers: 4, times: none, boards: none, pens: 4 }
+  })
+}
+
+test "a final doesn't start with one finalist, since the list would say whose the pen is" {
+  play(() => {
+    final = released_heats().0.final(2)
+    for name in ["Bo", "Dot", "Cy", "Eve", "Fay"] { final.scratch(name) }
+    expect final.organiser.send(Server.draw.still_needed(final.id)) == [Job.shearer]
+    expect final.start() fails e and e.message.contains("two finalists")
+    final.restore("Fay")
+    final.start()
   })
 }

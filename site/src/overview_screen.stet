@@ -17,13 +17,12 @@ view OverviewScreen(id: Text) at "/contests/{id}" in ContestLayout {
   <NextStep contest={@contest}/>
   if @contest.stage is :shearing {
     <div class="cards">
-      <Meter class="time" label="Runs timed" done={@progress.times} total={@progress.shearers}/>
-      <Meter
-        class="board"
-        label="Judged on the board"
-        done={@progress.boards}
-        total={@progress.shearers}
-      />
+      if @progress.times is some(times) {
+        <Meter class="time" label="Runs timed" done={times} total={@progress.shearers}/>
+      }
+      if @progress.boards is some(boards) {
+        <Meter class="board" label="Judged on the board" done={boards} total={@progress.shearers}/>
+      }
       <Meter class="pen" label="Pens judged" done={@progress.pens} total={@progress.shearers}/>
     </div>
   } else {
