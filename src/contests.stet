@@ -6,10 +6,16 @@ import ./access
 import ./stages
 import ./state { Contest, Post, State }
 
-pub data Summary { key id: Text, details: Details, stage: Stage, my_job: Job? }
+pub data Summary { key id: Text, details: Details, stage: Stage, is_final: Bool, my_job: Job? }
 
 fn summary(db: State, user: User, id: Str, saved: Contest) -> Summary {
-  Summary { id, details: saved.details, stage: saved.stage, my_job: access.job_of(db, user, id) }
+  Summary {
+    id,
+    details: saved.details,
+    stage: saved.stage,
+    is_final: db.finals.has(id),
+    my_job: access.job_of(db, user, id),
+  }
 }
 
 // The latest date comes first.

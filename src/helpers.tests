@@ -222,7 +222,9 @@ pub fn Shed.stands(self) -> Text {
   @entrants().map(it => "{it.name} {it.heat}.{it.stand}").join(", ")
 }
 
-pub fn Shed.qualifiers(self) -> List<Listed> { @pen_judge.send(Server.rounds.qualifiers(@id)).listed }
+pub fn Shed.qualifiers(self) -> List<Listed> {
+  @pen_judge.send(Server.rounds.qualifiers(@id)).listed
+}
 
 pub fn Shed.names_of(self, status: Status) -> Text {
   @qualifiers().filter(it => it.status == status).map(it => it.name).join(", ")

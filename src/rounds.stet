@@ -1,5 +1,6 @@
 // What everyone may know about a show's rounds: who went through, and the overall places.
 import calls
+import fields
 import server/backend { User }
 import ./access
 import ./overall { Line, Round }
@@ -24,9 +25,16 @@ fn rounds_up_to(db: State, contest_id: Str) -> List<Round> {
   })
 }
 
-pub type Status = finalist | reserve | scratched
+pub table Status | label: Str {
+  finalist       | "Finalist"
+  reserve        | "Reserve"
+  scratched      | "Scratched"
+}
 
 pub data Listed { key entry_id: Text, name: Text, status: Status, place: Int, tenths_needed: Int? }
+
+pub Listed is fields.Fields
+
 pub data Qualifiers { cut: Int, listed: List<Listed> }
 
 // In order of earlier place. It reads no entry, since a withdrawal here would tell the pen judge

@@ -7,6 +7,7 @@ import ./account_screen
 import ./contests_screen
 import ./officials_screen
 import ./overview_screen
+import ./qualifiers_screen
 import ./shearers_screen
 import ./clock_screen
 import ./judging_screens

@@ -1,5 +1,5 @@
 .contest-nav { display: flex; gap: clamp(.9rem, 3vw, 1.75rem); overflow-x: auto; border-bottom: 1px solid var(--border) }
-a {
+.contest-nav a {
   padding-block: .6rem;
   border-bottom: 3px solid transparent;
   color: var(--muted-foreground);
@@ -7,6 +7,7 @@ a {
   text-decoration: none;
   white-space: nowrap;
 }
-@media print { .contest-nav { display: none } }
-a:hover, a[aria-current] { color: var(--foreground) }
-a[aria-current] { border-color: var(--primary) }
+@media print { .contest-nav, .rounds { display: none } }
+.contest-nav a:is(:hover, [aria-current]) { color: var(--foreground) }
+.contest-nav a[aria-current] { border-color: var(--primary) }
+.rounds { gap: .25rem 1.25rem; overflow-wrap: anywhere }

@@ -3,11 +3,15 @@ import drafts
 import router
 import ../../share/contest { Job }
 import ../../src/contests
+import ../../src/overall { Round }
+import ../../src/rounds
 import ./contests_screen { Badges, when_and_where }
 import ./layout { Shell }
+import ./wording
 
 pub view ContestLayout(id: Text, children: view()) at "/contests/{id}" in Shell {
   live contest = await Server.contests.one(id)
+  live show = await Server.rounds.list(id)
   live job = @contest.my_job
 
   <title>"{@contest.details.title} · Woolshed"</title>
@@ -18,8 +22,12 @@ pub view ContestLayout(id: Text, children: view()) at "/contests/{id}" in Shell 
     </hgroup>
     <Badges summary={@contest}/>
   </header>
+  if @show.size > 1 { <RoundLinks show={@show} current_id={id}/> }
   <nav class="contest-nav" aria-label="This contest">
     <ScreenLink id={id} screen="" label="Overview"/>
+    if @contest.is_final {
+      <ScreenLink id={id} screen="qualifiers" label="Qualifiers"/>
+    }
     if @job == :organiser { <ScreenLink id={id} screen="shearers" label="Shearers"/> }
     if sheet_screen(@job) is some(sheet) { <ScreenLink id={id} screen={sheet} label="My sheet"/> }
     if @job == :shearer { <ScreenLink id={id} screen="scorecard" label="Scorecard"/> }
@@ -38,6 +46,18 @@ pub table sheet_screen(job: Job?) -> Str? {
   some(:board_judge) => "board"
   some(:pen_judge)   => "pens"
   _                  => none
+}
+
+view RoundLinks(show: List<Round>, current_id: Str) {
+  <nav class="rounds row" aria-label="Rounds">
+    for round in show {
+      if round.id == current_id {
+        <strong aria-current="true">{wording.round(round)}</strong>
+      } else {
+        <a href="/contests/{round.id}">{wording.round(round)}</a>
+      }
+    }
+  </nav>
 }
 
 view ScreenLink(id: Str, screen: Str, label: Str) {

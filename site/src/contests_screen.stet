@@ -8,10 +8,18 @@ import ./details_form { NewContestDialog }
 import ./layout { Shell }
 import ./sheep { Sheep }
 
-table heading(stage: Stage) -> Str {
-  :shearing     => "On the board now"
-  :entries_open => "Taking entries"
-  :released     => "Past results"
+table Group      | heading: Str {
+  shearing       | "On the board now"
+  finals_to_come | "Finals to come"
+  entries_open   | "Taking entries"
+  released       | "Past results"
+}
+
+table group_of(stage: Stage, is_final: Bool) -> Group {
+  :shearing     | _     => :shearing
+  :entries_open | true  => :finals_to_come
+  :entries_open | false => :entries_open
+  :released     | _     => :released
 }
 
 view ContestsScreen() at "/" in Shell {
@@ -35,13 +43,13 @@ view ContestsScreen() at "/" in Shell {
       <p>"When an organiser sets one up, shearers can enter it here."</p>
     </div>
   }
-  for stage in [Stage.shearing, Stage.entries_open, Stage.released] {
-    group = @summaries.filter(it => it.stage == stage)
-    if group.is_empty() { continue }
+  for group in Group.all {
+    listed = @summaries.filter(it => group_of(it.stage, it.is_final) == group)
+    if listed.is_empty() { continue }
     <section>
-      <h2>{heading(stage)}</h2>
+      <h2>{group.heading}</h2>
       <div class="cards">
-        for summary in group { <ContestCard summary={summary}/> }
+        for summary in listed { <ContestCard summary={summary}/> }
       </div>
     </section>
   }
@@ -69,7 +77,11 @@ pub view Badges(summary: Summary) {
       class.warning={summary.stage is :shearing}
       class.success={summary.stage is :released}
     >
-      {summary.stage.label}
+      if summary.is_final and summary.stage is :entries_open {
+        "Qualifiers only"
+      } else {
+        {summary.stage.label}
+      }
     </span>
     if summary.my_job is some(job) { <span class="badge primary">"You’re {job.noun}"</span> }
   </div>

@@ -4,6 +4,7 @@ import router
 import widgets/dialog
 import ../../share/contest { Details }
 import ../../src/contests { Summary }
+import ../../src/finals
 import ./layout { Field }
 
 pub view NewContestDialog(on.close) {
@@ -23,6 +24,30 @@ pub view NewContestDialog(on.close) {
       <footer>
         <button type="button" on.click={on.close()}>"Cancel"</button>
         <button class="primary">"Create contest"</button>
+      </footer>
+    </form>
+  </dialog.Dialog>
+}
+
+pub view NewFinalDialog(earlier: Summary, ranked: Int, on.close) {
+  var draft = Draft<Details>.blank().preset((edit details) => details.set(earlier.details))
+
+  <dialog.Dialog aria-label="A new final" on.close={on.close()}>
+    <form
+      edits={edit @draft}
+      key={earlier.id}
+      on.submit={
+        id = await Server.finals.create(earlier.id, form)
+        router.push("/contests/{id}/qualifiers")
+      }
+    >
+      <h2>"A new final"</h2>
+      <Field label="How many go through" name="cut" inputmode="numeric" required/>
+      <p class="muted">"From 2 to {ranked}. Everyone who is level at the cut goes through too."</p>
+      <DetailsFields details={edit @draft}/>
+      <footer>
+        <button type="button" on.click={on.close()}>"Cancel"</button>
+        <button class="primary">"Create final"</button>
       </footer>
     </form>
   </dialog.Dialog>

@@ -19,7 +19,7 @@ pub view NextStep(contest: Summary) {
       </Prompt>
     }
     (_, some(:shearer)) => <ShearerPrompt contest={contest}/>
-    (:entries_open, some(:organiser)) => <StartPrompt contest_id={@id}/>
+    (:entries_open, some(:organiser)) => <StartPrompt contest_id={@id} is_final={contest.is_final}/>
     (:shearing, some(:organiser)) => {
       <Prompt
         title="Shearing is under way"
@@ -37,6 +37,14 @@ pub view NextStep(contest: Summary) {
         <a class="button primary" href="/contests/{@id}/{sheet}">"Open my sheet"</a>
       </Prompt>
     }
+    (:entries_open, none) if contest.is_final => {
+      <Prompt
+        title="This is a final"
+        detail="It’s only for those who qualified in the round before."
+      >
+        <a class="button primary" href="/contests/{@id}/qualifiers">"See who qualified"</a>
+      </Prompt>
+    }
     (:entries_open, none) => {
       <Prompt title="Fancy your chances?" detail="Entries are open until shearing starts.">
         <button class="primary" on.click={await Server.entries.enter_myself(@id)}>
@@ -51,13 +59,25 @@ pub view NextStep(contest: Summary) {
 view ShearerPrompt(contest: Summary) {
   live my_slot = Server.entries.my_slot(contest.id)
 
+  fn pull_out() {
+    // In any other contest they can just enter again.
+    if contest.is_final {
+      detail = "You’ll be scratched, and only the organiser can restore you."
+      if not await dialog.confirm("Pull out of the final?", detail: detail, accept: "Scratch me") {
+        return
+      }
+    }
+
+    await Server.entries.pull_out(contest.id)
+  }
+
   loaded = @my_slot else return
   title = loaded.map(slot => "You’re in heat {slot.heat}, on stand {slot.stand}")
     else "You’ve been withdrawn"
 
   if contest.stage is :entries_open {
     <Prompt title={title} detail="That can change until shearing starts.">
-      <button on.click={await Server.entries.pull_out(contest.id)}>"Pull out"</button>
+      <button on.click={await pull_out()}>"Pull out"</button>
     </Prompt>
   } else {
     <Prompt
@@ -69,12 +89,12 @@ view ShearerPrompt(contest: Summary) {
   }
 }
 
-view StartPrompt(contest_id: Str) {
+view StartPrompt(contest_id: Str, is_final: Bool) {
   live needed = Server.draw.still_needed(contest_id)
 
   fn start() {
-    detail =
-      "After this the scoring is fixed, nobody can change jobs, and only you can add shearers."
+    field = if is_final { "no reserve can come in" } else { "only you can add shearers" }
+    detail = "After this the scoring is fixed, nobody can change jobs, and {field}."
     if await dialog.confirm("Start shearing?", detail: detail, accept: "Draw pens and start") {
       await Server.draw.start(contest_id)
     }
@@ -90,12 +110,15 @@ view StartPrompt(contest_id: Str) {
       <button class="primary" on.click={await start()}>"Start shearing"</button>
     </Prompt>
   } else {
-    <Prompt
-      title="Get the shed ready"
-      detail="You still need {wording.list(jobs.map(job => Text(job.noun)))}."
-    >
+    nouns =
+      jobs.map(job => Text(if is_final and job is :shearer { "two finalists" } else { job.noun }))
+    <Prompt title="Get the shed ready" detail="You still need {wording.list(nouns)}.">
       <a class="button" href="/contests/{contest_id}/officials">"Appoint officials"</a>
-      <a class="button" href="/contests/{contest_id}/shearers">"Add shearers"</a>
+      if is_final {
+        <a class="button" href="/contests/{contest_id}/qualifiers">"See who qualified"</a>
+      } else {
+        <a class="button" href="/contests/{contest_id}/shearers">"Add shearers"</a>
+      }
     </Prompt>
   }
 }

@@ -3,10 +3,12 @@ import calls { Seen }
 import icons { Icon }
 import widgets/dialog
 import widgets/toasts
-import ../../src/contests
+import ../../src/contests { Summary }
 import ../../src/results
+import ../../src/rounds
 import ../../src/standings { Standing }
 import ./contest_layout { ContestLayout }
+import ./details_form { NewFinalDialog }
 import ./highlights { Podium, SpeedOrNeatness }
 import ./layout { PrintButton }
 import ./next_step { Prompt }
@@ -16,16 +18,20 @@ import ./wording
 view ResultsScreen(id: Text) at "/contests/{id}/results" in ContestLayout {
   live contest = await Server.contests.one(id)
   live visible = await Server.results.visible(id)
+  live show = await Server.rounds.list(id)
   live is_released = @contest.stage is :released
 
   if @is_released or @contest.my_job == :organiser {
     if @contest.stage is :shearing {
       <ReleasePrompt contest_id={id} rows={@visible.standings}/>
     }
+    if @is_released and @contest.my_job == :organiser and @show.last()?.id == id {
+      <FinalPrompt earlier={@contest} rows={@visible.standings}/>
+    }
     if @is_released { <Podium rows={@visible.standings}/> }
     <header>
       <h2>
-        if @is_released { "Final results" } else { "Standings so far" }
+        if @is_released { "Results of this round" } else { "Standings so far" }
       </h2>
       <PrintButton label="Print"/>
     </header>
@@ -37,6 +43,27 @@ view ResultsScreen(id: Text) at "/contests/{id}/results" in ContestLayout {
       <h2>"The results aren’t out yet"</h2>
       <p>"They’ll appear here as soon as the organiser releases them."</p>
     </div>
+  }
+}
+
+view FinalPrompt(earlier: Summary, rows: List<Standing>) {
+  live ranked = rows.count(row => row.placing is not none)
+  var is_creating = false
+
+  if @ranked < 2 { return }
+  <Prompt
+    title="Is there another round?"
+    detail="Take the best shearers through to a final, with the same officials."
+  >
+    <button on.click={@is_creating = true}>"Make a final"</button>
+  </Prompt>
+  if @is_creating {
+    <NewFinalDialog
+      key={earlier.id}
+      earlier={earlier}
+      ranked={@ranked}
+      on.close={@is_creating = false}
+    />
   }
 }
 

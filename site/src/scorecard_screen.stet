@@ -19,7 +19,7 @@ view ScorecardScreen(id: Text, entry: Text? = none) at "/contests/{id}/scorecard
   live is_held_back = @contest.stage is not :released and @contest.my_job == :shearer
 
   if @visible.standings.first_where(it => it.card.entry_id == @entry_id) is some(row) {
-    <Heading row={row} is_final={@contest.stage is :released} is_held_back={@is_held_back}/>
+    <Heading row={row} is_released={@contest.stage is :released} is_held_back={@is_held_back}/>
     <Parts row={row} format={@contest.details.format} is_held_back={@is_held_back}/>
     if row.placing is some(placed) { <Rivals placed={placed}/> }
   } else {
@@ -31,7 +31,7 @@ view ScorecardScreen(id: Text, entry: Text? = none) at "/contests/{id}/scorecard
   }
 }
 
-view Heading(row: Standing, is_final: Bool, is_held_back: Bool) {
+view Heading(row: Standing, is_released: Bool, is_held_back: Bool) {
   <div class="card heading">
     <span class="rosette" data-place={row.placing?.place}>
       {row.placing.map(placed => wording.place(placed)) else "–"}
@@ -44,7 +44,7 @@ view Heading(row: Standing, is_final: Bool, is_held_back: Bool) {
           <span class="muted">"The rest of your scorecard comes with the results."</span>
         } else if row.placing is none {
           <span class="muted">"Not ranked. {wording.why_unranked(row.card)}."</span>
-        } else if not is_final {
+        } else if not is_released {
           <span class="badge warning">"Provisional"</span>
         }
       </div>

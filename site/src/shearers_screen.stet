@@ -5,6 +5,7 @@ import extra/data_table
 import widgets/menus
 import ../../src/contests { Summary }
 import ../../src/entries { Entrant }
+import ../../src/finals
 import ./contest_layout { ContestLayout }
 import ./entry_forms { NewEntryForm, RenameDialog }
 import ./layout { PrintButton }
@@ -21,7 +22,7 @@ view ShearersScreen(id: Text) at "/contests/{id}/shearers" in ContestLayout {
   ]
   live table = data_table.table(@entrants, it => it.id, @columns, is_paged: false)
 
-  if @contest.stage is not :released { <NewEntryForm contest_id={id}/> }
+  if @contest.stage is not :released and not @contest.is_final { <NewEntryForm contest_id={id}/> }
   <header>
     <h2>{@entrants.size.with_noun("shearer", "shearers")}</h2>
     <PrintButton label="Print the list"/>
@@ -35,7 +36,13 @@ view ShearersScreen(id: Text) at "/contests/{id}/shearers" in ContestLayout {
   <data_table.Table
     table={@table}
     label="Shearers"
-    empty="Add shearers here, or let them enter themselves."
+    empty={
+      if @contest.is_final {
+        "Everyone has been scratched."
+      } else {
+        "Add shearers here, or let them enter themselves."
+      }
+    }
   >
     view cell(entrant, field) {
       match field {
@@ -64,8 +71,14 @@ view Actions(contest: Summary, entrant: Entrant) {
 
   <menus.Menu class="ghost icon small" aria-label="Change {entrant.name}">
     view label() { <Icon name={icons.ellipsis}/> }
-    <menus.MenuItem on.click={@is_renaming = true}>"Rename"</menus.MenuItem>
-    if contest.stage is :entries_open {
+    if not contest.is_final {
+      <menus.MenuItem on.click={@is_renaming = true}>"Rename"</menus.MenuItem>
+    }
+    if contest.stage is :entries_open and contest.is_final {
+      <menus.MenuItem on.click={Server.finals.set_scratched(contest.id, entrant.id, true)}>
+        "Scratch"
+      </menus.MenuItem>
+    } else if contest.stage is :entries_open {
       <menus.MenuItem on.click={Server.entries.remove(contest.id, entrant.id, @decision.seen)}>
         "Remove"
       </menus.MenuItem>

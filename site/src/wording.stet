@@ -1,4 +1,5 @@
 // Puts figures and lists into words.
+import ../../src/overall { Round }
 import ../../src/scoring { Points }
 import ../../src/standings { Card, Placing }
 
@@ -33,13 +34,27 @@ pub fn ordinal(number: Int) -> Text {
 expect [1, 2, 3, 4, 11, 12, 21, 113].map(n => ordinal(n)).join(" ")
   == "1st 2nd 3rd 4th 11th 12th 21st 113th"
 
-pub fn place(placed: Placing) -> Text {
-  if placed.is_shared { "={ordinal(placed.place)}" } else { ordinal(placed.place) }
+pub fn place(placed: Placing) -> Text { place_text(placed.place, placed.is_shared) }
+
+// `everyone` includes this shearer's own place.
+pub fn place_among(own: Int, everyone: [Int]) -> Text {
+  place_text(own, everyone.count(other => other == own) > 1)
 }
+
+fn place_text(number: Int, is_shared: Bool) -> Text {
+  if is_shared { "={ordinal(number)}" } else { ordinal(number) }
+}
+
+// The number is given too, since a final may keep the earlier round's name.
+pub fn round(of: Round) -> Text { "Round {of.number}: {of.title}" }
 
 pub fn time_needed(placed: Placing) -> Text {
   if placed.above is none { return "–" }
-  tenths = placed.tenths_needed else return "Not by speed"
+  faster_by(placed.tenths_needed)
+}
+
+pub fn faster_by(needed: Int?) -> Text {
+  tenths = needed else return "Not by speed"
   "{seconds(tenths)} s faster"
 }
 
