@@ -96,3 +96,62 @@ test "the list says when no time would have done, and the organiser when finalis
       and not office.is_visible("Add shearers")
   })
 }
+
+test "a released final's overall list links to each shearer's last ranked scorecard" {
+  set_time_limit(2m)
+  play(() => {
+    (heats, bo, _) = released_heats()
+    final = heats.scored_final()
+    tab = bo.open_tab("/contests/{final.id}/results")
+    expect not tab.is_visible("Overall")
+    final.release()
+    expect becomes_true(5s, () => tab.is_visible("Overall"))
+    tab.click("Overall")
+    expect tab.is_visible("Print")
+    expect tab.texts(css("td a")) == ["Cy", "Bo", "Dot", "Ann", "Eve", "Fay", "Gus", "Hal"]
+    expect tab.texts(css("td.overall-place"))
+      == ["1st", "2nd", "3rd", "4th", "5th", "6th", "–", "–"]
+    expect tab.texts(css("td.total"))
+      == ["32.000", "32.000", "33.000", "18.000", "21.000", "22.000", "–", "–"]
+    expect tab.texts(css("td.round"))[2..7]
+      == ["Round 2: Final", "Round 1: Heats", "Round 1: Heats", "Round 1: Heats", "Never ranked"]
+
+    for (name, title, total) in [("Dot", "Final", "33.000"), ("Ann", "Heats", "18.000")] {
+      tab.visit("/contests/{final.id}/overall")
+      tab.click(name)
+      expect tab.texts(css("h1")) == [Text(title)]
+      expect tab.texts(css(".grand-total strong")) == [Text(total)]
+    }
+
+    expect not tab.is_visible("Overall")
+  })
+}
+
+test "a shared overall place is marked, and the next is skipped" {
+  play(() => {
+    final = released_heats().0.final(2)
+    final.start()
+    for name in ["Ann", "Bo"] { final.score(name, 600, 5, 5, sheep: 10) }
+    final.release()
+    tab = final.pen_judge.open_tab("/contests/{final.id}/overall")
+    expect tab.texts(css("td.overall-place"))
+      == ["=1st", "=1st", "=3rd", "=3rd", "5th", "6th", "–", "–"]
+  })
+}
+
+// On the screen, the table only draws the rows that are in view.
+test "a long overall list is printed whole" {
+  set_time_limit(2m)
+  play(() => {
+    heats = shearing_shed(List.filled_by(80, i => "Shearer {i}"))
+    for i in 0..2 { heats.score("Shearer {i}", 200 + i, 4, 4) }
+    heats.release()
+    final = heats.final(2)
+    final.start()
+    final.score("Shearer 1", 500, 4, 4)
+    final.release()
+    tab = final.organiser.open_tab("/contests/{final.id}/overall")
+    tab.set_printing(true)
+    expect tab.count(css("td a")) == 80 and not tab.is_visible("Print")
+  })
+}

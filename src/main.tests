@@ -1,7 +1,7 @@
 // Scenes run the real main on a simulated network, disk and clock.
 import server/scenarios
-import ./account { joined }                     // so that stet eval has it
-import ./helpers { scored_shed, staffed_shed }  // so that stet eval has them
+import ./account { joined }                                     // so that stet eval has it
+import ./helpers { released_heats, scored_shed, staffed_shed }  // so that stet eval has them
 
 // Starts the server and runs a scene. Put any settings that the server needs here, as in "LIMIT=5".
 pub fn play(scene: fn()) {

@@ -12,6 +12,7 @@ import ./shearers_screen
 import ./clock_screen
 import ./judging_screens
 import ./results_screen
+import ./overall_screen
 import ./scorecard_screen
 import ./people_screen
 import ./reset_screens

@@ -1,4 +1,4 @@
-.contest-nav { display: flex; gap: clamp(.9rem, 3vw, 1.75rem); overflow-x: auto; border-bottom: 1px solid var(--border) }
+.contest-nav { display: flex; flex-wrap: wrap; gap: 0 clamp(.9rem, 3vw, 1.75rem); border-bottom: 1px solid var(--border) }
 .contest-nav a {
   padding-block: .6rem;
   border-bottom: 3px solid transparent;

@@ -34,6 +34,9 @@ pub view ContestLayout(id: Text, children: view()) at "/contests/{id}" in Shell 
     if @contest.stage is not :entries_open {
       <ScreenLink id={id} screen="results" label="Results"/>
     }
+    if @contest.is_final and @contest.stage is :released {
+      <ScreenLink id={id} screen="overall" label="Overall"/>
+    }
     <ScreenLink id={id} screen="officials" label="Officials"/>
   </nav>
   children()

@@ -23,7 +23,11 @@ view QualifiersScreen(id: Text) at "/contests/{id}/qualifiers" in ContestLayout 
       cell_class: "needed",
       has_data: false,
     ),
-    data_table.Column { ..data_table.actions_column("Actions"), hidden: not @may_scratch },
+    data_table.Column {
+      ..data_table.actions_column("Actions"),
+      width: 110,
+      hidden: not @may_scratch,
+    },
   ]
   live table = data_table.table(@qualifiers.listed, it => it.entry_id, @columns, is_paged: false)
 
