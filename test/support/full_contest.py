@@ -1,4 +1,4 @@
-"""Scores 200 shearers on the real server, and checks their places with Python's fractions."""
+"""Scores 200 shearers and their finals on the real server, against Python's fractions."""
 import json
 import random
 import re
@@ -48,7 +48,7 @@ def check_places(standings, runs):
         own = score(*run)
         return 1 + sum(other < own for other in scores)
 
-    assert len(standings) == SHEARERS
+    assert len(standings) == len(runs)
     for row in standings:
         tenths, sheep, faults = runs[row["card"]["entry_id"]]
         given, needed = row["placing"]["place"], row["placing"].get("tenths_needed")
@@ -75,22 +75,22 @@ def check_late_entries(admin, details, officials):
     assert spots == [(at // STANDS + 1, at % STANDS + 1) for at in range(SHEARERS)]
 
 
-def run_contest(site, log):
-    admin = signed_in(site, "admin")
-    scoring = {"sheep": SHEEP, "stands": STANDS, "seconds_per_point": SECONDS_PER_POINT}
-    details = {"title": "Open", "venue": "", "date": "2027-03-06", "format": scoring}
-    contest_id = admin.call("contests/create", details=details)
-    timekeeper, board_judge, pen_judge = [
-        appointed(admin, contest_id, job, log) for job in ["timekeeper", "board_judge", "pen_judge"]
-    ]
-    fill_entries(admin, contest_id)
+def timed(person, export, **arguments):
+    began = time.monotonic()
+    answer = person.call(export, **arguments)
+    print(f"{export} took {time.monotonic() - began:.3f} s.")
+    return answer
+
+
+def shear_and_release(admin, officials, contest_id, seed):
+    timekeeper, board_judge, pen_judge = officials
     admin.call("draw/start", contest_id=contest_id)
 
     def record(official, sheet, mark, **subject):
         change = {"was": None, "now": mark}
         official.call(f"{sheet}/record", contest_id=contest_id, change=change, **subject)
 
-    runs, dice = {}, random.Random(1)
+    runs, dice = {}, random.Random(seed)
     for entrant in admin.call("entries/list", contest_id=contest_id):
         tenths, sheep = dice.randint(1, 59_999), dice.randint(1, SHEEP)
         board, pen = dice.randint(0, 999), dice.randint(0, 999)
@@ -102,10 +102,59 @@ def run_contest(site, log):
 
     standings = admin.call("results/visible", contest_id=contest_id)["standings"]
     admin.call("results/release", contest_id=contest_id, seen=[row["card"] for row in standings])
-    began = time.monotonic()
-    released = pen_judge.call("results/visible", contest_id=contest_id)["standings"]
-    print(f"The results took {time.monotonic() - began:.3f} s.")
-    check_places(released, runs)
+    released = timed(pen_judge, "results/visible", contest_id=contest_id)
+    check_places(released["standings"], runs)
+    return released["standings"], runs
+
+
+def check_qualifiers(admin, final_id, cut, standings, runs):
+    listed = timed(admin, "rounds/qualifiers", contest_id=final_id)
+    scores = sorted(score(*run) for run in runs.values())
+    last_in = scores[cut - 1]
+    for shearer, row in zip(listed["listed"], standings, strict=True):
+        tenths, sheep, faults = runs[row["card"]["entry_id"]]
+        is_in, needed = score(tenths, sheep, faults) <= last_in, shearer.get("tenths_needed")
+        assert (shearer["name"], shearer["place"]) == (row["card"]["name"], row["placing"]["place"])
+        assert shearer["status"] == ("finalist" if is_in else "reserve")
+        if needed is None:
+            assert is_in or score(1, sheep, faults) > last_in
+        else:
+            assert score(tenths - needed, sheep, faults) <= last_in
+            assert score(tenths - needed + 1, sheep, faults) > last_in
+    return listed["listed"]
+
+
+def check_finals(admin, officials, contest_id, details, standings, runs):
+    """Takes all 200 through to a second round, and half to a third, whose best one is scratched."""
+    for cut in [SHEARERS, SHEARERS // 2]:
+        contest_id = timed(admin, "finals/create", contest_id=contest_id, details=details, cut=cut)
+        listed = check_qualifiers(admin, contest_id, cut, standings, runs)
+        if cut < SHEARERS:
+            best = {"contest_id": contest_id, "entry_id": listed.pop(0)["entry_id"]}
+            timed(admin, "finals/set_scratched", **best, is_scratched=True)
+        entrants = admin.call("entries/list", contest_id=contest_id)
+        assert [it["name"] for it in entrants] == [it["name"] for it in listed[:cut]]
+        earlier = standings
+        standings, runs = shear_and_release(admin, officials, contest_id, seed=cut)
+
+    lines = timed(admin, "rounds/overall_list", contest_id=contest_id)
+    expected = standings + earlier[:1] + earlier[cut + 1 :]
+    assert [it["name"] for it in lines] == [row["card"]["name"] for row in expected]
+    assert [it["place"] for it in lines] == list(range(1, SHEARERS + 1))
+
+
+def run_contest(site, log):
+    admin = signed_in(site, "admin")
+    scoring = {"sheep": SHEEP, "stands": STANDS, "seconds_per_point": SECONDS_PER_POINT}
+    details = {"title": "Open", "venue": "", "date": "2027-03-06", "format": scoring}
+    contest_id = admin.call("contests/create", details=details)
+    officials = [
+        appointed(admin, contest_id, job, log) for job in ["timekeeper", "board_judge", "pen_judge"]
+    ]
+    fill_entries(admin, contest_id)
+    standings, runs = shear_and_release(admin, officials, contest_id, seed=1)
+    assert len(standings) == SHEARERS
+    check_finals(admin, officials, contest_id, details, standings, runs)
     check_late_entries(admin, details, admin.call("officials/list", contest_id=contest_id))
 
 

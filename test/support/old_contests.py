@@ -2,7 +2,7 @@
 
 That release's server wrote first_release_data.zip, with a contest at each stage. In the two that
 have started, Ann shore five sheep in 5:00.0 with 15 faults, and Bo one in 0:55.0 with 2. Cy, Dot
-and Eve were entered after that, and the first two joined heat 1.
+and Eve were entered after that, and the first two joined heat 1. The released one can have a final.
 """
 import sys
 import tempfile
@@ -50,4 +50,10 @@ with tempfile.TemporaryDirectory() as folder:
 
     # The data now has rows from both releases.
     with running(sys.argv[1], folder) as (site, _):
-        check_contests(signed_in(site, "admin"), late_spots=[("Fay", 2, 2)])
+        admin = signed_in(site, "admin")
+        released = check_contests(admin, late_spots=[("Fay", 2, 2)])["released"]
+        final_id = admin.call(
+            "finals/create", contest_id=released["id"], details=released["details"], cut=2
+        )
+        assert spots(admin, {"id": final_id}) == [("Bo", 1, 1), ("Ann", 1, 2)]
+        assert admin.call("draw/still_needed", contest_id=final_id) == []
