@@ -54,7 +54,14 @@ export mutation update(
 
 export mutation delete(user: User, edit db: State, contest_id: Text) {
   stages.check_entries_open(access.contest_as(db, user, contest_id, :organiser))
-  for key in db.entries.all().under(contest_id).keys() { db.entries.remove((contest_id, key.1)) }
+  for key in db.entries.all().under(contest_id).keys() {
+    invariant every owner: Text, id: Text {
+      owner == contest_id or db.entries.row((owner, id)) == (old db).entries.row((owner, id))
+    }
+
+    db.entries.remove((contest_id, key.1))
+  }
+
   for key in db.posts.all().under(contest_id).keys() { db.posts.remove((contest_id, key.1)) }
   db.finals.remove(contest_id)
   db.contests.remove(contest_id)

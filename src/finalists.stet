@@ -1,6 +1,24 @@
 // A final's shearers are exactly those who qualified, under the names and accounts that they had.
 part of state
 
+// ## As it's proved of every change
+
+pub spec fn State.is_every_final_exact(self) -> Bool {
+  every final_id: Text, id: Text {
+    if @finals.row(final_id) is some(final) {
+      match @entries.row((final_id, id)) {
+        some(entry) => final.is_finalist(id)
+          and final.qualifiers.get(id) is some(qualifier)
+          and entry.name == qualifier.name
+          and entry.user_id == qualifier.user_id
+        none => not final.is_finalist(id)
+      }
+    }
+  }
+}
+
+pub proof fn new_state_is_exact() { claim State {}.is_every_final_exact() }
+
 // ## As it's checked before a change is saved
 
 // It's true of any contest that isn't a final.

@@ -39,6 +39,10 @@ export mutation create(
   }
 
   id = tx.new_id()
+  if db.finals.has(id) or db.entries.count_under(id) > 0 or db.posts.count_under(id) > 0 {
+    panic("a new id isn't in use")
+  }
+
   var qualifiers = Map<Text, Qualifier>()
   for qualifier in take ranked { qualifiers[tx.new_id()] = qualifier }
   db.contests.insert(id, Contest { details })
@@ -72,12 +76,27 @@ fn ranked_in(db: State, user: User, contest_id: Str, format: Format, cut: Int) -
 
 // It's those whom the organiser could appoint today, so not a demoted organiser.
 fn keep_officials(edit db: State, tx: Tx, earlier_id: Str, final_id: Str) {
+  require earlier_id != final_id
+  claim only_copies_jobs(old db, db, earlier_id, final_id)
+
   for (_, user_id) in db.posts.all().under(earlier_id).keys() {
+    invariant only_copies_jobs(old db, db, earlier_id, final_id)
+
     job = db.job_of(earlier_id, user_id) else continue
     member = tx.members.get(user_id) else continue
     is_demoted = job is :organiser and member.role < Role.organiser.rank()
     if job is not :shearer and not member.disabled and not is_demoted {
       db.posts.insert((final_id, user_id), Post { job })
+    }
+  }
+}
+
+spec fn only_copies_jobs(before: State, after: State, earlier_id: Str, final_id: Str) -> Bool {
+  identical(after, State { ..before, posts: after.posts }) and every owner: Text, user_id: Text {
+    if after.posts.row((owner, user_id)) != before.posts.row((owner, user_id)) {
+      owner == final_id
+        and before.posts.row((owner, user_id)) is none
+        and after.posts.row((owner, user_id))?.job == before.job_of(earlier_id, user_id)
     }
   }
 }
@@ -119,20 +138,84 @@ pub fn scratch_account(edit db: State, contest_id: Str, user_id: Str) {
 
 // Saves the list, and gives an entry and the job of shearer to just its finalists.
 fn save(edit db: State, final_id: Str, final: Final) {
+  proved require db.stage_of(final_id) == :entries_open
+  claim only_moves_qualifiers(old db, db, final_id, final)
+  claim if succeeds
+      and (old db).is_every_final_exact()
+      and has_only_qualifiers(old db, final_id, final) {
+    db.is_every_final_exact()
+  }
+
   db.finals.put(final_id, final)
   for id, qualifier in final.qualifiers {
+    invariant only_moves_qualifiers(old db, db, final_id, final)
+    invariant every other, _ in final.qualifiers {
+      if _rest.has(other) {
+        db.entries.row((final_id, other)) == (old db).entries.row((final_id, other))
+      } else {
+        db.entries.has((final_id, other)) == final.is_finalist(other)
+      }
+    }
+
     match (db.entries.has((final_id, id)), final.is_finalist(id)) {
       (false, true) => {
         if qualifier.user_id is some(user_id) { posts.give(edit db, final_id, user_id, :shearer) }
         db.entries.insert((final_id, id), qualifier.entry())
       }
       (true, false) => {
-        if qualifier.user_id is some(user_id) { posts.end(edit db, final_id, user_id) }
+        if qualifier.user_id is some(user_id) {
+          if db.job_of(final_id, user_id) != :shearer { panic("a finalist is a shearer") }
+          posts.end(edit db, final_id, user_id)
+        }
+
         db.entries.remove((final_id, id))
       }
       else => {}
     }
   }
+}
+
+spec fn has_only_qualifiers(db: State, final_id: Str, final: Final) -> Bool {
+  every id: Text {
+    if db.entries.row((final_id, id)) is some(entry) {
+      final.qualifiers.get(id) is some(qualifier)
+        and entry.name == qualifier.name
+        and entry.user_id == qualifier.user_id
+    }
+  }
+}
+
+// The list is saved, and nothing else has changed but its shearers' entries and jobs.
+spec fn only_moves_qualifiers(before: State, after: State, final_id: Str, final: Final) -> Bool {
+  entries_come_or_go = every owner: Text, id: Text {
+    (was, now) = (before.entries.row((owner, id)), after.entries.row((owner, id)))
+    if now != was {
+      owner == final_id
+        and final.qualifiers.get(id) is some(qualifier)
+        and (now is none or (was is none and now == qualifier.entry()))
+    }
+  }
+
+  other_jobs_stay = every owner: Text, user_id: Text {
+    (was, now) = (before.posts.row((owner, user_id)), after.posts.row((owner, user_id)))
+    if now != was {
+      owner == final_id
+        and (was?.job else :shearer) == :shearer
+        and (now?.job else :shearer) == :shearer
+    }
+  }
+
+  entries_come_or_go
+    and other_jobs_stay
+    and after.finals.row(final_id) is some(saved)
+    and identical(saved, final)
+    and after.finals.differs_only_at(before.finals, final_id)
+    and identical(after, State {
+      ..before,
+      finals: after.finals,
+      entries: after.entries,
+      posts: after.posts,
+    })
 }
 
 pub fn check_is_not_final(db: State, contest_id: Str) {

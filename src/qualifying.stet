@@ -33,9 +33,46 @@ pub fn Final.is_finalist(self, id: Str) -> Bool {
 }
 
 pub fn Final.id_for_account(self, user_id: Str) -> Text? {
+  claim match result {
+    some(id) => @qualifiers.get(id)?.user_id == user_id
+    none => every _, qualifier in @qualifiers { qualifier.user_id != user_id }
+  }
+
   for id, qualifier in @qualifiers {
     if qualifier.user_id == user_id { return id }
   }
 
   none
+}
+
+// ## What's proved of every list. None of it runs.
+
+pub proof fn finalists_are_those_who_qualify(final: Final, id: Text) {
+  claim final.is_finalist(id)
+    == (final.contending_place(id) is some(own)
+      and final.qualifiers.keys()
+          .count(other => final.contending_place(other) is some(place) and place < own)
+        < final.cut)
+}
+
+// Nobody is in a final while an unscratched shearer who was placed as high or higher is left out.
+pub proof fn nobody_is_passed_over(final: Final, inside: Text, other: Text) {
+  require final.is_finalist(inside)
+  require final.contending_place(inside) is some(lower)
+    and final.contending_place(other) is some(higher)
+    and higher <= lower
+  claim final.is_finalist(other)
+}
+
+// Nobody loses their place in a final because someone else was scratched.
+pub proof fn scratching_puts_nobody_else_out(before: Final, after: Final, id: Text) {
+  require identical(after, Final { ..before, scratched: after.scratched })
+  require every other in before.scratched { after.scratched.has(other) }
+  require before.is_finalist(id) and not after.scratched.has(id)
+  claim after.is_finalist(id)
+}
+
+// Someone's earlier place, unless they're scratched or weren't ranked.
+spec fn Final.contending_place(self, id: Text) -> Int? {
+  if @scratched.has(id) { none } else { @qualifiers.get(id)?.place }
 }

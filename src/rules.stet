@@ -99,6 +99,7 @@ pub State is saved_state.Stored {
 
     if not tx.skips_proof {
       proved require if before.is_every_draw_whole() { after.is_every_draw_whole() }
+      proved require if before.is_every_final_exact() { after.is_every_final_exact() }
     }
   }
 
