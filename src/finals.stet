@@ -3,7 +3,6 @@ import calls
 import server/backend { Tx, User }
 import ../share/contest { Details, Format }
 import ./access
-import ./margins
 import ./posts
 import ./qualifying { Final, Qualifier }
 import ./roles { Role }
@@ -53,22 +52,11 @@ export mutation create(
 
 // In order of place, and then of entry, which is the order of the heats and stands.
 fn ranked_in(db: State, user: User, contest_id: Str, format: Format, cut: Int) -> List<Qualifier> {
-  rows = access.visible_standings(db, user, contest_id)
-  field = standings.runs_of(rows.map(row => row.card))
-  ranked = rows.filter_map(row => {
-    (run, place) = (try row.card.run(), try row.placing?.place)
-    entry = db.entries.get((contest_id, row.card.entry_id)) else panic("each card is an entry's")
-    Qualifier {
-      earlier_entry_id: row.card.entry_id,
-      name: entry.name,
-      user_id: entry.user_id,
-      place,
-      tenths_needed: if place > cut {
-        margins.tenths_to_reach(format, run, field, cut)
-      } else {
-        none
-      },
-    }
+  cards = access.visible_standings(db, user, contest_id).map(row => row.card)
+  field = standings.runs_of(cards)
+  ranked = cards.filter_map(card => {
+    entry = db.entries.get((contest_id, card.entry_id)) else panic("each card is an entry's")
+    qualifying.of(format, field, cut, card, entry)
   })
 
   ranked.sorted_by(it => (it.place, it.earlier_entry_id[..]))

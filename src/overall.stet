@@ -25,11 +25,26 @@ fn line_of(round: Round, row: Standing) -> Line {
 
 // `finalists` has each one's standing in the final, under their entry's id in the round before.
 pub fn after_final(earlier: [Line], round: Round, finalists: Map<Text, Standing>) -> List<Line> {
+  claim is_permutation(result, with_new_places(earlier, round, finalists))
+  claim every j in 0..result.size {
+    every i in 0..j {
+      if result[j].place is some(lower) { result[i].place is some(higher) and higher <= lower }
+    }
+  }
+
   lines = with_new_places(earlier, round, finalists)
   lines.sorted_by(line => (line.place is none, line.place else 0))
 }
 
 fn with_new_places(earlier: [Line], round: Round, finalists: Map<Text, Standing>) -> List<Line> {
+  claim result.size == earlier.size
+  claim every i, line in earlier { is_carried_on(line, round, finalists, result[i]) }
+  claim every i, line in earlier {
+    if result[i].place is some(place) {
+      place == 1 + earlier.count(other => is_ahead(finalists, other, line))
+    }
+  }
+
   merits = earlier.map(line => merit_of(line, finalists))
   earlier.map(line => {
     place = merit_of(line, finalists).map(own => place_among(merits, own))
@@ -58,4 +73,39 @@ fn Merit.beats(self, other: Merit) -> Bool {
 // Those who are level share a place, and the next is skipped.
 fn place_among(merits: [Merit?], own: Merit) -> Int {
   1 + merits.count(merit => merit is some(other) and other.beats(own))
+}
+
+// ## What the list has to say. Only claims use this, and it calls none of the above.
+
+spec fn is_carried_on(was: Line, round: Round, finalists: Map<Text, Standing>, now: Line) -> Bool {
+  if finalists.get(was.entry_id) is some(row) and row.placing is some(placed) {
+    now.place is not none
+      and now == Line {
+        name: row.card.name,
+        place: now.place,
+        round,
+        entry_id: row.card.entry_id,
+        total: placed.total,
+      }
+  } else {
+    (now.place is none) == (was.place is none) and now == Line { ..was, place: now.place }
+  }
+}
+
+spec fn is_ahead(finalists: Map<Text, Standing>, first: Line, second: Line) -> Bool {
+  match (
+    finalists.get(first.entry_id)?.placing?.place,
+    finalists.get(second.entry_id)?.placing?.place,
+  ) {
+    (some(a), some(b)) => a < b
+    (some(_), none) => true
+    (none, some(_)) => false
+    (none, none) => first.place is some(a)
+      and second.place is some(b)
+      and if finalists.has(first.entry_id) == finalists.has(second.entry_id) {
+        a < b
+      } else {
+        finalists.has(first.entry_id)
+      }
+  }
 }

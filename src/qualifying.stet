@@ -1,4 +1,8 @@
 // Who goes through to a final.
+import ../share/contest { Format }
+import ./margins
+import ./scoring { Run }
+import ./standings { Card }
 import ./state { Entry, UserName }
 
 // Someone who was ranked in the earlier round. That round is released, so none of this can change.
@@ -10,6 +14,36 @@ pub data Qualifier {
 
   // To finish inside the cut. It's none if they did, or if no time would have done.
   tenths_needed: Int?,
+}
+
+// `field` has all the runs that were ranked. It's none for a shearer who wasn't.
+pub fn of(format: Format, field: [Run], cut: Int, card: Card, entry: Entry) -> Qualifier? {
+  claim match (card.run(), result) {
+    (some(run), some(it)) => it.earlier_entry_id == card.entry_id
+      and (it.name, it.user_id) == (entry.name, entry.user_id)
+      and it.place == scoring.place(format, run, field)
+      and if it.place > cut {
+        margins.is_time_to_reach(format, run, field, cut, it.tenths_needed)
+      } else {
+        it.tenths_needed is none
+      }
+    (none, none) => true
+    else => false
+  }
+
+  run = try card.run()
+  place = scoring.place(format, run, field)
+  Qualifier {
+    earlier_entry_id: card.entry_id,
+    name: entry.name,
+    user_id: entry.user_id,
+    place,
+    tenths_needed: if place > cut {
+      margins.tenths_to_reach(format, run, field, cut)
+    } else {
+      none
+    },
+  }
 }
 
 pub fn Qualifier.entry(self) -> Entry { Entry { name: @name, user_id: @user_id } }

@@ -40,6 +40,10 @@ pub data Qualifiers { cut: Int, listed: List<Listed> }
 // In order of earlier place. It reads no entry, since a withdrawal here would tell the pen judge
 // whose pen had just left their sheet.
 export query qualifiers(user: User, db: State, contest_id: Text) -> Qualifiers {
+  claim if succeeds and db.finals.row(contest_id) is some(saved) {
+    every it in result.listed { (it.status is :finalist) == saved.is_finalist(it.entry_id) }
+  }
+
   final = access.any_final(db, user, contest_id)
   listed = final.qualifiers.map((id, qualifier) => Listed {
     entry_id: id,
@@ -59,6 +63,8 @@ fn status_of(final: Final, id: Str) -> Status {
 
 // It reads only this final and the rounds before it, which are released and so never change.
 export query overall_list(user: User, db: State, contest_id: Text) -> List<Line> {
+  claim if succeeds { db.contests.row(contest_id)?.stage == :released }
+
   _ = access.any_final(db, user, contest_id)
   if db.stage_of(contest_id) != :released {
     fail calls.not_found("The overall places come with the results.")

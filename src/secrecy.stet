@@ -13,6 +13,7 @@ import ./entries
 import ./officials
 import ./pen_judging
 import ./results
+import ./rounds
 import ./state { Clocked, State }
 import ./timekeeping
 
@@ -134,6 +135,36 @@ pub fn visible_results(trial: Trial) -> ProofOnly<Bool> fails nothing {
   claim result
 
   trial.is_kept_by((edit db, user, id) => results.visible(user, db, id))
+}
+
+// A final's pen judge has its list of shearers, so theirs mustn't show which one withdrew.
+pub fn progress_in_a_final(trial: Trial) -> ProofOnly<Bool> fails nothing {
+  claim result
+
+  is_blind = trial.db.finals.has(trial.contest_id)
+    and trial.db.stage_of(trial.contest_id) == :shearing
+    and trial.db.job_of(trial.contest_id, trial.user.id) == :pen_judge
+  if not is_blind { return proof_only(true) }
+  trial.is_kept_by((edit db, user, id) => results.progress(user, db, id))
+}
+
+// These two may be asked of any round, and not just the one that has the secret.
+pub fn round_list(trial: Trial, round_id: Text) -> ProofOnly<Bool> fails nothing {
+  claim result
+
+  trial.is_kept_by((edit db, user, _) => rounds.list(user, db, round_id))
+}
+
+pub fn qualifier_list(trial: Trial, round_id: Text) -> ProofOnly<Bool> fails nothing {
+  claim result
+
+  trial.is_kept_by((edit db, user, _) => rounds.qualifiers(user, db, round_id))
+}
+
+pub fn overall_list(trial: Trial) -> ProofOnly<Bool> fails nothing {
+  claim result
+
+  trial.is_kept_by((edit db, user, id) => rounds.overall_list(user, db, id))
 }
 
 pub fn entry_list(trial: Trial) -> ProofOnly<Bool> fails nothing {
