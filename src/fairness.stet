@@ -117,6 +117,7 @@ pub proof fn rounding_never_swaps(format: Format, a: Run, b: Run) {
 proof fn beating_is_transitive(format: Format, a: Run, b: Run, c: Run) {
   claim if beats(format, a, b) and not beats(format, c, b) { beats(format, a, c) }
 
+  // The tie-break carries down the field just as the totals do.
   fractions_are_ordered(a.faults, a.sheep, b.faults, b.sheep, c.faults, c.sheep)
   fractions_are_ordered(
     penalty(format, a),

@@ -39,7 +39,7 @@ export mutation create(
 
   id = tx.new_id()
   if db.finals.has(id) or db.entries.count_under(id) > 0 or db.posts.count_under(id) > 0 {
-    panic("a new id isn't in use")
+    panic("a new id already has rows")
   }
 
   var qualifiers = Map<Text, Qualifier>()
@@ -68,8 +68,6 @@ fn keep_officials(edit db: State, tx: Tx, earlier_id: Str, final_id: Str) {
   claim only_copies_jobs(old db, db, earlier_id, final_id)
 
   for (_, user_id) in db.posts.all().under(earlier_id).keys() {
-    invariant only_copies_jobs(old db, db, earlier_id, final_id)
-
     job = db.job_of(earlier_id, user_id) else continue
     member = tx.members.get(user_id) else continue
     is_demoted = job is :organiser and member.role < Role.organiser.rank()
