@@ -29,7 +29,7 @@ Organisers can invite members, and delete or repeat an invitation unless that pe
 - **Scoring** (src/fairness.stet, src/scoring.stet). The lower total wins, with each time scaled to the contest's number of sheep and any charge for unshorn ones added, and equal totals go to fewer faults per sheep. Whoever wins is placed higher, and being faster or neater never costs a place. When unshorn sheep count double, a short run loses to any longer one that was no slower and no rougher for each sheep, and a full run's total is the same as without the setting. Where neither run is charged, the same pace and faults per sheep get the same place. Points are right to the nearest thousandth.
 - **Marks** (each `record`, src/access.stet, src/entries.stet). A save stores what was entered, for just that shearer or pen. Each shearer's card has their own time, their own board faults and their own pen's faults. The pens on the organiser's list are those that are scored.
 - **Standings** (src/standings_spec.stet, src/margins.stet). The full standings list each shearer once, in order of place. A shearer has a place just when all three parts are in and they haven't withdrawn, and it comes from their time and both judges' counts. Their rivals are from the places just above and below. The seconds needed, off the real clock, would gain a place, and a tenth less wouldn't, and the same goes for faults. "Tie-break" is said just when the totals are equal, and otherwise "speed", "neatness" or "both" is what the winner did better. The fastest, the neatest, and whether a gap to a rival is better, level or worse all agree with the exact fractions, using the charged time.
-- **Who is sent them** (src/access.stet). The organiser gets all the standings, and after release so does everyone. Until then a shearer gets just their own time, sheep count and board faults, with the points for those, and nobody else gets any. Each sheet goes only to its own official. The list of shearers is only for organisers, and not while they're demoted.
+- **Who is sent them** (src/access.stet). The organiser gets all the standings, and after release so does everyone. Until then a shearer gets just their own time, sheep count and board faults, with the points for those, and nobody else gets any. Each sheet goes only to its own official. The list of shearers, with their pens and withdrawals, is only for organisers, and not while they're demoted.
 - **Changes** (src/rules.stet). Each official changes only their own part, and only during the shearing. Only a contest's organiser starts or releases it, and no stage is skipped. An entry never changes accounts. Once shearing starts, nobody changes jobs, the scoring is fixed, no entry is removed and no pen changes hands. A late entry is saved with a heat and stand, which never change. After release, a contest's details, jobs, entries, pens and marks never change.
 - **Late entries** (src/heats.stet). Given the stands that are taken and which have a time, the one that's chosen is free, is within the contest's number of stands, and is in a heat that has no time. Gathering that list, and that it's the very next stand, are only tested.
 - **Who is in a final** (src/qualifying.stet, src/finalists.stet, src/rules.stet). A final's entries are exactly those on its list who aren't scratched and have fewer than the chosen number of unscratched shearers above them, with the names and accounts that are listed. That's true of a new server, and every change keeps it true. Nobody is in while an unscratched shearer who was placed as high or higher is out, and a scratching puts nobody else out. Whoever the list shows as a finalist is one. Only a released round's organiser makes a final. After that only the scratchings change, and only before the start, by an organiser or by someone scratching themselves. Given the earlier round's runs, each ranked shearer gets their place, and the seconds that would have reached the cut where a tenth less wouldn't. Gathering those runs into the list, its order, and that a round has just one final are only tested.
