@@ -1,8 +1,8 @@
 # Notes
 
 ## Open questions
-- **May a final start with one finalist?** Today it can't, since the qualifiers' list would tell the pen judge whose the only pen is. For a walkover, the organiser restores someone, starts, and withdraws them.
-- **Who makes the final if a released contest's organisers have all gone?** Today nobody can, since an admin can't step in after release. An admin has to enable one of them again, or give them back their role.
+- **Is it right that the pen judge gets no start list until release?** Today they don't. Their sheet loses a pen just as the list marks someone "Withdrawn", and gains one just as it shows a late entry, which would break rules 2 and 17. Even the list before the start would name a lone shearer, and give the order of shearing to set beside the progress counts.
+- **May someone who could have read the start list become the pen judge?** Today they may, or nobody could relieve a judge. If they saw who was withdrawn, they'll know that shearer's pen at a reinstatement. During the shearing the organiser is warned of that.
 
 ## Rules that always hold
 Each person has at most one job in a contest. Until its results are released:
@@ -16,7 +16,7 @@ Each person has at most one job in a contest. Until its results are released:
 | Shearer | Their own heat, stand, time, sheep count and board faults, with the points for those | Can pull out before shearing starts |
 | Anyone else who is signed in | The contest's details, officials and progress | Can enter before shearing starts, unless it's a final |
 
-After release, everyone who is signed in sees the results, the pen numbers and every scorecard. Visitors see nothing.
+All but the pen judge also see the start list. After release, everyone who is signed in sees that, the results, the pen numbers and every scorecard. Visitors see nothing.
 
 1. Each official enters only their own part, and only while shearing is under way. An organiser enters none.
 2. The pen judge sees no name beside a pen number until the results are released.
@@ -35,6 +35,8 @@ After release, everyone who is signed in sees the results, the pen numbers and e
 15. A final's shearers are exactly those who qualified: each who was ranked in the earlier round, isn't scratched, and had fewer than the chosen number of unscratched shearers placed above them. Nobody is in it while an unscratched shearer who was placed as high or higher is left out.
 16. Nothing done in a later round changes a released round's results or overall list.
 17. Until a final is released, nothing in any round tells its pen judge whose pen is whose, or tells anyone more of its marks than in an ordinary contest.
+18. The start list never gives a shearer a different heat or stand from the one on the timekeeper's sheet.
+19. Nobody is on the start list twice, and no two shearers share a stand in a heat.
 
 ## Other rules
 - Only an account with the organiser or admin role can create or organise a contest. A demoted organiser loses their contests until the role is given back.
@@ -47,7 +49,7 @@ After release, everyone who is signed in sees the results, the pen numbers and e
 - Shearing can start once there's a shearer and all three officials. Someone who hasn't accepted their invitation counts, but not if it's been deleted or their account is disabled. The organiser's page then lists that job as still needed, and marks a disabled official for organisers alone. Until the start the organiser can delete the contest.
 - Shearers who enter before the start fill the heats in order of entry. After the start only an organiser can add one, who gets a pen at once. They take the last heat's next stand if one is free and nobody in that heat, withdrawn or not, has a saved time. Otherwise they open a new heat, at stand 1.
 - After the start a shearer is withdrawn, and not removed. They leave the officials' sheets and have no place, but keep their marks in case they're reinstated.
-- A late entry, a withdrawal or a reinstatement changes the pen judge's sheet at once, with no name. The organiser is warned not to tell them who it was.
+- A late entry, a withdrawal or a reinstatement changes the pen judge's sheet at once, with no name. The organiser is warned not to tell them who it was, or show them the start list.
 - Time costs one point for every 20 seconds, unless the organiser chooses another rate. A judge's points are the faults that they counted, divided by the sheep shorn.
 - A contest sets a number of sheep, and any other run's time is scaled to that number at the same pace. With "Unshorn sheep count double" on, each sheep that a run is short by is charged at twice the shearer's average time for a sheep. The charged time is their time for points, places, "speed" and "Fastest", but the seconds needed come off their real clock. The scorecard explains the charge.
 - That setting is part of the scoring. It's on for a new contest unless the organiser turns it off, and off in any contest that was saved before it existed.
@@ -59,15 +61,23 @@ After release, everyone who is signed in sees the results, the pen numbers and e
 - Points are shown to three decimal places, but places are decided on the exact fractions. So the parts may differ from the total by 0.001, and a lead that rounding would hide is shown as 0.001.
 - After a shared place the next is skipped, as in =1st, =1st, 3rd. Drawing level with the shearer above counts as gaining a place.
 
+### The start list
+- Every contest and final has one, at every stage. It goes heat by heat, with each shearer's stand and name in order of stand, and has no pen numbers or marks. A shearer's own row is highlighted. With nobody entered, it says so.
+- It follows the day without a reload. Before the start it says that it can still change. A final's reserves aren't on it.
+- A withdrawn shearer stays on their stand, marked "Withdrawn" until they're reinstated.
+- Until release it's refused to the contest's pen judges, and to one who stood down during the shearing, since they may come back.
+- It prints with the contest's name and date, and no heat is split across pages.
+
 ### Finals
 A final follows every rule of a contest, apart from these.
-- A released contest's organiser can make one final from it, with from 2 to the number ranked going through. That number can't be changed, but deleting the final before its start allows another. A released final can have its own, and each round links to all the others.
+- Only a released contest's organisers can make its final, and an admin can't step in by then. If they've all gone, an admin has to enable one again, or give them back their role.
+- A round can have one final, with from 2 to the number ranked going through. That number can't be changed, but deleting the final before its start allows another. A released final can have its own, and each round links to all the others.
 - Its details and scoring start as the earlier round's. Organisers and officials keep their jobs, unless they stood down, their account is disabled or deleted, or they're a demoted organiser. No marks or pens carry over.
 - Finalists keep their names and accounts, even a disabled one. Nobody enters, or is added, removed or renamed. They fill the heats in order of earlier place, and then of earlier heat and stand.
 - The other ranked, unscratched shearers are reserves, who have no job in the final.
 - Before the start, a finalist who pulls out is scratched, and an organiser can scratch or restore anyone on the list. Finalists and stands follow at once.
 - Before the start, giving a reserve a job scratches them, as does an admin's stepping in. Nobody is restored while they hold a job, and standing down doesn't restore them. After the start a reserve can be given a job, and stays listed as a reserve.
-- A final needs two finalists to start. After that they can only be withdrawn or reinstated, and nobody replaces them.
+- A final needs two finalists to start, or the qualifiers' list would name the only pen. For a walkover, the organiser restores someone, starts, and withdraws them. After the start finalists can only be withdrawn or reinstated, and nobody replaces them.
 - Everyone signed in sees the qualifiers' list, which stops changing at the start. Anyone whose earlier place was outside the chosen number has the seconds that would have put them inside it, ignoring scratchings. A tenth less would not have.
 - While a final is being shorn, its pen judge isn't told how many times or board counts are in. The list gives the order of shearing, so those counts could show who had just been withdrawn.
-- A released final has an overall list: those ranked in it, then its other finalists, then everyone else who had an overall place. The last two groups go by the earlier round's overall places, and those who are level within a group share a place. Each row has the last round in which they were ranked, and links to that scorecard. Those never ranked come last, with no place, and link to their first round's.
+- A released final has an overall list: those ranked in it, then its other finalists, then everyone else who had an overall place. The last two groups go by the earlier round's overall places, and those who are level within a group share a place. Each row has the last round in which they were ranked, and links to that scorecard. Those never ranked come last, with no place, and link to their first round's. On a phone each name is beside its place, and as large.

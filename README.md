@@ -17,6 +17,8 @@ Open http://127.0.0.1:8081 and sign in. Mail is printed in the terminal.
 4. Each official fills in My sheet. When the marks are in, release the results.
 5. For another round, choose Make a final on the results. Scratch anyone who won't shear under Qualifiers, and run it like any contest. Once it's released, print the prize list from Overall.
 
+Appoint a second organiser before you release a round. Only that round's organisers can make its final, and nobody can be appointed or step in once it's released.
+
 A late entry gets a new heat if the last one is full or has a saved time. Until a time is saved, the app can't tell that a heat has begun, since the stopwatch is on the timekeeper's device. So add a latecomer between heats, or once the first time is in.
 
 Anyone can join, with a code that's mailed to them, and calls aren't limited. So one member can keep the server busy, and someone with 200 addresses can fill a contest. Look-alike letters from other alphabets pass as different names.
