@@ -90,20 +90,39 @@ pub fn own_slot(db: State, user: User, contest_id: Str) -> Slot? {
   copy slots_in(db, contest_id, format).first_where(slot => slot.entry_id == own_id)
 }
 
+// A withdrawn shearer keeps their slot.
+pub data Starter { slot: Slot, is_withdrawn: Bool }
+
+// Everyone who is signed in may see these, apart from the pen judge. A name that was added or
+// withdrawn here would tell them whose pen had just come or gone. One who has stood down may come
+// back.
+pub fn starters(db: State, user: User, contest_id: Str) -> List<Starter> {
+  contest = any_contest(db, user, contest_id)
+  if contest.stage is not :released and db.posts.get((contest_id, user.id))?.job == :pen_judge {
+    fail calls.forbidden("A pen judge can't see the start list until the results are out.")
+  }
+
+  starters_in(db, contest_id, contest.details.format)
+}
+
 fn slots_in(db: State, contest_id: Str, format: Format) -> List<Slot> {
   claim every slot in result {
     slot.name == db.entries.row((contest_id, slot.entry_id))?.name
   }
 
-  var slots = List<Slot>()
+  starters_in(db, contest_id, format).filter(it => not it.is_withdrawn).map(it => it.slot)
+}
+
+// In order of entry, which is the order of the heats and stands.
+fn starters_in(db: State, contest_id: Str, format: Format) -> List<Starter> {
+  var listed = List<Starter>()
   for position, (key, entry) in db.entries.all().under(contest_id).to_list() {
     Spot { heat, stand } = heats.spot_of(format, position, entry)
-    if not entry.is_withdrawn {
-      slots.push(Slot { entry_id: key.1, name: entry.name, heat, stand })
-    }
+    slot = Slot { entry_id: key.1, name: entry.name, heat, stand }
+    listed.push(Starter { slot, is_withdrawn: entry.is_withdrawn })
   }
 
-  slots
+  listed
 }
 
 pub fn pens_to_judge(db: State, user: User, contest_id: Str) -> List<Int> {

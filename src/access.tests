@@ -85,6 +85,7 @@ const open_to_all: List<access_test.Exception> = [
   :shared("/_calls/draw/still_needed"),
   :shared("/_calls/results/progress"),
   :shared("/_calls/rounds/*"),
+  :shared("/_calls/start_list/of"),
   :shared("/_calls/entries/enter_myself"),
 ]
 

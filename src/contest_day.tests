@@ -11,6 +11,7 @@ import ./helpers { Shed, reading_of, staffed_shed }
 import ./main { play }
 import ./pen_judging
 import ./results { Progress }
+import ./start_list
 import ./timekeeping
 
 with scenarios
@@ -116,6 +117,12 @@ fn compare(shed: Shed, model: Model) {
     expect row.card.pen_faults == as_faults(line.marks[2])
     expect row.placing?.place == line.score().map(own => 1 + scores.count(other => other < own))
   }
+
+  starters = shed.board_judge.send(Server.start_list.of(shed.id)).starters
+  expect starters.map(it => (it.slot.name, it.is_withdrawn))
+    == model.lines.map(line => (line.name, line.is_withdrawn))
+  expect starters.map(it => (it.slot.heat, it.slot.stand))
+    == List.filled_by(model.lines.size, at => (at / 2 + 1, at % 2 + 1))
 
   still_in = model.lines.filter(line => not line.is_withdrawn)
   [times, boards, pens] =

@@ -6,6 +6,7 @@ import ./board_judging
 import ./entries
 import ./helpers { Shed, shearing_shed, staffed_shed }
 import ./main { play }
+import ./start_list
 import ./timekeeping
 
 with scenarios
@@ -118,6 +119,10 @@ fn take_step(shed: Shed, edit board: List<Chalked>, step: Step) {
 
 fn compare(shed: Shed, board: [Chalked]) {
   expect heats_and_stands(shed) == board.map(it => (it.heat, it.stand))
+  starters = shed.timekeeper.send(Server.start_list.of(shed.id)).starters
+  expect starters.map(it => (it.slot.name, it.slot.heat, it.slot.stand, it.is_withdrawn))
+    == board.map(it => (it.name, it.heat, it.stand, it.is_out))
+  expect Set.of(starters.map(it => (it.slot.heat, it.slot.stand))).size == starters.size
   still_in = board.filter(it => not it.is_out).map(it => (it.name, it.heat, it.stand))
   for slots in [
     shed.timekeeper.send(Server.timekeeping.sheet(shed.id)).map(it => it.slot),

@@ -6,6 +6,7 @@ import ./account_mail
 import ./contests
 import ./officials
 import ./entries
+import ./start_list
 import ./draw
 import ./timekeeping
 import ./board_judging
@@ -30,6 +31,7 @@ pub fn add(edit router: backend.Router) {
   contests.add_routes(edit router)
   officials.add_routes(edit router)
   entries.add_routes(edit router)
+  start_list.add_routes(edit router)
   draw.add_routes(edit router)
   timekeeping.add_routes(edit router)
   board_judging.add_routes(edit router)

@@ -102,24 +102,34 @@ fn save_mark(
   }
 }
 
-test "a shearer can't tell who their rivals are" {
+// The start list names them all. Jack's five minutes come between their three and eight.
+test "a shearer can't tell which rival is ahead of them, and which behind" {
   set_time_limit(10m)
   two_worlds.run(play, worlds => {
     shed = staffed_shed()
     jack = shed.enter_with_account("Jack")
-    _ = worlds.secretly_either(
-      owner: shed.organiser,
-      outsiders: [jack],
-      () => enter_both(shed, "Ann", "Bo"),
-      () => enter_both(shed, "Cy", "Dot"),
-    )
+    for name in ["Ann", "Bo"] { shed.enter(name) }
     shed.start()
-    [_, ahead, behind] = shed.entrants() else never
-    shed.score(ahead.name, 200, 4, 4)
-    shed.score("Jack", 210, 4, 4)
-    shed.score(behind.name, 220, 4, 4)
-    shed.try_hard_writes(jack, ahead.id)
+    [_, ann, bo] = shed.entrants() else never
+    _ = worlds.secretly_either(
+      owner: shed.timekeeper,
+      outsiders: [jack],
+      () => time_both(shed, ann, bo),
+      () => time_both(shed, bo, ann),
+    )
+    shed.score("Jack", 300, 4, 4)
+    for name in ["Ann", "Bo"] {
+      shed.judge_board(name, 4)
+      shed.judge_pen(name, 4)
+    }
+
+    shed.try_hard_writes(jack, ann.id)
   })
+}
+
+fn time_both(shed: Shed, faster: entries.Entrant, slower: entries.Entrant) -> scenarios.Reply {
+  expect save_mark(shed, :timekeeper, faster, 3).status() == 200
+  save_mark(shed, :timekeeper, slower, 8)
 }
 
 test "a shearer can't tell their own pen's count, or any mark of a rival's" {

@@ -6,6 +6,7 @@ import ./main { play }
 import ./officials
 import ./rounds
 import ./overall
+import ./start_list
 
 with scenarios
 
@@ -88,6 +89,9 @@ fn take_step(final: Shed, clients: [TestClient], edit field: List<Shearer>, cut:
 fn compare_field(final: Shed, field: [Shearer], cut: Int) {
   through = finalists_of(field, cut)
   expect final.entrants().map(it => it.name) == through.map(who => Text(who.name))
+  starters = final.timekeeper.send(Server.start_list.of(final.id)).starters
+  expect starters.map(it => "{it.slot.name} {it.slot.heat}.{it.slot.stand}")
+    == List.filled_by(through.size, at => "{through[at].name} {at / 4 + 1}.{at % 4 + 1}")
   expected = field.filter_map(it => {
     status = if it.is_scratched {
       "scratched"
