@@ -8,6 +8,7 @@ import ./contests_screen
 import ./officials_screen
 import ./overview_screen
 import ./qualifiers_screen
+import ./start_list_screen
 import ./shearers_screen
 import ./clock_screen
 import ./judging_screens

@@ -28,6 +28,9 @@ pub view ContestLayout(id: Text, children: view()) at "/contests/{id}" in Shell 
     if @contest.is_final {
       <ScreenLink id={id} screen="qualifiers" label="Qualifiers"/>
     }
+    if @job != :pen_judge or @contest.stage is :released {
+      <ScreenLink id={id} screen="start-list" label="Start list"/>
+    }
     if @job == :organiser { <ScreenLink id={id} screen="shearers" label="Shearers"/> }
     if sheet_screen(@job) is some(sheet) { <ScreenLink id={id} screen={sheet} label="My sheet"/> }
     if @job == :shearer { <ScreenLink id={id} screen="scorecard" label="Scorecard"/> }
