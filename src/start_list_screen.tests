@@ -7,7 +7,7 @@ import ./account { joined }
 import ./contests
 import ./entries
 import ./finals
-import ./helpers { Shed, open_final, released_heats, staffed_shed }
+import ./helpers { Shed, open_final, shearing_shed, staffed_shed }
 import ./main { play }
 import ./officials
 
@@ -118,6 +118,29 @@ test "late entries appear in their heats, and stay there after a restart and the
     shed.release()
     expect becomes_true(40s, () => tab.is_visible("Results out"))
     expect heats_in(tab) == heats and not tab.is_visible(can_change)
+  })
+}
+
+// test/printed_start_list.sh checks that no heat is split across pages.
+test "200 shearers print with the contest's name and date, and only the draw has their pens" {
+  set_time_limit(5m)
+  play(() => {
+    names = List.filled_by(200, i => "Shearer-{i}")
+    shed = shearing_shed(names, on_stands(6).format)
+    tab = open_list(shed.organiser, shed)
+    expect tab.is_visible("Print")
+    tab.set_printing(true)
+    expect tab.is_visible("Open Final") and tab.is_visible("March 6, 2027 · Glenmore Station")
+    heats = heats_in(tab)
+    expect heats.size == 34 and heats[33] == "Heat 34: 1 Shearer-198, 2 Shearer-199"
+    expect tab.texts(css(".heat strong")) == names and not tab.is_visible("Print")
+    pens = shed.entrants().map(it => "{it.pen else never}")
+    for word in tab.screen().words() { expect not pens.any(pen => pen.bytes == word) }
+
+    tab.set_printing(false)
+    tab.click("Shearers")
+    tab.set_printing(true)
+    expect tab.texts(css(".pen-tag")) == pens
   })
 }
 

@@ -4,8 +4,9 @@ import extra/data_table
 import ../../src/contests
 import ../../src/start_list { StartList }
 import ./contest_layout { ContestLayout }
+import ./layout { PrintButton }
 
-data Row { id: Text, stand: Int, name: Text, is_withdrawn: Bool, is_mine: Bool }
+data Row { id: Text, stand: Text, name: Text, is_withdrawn: Bool, is_mine: Bool }
 
 Row is fields.Fields
 
@@ -21,6 +22,7 @@ view StartListScreen(id: Text) at "/contests/{id}/start-list" in ContestLayout {
         <p>"Heats and stands can still change until shearing starts."</p>
       }
     </hgroup>
+    <PrintButton label="Print"/>
   </header>
   if @heats.is_empty() {
     <p class="empty">
@@ -38,7 +40,7 @@ fn by_heat(listed: StartList) -> Map<Int, List<Row>> {
     slot = starter.slot
     heats.get_or_insert(slot.heat, []).push(Row {
       id: slot.entry_id,
-      stand: slot.stand,
+      stand: "{slot.stand}",
       name: slot.name,
       is_withdrawn: starter.is_withdrawn,
       is_mine: slot.entry_id == listed.my_entry_id,
@@ -56,7 +58,7 @@ view Heat(number: Int, rows: List<Row>) {
   ]
   live table = data_table.table(rows, row => row.id, @columns)
 
-  <article class="heat">
+  <article class="heat" class.long-names={rows.any(row => row.name.char_count() > 24)}>
     <h3>"Heat {number}"</h3>
     <data_table.Table table={@table} label="Heat {number}" cards={false}>
       view cell(row, field) {

@@ -15,7 +15,8 @@ PASSWORD = "a-long-password"
 class Person:
     def __init__(self, site):
         self.site = site
-        cookies = urllib.request.HTTPCookieProcessor(http.cookiejar.CookieJar())
+        self.cookies = http.cookiejar.CookieJar()
+        cookies = urllib.request.HTTPCookieProcessor(self.cookies)
         self.browser = urllib.request.build_opener(urllib.request.ProxyHandler({}), cookies)
 
     def call(self, export, **arguments):

@@ -1,0 +1,74 @@
+"""Prints a screen to a PDF in Chromium, since a scene's tab isn't split into sheets of paper."""
+import base64
+import contextlib
+import itertools
+import json
+import os
+import re
+import shutil
+import subprocess
+
+from server import eventually
+
+
+@contextlib.contextmanager
+def browser_tab(folder):
+    """Gives a function that sends a DevTools command to a new tab, and returns its result."""
+    program = os.environ.get("CHROME_PATH") or next(
+        filter(shutil.which, ["chrome-headless-shell", "chromium", "google-chrome"])
+    )
+    flags = ["--headless", "--no-sandbox", "--no-proxy-server", "--remote-debugging-pipe"]
+    # Chromium reads its commands from descriptor 3, and replies on 4.
+    shell = ["sh", "-c", 'exec "$@" 3<&0 4>&1 >/dev/null 2>&1', "sh"]
+    command = [*shell, program, *flags, f"--user-data-dir={folder}/browser"]
+    ids, session = itertools.count(1), {}
+    with subprocess.Popen(command, stdin=subprocess.PIPE, stdout=subprocess.PIPE) as browser:
+
+        def next_byte():
+            byte = browser.stdout.read(1)
+            assert byte, "Chromium has stopped"
+            return byte
+
+        def send(method, **params):
+            request = {"id": next(ids), "method": method, "params": params} | session
+            browser.stdin.write(json.dumps(request).encode() + b"\0")
+            browser.stdin.flush()
+            while True:
+                reply = json.loads(b"".join(iter(next_byte, b"\0")))
+                if reply.get("id") == request["id"]:
+                    assert "result" in reply, reply
+                    return reply["result"]
+
+        try:
+            tab = send("Target.createTarget", url="about:blank")
+            session = send("Target.attachToTarget", flatten=True, **tab)
+            yield send
+        finally:
+            browser.terminate()
+
+
+def pages_of(send, person, path, selector):
+    """Returns, for each printed page, the first words of each match of `selector` that's on it.
+
+    A PDF's text is hard to read back, but its links aren't. So each match is wrapped in one.
+    """
+    for cookie in person.cookies:
+        send("Network.setCookie", url=person.site, name=cookie.name, value=cookie.value)
+    send("Page.navigate", url=person.site + path)
+    add_links = """selector => [...document.querySelectorAll(selector)].map(element => {
+        const link = document.createElement("a");
+        link.href = "http://printed.invalid/" + element.textContent.match(/[\\w ]*/)[0].replaceAll(" ", "_");
+        link.append(...element.childNodes);
+        element.append(link);
+    }).length"""
+    expression = f"({add_links})({json.dumps(selector)})"
+    eventually(lambda: send("Runtime.evaluate", expression=expression)["result"].get("value"))
+    pdf = base64.b64decode(send("Page.printToPDF")["data"]).decode("latin-1")
+
+    objects = dict(re.findall(r"(?ms)^(\d+) 0 obj\n(.*?)\nendobj", pdf))
+    pages = []
+    for page in filter(re.compile(r"/Type /Page\b").search, objects.values()):
+        links = re.findall(r"(\d+) 0 R", "".join(re.findall(r"(?s)/Annots \[(.*?)\]", page)))
+        words = re.findall(r"printed\.invalid/(\w+)", "".join(objects[link] for link in links))
+        pages.append({it.replace("_", " ") for it in words})
+    return pages
