@@ -183,3 +183,21 @@ test "a spectator who is made pen judge loses the list until the results are out
     expect heats_in(kim) == [first_heat, "{second_heat}, 3 Gus Grant"]
   })
 }
+
+test "the organiser is warned to keep the list from the pen judge, and from a relief one" {
+  set_time_limit(2m)
+  play(() => {
+    (shed, bo) = six_on_four_stands()
+    expect open_list(bo, shed).count(css(".alert")) == 0
+    tab = open_list(shed.organiser, shed)
+    expect tab.has_text(css(".alert"), "where the pen judge won’t see it")
+    tab.click("Officials")
+    tab.click("Appoint a pen judge")
+    expect tab.count(css(".alert")) == 0
+    shed.start()
+    expect becomes_true(5s, () => tab.count(css(".alert", showing: "the start list")) == 1)
+    tab.click("Cancel")
+    tab.click("Appoint a timekeeper")
+    expect tab.count(css(".alert")) == 0
+  })
+}

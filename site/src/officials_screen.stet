@@ -3,7 +3,7 @@ import avatar { Avatar }
 import calls
 import icons { Icon }
 import widgets/dialog
-import ../../share/contest { Job }
+import ../../share/contest { Job, Stage }
 import ../../src/account
 import ../../src/contests { Summary }
 import ../../src/officials { Official }
@@ -50,7 +50,7 @@ view OfficialsScreen(id: Text) at "/contests/{id}/officials" in ContestLayout {
     <p><button on.click={await Server.officials.step_in(id)}>"Step in as an organiser"</button></p>
   }
   if @vacancy is some(job) {
-    <AppointDialog contest_id={id} job={job} on.close={@vacancy = none}/>
+    <AppointDialog contest_id={id} job={job} stage={@contest.stage} on.close={@vacancy = none}/>
   }
 }
 
@@ -73,7 +73,7 @@ view Holder(contest_id: Str, official: Official, may_stand_down: Bool) {
   </div>
 }
 
-view AppointDialog(contest_id: Str, job: Job, on.close) {
+view AppointDialog(contest_id: Str, job: Job, stage: Stage, on.close) {
   <dialog.Dialog aria-label="Choose {job.noun}" on.close={on.close()}>
     <form
       on.submit={
@@ -86,6 +86,11 @@ view AppointDialog(contest_id: Str, job: Job, on.close) {
       <p class="muted">
         "Each person has one job, and can’t change it once shearing starts. If they have no account yet, invite them under People."
       </p>
+      if job is :pen_judge and stage is :shearing {
+        <p class="alert warning">
+          "Choose someone who hasn’t followed the start list. If they know who was withdrawn, they could work out that shearer’s pen."
+        </p>
+      }
       <footer>
         <button type="button" on.click={on.close()}>"Cancel"</button>
         <button class="primary">"Appoint"</button>

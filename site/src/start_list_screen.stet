@@ -24,6 +24,11 @@ view StartListScreen(id: Text) at "/contests/{id}/start-list" in ContestLayout {
     </hgroup>
     <PrintButton label="Print"/>
   </header>
+  if @contest.my_job == :organiser and @contest.stage is not :released {
+    <p class="alert warning screen-only">
+      "Put this up where the pen judge won’t see it. A late entry or a withdrawal on it would tell them whose sheep they’re judging."
+    </p>
+  }
   if @heats.is_empty() {
     <p class="empty">
       if @contest.is_final { "Everyone has been scratched." } else { "Nobody has entered yet." }
