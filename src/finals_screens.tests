@@ -139,6 +139,31 @@ test "a shared overall place is marked, and the next is skipped" {
   })
 }
 
+test "on a phone the overall list has each name beside its place, and as large" {
+  set_time_limit(2m)
+  play(() => {
+    long_name = "Dot Te Rangihiroa-Featherstonehaugh of Glenmore Station"
+    names: List<Text> = ["Fay", "Ann", "Eve", "Bo", "Cy", long_name]
+    heats = shearing_shed(names)
+    for at, name in names { heats.score(name, 200 + at, 4, 4) }
+    heats.release()
+    final = heats.final(3)
+    final.scratch("Ann")
+    final.start()
+    for at, name in ["Bo", "Fay", "Eve"] { final.score(name, 500 + at, 4, 4) }
+    final.release()
+    tab = joined("kim").open_tab("/contests/{final.id}/overall")
+    tab.resize(390, 1400)
+    place = tab.bounding_box(css("td strong", text: "1st"))
+    name = tab.bounding_box(css("td a", text: "Bo"))
+    expect (name.y, name.height) == (place.y, place.height)
+    expect place.x + place.width < name.x < place.x + 100
+    wrapped = tab.bounding_box(css("td a", text: long_name))
+    expect (wrapped.x, wrapped.y) == (name.x, tab.bounding_box(css("td strong", text: "6th")).y)
+    expect not tab.overflows_horizontally(css("html, .overall"))
+  })
+}
+
 // On the screen, the table only draws the rows that are in view.
 test "a long overall list is printed whole" {
   set_time_limit(2m)

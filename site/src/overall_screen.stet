@@ -22,7 +22,7 @@ view OverallScreen(id: Text) at "/contests/{id}/overall" in ContestLayout {
 
   live columns = [
     data_table.column("position", "Place", width: 110, cell_class: "overall-place"),
-    data_table.column("name", "Shearer", cell_class: "wrap"),
+    data_table.column("name", "Shearer", cell_class: "overall-name card-top wrap"),
     data_table.column("round", "Last ranked in", cell_class: "round wrap", has_data: false),
     data_table.column("total", "Total there", numeric: true, cell_class: "total", has_data: false),
   ]
@@ -38,7 +38,7 @@ view OverallScreen(id: Text) at "/contests/{id}/overall" in ContestLayout {
     </hgroup>
     <PrintButton label="Print"/>
   </header>
-  <data_table.Table table={@table} label="Overall places">
+  <data_table.Table table={@table} label="Overall places" class="overall">
     view cell(row, field) {
       line = @lines.get(row.position) else return
       match field {
