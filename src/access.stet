@@ -115,14 +115,67 @@ fn slots_in(db: State, contest_id: Str, format: Format) -> List<Slot> {
 
 // In order of entry, which is the order of the heats and stands.
 fn starters_in(db: State, contest_id: Str, format: Format) -> List<Starter> {
+  claim lists_each_entry_once(db, contest_id, result)
+  claim gives_early_entries_a_stand_each(db, contest_id, result)
+
+  entries = db.entries.all().under(contest_id).to_list()
   var listed = List<Starter>()
-  for position, (key, entry) in db.entries.all().under(contest_id).to_list() {
+  for position, (key, entry) in entries {
+    invariant listed.size == position
+    invariant every at in 0..position { listed[at].slot.entry_id == entries[at].0.1 }
+    invariant every it in listed {
+      db.entries.row((contest_id, it.slot.entry_id)) is some(saved)
+        and it.slot.name == saved.name
+        and it.is_withdrawn == saved.is_withdrawn
+    }
+
+    invariant every at in 0..position {
+      if db.entries.row((contest_id, listed[at].slot.entry_id))?.late_spot is none {
+        (listed[at].slot.heat - 1) * format.stands + listed[at].slot.stand - 1 == at
+      }
+    }
+
     Spot { heat, stand } = heats.spot_of(format, position, entry)
     slot = Slot { entry_id: key.1, name: entry.name, heat, stand }
     listed.push(Starter { slot, is_withdrawn: entry.is_withdrawn })
   }
 
   listed
+}
+
+pub spec fn lists_each_entry_once(db: State, contest_id: Str, starters: [Starter]) -> Bool {
+  are_as_entered = every it in starters {
+    db.entries.row((contest_id, it.slot.entry_id)) is some(entry)
+      and it.slot.name == entry.name
+      and it.is_withdrawn == entry.is_withdrawn
+  }
+
+  nobody_is_missing = every id: Text {
+    if db.entries.row((contest_id, id)) is not none {
+      any it in starters { it.slot.entry_id == id }
+    }
+  }
+
+  are_as_entered and nobody_is_missing and every j in 0..starters.size {
+    every i in 0..j { starters[i].slot.entry_id != starters[j].slot.entry_id }
+  }
+}
+
+// heats.next_spot has the claim for a late entry.
+pub spec fn gives_early_entries_a_stand_each(
+  db: State,
+  contest_id: Str,
+  starters: [Starter],
+) -> Bool {
+  every j in 0..starters.size {
+    every i in 0..j {
+      (first, second) = (starters[i].slot, starters[j].slot)
+      if db.entries.row((contest_id, first.entry_id))?.late_spot is none
+          and db.entries.row((contest_id, second.entry_id))?.late_spot is none {
+        first.heat != second.heat or first.stand != second.stand
+      }
+    }
+  }
 }
 
 pub fn pens_to_judge(db: State, user: User, contest_id: Str) -> List<Int> {

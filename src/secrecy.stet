@@ -14,6 +14,7 @@ import ./officials
 import ./pen_judging
 import ./results
 import ./rounds
+import ./start_list
 import ./state { Clocked, State }
 import ./timekeeping
 
@@ -177,6 +178,12 @@ pub fn my_slot(trial: Trial) -> ProofOnly<Bool> fails nothing {
   claim result
 
   trial.is_kept_by((edit db, user, id) => entries.my_slot(user, db, id))
+}
+
+pub fn starter_list(trial: Trial) -> ProofOnly<Bool> fails nothing {
+  claim result
+
+  trial.is_kept_by((edit db, user, id) => start_list.of(user, db, id))
 }
 
 pub fn time_sheet(trial: Trial) -> ProofOnly<Bool> fails nothing {
