@@ -71,6 +71,8 @@ test "late entries that race a time each get a stand of their own" {
       expect heats_and_stands(shed) is [(1, 1), (1, 2), (1, 3)]
         | [(1, 1), (1, 2), (2, 1)]
         | [(1, 1), (2, 1), (2, 2)]
+      starters = shed.organiser.send(Server.start_list.of(shed.id)).starters
+      expect starters.map(it => (it.slot.heat, it.slot.stand)) == heats_and_stands(shed)
     })
   })
 }

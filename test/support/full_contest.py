@@ -73,6 +73,8 @@ def check_late_entries(admin, details, officials):
     print(f"The late entries took {time.monotonic() - began:.3f} s.")
     spots = [(it["heat"], it["stand"]) for it in admin.call("entries/list", contest_id=contest_id)]
     assert spots == [(at // STANDS + 1, at % STANDS + 1) for at in range(SHEARERS)]
+    starters = timed(admin, "start_list/of", contest_id=contest_id)["starters"]
+    assert [(it["slot"]["heat"], it["slot"]["stand"]) for it in starters] == spots
 
 
 def timed(person, export, **arguments):
@@ -89,6 +91,10 @@ def shear_and_release(admin, officials, contest_id, seed):
     def record(official, sheet, mark, **subject):
         change = {"was": None, "now": mark}
         official.call(f"{sheet}/record", contest_id=contest_id, change=change, **subject)
+
+    starters = timed(admin, "start_list/of", contest_id=contest_id)["starters"]
+    sheet = timed(timekeeper, "timekeeping/sheet", contest_id=contest_id)
+    assert [it["slot"] for it in starters] == [it["slot"] for it in sheet]
 
     runs, dice = {}, random.Random(seed)
     for entrant in admin.call("entries/list", contest_id=contest_id):

@@ -16,7 +16,10 @@ SPOTS = [("Ann", 1, 1), ("Bo", 1, 2), ("Cy", 1, 3), ("Dot", 1, 4), ("Eve", 2, 1)
 
 def spots(admin, contest):
     entrants = admin.call("entries/list", contest_id=contest["id"])
-    return [(it["name"], it["heat"], it["stand"]) for it in entrants]
+    starters = admin.call("start_list/of", contest_id=contest["id"])["starters"]
+    found = [(it["name"], it["heat"], it["stand"]) for it in entrants]
+    assert [(it["slot"]["name"], it["slot"]["heat"], it["slot"]["stand"]) for it in starters] == found
+    return found
 
 
 def places(admin, contest):
