@@ -47,22 +47,29 @@ def browser_tab(folder):
             browser.terminate()
 
 
-def pages_of(send, person, path, selector):
+def visit(send, person, path):
+    for cookie in person.cookies:
+        send("Network.setCookie", url=person.site, name=cookie.name, value=cookie.value)
+    send("Page.navigate", url=person.site + path)
+
+
+def wait_for_text(send, text):
+    expression = f"document.body?.innerText.includes({json.dumps(text)})"
+    eventually(lambda: send("Runtime.evaluate", expression=expression)["result"].get("value"))
+
+
+def pages_of(send, selector):
     """Returns, for each printed page, the first words of each match of `selector` that's on it.
 
     A PDF's text is hard to read back, but its links aren't. So each match is wrapped in one.
     """
-    for cookie in person.cookies:
-        send("Network.setCookie", url=person.site, name=cookie.name, value=cookie.value)
-    send("Page.navigate", url=person.site + path)
-    add_links = """selector => [...document.querySelectorAll(selector)].map(element => {
+    add_links = """selector => [...document.querySelectorAll(selector)].forEach(element => {
         const link = document.createElement("a");
         link.href = "http://printed.invalid/" + element.textContent.match(/[\\w ]*/)[0].replaceAll(" ", "_");
         link.append(...element.childNodes);
         element.append(link);
-    }).length"""
-    expression = f"({add_links})({json.dumps(selector)})"
-    eventually(lambda: send("Runtime.evaluate", expression=expression)["result"].get("value"))
+    })"""
+    send("Runtime.evaluate", expression=f"({add_links})({json.dumps(selector)})")
     pdf = base64.b64decode(send("Page.printToPDF")["data"]).decode("latin-1")
 
     objects = dict(re.findall(r"(?ms)^(\d+) 0 obj\n(.*?)\nendobj", pdf))

@@ -2,7 +2,7 @@
 import sys
 import tempfile
 
-from paper import browser_tab, pages_of
+from paper import browser_tab, pages_of, visit, wait_for_text
 from server import running, signed_in
 
 
@@ -10,10 +10,19 @@ def check_printout(admin, tab, stands, name_length):
     details = {"title": "Open", "venue": "", "date": "2027-03-06", "format": {"stands": stands}}
     contest_id = admin.call("contests/create", details=details)
     names = [f"Shearer {number}" for number in range(200)]
-    for name in names:
+
+    def enter(name):
         admin.call("entries/add", contest_id=contest_id, name=f"{name}.".ljust(name_length, "W"))
 
-    pages = pages_of(tab, admin, f"/contests/{contest_id}/start-list", ".heat :is(h3, strong)")
+    for name in names[:-1]:
+        enter(name)
+    visit(tab, admin, f"/contests/{contest_id}/start-list")
+    wait_for_text(tab, names[-2])
+
+    # A page is redrawn as it starts, which would drop the links. It has started once it shows this.
+    enter(names[-1])
+    wait_for_text(tab, names[-1])
+    pages = pages_of(tab, ".heat :is(h3, strong)")
     print(f"On {stands} stands, the start list took {len(pages)} pages.")
     assert len(pages) > 1 and all(pages)
     for number, first in enumerate(range(0, len(names), stands), start=1):
