@@ -26,21 +26,83 @@ Anyone can join, with a code that's mailed to them, and calls aren't limited. So
 Organisers can invite members, and delete or repeat an invitation unless that person is in a contest that they don't run. Only admins give roles and disable or enable accounts, and they can demote or disable each other.
 
 ## What's proved
-`stet prove` shows these for every input. They're about the server's calls that return, and take Stet's store and sign-in on trust.
+`stet prove` shows these for every input. They're about the server's calls that return, and take Stet's store and sign-in on trust. Nothing on the page is proved, including the stopwatch. REVIEWS.md has the bugs that were found outside these proofs.
 
-- **Scoring** (src/fairness.stet, src/scoring.stet). The lower total wins, with each time scaled to the contest's number of sheep and any charge for unshorn ones added, and equal totals go to fewer faults per sheep. Whoever wins is placed higher, and being faster or neater never costs a place. When unshorn sheep count double, a short run loses to any longer one that was no slower and no rougher for each sheep, and a full run's total is the same as without the setting. Where neither run is charged, the same pace and faults per sheep get the same place. Points are right to the nearest thousandth.
-- **Marks** (each `record`, src/access.stet, src/entries.stet). A save stores what was entered, for just that shearer or pen. Each shearer's card has their own time, their own board faults and their own pen's faults. The pens on the organiser's list are those that are scored.
-- **Standings** (src/standings_spec.stet, src/margins.stet). The full standings list each shearer once, in order of place. A shearer has a place just when all three parts are in and they haven't withdrawn, and it comes from their time and both judges' counts. Their rivals are from the places just above and below. The seconds needed, off the real clock, would gain a place, and a tenth less wouldn't, and the same goes for faults. "Tie-break" is said just when the totals are equal, and otherwise "speed", "neatness" or "both" is what the winner did better. The fastest, the neatest, and whether a gap to a rival is better, level or worse all agree with the exact fractions, using the charged time.
-- **Who is sent them** (src/access.stet). The organiser gets all the standings, and after release so does everyone. Until then a shearer gets just their own time, sheep count and board faults, with the points for those, and nobody else gets any. Each sheet goes only to its own official. The list of shearers that has their pens is only for organisers, and not while they're demoted.
-- **Changes** (src/rules.stet). Each official changes only their own part, and only during the shearing. Only a contest's organiser starts or releases it, and no stage is skipped. An entry never changes accounts. Once shearing starts, nobody changes jobs, the scoring is fixed, no entry is removed and no pen changes hands. A late entry is saved with a heat and stand, which never change. After release, a contest's details, jobs, entries, pens and marks never change.
-- **Late entries** (src/heats.stet). Given the stands that are taken and which have a time, the one that's chosen is free, is within the contest's number of stands, and is in a heat that has no time. Gathering that list, and that it's the very next stand, are only tested.
-- **The start list** (src/start_list.stet). Everyone who is signed in gets it, apart from a pen judge before release, even one who stood down during the shearing. It has each entry once, with its name and whether it's withdrawn, and says which is the reader's own. Everyone on the timekeeper's sheet is on it, with the same heat and stand. No two who entered before the start share a stand in a heat. That a late entry shares none on it, and its order, are only tested.
-- **Who is in a final** (src/qualifying.stet, src/finalists.stet, src/rules.stet). A final's entries are exactly those on its list who aren't scratched and have fewer than the chosen number of unscratched shearers above them, with the names and accounts that are listed. That's true of a new server, and every change keeps it true. Nobody is in while an unscratched shearer who was placed as high or higher is out, and a scratching puts nobody else out. Whoever the list shows as a finalist is one. Only a released round's organiser makes a final. After that only the scratchings change, and only before the start, by an organiser or by someone scratching themselves. Given the earlier round's runs, each ranked shearer gets their place, and the seconds that would have reached the cut where a tenth less wouldn't. Gathering those runs into the list, its order, and that a round has just one final are only tested.
-- **Overall places** (src/overall.stet, src/rounds.stet). Given the earlier overall list and each finalist's standing, everyone is listed once and in order. Their place is one more than the number ahead of them by the three groups, and they have the round, entry and total of their last ranking. There's no list before release, and no change touches a released round's rows or its list of qualifiers. Walking back through the rounds, and matching each finalist to their earlier entry, are only tested.
-- **Accounts** (src/main.stet, src/people.stet, src/rules.stet). Only an admin disables or enables an account. Nobody else deletes the invitation of someone who has a job in a contest that they don't run, or gives them another name. That a second invitation is refused, with no mail, and that an entry always comes with the job of shearer, are only tested.
-- **One pen each** (src/whole_draw.stet). Once shearing starts, each shearer has exactly one pen, and each pen is one shearer's. It's marked empty just when they've withdrawn. That's true of a new server, and every change keeps it true.
-- **Blind judging** (src/secrecy.stet). Until release, an official or an onlooker gets the same reply or refusal whoever drew which pen, and whatever another official's mark is. That covers each query about the contest, and each save of a mark. The pen judge's are also the same whoever is entered, came late or withdrew, given the same pens, apart from the two queries that count shearers. While a final is being shorn, their progress counts are the same too. No round's list of qualifiers or of rounds depends on any of those secrets, so a withdrawal never shows there. A shearer's are the same whatever the draw, the pen counts and each rival's marks are, and apart from the progress counts, whether or not those are in. That takes their heat and stand as already given. The proof lists those calls by hand, and leaves out the other saves and how long a reply takes. For the list of officials and what's still needed, it's of the function that the query passes its data to.
-- **Opening the draw** (src/main.stet). Only two functions can open it, and until release they give a pen number to nobody but that contest's organisers. Only the drawing and the check of One pen each can make a sealed row, which is what testing a guess takes. The server never seeds a generator from `random`, whose numbers could be retraced. A new query still needs its proof in src/secrecy.stet, since marks and names aren't sealed.
+**Scoring** (src/fairness.stet, src/scoring.stet)
+- The lower total wins, and equal totals go to fewer faults per sheep. Each time is first scaled to the contest's number of sheep, with any charge for unshorn ones.
+- Whoever wins is placed higher, and being faster or neater never costs a place.
+- When unshorn sheep count double, a short run loses to any longer one that was no slower and no rougher for each sheep. A full run's total is the same with or without that setting.
+- Two runs with the same pace and faults per sheep get the same place, unless one is charged for unshorn sheep.
+- Points are right to the nearest thousandth.
+
+**Marks** (each `record`, src/access.stet, src/entries.stet)
+- A save stores what was sent, for just that shearer or pen.
+- Each shearer's card has their own time, their own board faults and their own pen's faults.
+- The pen beside a name on the organiser's list is the one that shearer is scored on.
+
+**Standings** (src/standings_spec.stet, src/margins.stet)
+- Each shearer is listed once, in order of place. They have a place just when all three parts are in and they haven't withdrawn. It comes from their time and both judges' counts.
+- The seconds that a shearer is told they needed, off the real clock, would gain a place, and a tenth less wouldn't. The same goes for the fewer faults that they needed.
+- A shearer is compared with rivals from the places just above and below. "Tie-break" is said just when the totals are equal. Otherwise "speed", "neatness" or "both" is what the winner did better.
+- Rounding never changes who is fastest or neatest, or whether a gap to a rival is better, level or worse. Speed goes by the charged time.
+
+**Who sees the marks** (src/access.stet)
+- The contest's organisers get all the standings, and after release so does everyone who is signed in.
+- Until then a shearer gets just their own time, sheep count and board faults, with the points for those. Nobody else gets any standings.
+- Each sheet goes only to its own official.
+- Only the contest's organisers get the Shearers list, which has the pens. A demoted organiser gets neither that nor the early standings.
+
+**Changes** (src/rules.stet)
+- Each official changes only their own part, and only during the shearing.
+- Only a contest's organiser starts or releases it, and no stage is skipped.
+- An entry never moves to another account.
+- Once shearing starts, nobody changes jobs, the scoring is fixed, no entry is removed and no pen changes hands.
+- After release, a contest's details, jobs, entries, pens and marks never change.
+
+**Heats and the start list** (src/start_list.stet, src/heats.stet, src/rules.stet)
+- Everyone who is signed in gets the start list, apart from a pen judge before release, even one who stood down during the shearing.
+- It has each entry once, with its name and whether it's withdrawn, and says which is the reader's own.
+- Everyone on the timekeeper's sheet is on it, in the same heat and on the same stand.
+- No two shearers share a stand in a heat. That's proved of those who entered before the start.
+- A late entry is given a free stand, within the contest's number of stands, in a heat that has no time. The heat and stand that are saved for them never change.
+- Only tested: finding which stands are taken or timed, and so that a late entry shares none. So are the list's order, that a late entry gets the very next stand, and that the organiser's printed draw has the same heats and stands.
+
+**Who is in a final** (src/qualifying.stet, src/finalists.stet, src/rules.stet)
+- Only a released round's organiser makes its final.
+- A shearer on its list of qualifiers is in it just when they aren't scratched, and fewer than the chosen number of unscratched shearers were placed above them. Nobody else is. Finalists keep the names and accounts on that list, and it shows the right people as finalists.
+- Nobody is in while an unscratched shearer who was placed as high or higher is out. Scratching one shearer never puts another out.
+- Only the scratchings on that list can change, and only before the start. An organiser changes them, or a shearer scratches themselves.
+- Given the earlier round's runs, each ranked shearer gets the right place. The seconds that they're told they needed would reach the cut, and a tenth less wouldn't.
+- Only tested: making the list from the earlier round's results and the number that the organiser chose, its order, and that a round has just one final.
+
+**Overall places** (src/overall.stet, src/rounds.stet)
+- Those ranked in the final come first, then its other finalists, and then everyone else. Each place is one more than the number of shearers ahead.
+- Everyone on the earlier round's overall list is listed once and in order, with the round, scorecard and total of their last ranking.
+- There's no overall list before release, and nothing done later changes a released round's marks or its list of qualifiers.
+- Only tested: the first round's list, going back through the rounds, and matching each finalist to their earlier entry.
+
+**Accounts** (src/main.stet, src/people.stet, src/rules.stet)
+- Only an admin disables or enables an account. But an organiser can delete a disabled invitation and invite that address afresh, which makes a new account that works.
+- An organiser can't delete the invitation of someone who has a job in a contest that they don't run, or rename their account.
+- Only tested: that only an admin gives roles, that inviting such a person again is refused with no mail, and that being entered always counts as having a job.
+
+**One pen each** (src/whole_draw.stet)
+- Once shearing starts, each shearer has exactly one pen, and each pen is one shearer's. It's marked empty just when they've withdrawn.
+
+**Blind judging** (src/secrecy.stet, src/main.stet)
+
+These hold until release, for each query about the contest and each save of a mark. "Sent" includes any refusal.
+- Nobody but the contest's organisers is sent anything that depends on whose pen is whose. Only two functions can look that up, and no other code can test a guess at it. The draw uses no seeded generator, whose numbers could be retraced.
+- No timekeeper, judge or onlooker is sent anything that depends on the value of another official's mark. They may see how many marks are in.
+- Nothing that a shearer is sent depends on any pen's count or a rival's marks. Whether those are in shows only in the progress counts, and in which heat a late entry is given.
+- The pen judge sees pens come and go, but nothing that depends on the entries: their names, or who came late or withdrew. The exceptions are the progress counts, and whether there are enough shearers to start. While a final is being shorn, even their progress counts don't depend on the entries.
+- No round's list of qualifiers or of rounds gives away any of those secrets.
+
+The proofs of blind judging leave these out:
+- **Whose account is entered.** A shearer with an account also has a job in the contest, and it isn't proved that this is kept from the pen judge. People can give it away, as "Where blind judging stops" says.
+- **A pen judge who has stood down** counts as an onlooker, apart from being refused the start list.
+- **Other calls,** such as People's, the other saves, and any new query until it's added to src/secrecy.stet. For the list of officials and what's still needed, the proof is of the function that builds the reply.
+- **How long a reply takes.**
 
 ## What's checked as it runs
 Each change is also checked against Changes, One pen each and a final's entries before it's saved. So are rows that another build saved, for those last two, and the server won't start if they break one. That just the finalists have the job of shearer in a final, and that no reserve has any job before its start, are checked in the same way, and aren't proved. That only staff can set someone else's account name is checked on every change, and isn't proved.
@@ -54,12 +116,14 @@ Each change is also checked against Changes, One pen each and a final's entries 
 - That an earlier round's results and overall list give away no mark in a later one.
 - That no heat of the start list is split across pages, in Chromium's PDFs of 200 shearers.
 - That the stopwatch offers the right time, and that an unsaved mark outlasts a reload, a change of screen and a sign-out.
-- That a job in one contest gives nothing in another, and that no other route gives away the draw, an official's mark or which rivals are ahead of a shearer.
+- That a job in one contest gives nothing in another, and that no other route gives away the draw, an official's mark or which rivals are ahead of a shearer. Those tests miss what People tells a pen judge, below.
 - That contests which the first release saved keep their heats, stands, totals and places, and can have a final, on data that it wrote.
 - Races, stale screens, lost replies and crashes, and three rounds of up to 200 shearers on the built server.
 
 ## Where blind judging stops
 The app goes by accounts, so it can't tell if someone has a second one, or if an official is also entered by name alone. Nor can it keep the pen judge from watching the board. Their sheet gains just one pen at a late entry or a reinstatement, and loses just one at a withdrawal, so if they hear who it was, they know that shearer's pen. The organiser's screen warns of that. Everyone sees how many pens are judged, so when that's none or all of them, a shearer can tell whether theirs is, but never its count. With only one shearer there's no secret at all. A final's shearers are listed for everyone, so it needs two to start, and its pen judge isn't sent the counts of times and board marks. Someone who is only made pen judge partway through will have seen those until then.
+
+A pen judge whose account has the organiser role can open People. If a late entry is linked to an invitation that hasn't been accepted, its Delete button vanishes there just as their pen appears. That's a bug (REVIEWS.md). Until it's fixed, choose a pen judge who is a plain member.
 
 The start list names each late entry and withdrawal, so the pen judge doesn't get it until release. The app can't stop them from reading it on a wall or on someone else's phone, or before they're appointed. A relief judge who saw who was withdrawn can work out that shearer's pen. One who remembers the order of shearing can, outside a final, tell from the progress counts whether a withdrawn shearer had shorn. So appoint the pen judge before you take entries. The organiser is warned on the start list, and when appointing a pen judge during the shearing.
 
