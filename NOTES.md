@@ -1,8 +1,7 @@
 # Notes
 
 ## Open questions
-- **Is it right that the pen judge gets no start list until release?** Today they don't. Their sheet loses a pen just as the list marks someone "Withdrawn", and gains one just as it shows a late entry, which would break rules 2 and 17. Even the list before the start would name a lone shearer, and give the order of shearing to set beside the progress counts.
-- **May someone who could have read the start list become the pen judge?** Today they may, or nobody could relieve a judge. If they saw who was withdrawn, they'll know that shearer's pen at a reinstatement. During the shearing the organiser is warned of that.
+None.
 
 ## Rules that always hold
 Each person has at most one job in a contest. Until its results are released:
@@ -65,7 +64,8 @@ All but the pen judge also see the start list. After release, everyone who is si
 - Every contest and final has one, at every stage. It goes heat by heat, with each shearer's stand and name in order of stand, and has no pen numbers or marks. A shearer's own row is highlighted. With nobody entered, it says so.
 - It follows the day without a reload. Before the start it says that it can still change. A final's reserves aren't on it.
 - A withdrawn shearer stays on their stand, marked "Withdrawn" until they're reinstated.
-- Until release it's refused to the contest's pen judges, and to one who stood down during the shearing, since they may come back.
+- Until release it's refused to the contest's pen judges, and to one who stood down during the shearing, since they may come back. Their sheet loses a pen just as the list marks someone "Withdrawn", and gains one just as it shows a late entry. Even before the start it would name a lone shearer, and give the order of shearing.
+- Someone who could have read it may still become the pen judge, or nobody could relieve one. If they saw who was withdrawn, they'll know that shearer's pen at a reinstatement. During the shearing the organiser is warned of that.
 - It prints with the contest's name and date, and no heat is split across pages.
 
 ### Finals
