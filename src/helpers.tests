@@ -1,7 +1,8 @@
 // What the scenes share.
 import calls { Edit, ExportCall, Seen }
 import time
-import server/scenarios { TestClient }
+import test_tabs { BrowserTab }
+import server/scenarios { TestClient, wait }
 import ../share/contest { Details, Format, Job }
 import ../share/marks { FaultCount, Reading, Timing }
 import ./contests
@@ -56,6 +57,9 @@ pub fn shearing_shed(names: [Text], format: Format = open_final().format) -> She
   shed.start()
   shed
 }
+
+// Five sheep each, with Ann and Bo in heat 1, and Cy in heat 2.
+pub fn two_heats() -> Shed { shearing_shed(["Ann", "Bo", "Cy"], format: Format { stands: 2 }) }
 
 // The same people, with the same jobs.
 pub fn Shed.with_another_contest(self) -> Shed {
@@ -154,6 +158,24 @@ pub fn Shed.try_hard_writes(self, person: TestClient, entry_id: Str) {
 
 pub fn Shed.standings(self) -> List<Standing> {
   @organiser.send(Server.results.visible(@id)).standings
+}
+
+// What the server has for each shearer, as in "0:20.0", or "none".
+pub fn Shed.times(self) -> List<Text> {
+  lines = @timekeeper.send(Server.timekeeping.sheet(@id))
+  lines.map(line => line.reading.map(it => marks.clock_text(it.timing().time)) else "none")
+}
+
+// The timekeeper's tab, once they've started heat 1.
+pub fn Shed.on_the_clock(self) -> BrowserTab {
+  tab = @timekeeper.open_tab("/contests/{@id}/clock")
+  tab.click("Start heat 1")
+  tab
+}
+
+// Waits until the middle of the tenth in which a stopwatch that began at `start` shows `time`.
+pub fn wait_until(start: MonotonicTime, time: Duration) {
+  wait(start + time + 50ms - Clock.monotonic())
 }
 
 // The call that releases the standings as they are now.
