@@ -36,6 +36,7 @@ All but the pen judge also see the start list. After release, everyone who is si
 17. Until a final is released, nothing in any round tells its pen judge whose pen is whose, or tells anyone more of its marks than in an ordinary contest.
 18. The start list never gives a shearer a different heat or stand from the one on the timekeeper's sheet.
 19. Nobody is on the start list twice, and no two shearers share a stand in a heat.
+20. While a heat's stopwatch is on the screen, a change of the device's clock changes no time, even after a later reload.
 
 ## Other rules
 - Only an account with the organiser or admin role can create or organise a contest. A demoted organiser loses their contests until the role is given back.

@@ -21,6 +21,8 @@ Appoint a second organiser before you release a round. Only that round's organis
 
 A late entry gets a new heat if the last one is full or has a saved time. Until a time is saved, the app can't tell that a heat has begun, since the stopwatch is on the timekeeper's device. So add a latecomer between heats, or once the first time is in.
 
+Keep a heat's stopwatch on the screen while it runs, and a change of the device's clock won't change any time. While it's off the screen or the phone is asleep, it goes by the device's clock, so a change then makes the times wrong by as much, with no warning. If that has put the start in the future, Stop saves nothing, and says to type the time. It relies on the browser to hide the page before the device sleeps, as a phone's does.
+
 Anyone can join, with a code that's mailed to them, and calls aren't limited. So one member can keep the server busy, and someone with 200 addresses can fill a contest. Look-alike letters from other alphabets pass as different names.
 
 Organisers can invite members, and delete or repeat an invitation unless that person is in a contest that they don't run. Only admins give roles and disable or enable accounts, and they can demote or disable each other.
@@ -115,7 +117,7 @@ Each change is also checked against Changes, One pen each and a final's entries 
 - That the right officials keep their jobs in a final, that a job scratches a reserve, and that it needs two finalists to start. src/show_day.tests compares generated shows of three rounds with a plain list.
 - That an earlier round's results and overall list give away no mark in a later one.
 - That no heat of the start list is split across pages, in Chromium's PDFs of 200 shearers.
-- That the stopwatch offers the right time, and that an unsaved mark outlasts a reload, a change of screen and a sign-out.
+- That the stopwatch offers the right time, even if the device's clock changes, and that an unsaved mark outlasts a reload, a change of screen and a sign-out.
 - That a job in one contest gives nothing in another, and that no other route gives away the draw, an official's mark or which rivals are ahead of a shearer. Those tests miss what People tells a pen judge, below.
 - That contests which the first release saved keep their heats, stands, totals and places, and can have a final, on data that it wrote.
 - Races, stale screens, lost replies and crashes, and three rounds of up to 200 shearers on the built server.

@@ -114,7 +114,9 @@ test "a time is off by just the changes of the clock that the stopwatch couldn't
     move_clock(-2s)
     tab.click("Stop Ann")
     move_clock(7s)
+    tab.hide()  // as a browser does before it reloads, though a test's tab doesn't
     tab.reload()
+    tab.show()
     wait_until(start, 12s)
     tab.click("Stop Bo")
 

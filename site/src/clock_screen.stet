@@ -80,8 +80,7 @@ view StopButton(contest: Summary, line: TimeLine, watch: heat_watch) {
   }
 
   fn stop() {
-    stopped_at = watch.stop(@slot.entry_id)
-      else fail calls.invalid("The stopwatch has run for too long. Reset it.")
+    stopped_at = watch.stop(@slot.entry_id, @slot.name)
     reading: Reading? = Timing { time: stopped_at, sheep: contest.details.format.sheep }.reading()
     _ = await Server.timekeeping.record(contest.id, @slot.entry_id, Edit.of(none, reading))
     watch.forget(@slot.entry_id)  // The sheet can't, if it has moved on to another heat.

@@ -1,8 +1,10 @@
 // A heat's stopwatch. It's kept on the timekeeper's device, so it needs no signal, and it runs on
 // through a reload or a sign-out.
+import calls
 import icons { Icon }
 import json { Json }
 import storage
+import tab
 import widgets/dialog
 import ../../share/marks { RunTime }
 import ./wording
@@ -12,14 +14,58 @@ data Watch { started_at: Moment? = none, stops: Map<Text, RunTime> = Map() }
 
 Watch is Json
 
+// The start by both clocks. The steady one can't be changed, but it doesn't outlast the page, and
+// may stand still while a phone sleeps.
+data Start { by_device: Moment, steady: MonotonicTime, was_in_future: Bool }
+
+// The two clocks are rounded separately, so they never quite agree.
+const clock_tolerance = 5ms
+
 pub helper heat_watch(contest_id: Str, heat: Int) {
   live stored = storage.slot("stopwatch {contest_id} {heat}", Watch {}, area: :unsent)
   pub live is_started = @stored.value.started_at is not none
 
-  // It's none once the watch has been running for longer than any run can take.
-  pub fn time_at(now: Moment) -> RunTime? {
+  // It's none while the watch is off the screen.
+  var followed: Start? = none
+
+  // What the watch shows, which is none if it can't tell.
+  pub var time: RunTime? = none
+
+  task tick {
+    run while @is_started and tab.visible
+
+    on_exit(() => {
+      _ = elapsed()  // in case the clock has changed since the last tick
+      @followed = none
+    })
+
+    loop {
+      @time = elapsed().map(it => run_time(it)) else none
+      await sleep(100ms)
+    }
+  }
+
+  // It's none if the start was in the future when the watch came on the screen. If the device's
+  // clock has changed since then, this moves the stored start with it, ready for a reload.
+  fn elapsed() -> Duration? {
     started_at = try @stored.value.started_at
-    RunTime.of(max(1, (now - started_at).ms() / 100))
+    (now, steady_now) = (Clock.now(), Clock.monotonic())
+    var start = if @followed is some(known) and known.by_device == started_at {
+      known
+    } else {
+      steady = steady_now - (now - started_at)
+      Start { by_device: started_at, steady, was_in_future: now < started_at }
+    }
+
+    passed = steady_now - start.steady
+    moved_to = now - passed
+    if (moved_to - started_at).abs() > clock_tolerance {
+      start.by_device = moved_to
+      @stored.change(watch => if watch.started_at == started_at { watch.started_at = moved_to })
+    }
+
+    @followed = start
+    if start.was_in_future { none } else { passed }
   }
 
   pub fn stop_of(entry_id: Str) -> RunTime? { @stored.value.stops.get(entry_id) }
@@ -27,17 +73,23 @@ pub helper heat_watch(contest_id: Str, heat: Int) {
   pub fn reset() { @stored.set(Watch {}) }
 
   // Stopping someone again gives the time that they already have.
-  pub fn stop(entry_id: Str) -> RunTime? {
+  pub fn stop(entry_id: Str, name: Str) -> RunTime {
     if stop_of(entry_id) is some(earlier) { return earlier }
-    time = try time_at(Clock.now())
-    @stored.change(watch => { watch.stops[entry_id] = time })
-    time
+    passed = elapsed()
+      else fail calls.invalid("This device’s clock has gone back. Type the time for {name}.")
+    stopped_at =
+      run_time(passed) else fail calls.invalid("The stopwatch has run for too long. Reset it.")
+    @stored.change(watch => { watch.stops[entry_id] = stopped_at })
+    stopped_at
   }
 
   pub fn forget(entry_id: Str) {
     @stored.change(watch => { _ = watch.stops.swap_remove(entry_id) })
   }
 }
+
+// It's none if that's longer than any run can take.
+fn run_time(passed: Duration) -> RunTime? { RunTime.of(max(1, passed.ms() / 100)) }
 
 // `unsent` describes each time that only the watch has.
 pub view Stopwatch(
@@ -47,17 +99,6 @@ pub view Stopwatch(
   unsent: List<Text>,
   children: view(),
 ) {
-  var now = Clock.now()
-
-  task tick {
-    run while watch.is_started and not is_finished
-
-    loop {
-      @now = Clock.now()
-      await sleep(100ms)
-    }
-  }
-
   fn reset() {
     var detail = "Times that are saved will stay."
     if not unsent.is_empty() {
@@ -78,7 +119,7 @@ pub view Stopwatch(
     if is_finished {
       <p>"Heat {heat} is done."</p>
     } else if watch.is_started {
-      <p role="timer">{watch.time_at(@now).map(time => marks.clock_text(time)) else "–:––.–"}</p>
+      <p role="timer">{watch.time.map(time => marks.clock_text(time)) else "–:––.–"}</p>
       <button on.click={await reset()}><Icon name={icons.rotate_ccw}/>"Reset"</button>
     } else {
       <p role="timer">{marks.clock_text(0)}</p>
