@@ -1,8 +1,9 @@
-import test_tabs { css, open_tab }
+import calls { ExportCall }
+import test_tabs { BrowserTab, css, open_tab }
 import server/scenarios { TestClient, anonymous, checkpoint, wait }
 import ./account { mailed_code, signed_in }
 import ./entries
-import ./helpers { Shed, shearing_shed, staffed_shed }
+import ./helpers { Shed, shearing_shed, staffed_shed, two_heats }
 import ./main { play }
 import ./officials
 import ./people
@@ -191,5 +192,66 @@ test "inviting someone again is refused on the same terms as deleting their invi
       expect shed.user_id("Angus") == gus_id
       anonymous().send(Server.reset.set_password(mailed_code("Gus", since), "a-password"))
     }
+  })
+}
+
+// Pam has the organiser role, and judges the pens. Gus and Hal haven't accepted their invitations.
+pub fn with_pam_judging(role: Role = :organiser) -> (Shed, TestClient) {
+  (shed, (pam, pam_id)) = (two_heats(), invited("Pam", role))
+  shed.organiser.send(Server.officials.appoint(shed.id, :pen_judge, pam_id))
+  for name in ["Gus", "Hal"] { shed.organiser.send(invitation_for(name)) }
+  (shed, pam)
+}
+
+pub fn invitation_for(name: Str) -> ExportCall<()> {
+  Server.people.invite(name, "{name.lower_ascii()}@example.com", :member)
+}
+
+fn offers_delete(tab: BrowserTab, names: [Str]) -> List<Bool> {
+  names.map(name => tab.is_visible("Delete {name}@example.com"))
+}
+
+const judges_refusal = "You're a pen judge, so until the results are out, ask an admin to delete or repeat an invitation."
+
+test "People doesn't tell a pen judge who entered late" with scenarios, test_tabs {
+  set_time_limit(2m)
+  play(() => {
+    (shed, pam) = with_pam_judging()
+    shed.organiser.send(Server.officials.appoint(shed.id, :pen_judge, shed.user_id("Admin")))
+    (tab, admins_tab) = (pam.open_tab("/people"), signed_in("admin").open_tab("/people"))
+    first_seen = tab.screen()
+    expect offers_delete(admins_tab, ["gus", "hal"]) == [true, true]
+
+    shed.organiser.send(Server.entries.add(shed.id, "Gus", shed.user_id("Gus")))
+    for has_stood_down in [false, true] {
+      if has_stood_down { shed.stand_down("Pam") }
+      wait(1m)
+      expect tab.screen() == first_seen and offers_delete(tab, ["gus", "hal"]) == [false, false]
+      expect tab.has_text(css("main"), "ask an admin")
+      expect offers_delete(admins_tab, ["gus", "hal"]) == [true, true]
+      expect not admins_tab.has_text(css("main"), "ask an admin")
+
+      since = checkpoint()
+      for name in ["Gus", "Hal"] {
+        for call in [Server.people.withdraw(shed.user_id(name)), invitation_for(name)] {
+          expect pam.send(call) fails e and e.kind is :forbidden and e.message == judges_refusal
+        }
+      }
+
+      wait(1m)
+      expect since.outgoing_calls("MAIL").is_empty()
+    }
+
+    since = checkpoint()
+    pam.send(invitation_for("Ida"))
+    anonymous().send(Server.reset.set_password(mailed_code("Ida", since), "a-password"))
+
+    shed.score("Ann", 200, 4, 4)
+    shed.release()
+    wait(5s)
+    expect offers_delete(tab, ["gus", "hal"]) == [false, true]
+    expect not tab.has_text(css("main"), "ask an admin")
+    pam.send(Server.people.withdraw(shed.user_id("Hal")))
+    expect pam.send(Server.people.withdraw(shed.user_id("Gus"))) fails e and e.kind is :forbidden
   })
 }
