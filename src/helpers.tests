@@ -1,7 +1,7 @@
 // What the scenes share.
 import calls { Edit, ExportCall, Seen }
-import time
 import test_tabs { BrowserTab }
+import time
 import server/scenarios { TestClient, wait }
 import ../share/contest { Details, Format, Job }
 import ../share/marks { FaultCount, Reading, Timing }
@@ -59,7 +59,9 @@ pub fn shearing_shed(names: [Text], format: Format = open_final().format) -> She
 }
 
 // Five sheep each, with Ann and Bo in heat 1, and Cy in heat 2.
-pub fn two_heats() -> Shed { shearing_shed(["Ann", "Bo", "Cy"], format: Format { stands: 2 }) }
+pub fn two_heats() -> Shed {
+  shearing_shed(["Ann", "Bo", "Cy"], format: Format { stands: 2 })
+}
 
 // The same people, with the same jobs.
 pub fn Shed.with_another_contest(self) -> Shed {

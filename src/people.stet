@@ -6,7 +6,7 @@
 // read what's private to them. People choose their own passwords, by a link that's mailed to them.
 import calls
 import server/backend { After, Staff, Tx }
-import server/members
+import server/members { Members }
 import server/password_reset
 import ./access
 import ./account
@@ -40,9 +40,13 @@ pub data Person {
 }
 
 export query list(staff: Staff) -> List<Person> {
-  db = database.state()
+  list_in(staff, database.state(), database.members())
+}
+
+// A query can't take both the State and the accounts, so src/secrecy.stet's proof is of this.
+pub fn list_in(staff: Staff, db: State, accounts: Members) -> List<Person> {
   is_admin = staff.role >= Role.admin.rank()
-  database.members().list().items.map(member => Person {
+  accounts.list().items.map(member => Person {
     id: member.id,
     name: account.name_of(db, member.id),
     email: member.name,

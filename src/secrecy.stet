@@ -1,7 +1,7 @@
 // Proofs that the judges work blind, and that a shearer learns only their own marks. Each changes a
 // secret and compares what someone is sent, including any refusal. Nothing calls them.
 import calls { Edit }
-import server/backend { User }
+import server/backend { Staff, Tx, User }
 import server/members { Members }
 import server/private_rows { Private }
 import server/store
@@ -12,6 +12,7 @@ import ./draw
 import ./entries
 import ./officials
 import ./pen_judging
+import ./people
 import ./results
 import ./rounds
 import ./start_list
@@ -89,8 +90,12 @@ fn Trial.outcome<T, E>(
   take db: State,
   request: fn(edit State, User, Text) -> T fails E,
 ) -> Outcome<T, E> {
+  outcome_of(db, (edit it) => request(edit it, @user, @contest_id))
+}
+
+fn outcome_of<T, E>(take db: State, request: fn(edit State) -> T fails E) -> Outcome<T, E> {
   // allow(lost-edit): only the reply is compared.
-  reply = request(edit db, @user, @contest_id) catch refusal { return :refused(refusal) }
+  reply = request(edit db) catch refusal { return :refused(refusal) }
   :replied(reply)
 }
 
@@ -223,4 +228,57 @@ pub fn saved_pen_count(trial: Trial, number: Int, change: Edit<FaultCount?>) -> 
   claim result
 
   trial.is_kept_by((edit db, user, id) => pen_judging.record(user, edit db, id, number, change))
+}
+
+// ## People
+
+// Whether a pen judge, even one who has stood down, gets the same reply or refusal whoever has been
+// entered. An entry gives its account the job of shearer, so everyone else's jobs may differ too.
+fn hides_shearers<T, E>(
+  db: State,
+  other: State,
+  contest_id: Str,
+  judge_id: Str,
+  request: fn(edit State) -> T fails E,
+) -> ProofOnly<Bool> fails nothing {
+  is_judging = db.stage_of(contest_id) is some(:entries_open | :shearing)
+    and db.posts.get((contest_id, judge_id))?.job == :pen_judge
+    and other.posts.get((contest_id, judge_id))?.job == :pen_judge
+  if not is_judging { return proof_only(true) }
+
+  var changed = copy other
+  changed.contests = copy db.contests
+  changed.names = copy db.names
+  (first, second) = (outcome_of(copy db, request), outcome_of(changed, request))
+  proof_only(identical(first, second))
+}
+
+pub fn people_list(
+  db: State,
+  other: State,
+  contest_id: Text,
+  staff: Staff,
+  accounts: Members,
+) -> ProofOnly<Bool> fails nothing {
+  claim result
+
+  hides_shearers(db, other, contest_id, staff.id, (edit it) => people.list_in(staff, it, accounts))
+}
+
+pub fn deleted_invitation(
+  db: State,
+  other: State,
+  contest_id: Text,
+  staff: Staff,
+  tx: Tx,
+  id: Text,
+) -> ProofOnly<Bool> fails nothing {
+  claim result
+
+  hides_shearers(db, other, contest_id, tx.user_id, (edit it) => {
+    var change = copy tx
+
+    // allow(lost-edit): only the reply is compared.
+    people.withdraw(staff, edit it, edit change, id)
+  })
 }

@@ -11,6 +11,8 @@ import ./draw
 import ./entries
 import ./board_judging
 import ./pen_judging
+import ./people { invitation_for, with_pam_judging }
+import ./roles { Role }
 import ./results { Progress }
 import ./standings
 
@@ -56,6 +58,25 @@ test "the pen judge can't tell who was withdrawn, or reinstated" {
     shed.set_withdrawn(back.name, false)
     shed.judge_pen(back.name, 9)
     shed.try_hard_writes(shed.pen_judge, gone.id)
+  })
+}
+
+// Gus and Hal haven't accepted their invitations, so staff can still do things to their accounts.
+test "whatever their role, the pen judge can't tell whose account was entered late" {
+  set_time_limit(10m)
+  role = each(Role.all)
+  two_worlds.run(play, worlds => {
+    (shed, pam) = with_pam_judging(role)
+    (gus_id, hal_id) = (shed.user_id("Gus"), shed.user_id("Hal"))
+    _ = worlds.secretly_either(
+      owner: shed.organiser,
+      outsiders: [pam],
+      () => shed.organiser.post_call(Server.entries.add(shed.id, "Gus", gus_id)),
+      () => shed.organiser.post_call(Server.entries.add(shed.id, "Hal", hal_id)),
+    )
+    shed.try_hard_writes(pam, shed.entrant("Ann").id)
+    _ = pam.post_call(invitation_for("Gus"))
+    _ = pam.post_call(Server.people.withdraw(gus_id))
   })
 }
 
