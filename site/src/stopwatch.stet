@@ -34,12 +34,14 @@ pub helper heat_watch(contest_id: Str, heat: Int) {
   task tick {
     run while @is_started and tab.visible
 
+    // allow(stops-itself): moving the start leaves the watch started.
     on_exit(() => {
       _ = elapsed()  // in case the clock has changed since the last tick
       @followed = none
     })
 
     loop {
+      // allow(stops-itself): as above.
       @time = elapsed().map(it => run_time(it)) else none
       await sleep(100ms)
     }
