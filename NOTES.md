@@ -37,6 +37,7 @@ All but the pen judge also see the start list. After release, everyone who is si
 18. The start list never gives a shearer a different heat or stand from the one on the timekeeper's sheet.
 19. Nobody is on the start list twice, and no two shearers share a stand in a heat.
 20. While a heat's stopwatch is on the screen, a change of the device's clock changes no time, even after a later reload.
+21. Until release, no screen and no refusal tells a pen judge who entered late, whatever their role.
 
 ## Other rules
 - Only an account with the organiser or admin role can create or organise a contest. A demoted organiser loses their contests until the role is given back.
@@ -44,6 +45,7 @@ All but the pen judge also see the start list. After release, everyone who is si
 - Several people may share a job, as with a relief judge. They share one sheet, and can correct each other.
 - An organiser can't stand themselves down.
 - A withdrawn shearer, or an official in a released contest, still keeps other organisers from deleting or repeating their invitation. An official who has stood down doesn't, and nor does being a reserve. An admin can delete or repeat any invitation. People offers only what's allowed.
+- An organiser who is a contest's pen judge, or stood down from that during the shearing, can delete or repeat no invitation until it's released. People tells them to ask an admin, and so does each refusal, in the same words. They can still invite someone new.
 - A contest's date is only a label. It may be in the past, and nothing happens when it comes.
 - A contest takes up to 200 shearers, and no two may have the same name, ignoring case, extra spaces, invisible characters and the shape of an apostrophe. A shearer needs no account, and one can only be linked as they're entered.
 - Shearing can start once there's a shearer and all three officials. Someone who hasn't accepted their invitation counts, but not if it's been deleted or their account is disabled. The organiser's page then lists that job as still needed, and marks a disabled official for organisers alone. Until the start the organiser can delete the contest.

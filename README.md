@@ -25,7 +25,7 @@ Keep a heat's stopwatch on the screen while it runs, and a change of the device'
 
 Anyone can join, with a code that's mailed to them, and calls aren't limited. So one member can keep the server busy, and someone with 200 addresses can fill a contest. Look-alike letters from other alphabets pass as different names.
 
-Organisers can invite members, and delete or repeat an invitation unless that person is in a contest that they don't run. Only admins give roles and disable or enable accounts, and they can demote or disable each other.
+Organisers can invite members, and delete or repeat an invitation unless that person is in a contest that they don't run. One who is a pen judge has to ask an admin, until that contest is released. Only admins give roles and disable or enable accounts, and they can demote or disable each other.
 
 ## What's proved
 `stet prove` shows these for every input. They're about the server's calls that return, and take Stet's store and sign-in on trust. Nothing on the page is proved, including the stopwatch. REVIEWS.md has the bugs that were found outside these proofs.
@@ -86,7 +86,8 @@ Organisers can invite members, and delete or repeat an invitation unless that pe
 **Accounts** (src/main.stet, src/people.stet, src/rules.stet)
 - Only an admin disables or enables an account. But an organiser can delete a disabled invitation and invite that address afresh, which makes a new account that works.
 - An organiser can't delete the invitation of someone who has a job in a contest that they don't run, or rename their account.
-- Only tested: that only an admin gives roles, that inviting such a person again is refused with no mail, and that being entered always counts as having a job.
+- An organiser who is a pen judge, even one who has stood down, can delete no invitation until that contest is released.
+- Only tested: that only an admin gives roles, that repeating an invitation is refused on the same terms and with no mail, and that being entered always counts as having a job.
 
 **One pen each** (src/whole_draw.stet)
 - Once shearing starts, each shearer has exactly one pen, and each pen is one shearer's. It's marked empty just when they've withdrawn.
@@ -99,11 +100,12 @@ These hold until release, for each query about the contest and each save of a ma
 - Nothing that a shearer is sent depends on any pen's count or a rival's marks. Whether those are in shows only in the progress counts, and in which heat a late entry is given.
 - The pen judge sees pens come and go, but nothing that depends on the entries: their names, or who came late or withdrew. The exceptions are the progress counts, and whether there are enough shearers to start. While a final is being shorn, even their progress counts don't depend on the entries.
 - No round's list of qualifiers or of rounds gives away any of those secrets.
+- People's list, and the reply to deleting an invitation, don't depend on who is entered or who else has a job, for a pen judge of any role, even one who has stood down.
 
 The proofs of blind judging leave these out:
-- **Whose account is entered.** A shearer with an account also has a job in the contest, and it isn't proved that this is kept from the pen judge. People can give it away, as "Where blind judging stops" says.
-- **A pen judge who has stood down** counts as an onlooker, apart from being refused the start list.
-- **Other calls,** such as People's, the other saves, and any new query until it's added to src/secrecy.stet. For the list of officials and what's still needed, the proof is of the function that builds the reply.
+- **Whose account is entered.** A shearer with an account also has a job in the contest, and it's only tested that the contest's own calls keep this from the pen judge.
+- **A pen judge who has stood down** counts as an onlooker, apart from the start list and People.
+- **Other calls,** such as inviting someone, the other saves, and any new query until it's added to src/secrecy.stet. For People, the list of officials and what's still needed, the proof is of the function that builds the reply.
 - **How long a reply takes.**
 
 ## What's checked as it runs
@@ -118,14 +120,12 @@ Each change is also checked against Changes, One pen each and a final's entries 
 - That an earlier round's results and overall list give away no mark in a later one.
 - That no heat of the start list is split across pages, in Chromium's PDFs of 200 shearers.
 - That the stopwatch offers the right time, even if the device's clock changes, and that an unsaved mark outlasts a reload, a change of screen and a sign-out.
-- That a job in one contest gives nothing in another, and that no other route gives away the draw, an official's mark or which rivals are ahead of a shearer. Those tests miss what People tells a pen judge, below.
+- That a job in one contest gives nothing in another, and that no other route gives away the draw, whose account was entered late, an official's mark or which rivals are ahead of a shearer.
 - That contests which the first release saved keep their heats, stands, totals and places, and can have a final, on data that it wrote.
 - Races, stale screens, lost replies and crashes, and three rounds of up to 200 shearers on the built server.
 
 ## Where blind judging stops
 The app goes by accounts, so it can't tell if someone has a second one, or if an official is also entered by name alone. Nor can it keep the pen judge from watching the board. Their sheet gains just one pen at a late entry or a reinstatement, and loses just one at a withdrawal, so if they hear who it was, they know that shearer's pen. The organiser's screen warns of that. Everyone sees how many pens are judged, so when that's none or all of them, a shearer can tell whether theirs is, but never its count. With only one shearer there's no secret at all. A final's shearers are listed for everyone, so it needs two to start, and its pen judge isn't sent the counts of times and board marks. Someone who is only made pen judge partway through will have seen those until then.
-
-A pen judge whose account has the organiser role can open People. If a late entry is linked to an invitation that hasn't been accepted, its Delete button vanishes there just as their pen appears. That's a bug (REVIEWS.md). Until it's fixed, choose a pen judge who is a plain member.
 
 The start list names each late entry and withdrawal, so the pen judge doesn't get it until release. The app can't stop them from reading it on a wall or on someone else's phone, or before they're appointed. A relief judge who saw who was withdrawn can work out that shearer's pen. One who remembers the order of shearing can, outside a final, tell from the progress counts whether a withdrawn shearer had shorn. So appoint the pen judge before you take entries. The organiser is warned on the start list, and when appointing a pen judge during the shearing.
 

@@ -53,6 +53,23 @@ pub fn may_delete_invitation(db: State, staff_id: Str, rank: Int, invitee_id: St
   rank >= Role.admin.rank() or not db.has_job_beyond(invitee_id, staff_id)
 }
 
+// That depends on who has been entered, so a pen judge leaves every invitation to an admin until
+// the results are out. One who has stood down may come back.
+pub fn is_kept_from_invitations(db: State, user_id: Str, rank: Int) -> Bool {
+  claim result == (rank < Role.admin.rank() and judges_unreleased_pens(db, user_id))
+
+  rank < Role.admin.rank() and db.contests.all().keys().any(id => {
+    db.posts.get((id, user_id))?.job == :pen_judge and db.stage_of(id) != :released
+  })
+}
+
+pub spec fn judges_unreleased_pens(db: State, user_id: Str) -> Bool {
+  any id: Text {
+    db.posts.row((id, user_id))?.job == :pen_judge
+      and db.contests.row(id)?.stage is some(:entries_open | :shearing)
+  }
+}
+
 pub fn own_entry_id(db: State, user: User, contest_id: Str) -> Text? {
   claim match result {
     some(id) => is_own_entry(db, user, contest_id, id)

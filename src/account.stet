@@ -2,6 +2,7 @@
 import calls
 import server/backend { Password, Session, User }
 import ../share/joining { anyone_may_join }
+import ./access
 import ./account_mail
 import ./roles { Role }
 import ./state { database, State }
@@ -14,6 +15,10 @@ export query my_name(user: User, db: State) -> Text { name_of(db, user.id) }
 
 export query is_staff(user: User) -> Bool { user.role >= Role.organiser.rank() }
 export query is_admin(user: User) -> Bool { user.role >= Role.admin.rank() }
+
+export query is_kept_from_invitations(user: User, db: State) -> Bool {
+  access.is_kept_from_invitations(db, user.id, user.role)
+}
 
 // The page calls this twice: the first call mails a code, and the second brings it. Without that, a
 // stranger could take someone's address, and be given their records by staff who go by it. The

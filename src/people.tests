@@ -255,3 +255,27 @@ test "People doesn't tell a pen judge who entered late" with scenarios, test_tab
     expect pam.send(Server.people.withdraw(shed.user_id("Gus"))) fails e and e.kind is :forbidden
   })
 }
+
+test "a pen judge is refused in the same words for every invitation, from their appointment on"
+    with scenarios {
+  play(() => {
+    (shed, (pam, pam_id), admin) = (staffed_shed(), invited("Pam", :organiser), signed_in("admin"))
+    pam.send(invitation_for("Gus"))
+    admin.send(invitation_for("Hal"))
+    admin.send(Server.people.set_disabled(shed.user_id("Hal"), true))
+    admin.send(Server.people.invite("Oscar", "oscar@example.com", :organiser))
+    shed.organiser.send(Server.officials.appoint(shed.id, :pen_judge, pam_id))
+    for name in ["Gus", "Hal", "Oscar"] {
+      expect pam.send(Server.people.withdraw(shed.user_id(name))) fails e
+        and e.message == judges_refusal
+      for email in ["{name}@Example.com", " {name}@example.com "] {
+        expect pam.send(Server.people.invite(name, email, :member)) fails e
+          and e.message == judges_refusal
+      }
+    }
+
+    // Before the start, someone who stands down has no more part in the contest.
+    shed.stand_down("Pam")
+    pam.send(Server.people.withdraw(shed.user_id("Gus")))
+  })
+}

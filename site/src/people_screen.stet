@@ -1,4 +1,5 @@
 // The staff's list of accounts. For anyone else the query is refused, and they get the error page.
+import ../../share/joining { ask_an_admin }
 import ../../src/account
 import ../../src/people { Person }
 import ../../src/roles { Role }
@@ -7,12 +8,14 @@ import ./layout { Field, Shell }
 view PeopleScreen() at "/people" in Shell {
   live everyone = await Server.people.list()
   live is_admin = await Server.account.is_admin()
+  live is_kept_out = await Server.account.is_kept_from_invitations()
 
   <title>"People"</title>
   <hgroup>
     <h1>"People"</h1>
     <p>"Organisers and admins can set up contests. Any member can shear, keep time or judge."</p>
   </hgroup>
+  if @is_kept_out { <p class="alert">{ask_an_admin}</p> }
   <ul class="list">
     for person in @everyone { <PersonRow person={person}/> }
   </ul>
