@@ -84,3 +84,102 @@ test "Reset leaves a time that a second timekeeper saved during the outage" {
     expect shed.times()[0] == "0:50.0" and tab.texts(css(".stop strong"))[0] == "Done 0:50.0"
   })
 }
+
+// Whether the time reaches the server during the outage, with no word of that coming back.
+type Outage = no_signal | no_replies
+
+fn begin(tab: BrowserTab, outage: Outage) {
+  tab.set_network(:offline)
+  if outage is :no_replies { tab.set_network(:lost_reply(9_999), only: "/_calls/") }
+}
+
+// What happens between the Reset and the signal's return, and the time that Ann should end up with.
+table Sequel          | time: Str {
+  nothing             | "none"
+  other_heat          | "none"
+  stopped             | "0:05.0"
+  stopped_the_same    | "0:03.1"
+  stopped_and_reset   | "none"
+  typed               | "0:40.0"
+  saved_by_another    | "0:50.0"
+  the_same_by_another | "0:03.1"
+}
+
+fn go_on(shed: Shed, tab: BrowserTab, start: MonotonicTime, rua: TestClient, sequel: Sequel) {
+  match sequel {
+    :nothing => {}
+    :other_heat => for heat in ["Heat 2", "Heat 1"] { tab.click(heat) }
+    :stopped => stop_ann_at(tab, start, 5s)
+    :stopped_the_same => stop_ann_at(tab, start, 3_100ms)
+    :stopped_and_reset => {
+      stop_ann_at(tab, start, 5s)
+      _ = restart(tab, "0:05.0")
+    }
+    :typed => {
+      tab.type("Minutes for Ann", "0")
+      tab.type("Seconds for Ann", "40")
+      tab.click("Save Ann")
+    }
+    :saved_by_another => save_for_ann(shed, rua, reading_of(50, sheep: 5))
+    :the_same_by_another => {
+      save_for_ann(shed, rua, none)
+      save_for_ann(shed, rua, marks.Timing { time: 31, sheep: 5 }.reading())
+    }
+  }
+}
+
+// The page gives up on a call after 30 seconds, so the outages end before, around and after that.
+test "Reset takes away the time that it names, and no other" {
+  set_time_limit(10m)
+  (outage, sequel, length) = (each(Outage.all), each(Sequel.all), each(8s, 32s, 70s))
+  play(() => {
+    shed = two_heats()
+    rua = second_timekeeper(shed)
+    tab = shed.on_the_clock()
+    first_start = Clock.monotonic()
+    tab.click("Stop Bo")
+    begin(tab, outage)
+    stop_ann_at(tab, first_start, 3_100ms)
+    start = restart(tab, "0:03.1")
+    go_on(shed, tab, start, rua, sequel)
+    wait_until(start, length)
+    tab.set_network(:ok)
+
+    // Unless someone enters that time afresh, the sheet doesn't show it even for a moment.
+    always(() => sequel.time == "0:03.1" or not tab.screen().contains("0:03.1"), () => wait(20s))
+    expect shed.times() == [sequel.time, "0:00.1", "none"]
+    if sequel.time == "none" { expect tab.texts(css(".stop strong"))[0] == "Stop" }
+  })
+}
+
+test "a time that's saved while Reset is asking about it is still lost" {
+  set_time_limit(2m)
+  play(() => {
+    shed = two_heats()
+    tab = shed.on_the_clock()
+    tab.set_network(:offline)
+    stop_ann_at(tab, Clock.monotonic(), 3_100ms)
+    tab.click("Reset")
+    tab.set_network(:ok)
+    wait(20s)
+    expect shed.times()[0] == "0:03.1" and tab.has_text(css("dialog"), "Ann (0:03.1)")
+    tab.click("Reset it")
+    expect shed.times()[0] == "none"
+  })
+}
+
+test "Reset loses a time that another tab is still sending" {
+  set_time_limit(2m)
+  play(() => {
+    shed = two_heats()
+    tab = shed.on_the_clock()
+    start = Clock.monotonic()
+    other = shed.timekeeper.open_tab(tab.address())
+    tab.set_network(:lost_request(9_999), only: "timekeeping/record")
+    stop_ann_at(tab, start, 3_100ms)
+    _ = restart(other, "0:03.1")
+    tab.set_network(:ok)
+    wait(20s)
+    expect shed.times()[0] == "none"
+  })
+}
