@@ -38,6 +38,7 @@ All but the pen judge also see the start list. After release, everyone who is si
 19. Nobody is on the start list twice, and no two shearers share a stand in a heat.
 20. While a heat's stopwatch is on the screen, a change of the device's clock changes no time, even after a later reload.
 21. Until release, no screen and no refusal tells a pen judge who entered late, whatever their role.
+22. A time that Reset says is lost doesn't end up as the mark, so long as the device can take it back. Reset never takes away a time from another run or another timekeeper.
 
 ## Other rules
 - Only an account with the organiser or admin role can create or organise a contest. A demoted organiser loses their contests until the role is given back.
@@ -58,7 +59,7 @@ All but the pen judge also see the start list. After release, everyone who is si
 - A place is "decided" by whatever kept the shearer ahead of the next one down: speed, neatness, both, or the tie-break. Last place shows what it was lost on.
 - Results may be released with parts missing, after a warning, if at least one shearer is ranked. The others are listed with no place.
 - Times are kept to a tenth of a second, and are under 100 minutes. A run has 1 to 50 sheep, and each judge counts up to 999 faults.
-- The stopwatch runs on the timekeeper's own device. Stop saves that shearer's time at once, with the contest's number of sheep, which the timekeeper corrects if it differs. Clearing a time puts them back on the running clock, whoever clears it. Reset drops any time that hasn't been sent, and names those first.
+- The stopwatch runs on the timekeeper's own device. Stop saves that shearer's time at once, with the contest's number of sheep, which the timekeeper corrects if it differs. Clearing a time puts them back on the running clock, whoever clears it. Reset names any time that isn't known to be saved, and drops it, even if it's saved while Reset is asking. The heat can be restarted at once. A shearer's new time, stopped or typed, is sent once their lost one has been taken back, however long that takes.
 - A mark that isn't saved yet stays on its official's device, even through a sign-out.
 - Points are shown to three decimal places, but places are decided on the exact fractions. So the parts may differ from the total by 0.001, and a lead that rounding would hide is shown as 0.001.
 - After a shared place the next is skipped, as in =1st, =1st, 3rd. Drawing level with the shearer above counts as gaining a place.

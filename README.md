@@ -23,6 +23,8 @@ A late entry gets a new heat if the last one is full or has a saved time. Until 
 
 Keep a heat's stopwatch on the screen while it runs, and a change of the device's clock won't change any time. While it's off the screen or the phone is asleep, it goes by the device's clock, so a change then makes the times wrong by as much, with no warning. If that has put the start in the future, Stop saves nothing, and says to type the time. It relies on the browser to hide the page before the device sleeps, as a phone's does.
 
+A time that Reset says is lost may already be on its way, so the page takes it back once there's a signal. Keep the page open until then. If it's closed, reloaded or signed out first, or the results have been released, a time that did reach the server stays like any saved one, and has to be cleared or corrected.
+
 Anyone can join, with a code that's mailed to them, and calls aren't limited. So one member can keep the server busy, and someone with 200 addresses can fill a contest. Look-alike letters from other alphabets pass as different names.
 
 Organisers can invite members, and delete or repeat an invitation unless that person is in a contest that they don't run. One who is a pen judge has to ask an admin, until that contest is released. Only admins give roles and disable or enable accounts, and they can demote or disable each other.
@@ -37,8 +39,9 @@ Organisers can invite members, and delete or repeat an invitation unless that pe
 - Two runs with the same pace and faults per sheep get the same place, unless one is charged for unshorn sheep.
 - Points are right to the nearest thousandth.
 
-**Marks** (each `record`, src/access.stet, src/entries.stet)
+**Marks** (each `record`, `take_back`, src/access.stet, src/entries.stet)
 - A save stores what was sent, for just that shearer or pen.
+- Taking back a time removes it just when it's that time, from that run of the stopwatch. One that was typed or corrected, or came from another run, stays. That Reset asks for the right ones, and that each run has its own random id, is only tested.
 - Each shearer's card has their own time, their own board faults and their own pen's faults.
 - The pen beside a name on the organiser's list is the one that shearer is scored on.
 

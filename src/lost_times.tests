@@ -146,7 +146,10 @@ test "Reset takes away the time that it names, and no other" {
     tab.set_network(:ok)
 
     // Unless someone enters that time afresh, the sheet doesn't show it even for a moment.
-    always(() => sequel.time == "0:03.1" or not tab.screen().contains("0:03.1"), () => wait(20s))
+    always(
+      () => sequel.time == "0:03.1" or tab.count(css(".stop"), showing: "0:03.1") == 0,
+      () => wait(20s),
+    )
     expect shed.times() == [sequel.time, "0:00.1", "none"]
     if sequel.time == "none" { expect tab.texts(css(".stop strong"))[0] == "Stop" }
   })
@@ -181,5 +184,28 @@ test "Reset loses a time that another tab is still sending" {
     tab.set_network(:ok)
     wait(20s)
     expect shed.times()[0] == "none"
+  })
+}
+
+test "a time that a closed page couldn't take back stays, and can be cleared" {
+  set_time_limit(2m)
+  play(() => {
+    shed = two_heats()
+    tab = shed.on_the_clock()
+    (start, sheet) = (Clock.monotonic(), tab.address())
+    begin(tab, :no_replies)
+    stop_ann_at(tab, start, 3_100ms)
+    _ = restart(tab, "0:03.1")
+    tab.set_network(:offline)
+    tab.close()
+
+    reopened = shed.timekeeper.open_tab(sheet)
+    reopened.set_network(:ok)
+    reopened.reload()
+    wait(20s)
+    expect reopened.texts(css(".stop strong")) == ["Done 0:03.1", "Stop"]
+    reopened.click("Clear Ann")
+    reopened.click("Clear")
+    expect reopened.texts(css(".stop strong")) == ["Stop", "Stop"]
   })
 }

@@ -5,7 +5,7 @@ import server/backend { Staff, Tx, User }
 import server/members { Members }
 import server/private_rows { Private }
 import server/store
-import ../share/marks { FaultCount, Reading }
+import ../share/marks { FaultCount, Reading, RunTime }
 import ./board_judging
 import ./contests
 import ./draw
@@ -209,11 +209,26 @@ pub fn pen_sheet(trial: Trial) -> ProofOnly<Bool> fails nothing {
   trial.is_kept_by((edit db, user, id) => pen_judging.sheet(user, db, id))
 }
 
-pub fn saved_time(trial: Trial, entry_id: Text, change: Edit<Reading?>) -> ProofOnly<Bool>
+pub fn saved_time(
+  trial: Trial,
+  entry_id: Text,
+  change: Edit<Reading?>,
+  run_id: Int?,
+) -> ProofOnly<Bool> fails nothing {
+  claim result
+
+  trial.is_kept_by(
+    (edit db, user, id) => timekeeping.record(user, edit db, id, entry_id, change, run_id)
+  )
+}
+
+pub fn time_taken_back(trial: Trial, entry_id: Text, run_id: Int, time: RunTime) -> ProofOnly<Bool>
     fails nothing {
   claim result
 
-  trial.is_kept_by((edit db, user, id) => timekeeping.record(user, edit db, id, entry_id, change))
+  trial.is_kept_by(
+    (edit db, user, id) => timekeeping.take_back(user, edit db, id, entry_id, run_id, time)
+  )
 }
 
 pub fn saved_board_count(trial: Trial, entry_id: Text, change: Edit<FaultCount?>) -> ProofOnly<Bool>

@@ -46,7 +46,8 @@ pub data Entry {
 // A pen as its judge may know it. It's empty if its shearer has withdrawn.
 pub data Pen { is_empty: Bool = false }
 
-pub data Clocked { timing: Timing }
+// `run_id` is the run of a stopwatch that gave this time, or none if it was typed or corrected.
+pub data Clocked { timing: Timing, run_id: Int? = none }
 
 pub data FinalIndexes { earlier: store.Index<Text> }
 

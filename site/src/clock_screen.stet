@@ -4,16 +4,18 @@ import drafts
 import editing { Draft }
 import ../../src/contests { Summary }
 import ../../src/timekeeping { TimeLine }
-import ../../share/marks { Reading, RunTime, Timing }
+import ../../share/marks { Reading, RunTime }
 import ./contest_layout { ContestLayout }
 import ./heats { Heats }
 import ./layout { Field }
 import ./sheet_parts { SaveRow, SheetHeader }
+import ./stopped_times
 import ./stopwatch { Stopwatch, heat_watch }
 
 view ClockScreen(id: Text, edit heat: Int = 0) at "/contests/{id}/clock" in ContestLayout {
   live contest = await Server.contests.one(id)
-  live lines = await Server.timekeeping.sheet(id)
+  live saved_lines = await Server.timekeeping.sheet(id)
+  live lines = @saved_lines.map(line => stopped_times.without_lost_time(line))
   live progress = @lines.map(line => (line.slot.heat, line.reading is not none))
 
   <SheetHeader
@@ -37,9 +39,7 @@ view ClockScreen(id: Text, edit heat: Int = 0) at "/contests/{id}/clock" in Cont
 view HeatSheet(contest: Summary, heat: Int, lines: List<TimeLine>) {
   live watch = heat_watch(contest.id, heat)
   live timed = lines.filter(line => line.reading is not none).map(line => line.slot.entry_id)
-  live unsent = lines.filter_map(line => {
-    "{line.slot.name} ({marks.clock_text(try @watch.stop_of(line.slot.entry_id))})"
-  })
+  live unsent = lines.filter_map(line => (line.slot.name, try @watch.stop_of(line.slot.entry_id)))
 
   // So that a time that anyone clears isn't offered again.
   task forget_saved_times {
@@ -49,7 +49,13 @@ view HeatSheet(contest: Summary, heat: Int, lines: List<TimeLine>) {
   }
 
   if contest.stage is :shearing {
-    <Stopwatch watch={@watch} heat={heat} is_finished={@timed.size == lines.size} unsent={@unsent}>
+    <Stopwatch
+      watch={@watch}
+      heat={heat}
+      is_finished={@timed.size == lines.size}
+      unsent={@unsent}
+      on.lose={stopped_times.take_back(contest.id, value)}
+    >
       for line in lines key line.slot.entry_id {
         <StopButton contest={contest} line={line} watch={@watch}/>
       }
@@ -68,7 +74,7 @@ view StopButton(contest: Summary, line: TimeLine, watch: heat_watch) {
   live time: RunTime? = if line.reading is some(saved) {
     saved.timing().time
   } else {
-    watch.stop_of(@slot.entry_id)
+    watch.stop_of(@slot.entry_id)?.time
   }
 
   live verb = if line.reading is not none {
@@ -79,19 +85,16 @@ view StopButton(contest: Summary, line: TimeLine, watch: heat_watch) {
     "Send"
   }
 
-  fn stop() {
-    stopped_at = watch.stop(@slot.entry_id, @slot.name)
-    reading: Reading? = Timing { time: stopped_at, sheep: contest.details.format.sheep }.reading()
-    _ = await Server.timekeeping.record(contest.id, @slot.entry_id, Edit.of(none, reading))
-    watch.forget(@slot.entry_id)  // The sheet can't, if it has moved on to another heat.
-  }
+  live is_sending =
+    watch.stop_of(@slot.entry_id) is some(stop) and stopped_times.send.running_for(stop)
 
   <button
     class="stop"
     class.primary={line.reading is none}
     aria-label="{@verb} {@slot.name}"
     disabled={not watch.is_started or line.reading is not none}
-    on.click={await stop()}
+    aria-busy={@is_sending}
+    on.click={stopped_times.send(contest, watch, watch.stop(@slot.entry_id, @slot.name))}
   >
     <strong>
       {@verb} if @time is some(tenths) { " {marks.clock_text(tenths)}" }
@@ -106,12 +109,12 @@ view TimeForm(contest: Summary, line: TimeLine, watch: heat_watch) {
     .preset((edit new) => if line.reading is none { new.sheep.set(contest.details.format.sheep) })
   live saved = line.reading.map(it => "{marks.clock_text(it.timing().time)} for {it.sheep} sheep")
 
-  <form
-    class="card mark"
-    edits={edit @draft}
-    key={@slot.entry_id}
-    on.submit={await Server.timekeeping.record(contest.id, @slot.entry_id, form)}
-  >
+  fn save(change: Edit<Reading?>) {
+    await stopped_times.make_way(@slot.entry_id)
+    _ = await Server.timekeeping.record(contest.id, @slot.entry_id, change)
+  }
+
+  <form class="card mark" edits={edit @draft} key={@slot.entry_id} on.submit={await save(form)}>
     <hgroup><h3>{@slot.name}</h3><p>"Stand {@slot.stand}"</p></hgroup>
     <ReadingFields name={@slot.name} reading={edit @draft}/>
     <SaveRow
@@ -121,7 +124,7 @@ view TimeForm(contest: Summary, line: TimeLine, watch: heat_watch) {
       on.click={
         clearing = Edit.of(line.reading, none)
         if await sheet_parts.confirm_clearing(@slot.name) {
-          _ = await Server.timekeeping.record(contest.id, @slot.entry_id, clearing)
+          await save(clearing)
           form.reset()
         }
       }

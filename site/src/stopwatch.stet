@@ -9,8 +9,19 @@ import widgets/dialog
 import ../../share/marks { RunTime }
 import ./wording
 
-// `stops` has each time that the server doesn't have yet, by entry.
-data Watch { started_at: Moment? = none, stops: Map<Text, RunTime> = Map() }
+// One press of Stop.
+pub data Stop { entry_id: Text, run_id: Int, time: RunTime }
+
+pub Stop is Json
+
+// `stops` has each time that the server doesn't have yet, by entry, and `lost` has those that Reset
+// has thrown away. Each start has its own `run_id`.
+data Watch {
+  started_at: Moment? = none,
+  run_id: Int = 0,
+  stops: Map<Text, RunTime> = Map(),
+  lost: List<Stop> = [],
+}
 
 Watch is Json
 
@@ -70,19 +81,34 @@ pub helper heat_watch(contest_id: Str, heat: Int) {
     if start.was_in_future { none } else { passed }
   }
 
-  pub fn stop_of(entry_id: Str) -> RunTime? { @stored.value.stops.get(entry_id) }
-  pub fn start() { @stored.set(Watch { started_at: Clock.now() }) }
-  pub fn reset() { @stored.set(Watch {}) }
+  pub fn stop_of(entry_id: Str) -> Stop? {
+    Stop { entry_id, run_id: @stored.value.run_id, time: try @stored.value.stops.get(entry_id) }
+  }
+
+  pub fn start() {
+    run_id = Random.below(1 << 50)
+    @stored.set(Watch { started_at: Clock.now(), run_id, lost: @stored.value.lost })
+  }
+
+  pub fn reset(take lost: List<Stop>) {
+    @stored.set(Watch { run_id: 0, lost: @stored.value.lost + lost })
+  }
+
+  // A send can outlast this view of the watch, which then no longer follows what's stored.
+  pub fn has_lost(stop: Stop) -> Bool {
+    @stored.read_again()
+    @stored.value.lost.has(stop)
+  }
 
   // Stopping someone again gives the time that they already have.
-  pub fn stop(entry_id: Str, name: Str) -> RunTime {
+  pub fn stop(entry_id: Str, name: Str) -> Stop {
     if stop_of(entry_id) is some(earlier) { return earlier }
     passed = elapsed()
       else fail calls.invalid("This device’s clock has gone back. Type the time for {name}.")
     stopped_at =
       run_time(passed) else fail calls.invalid("The stopwatch has run for too long. Reset it.")
     @stored.change(watch => { watch.stops[entry_id] = stopped_at })
-    stopped_at
+    Stop { entry_id, run_id: @stored.value.run_id, time: stopped_at }
   }
 
   pub fn forget(entry_id: Str) {
@@ -93,18 +119,21 @@ pub helper heat_watch(contest_id: Str, heat: Int) {
 // It's none if that's longer than any run can take.
 fn run_time(passed: Duration) -> RunTime? { RunTime.of(max(1, passed.ms() / 100)) }
 
-// `unsent` describes each time that only the watch has.
+// `unsent` has each time that the server isn't known to have, with its shearer's name. `on.lose` is
+// given each of those that Reset throws away.
 pub view Stopwatch(
   watch: heat_watch,
   heat: Int,
   is_finished: Bool,
-  unsent: List<Text>,
+  unsent: List<(Text, Stop)>,
+  on.lose: Stop,
   children: view(),
 ) {
   fn reset() {
     var detail = "Times that are saved will stay."
     if not unsent.is_empty() {
-      detail += " You’ll lose what hasn’t been sent for {wording.list(unsent)}."
+      named = unsent.map(((name, stop)) => "{name} ({marks.clock_text(stop.time)})")
+      detail += " You’ll lose what hasn’t been sent for {wording.list(named)}."
     }
 
     if await dialog.confirm(
@@ -113,7 +142,9 @@ pub view Stopwatch(
       accept: "Reset it",
       is_destructive: true,
     ) {
-      watch.reset()
+      lost = unsent.map(it => it.1)
+      watch.reset(lost)
+      for stop in lost { on.lose(stop) }
     }
   }
 

@@ -1,0 +1,62 @@
+// Sends the stopwatch's times, and takes back those that Reset throws away. A call can't be stopped
+// once it's been made, so such a time may be saved for a moment.
+import calls { Edit }
+import ../../src/contests { Summary }
+import ../../src/timekeeping { TimeLine }
+import ../../share/marks { Reading, Timing }
+import ./stopwatch { Stop, heat_watch }
+
+var being_taken_back: List<Stop> = []
+
+// If the save fails, the watch keeps the time.
+pub action send(contest: Summary, watch: heat_watch, stop: Stop) {
+  skip if running for stop
+
+  await make_way(stop.entry_id)
+  if watch.has_lost(stop) { return }
+  reading: Reading? = Timing { time: stop.time, sheep: contest.details.format.sheep }.reading()
+  change = Edit.of(none, reading)
+  _ = await Server.timekeeping.record(contest.id, stop.entry_id, change, stop.run_id) catch error {
+    if not watch.has_lost(stop) { fail error }
+    none
+  }
+
+  if watch.has_lost(stop) {
+    take_back(contest.id, stop)  // If it was another tab's Reset, that one's call came too soon.
+  } else {
+    watch.forget(stop.entry_id)  // The sheet can't, if it has moved on to another heat.
+  }
+}
+
+// This keeps trying for as long as the page is open.
+pub action take_back(contest_id: Text, stop: Stop) {
+  skip if running for stop
+
+  @being_taken_back.push(stop)
+  on_exit(() => @being_taken_back.retain(it => it != stop))
+  loop {
+    await Server.timekeeping.take_back(
+      contest_id, stop.entry_id, stop.run_id, stop.time,
+    ) catch error {
+      if error.kind is not :unreachable | :uncertain { fail error }
+      await sleep(1s)
+      continue
+    }
+
+    return
+  }
+}
+
+// A shearer's next time has to wait for this, or the lost one could get it refused.
+pub fn make_way(entry_id: Str) {
+  await until not @being_taken_back.any(it => it.entry_id == entry_id)
+}
+
+// The line as it will be once any lost time has been taken back.
+pub fn without_lost_time(line: TimeLine) -> TimeLine {
+  is_lost = @being_taken_back.any(it => {
+    it.entry_id == line.slot.entry_id and it.time == line.reading?.timing().time
+  })
+
+  TimeLine { slot: line.slot, reading: if is_lost { none } else { line.reading } }
+}
