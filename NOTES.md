@@ -60,6 +60,7 @@ All but the pen judge also see the start list. After release, everyone who is si
 - Results may be released with parts missing, after a warning, if at least one shearer is ranked. The others are listed with no place.
 - Times are kept to a tenth of a second, and are under 100 minutes. A run has 1 to 50 sheep, and each judge counts up to 999 faults.
 - The stopwatch runs on the timekeeper's own device. Stop saves that shearer's time at once, with the contest's number of sheep, which the timekeeper corrects if it differs. Clearing a time puts them back on the running clock, whoever clears it. Reset names any time that isn't known to be saved, and drops it, even if it's saved while Reset is asking. The heat can be restarted at once. A shearer's new time, stopped or typed, is sent once their lost one has been taken back, however long that takes.
+- On a touch screen each finger stops its own shearer as it lifts, however many are down, and fingers that lift together give the same time. One that scrolls the page, or lifts off its button, stops nobody.
 - A mark that isn't saved yet stays on its official's device, even through a sign-out.
 - Points are shown to three decimal places, but places are decided on the exact fractions. So the parts may differ from the total by 0.001, and a lead that rounding would hide is shown as 0.001.
 - After a shared place the next is skipped, as in =1st, =1st, 3rd. Drawing level with the shearer above counts as gaining a place.

@@ -24,7 +24,7 @@ test "two fingers each stop their own shearer, as they lift" {
     wait_until(start, 19s)
     tab.finger_down("Stop Ann", 30.0, 30.0, finger: 1)
     tab.finger_down("Stop Bo", 30.0, 30.0, finger: 2)
-    wait_until(start, 20s)
+    wait(start + 20_010ms - Clock.monotonic())  // Lifting the first takes half a tenth.
     tab.finger_up(1)
     wait(gap)
     tab.finger_up(2)

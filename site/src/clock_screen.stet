@@ -88,13 +88,28 @@ view StopButton(contest: Summary, line: TimeLine, watch: heat_watch) {
   live is_sending =
     watch.stop_of(@slot.entry_id) is some(stop) and stopped_times.send.running_for(stop)
 
+  live can_stop = watch.is_started and line.reading is none
+
+  // A tap may come here twice, as the finger lifts and as a click, but a stop is only sent once.
+  fn press(lifted_at: F64? = none) {
+    if not @can_stop { return }
+    stopped_times.send(contest, watch, watch.stop(@slot.entry_id, @slot.name, lifted_at))
+  }
+
+  // A browser makes no click while another finger is down. A touch that scrolls doesn't come here.
+  fn lift(event: PointerEvent) {
+    is_on_button = 0.0 <= event.x <= event.width and 0.0 <= event.y <= event.height
+    if event.touch and is_on_button { press(lifted_at: event.time_stamp) }
+  }
+
   <button
     class="stop"
     class.primary={line.reading is none}
     aria-label="{@verb} {@slot.name}"
-    disabled={not watch.is_started or line.reading is not none}
+    disabled={not @can_stop}
     aria-busy={@is_sending}
-    on.click={stopped_times.send(contest, watch, watch.stop(@slot.entry_id, @slot.name))}
+    on.click={press()}
+    on.pointerup={lift(event)}
   >
     <strong>
       {@verb} if @time is some(tenths) { " {marks.clock_text(tenths)}" }

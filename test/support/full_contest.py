@@ -1,27 +1,15 @@
 """Scores 200 shearers and their finals on the real server, against Python's fractions."""
 import json
 import random
-import re
 import sys
 import tempfile
 import time
 import urllib.error
 from fractions import Fraction
 
-from server import PASSWORD, Person, eventually, running, signed_in
+from server import appointed, running, signed_in
 
 SHEARERS, SHEEP, STANDS, SECONDS_PER_POINT = 200, 50, 12, 120
-
-
-def appointed(admin, contest_id, job, log):
-    """Invites an official, who accepts by the link that the server prints."""
-    email, seen = f"{job}@example.com", len(log.read_text())
-    admin.call("people/invite", name=job, email=email, role="member")
-    link = eventually(lambda: re.search(r"/reset#([\w.-]+)", log.read_text()[seen:]))
-    Person(admin.site).call("reset/set_password", code=link[1], password=PASSWORD)
-    [user_id] = [it["id"] for it in admin.call("people/list") if it["email"] == email]
-    admin.call("officials/appoint", contest_id=contest_id, job=job, user_id=user_id)
-    return signed_in(admin.site, job)
 
 
 def fill_entries(admin, contest_id):

@@ -3,6 +3,7 @@ import contextlib
 import http.cookiejar
 import json
 import os
+import re
 import socket
 import subprocess
 import time
@@ -42,6 +43,17 @@ def signed_in(site, name):
     person = Person(site)
     person.call("account/sign_in", email=f"{name}@example.com", password=PASSWORD)
     return person
+
+
+def appointed(admin, contest_id, job, log):
+    """Invites an official, who accepts by the link that the server prints."""
+    email, seen = f"{job}@example.com", len(log.read_text())
+    admin.call("people/invite", name=job, email=email, role="member")
+    link = eventually(lambda: re.search(r"/reset#([\w.-]+)", log.read_text()[seen:]))
+    Person(admin.site).call("reset/set_password", code=link[1], password=PASSWORD)
+    [user_id] = [it["id"] for it in admin.call("people/list") if it["email"] == email]
+    admin.call("officials/appoint", contest_id=contest_id, job=job, user_id=user_id)
+    return signed_in(admin.site, job)
 
 
 @contextlib.contextmanager
