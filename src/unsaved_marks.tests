@@ -1,8 +1,8 @@
 // A run can't be shorn again, so a mark has to last from when it's made until it's saved.
-import test_tabs { BrowserTab }
-import server/scenarios { wait }
+import test_tabs { BrowserTab, css }
+import server/scenarios { becomes_true, wait }
 import ./account { sign_in_by_form, signed_in }
-import ./helpers { reading_of, shearing_shed }
+import ./helpers { reading_of, shearing_shed, two_heats }
 import ./main { play }
 
 with scenarios, test_tabs
@@ -84,5 +84,68 @@ test "each kind of mark can still be saved after each kind of interruption" {
       :board_count => expect card.board_faults == 7
       :pen_count => expect card.pen_faults == 7
     }
+  })
+}
+
+fn look_at_heat_2(tab: BrowserTab) {
+  tab.click("Heat 2")
+  tab.click("Heat 1")
+}
+
+fn first_status(tab: BrowserTab) -> Text { copy tab.texts(css("form .status"))[0] }
+
+test "a count that's being sent is still on the sheet after a look at another heat" {
+  play(() => {
+    shed = two_heats()
+    tab = shed.board_judge.open_tab("/contests/{shed.id}/board")
+    tab.set_network(:offline)
+    for _ in 0..7 { tab.click("Add a fault for Ann") }
+    tab.click("Save Ann")
+    look_at_heat_2(tab)
+    expect tab.value("Faults for Ann") == "7" and first_status(tab) == "Not saved yet"
+    wait(10s)
+    tab.set_network(:ok)
+    expect becomes_true(10s, () => first_status(tab) == "Saved: 7 faults")
+    expect tab.value("Faults for Ann") == "7" and tab.is_enabled("Add a fault for Ann")
+  })
+}
+
+test "a typed time that's being sent is still on the sheet after a look at another heat" {
+  play(() => {
+    shed = two_heats()
+    tab = shed.timekeeper.open_tab("/contests/{shed.id}/clock")
+    tab.set_network(:offline)
+    tab.type("Minutes for Ann", "3")
+    tab.type("Seconds for Ann", "20.0")
+    tab.click("Save Ann")
+    look_at_heat_2(tab)
+    expect ["Minutes", "Seconds", "Sheep"].map(it => tab.value("{it} for Ann"))
+      == ["3", "20.0", "5"]
+    expect first_status(tab) == "Not saved yet"
+    wait(10s)
+    tab.set_network(:ok)
+    expect becomes_true(10s, () => first_status(tab) == "Saved: 3:20.0 for 5 sheep")
+  })
+}
+
+test "a pen's correction stays on the sheet through a long outage, and can then be saved" {
+  play(() => {
+    shed = two_heats()
+    shed.judge_pen("Ann", 3)
+    (pen, other_pen) = (shed.pen_of("Ann"), shed.pen_of("Bo"))
+    tab = shed.pen_judge.open_tab("/contests/{shed.id}/pens")
+    tab.set_network(:offline)
+    tab.type("Faults for pen {pen}", "13")
+    tab.click("Save pen {pen}")
+    for number in [other_pen, pen] { tab.type("Find a pen", "{number}") }
+    for _ in 0..2 {
+      expect tab.value("Faults for pen {pen}") == "13"
+      expect first_status(tab) == "Not saved. It’s still 3 faults"
+      wait(2m)
+    }
+
+    tab.set_network(:ok)
+    tab.click("Save pen {pen}")
+    expect shed.standings()[0].card.pen_faults == 13
   })
 }
