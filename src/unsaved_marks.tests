@@ -149,3 +149,63 @@ test "a pen's correction stays on the sheet through a long outage, and can then 
     expect shed.standings()[0].card.pen_faults == 13
   })
 }
+
+// Where the official looks while a save is getting no answer.
+type Glance = nowhere | other_shearers | other_screen | reload | second_tab
+
+fn glance(tab: BrowserTab, mark: Mark, at: Glance) -> BrowserTab {
+  match at {
+    :nowhere => {}
+    :other_shearers => interrupt(tab, mark, :other_shearers)
+    :other_screen => {
+      tab.click("Overview")
+      wait(1m)  // A link waits until the save has given up.
+      tab.click("My sheet")
+    }
+    :reload => tab.reload()
+    :second_tab => return signed_in(mark.official).open_tab(tab.address())
+  }
+
+  copy tab
+}
+
+test "a sheet shows what was entered, as not saved, for as long as it isn't" {
+  set_time_limit(10m)
+  (mark, at) = (each(Mark.typed_time, :board_count, :pen_count), each(Glance.all))
+  is_correction = each(false, true)
+  play(() => {
+    shed = two_heats()
+    if is_correction { shed.score("Ann", 3, 3, 3, sheep: 5) }
+    (field, subject): (Text, Text) = match mark {
+      :board_count => ("Faults", "Ann")
+      :pen_count => ("Faults", "pen {shed.pen_of("Ann")}")
+      else => ("Seconds", "Ann")
+    }
+
+    first = signed_in(mark.official).open_tab("/contests/{shed.id}/{mark.screen}")
+    if mark is :typed_time { first.type("Minutes for Ann", "0") }
+    first.type("{field} for {subject}", "7")
+    first.set_network(:lost_request(9_999))
+    first.click("Save {subject}")
+    tab = glance(first, mark, at)
+    for _ in 0..4 {
+      expect tab.value("{field} for {subject}") == "7"
+      expect tab.texts(css("form", showing: "Not saved")).size == 1
+      wait(9s)
+    }
+  })
+}
+
+test "a form doesn't say To do for a time that's stopped, or typed in another tab" {
+  play(() => {
+    shed = two_heats()
+    tab = shed.on_the_clock()
+    other = shed.timekeeper.open_tab(tab.address())
+    other.type("Minutes for Bo", "3")
+    other.type("Seconds for Bo", "20")
+    tab.set_network(:offline)
+    tab.click("Stop Ann")
+    wait(1s)
+    expect tab.texts(css("form .status")) == ["Not saved yet", "Not saved yet"]
+  })
+}
