@@ -122,7 +122,7 @@ Each change is also checked against Changes, One pen each and a final's entries 
 - That the right officials keep their jobs in a final, that a job scratches a reserve, and that it needs two finalists to start. src/show_day.tests compares generated shows of three rounds with a plain list.
 - That an earlier round's results and overall list give away no mark in a later one.
 - That no heat of the start list is split across pages, in Chromium's PDFs of 200 shearers.
-- That the stopwatch offers the right time, even if the device's clock changes, and that an unsaved mark outlasts a reload, a change of screen and a sign-out.
+- That the stopwatch offers the right time, even if the device's clock changes, and that an unsaved mark outlasts a reload, a change of screen and a sign-out, and stays on its sheet while it's being sent.
 - That each finger stops its own shearer, on Chromium's emulated touch screen, and not on a real phone.
 - That a job in one contest gives nothing in another, and that no other route gives away the draw, whose account was entered late, an official's mark or which rivals are ahead of a shearer.
 - That contests which the first release saved keep their heats, stands, totals and places, and can have a final, on data that it wrote.

@@ -8,7 +8,7 @@ import ../../share/marks { Reading, RunTime }
 import ./contest_layout { ContestLayout }
 import ./heats { Heats }
 import ./layout { Field }
-import ./sheet_parts { SaveRow, SheetHeader }
+import ./sheet_parts { SaveRow, SheetHeader, held_draft }
 import ./stopped_times
 import ./stopwatch { Stopwatch, heat_watch }
 
@@ -123,6 +123,8 @@ view TimeForm(contest: Summary, line: TimeLine, watch: heat_watch) {
   var draft = Draft.of(line.reading)
     .preset((edit new) => if line.reading is none { new.sheep.set(contest.details.format.sheep) })
   live saved = line.reading.map(it => "{marks.clock_text(it.timing().time)} for {it.sheep} sheep")
+  live held = held_draft("time {@slot.entry_id}")
+  live entered = with_fields(@draft, @held.sent else [])
 
   fn save(change: Edit<Reading?>) {
     await stopped_times.make_way(@slot.entry_id)
@@ -131,11 +133,17 @@ view TimeForm(contest: Summary, line: TimeLine, watch: heat_watch) {
 
   <form class="card mark" edits={edit @draft} key={@slot.entry_id} on.submit={await save(form)}>
     <hgroup><h3>{@slot.name}</h3><p>"Stand {@slot.stand}"</p></hgroup>
-    <ReadingFields name={@slot.name} reading={edit @draft}/>
+    if @held.sent is none {
+      <ReadingFields name={@slot.name} reading={edit @draft}/>
+    } else {
+      <SentReading name={@slot.name} reading={@entered}/>
+    }
     <SaveRow
       subject={@slot.name}
       saved={@saved}
-      is_changed={@draft.value() != line.reading}
+      is_changed={@entered.value() != line.reading}
+      is_begun={@held.exists or watch.stop_of(@slot.entry_id) is not none}
+      is_locked={@held.sent is not none}
       on.click={
         clearing = Edit.of(line.reading, none)
         if await sheet_parts.confirm_clearing(@slot.name) {
@@ -171,5 +179,26 @@ view ReadingFields(name: Str, edit reading: Draft<Reading?>) {
       value={edit @reading.sheep}
       required
     />
+  </div>
+}
+
+fn with_fields(take reading: Draft<Reading?>, fields: [drafts.Field]) -> Draft<Reading?> {
+  for field in fields {
+    match field.label.cut(' ').0 {
+      "Minutes" => editing.enter(edit reading.minutes, field.text)
+      "Seconds" => editing.enter(edit reading.seconds, field.text)
+      "Sheep" => editing.enter(edit reading.sheep, field.text)
+      else => {}
+    }
+  }
+
+  reading
+}
+
+view SentReading(name: Str, reading: Draft<Reading?>) {
+  <div class="reading">
+    <Field label="Minutes" aria-label="Minutes for {name}" value={reading.minutes.text()} readonly/>
+    <Field label="Seconds" aria-label="Seconds for {name}" value={reading.seconds.text()} readonly/>
+    <Field label="Sheep" aria-label="Sheep for {name}" value={reading.sheep.text()} readonly/>
   </div>
 }

@@ -106,7 +106,12 @@ pub helper heat_watch(contest_id: Str, heat: Int) {
   // handled in turn, so each gets the time of the first that has its `lifted_at`.
   pub fn stop(entry_id: Str, name: Str, lifted_at: F64?) -> Stop {
     if stop_of(entry_id) is some(earlier) { return earlier }
-    stopped_at = if @last_lift is some((at, time)) and lifted_at == at { time } else { time_for(name) }
+    stopped_at = if @last_lift is some((at, time)) and lifted_at == at {
+      time
+    } else {
+      time_for(name)
+    }
+
     @last_lift = lifted_at.map(at => (at, stopped_at))
     @stored.change(watch => { watch.stops[entry_id] = stopped_at })
     Stop { entry_id, run_id: @stored.value.run_id, time: stopped_at }

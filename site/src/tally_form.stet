@@ -4,7 +4,7 @@ import drafts
 import editing { Draft }
 import icons { Icon }
 import ../../share/marks { FaultCount }
-import ./sheet_parts { SaveRow, confirm_clearing }
+import ./sheet_parts { SaveRow, confirm_clearing, held_draft }
 
 // `subject` is a shearer or a pen, and `children` is the form's heading.
 pub view TallyForm(
@@ -15,6 +15,9 @@ pub view TallyForm(
   children: view(),
 ) {
   var draft = Draft.of(saved)
+  live held = held_draft("faults {id}")
+  live sent: Text? = @held.sent?.first()?.text
+  live entered: Int? = if @sent is some(text) { text.trim().to_int() } else { @draft.value() }
 
   fn count(step: Int) {
     if FaultCount.of((@draft.value() else 0) + step) is some(faults) { @draft.set(faults) }
@@ -23,26 +26,42 @@ pub view TallyForm(
   <form class="card mark" edits={edit @draft} key={id} on.submit={await on.save(form)}>
     children()
     <div class="tally">
-      <button type="button" aria-label="One fault fewer for {subject}" on.click={count(-1)}>
+      <button
+        type="button"
+        aria-label="One fault fewer for {subject}"
+        disabled={@sent is not none}
+        on.click={count(-1)}
+      >
         <Icon name={icons.minus}/>
       </button>
       <div>
-        <input
-          aria-label="Faults for {subject}"
-          placeholder="–"
-          inputmode="numeric"
-          value={edit @draft}
-          required
-        />
+        if @sent is some(text) {
+          <input aria-label="Faults for {subject}" value={text} readonly/>
+        } else {
+          <input
+            aria-label="Faults for {subject}"
+            placeholder="–"
+            inputmode="numeric"
+            value={edit @draft}
+            required
+          />
+        }
       </div>
-      <button type="button" aria-label="Add a fault for {subject}" on.click={count(1)}>
+      <button
+        type="button"
+        aria-label="Add a fault for {subject}"
+        disabled={@sent is not none}
+        on.click={count(1)}
+      >
         <Icon name={icons.plus}/>"Fault"
       </button>
     </div>
     <SaveRow
       subject={subject}
       saved={saved.map(faults => faults.with_noun("fault", "faults"))}
-      is_changed={@draft.value() != saved}
+      is_changed={@entered != saved}
+      is_begun={@held.exists}
+      is_locked={@sent is not none}
       on.click={
         clearing = Edit.of(saved, none)
         if await confirm_clearing(subject) {
