@@ -60,7 +60,7 @@ All but the pen judge also see the start list. After release, everyone who is si
 - A place is "decided" by whatever kept the shearer ahead of the next one down: speed, neatness, both, or the tie-break. Last place shows what it was lost on.
 - Results may be released with parts missing, after a warning, if at least one shearer is ranked. The others are listed with no place.
 - Times are kept to a tenth of a second, and are under 100 minutes. A run has 1 to 50 sheep, and each judge counts up to 999 faults.
-- The stopwatch runs on the timekeeper's own device. Stop saves that shearer's time at once, with the contest's number of sheep, which the timekeeper corrects if it differs. Clearing a time puts them back on the running clock, whoever clears it. Reset names any time that isn't known to be saved, and drops it, even if it's saved while Reset is asking. The heat can be restarted at once. A shearer's new time, stopped or typed, is sent once their lost one has been taken back, however long that takes.
+- The stopwatch runs on the timekeeper's own device. Stop saves that shearer's time at once, with the contest's number of sheep, which the timekeeper corrects if it differs. Clearing a time puts them back on the running clock, whoever clears it. Reset names any time that isn't known to be saved, and drops it, even if it's saved while Reset is asking. The heat can be restarted at once. If a shearer is stopped again before their lost time has been taken back, the new one is sent after that, however long it takes.
 - On a touch screen each finger stops its own shearer as it lifts, however many are down, and fingers that lift together give the same time. One that scrolls the page, or lifts off its button, stops nobody.
 - A mark that isn't saved yet stays on its official's device, even through a sign-out. Its form shows it, and says that it isn't saved, wherever they've looked in between. While it's being sent it can't be changed, nor while the page is asking whether it was saved. A stopped time shows on its Stop button, and one that's being typed in another tab is quoted under the form.
 - Points are shown to three decimal places, but places are decided on the exact fractions. So the parts may differ from the total by 0.001, and a lead that rounding would hide is shown as 0.001.

@@ -150,6 +150,9 @@ test "Reset takes away the time that it names, and no other" {
       () => sequel.time == "0:03.1" or tab.count(css(".stop"), showing: "0:03.1") == 0,
       () => wait(20s),
     )
+
+    // As in any long outage, a form stops trying, and keeps what was typed.
+    if sequel is :typed and length > 30s { tab.click("Save Ann") }
     expect shed.times() == [sequel.time, "0:00.1", "none"]
     if sequel.time == "none" { expect tab.texts(css(".stop strong"))[0] == "Stop" }
   })
@@ -207,5 +210,18 @@ test "a time that a closed page couldn't take back stays, and can be cleared" {
     reopened.click("Clear Ann")
     reopened.click("Clear")
     expect reopened.texts(css(".stop strong")) == ["Stop", "Stop"]
+  })
+}
+
+test "a time that's typed after Reset is known to be saved, even after a look at another heat" {
+  set_time_limit(2m)
+  play(() => {
+    shed = two_heats()
+    (tab, start) = after_a_false_start(shed)
+    for sequel in [Sequel.typed, :other_heat] { go_on(shed, tab, start, shed.timekeeper, sequel) }
+    tab.set_network(:ok)
+    wait(20s)
+    expect tab.texts(css("form"))[0].ends_with("Saved: 0:40.0 for 5 sheep Clear Save")
+    expect tab.is_enabled("Save Ann")
   })
 }

@@ -127,7 +127,7 @@ view TimeForm(contest: Summary, line: TimeLine, watch: heat_watch) {
   live entered = with_fields(@draft, @held.sent else [])
 
   fn save(change: Edit<Reading?>) {
-    await stopped_times.make_way(@slot.entry_id)
+    stopped_times.make_way(contest.id, @slot.entry_id)
     _ = await Server.timekeeping.record(contest.id, @slot.entry_id, change)
   }
 

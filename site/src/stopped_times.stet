@@ -12,7 +12,8 @@ var being_taken_back: List<Stop> = []
 pub action send(contest: Summary, watch: heat_watch, stop: Stop) {
   skip if running for stop
 
-  await make_way(stop.entry_id)
+  // A lost time that was still saved would get this one refused.
+  await until not @being_taken_back.any(it => it.entry_id == stop.entry_id)
   if watch.has_lost(stop) { return }
   reading: Reading? = Timing { time: stop.time, sheep: contest.details.format.sheep }.reading()
   change = Edit.of(none, reading)
@@ -30,7 +31,7 @@ pub action send(contest: Summary, watch: heat_watch, stop: Stop) {
 
 // This keeps trying for as long as the page is open.
 pub action take_back(contest_id: Text, stop: Stop) {
-  skip if running for stop
+  overlap if running
 
   @being_taken_back.push(stop)
   on_exit(() => @being_taken_back.retain(it => it != stop))
@@ -47,9 +48,12 @@ pub action take_back(contest_id: Text, stop: Stop) {
   }
 }
 
-// A shearer's next time has to wait for this, or the lost one could get it refused.
-pub fn make_way(entry_id: Str) {
-  await until not @being_taken_back.any(it => it.entry_id == entry_id)
+// For a form that's about to save. It can't wait as `send` does, or Stet would lose track of its
+// draft. But a tab's calls are made in order, so it's enough to put another try ahead of it.
+pub fn make_way(contest_id: Text, entry_id: Str) {
+  for stop in @being_taken_back.filter(it => it.entry_id == entry_id) {
+    take_back(contest_id, stop)
+  }
 }
 
 // The line as it will be once any lost time has been taken back.
