@@ -83,15 +83,16 @@ fn press(tab: BrowserTab, how: Press, start: MonotonicTime) {
   }
 }
 
-// Replies are slow, so a second send would be refused as a change to the first.
+// Replies are slow, so a second send would be refused as a change to the first. Ann's button is
+// taller while it waits, which moves Cy's from under a finger that's near its edge.
 test "each press stops its own shearer once, or nobody, whatever other fingers are down" {
   set_time_limit(10m)
   (how, others) = (each(Press.all), each<List<Text>>([], ["Bo", "Cy"]))
   play(() => {
     shed = shearing_shed(["Ann", "Bo", "Cy"], format: Format { stands: 3 })
     (tab, start) = on_a_phone(shed)
-    tab.set_network(:late_reply(200ms), optional: true)
-    for i, name in others { tab.finger_down("Stop {name}", 30.0, 30.0, finger: 2 + i) }
+    tab.set_network(:late_reply(450ms), optional: true)
+    for i, name in others { tab.finger_down("Stop {name}", 30.0, 4.0, finger: 2 + i) }
     press(tab, how, start)
     var expected: List<Text> = [if how.stops_her { "0:00.6" } else { "none" }, "none", "none"]
     for i in reverse 0..others.size {

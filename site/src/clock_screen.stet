@@ -96,10 +96,18 @@ view StopButton(contest: Summary, line: TimeLine, watch: heat_watch) {
     stopped_times.send(contest, watch, watch.stop(@slot.entry_id, @slot.name, lifted_at))
   }
 
+  // The button's corner as a finger landed on it. Stopping someone else can move it.
+  var corner = (0.0, 0.0)
+
+  fn land(event: PointerEvent) {
+    if event.touch { @corner = (event.client_x - event.x, event.client_y - event.y) }
+  }
+
   // A browser makes no click while another finger is down. A touch that scrolls doesn't come here.
   fn lift(event: PointerEvent) {
-    is_on_button = 0.0 <= event.x <= event.width and 0.0 <= event.y <= event.height
-    if event.touch and is_on_button { press(lifted_at: event.time_stamp) }
+    if not event.touch { return }
+    (x, y) = (event.client_x - @corner.0, event.client_y - @corner.1)
+    if 0.0 <= x <= event.width and 0.0 <= y <= event.height { press(lifted_at: event.time_stamp) }
   }
 
   <button
@@ -109,6 +117,7 @@ view StopButton(contest: Summary, line: TimeLine, watch: heat_watch) {
     disabled={not @can_stop}
     aria-busy={@is_sending}
     on.click={press()}
+    on.pointerdown={land(event)}
     on.pointerup={lift(event)}
   >
     <strong>
