@@ -179,3 +179,19 @@ test "resetting the stopwatch says which times it would lose" with test_tabs {
     expect tab.texts(css(".stop strong")) == ["Stop", "Stop"] and tab.is_visible("Start heat 1")
   })
 }
+
+test "a stopwatch that an earlier release left running keeps its start and its unsent time"
+    with test_tabs {
+  play(() => {
+    shed = shearing_shed(["Ann", "Bo"])
+    tab = shed.timekeeper.open_tab("/contests/{shed.id}/clock")
+    (started_at, ann) = (Clock.now() - 1m, shed.entrant("Ann").id)
+    stored = "\{\"started_at\":\"{started_at}\",\"stops\":\{\"{ann}\":550\}\}"
+    tab.store(:unsent, "stopwatch {shed.id} 1", stored)
+    tab.reload()
+    wait(started_at + 62_050ms - Clock.now())
+    tab.click("Stop Bo")
+    tab.click("Send Ann")
+    expect shed.times() == ["0:55.0", "1:02.0"]
+  })
+}

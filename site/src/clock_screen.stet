@@ -100,7 +100,9 @@ view StopButton(contest: Summary, line: TimeLine, watch: heat_watch) {
   var corner = (0.0, 0.0)
 
   fn land(event: PointerEvent) {
-    if event.touch { @corner = (event.client_x - event.x, event.client_y - event.y) }
+    if event.touch {
+      @corner = (event.client_x - event.x, event.client_y - event.y)
+    }
   }
 
   // A browser makes no click while another finger is down. A touch that scrolls doesn't come here.
