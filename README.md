@@ -41,7 +41,7 @@ Organisers can invite members, and delete or repeat an invitation unless that pe
 
 **Marks** (each `record`, `take_back`, src/access.stet, src/entries.stet)
 - A save stores what was sent, for just that shearer or pen.
-- Taking back a time removes it just when it's that time, from that run of the stopwatch. One that was typed or corrected, or came from another run, stays. That Reset asks for the right ones, and that each run has its own random id, is only tested.
+- Taking back a time removes it just when it's that time, and was saved as coming from that run of the stopwatch. Any other stays. Only tested: that each run has its own id, that a typed time has none, and that Reset takes back the times that it names.
 - Each shearer's card has their own time, their own board faults and their own pen's faults.
 - The pen beside a name on the organiser's list is the one that shearer is scored on.
 

@@ -90,14 +90,14 @@ view StopButton(contest: Summary, line: TimeLine, watch: heat_watch) {
 
   live can_stop = watch.is_started and line.reading is none
 
+  // The button's corner as a finger landed on it. Stopping someone else can move it.
+  var corner = (0.0, 0.0)
+
   // A tap may come here twice, as the finger lifts and as a click, but a stop is only sent once.
   fn press(lifted_at: F64? = none) {
     if not @can_stop { return }
     stopped_times.send(contest, watch, watch.stop(@slot.entry_id, @slot.name, lifted_at))
   }
-
-  // The button's corner as a finger landed on it. Stopping someone else can move it.
-  var corner = (0.0, 0.0)
 
   fn land(event: PointerEvent) {
     if event.touch {

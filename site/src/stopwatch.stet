@@ -39,6 +39,7 @@ pub helper heat_watch(contest_id: Str, heat: Int) {
   // It's none while the watch is off the screen.
   var followed: Start? = none
 
+  // The time stamp of the last finger to lift, and the time that it gave.
   var last_lift: (F64, RunTime)? = none
 
   // What the watch shows, which is none if it can't tell.

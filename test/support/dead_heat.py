@@ -41,7 +41,7 @@ with tempfile.TemporaryDirectory(ignore_cleanup_errors=True) as folder:
         admin.call("entries/add", contest_id=contest_id, name=NAMES[-1])
         wait_for_text(tab, f"4 · {NAMES[-1]}")
         time.sleep(1)  # A press is dropped if its button has only just moved.
-        touch_together(tab, ".stopwatch > button")
+        value_of(tab, "document.querySelector('.stopwatch > button').click()")
         wait_for_text(tab, "Reset")
 
         # Each finger keeps this phone busy for over a tenth of a second.
