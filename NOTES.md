@@ -18,28 +18,21 @@ Each person has at most one job in a contest. Until its results are released:
 All but the pen judge also see the start list. After release, everyone who is signed in sees that, the results, the pen numbers and every scorecard. Visitors see nothing.
 
 1. Each official enters only their own part, and only while shearing is under way. An organiser enters none.
-2. The pen judge sees no name beside a pen number until the results are released.
-3. Once shearing starts, nobody changes jobs, even after standing down. So nobody who has seen the pen draw can become the pen judge.
-4. Pen numbers are drawn at random. Once shearing starts, each shearer has exactly one. No two in a contest share one, and none is ever changed.
-5. A shearer is ranked only when all three parts are in.
-6. The lowest total wins. Equal totals go to the one with fewer faults for each sheep, with both judges' counts added. Shearers who are level on that too share the place.
-7. Nobody loses a place by being faster or neater, and nobody gains one just by shearing fewer sheep.
-8. The seconds that a shearer is told they needed would have gained a place, and a tenth less would not, short runs included.
-9. The scoring can't change once shearing starts.
-10. Only a contest's organiser starts it or releases it, and released results never change.
-11. Until release, no pen judge's count and no rival's mark changes anything that a shearer is sent, apart from the progress counts and a late entry's heat. Their card says that the rest comes with the results.
-12. Only an admin disables or enables an account. An organiser can't delete the invitation of someone who has a job or an entry in a contest that they don't run, or invite them again.
-13. A new version of the app leaves every saved contest with the heats, stands, totals and places that it had.
-14. Once shearing starts, nobody's heat or stand changes.
-15. A final's shearers are exactly those who qualified: each who was ranked in the earlier round, isn't scratched, and had fewer than the chosen number of unscratched shearers placed above them. Nobody is in it while an unscratched shearer who was placed as high or higher is left out.
-16. Nothing done in a later round changes a released round's results or overall list.
-17. Until a final is released, nothing in any round tells its pen judge whose pen is whose, or tells anyone more of its marks than in an ordinary contest.
-18. The start list never gives a shearer a different heat or stand from the one on the timekeeper's sheet.
-19. Nobody is on the start list twice, and no two shearers share a stand in a heat.
-20. While a heat's stopwatch is on the screen, a change of the device's clock changes no time, even after a later reload.
-21. Until release, no screen and no refusal tells a pen judge who entered late, whatever their role.
-22. A time that Reset says is lost doesn't end up as the mark, so long as the device can take it back. Reset never takes away a time from another run or another timekeeper.
-23. A sheet never shows "To do", or an older mark as saved, in place of a mark that its official has entered.
+2. Until release, no screen or refusal in any round shows a pen judge a name beside a pen number, or who entered late or withdrew, whatever their role. README.md's limits say what they may still work out.
+3. Until release, no pen judge's count and no rival's mark changes anything that a shearer is sent, apart from the progress counts and a late entry's heat. No round tells anyone more of a final's marks than they'd know in an ordinary contest.
+4. Once shearing starts, the scoring can't change, and nobody changes jobs, even after standing down. So nobody who has seen the pen draw can become the pen judge.
+5. Pen numbers are drawn at random. Once shearing starts, each shearer has exactly one. No two in a contest share one, and none is ever changed.
+6. Each entry has one heat and stand, which no other shares, and which is the same on the start list and the timekeeper's sheet. Once shearing starts, it never changes.
+7. A shearer is ranked only when all three parts are in. The lowest total wins. Equal totals go to the one with fewer faults for each sheep, with both judges' counts added. Shearers who are level on that too share the place.
+8. Nobody loses a place by being faster or neater, and nobody gains one just by shearing fewer sheep.
+9. The seconds that a shearer is told they needed would have gained a place, and a tenth less would not, short runs included.
+10. Only a contest's organiser starts it or releases it. Released results and overall lists never change, whatever is done in a later round.
+11. A new version of the app leaves every saved contest with the heats, stands, totals and places that it had.
+12. A final's shearers are exactly those who qualified: each who was ranked in the earlier round, isn't scratched, and had fewer than the chosen number of unscratched shearers placed above them. Nobody is in it while an unscratched shearer who was placed as high or higher is left out.
+13. Only an admin disables or enables an account. An organiser can't delete or repeat the invitation of someone who has a job or an entry in a contest that they don't run.
+14. While a heat's stopwatch is on the screen, a change of the device's clock changes no time, even after a later reload.
+15. A time that Reset says is lost doesn't end up as the mark, so long as the device can take it back. Reset never takes away a time from another start of the stopwatch, or from another timekeeper.
+16. A sheet never shows "To do", or an older mark as saved, in place of a mark that its official has entered.
 
 ## Other rules
 - Only an account with the organiser or admin role can create or organise a contest. A demoted organiser loses their contests until the role is given back.
@@ -49,20 +42,21 @@ All but the pen judge also see the start list. After release, everyone who is si
 - A withdrawn shearer, or an official in a released contest, still keeps other organisers from deleting or repeating their invitation. An official who has stood down doesn't, and nor does being a reserve. An admin can delete or repeat any invitation. People offers only what's allowed.
 - An organiser who is a contest's pen judge, or stood down from that during the shearing, can delete or repeat no invitation until it's released. People tells them to ask an admin, and so does each refusal, in the same words. They can still invite someone new.
 - A contest's date is only a label. It may be in the past, and nothing happens when it comes.
-- A contest takes up to 200 shearers, and no two may have the same name, ignoring case, extra spaces, invisible characters and the shape of an apostrophe. A shearer needs no account, and one can only be linked as they're entered.
+- A contest takes up to 200 shearers, and no two may have the same name, ignoring case, extra spaces, characters of no width, and the difference between ' and ’. A shearer needs no account, and one can only be linked as they're entered.
 - Shearing can start once there's a shearer and all three officials. Someone who hasn't accepted their invitation counts, but not if it's been deleted or their account is disabled. The organiser's page then lists that job as still needed, and marks a disabled official for organisers alone. Until the start the organiser can delete the contest.
 - Shearers who enter before the start fill the heats in order of entry. After the start only an organiser can add one, who gets a pen at once. They take the last heat's next stand if one is free and nobody in that heat, withdrawn or not, has a saved time. Otherwise they open a new heat, at stand 1.
 - After the start a shearer is withdrawn, and not removed. They leave the officials' sheets and have no place, but keep their marks in case they're reinstated.
 - A late entry, a withdrawal or a reinstatement changes the pen judge's sheet at once, with no name. The organiser is warned not to tell them who it was, or show them the start list.
+- Until release, a shearer's scorecard says that the rest comes with the results.
 - Time costs one point for every 20 seconds, unless the organiser chooses another rate. A judge's points are the faults that they counted, divided by the sheep shorn.
 - A contest sets a number of sheep, and any other run's time is scaled to that number at the same pace. With "Unshorn sheep count double" on, each sheep that a run is short by is charged at twice the shearer's average time for a sheep. The charged time is their time for points, places, "speed" and "Fastest", but the seconds needed come off their real clock. The scorecard explains the charge.
 - That setting is part of the scoring. It's on for a new contest unless the organiser turns it off, and off in any contest that was saved before it existed.
 - A place is "decided" by whatever kept the shearer ahead of the next one down: speed, neatness, both, or the tie-break. Last place shows what it was lost on.
 - Results may be released with parts missing, after a warning, if at least one shearer is ranked. The others are listed with no place.
 - Times are kept to a tenth of a second, and are under 100 minutes. A run has 1 to 50 sheep, and each judge counts up to 999 faults.
-- The stopwatch runs on the timekeeper's own device. Stop saves that shearer's time at once, with the contest's number of sheep, which the timekeeper corrects if it differs. Clearing a time puts them back on the running clock, whoever clears it. Reset names any time that isn't known to be saved, and drops it, even if it's saved while Reset is asking. The heat can be restarted at once. If a shearer is stopped again before their lost time has been taken back, the new one is sent after that, however long it takes.
+- The stopwatch runs on the timekeeper's own device. Stop saves that shearer's time at once, with the contest's number of sheep, which the timekeeper corrects if it differs. Clearing a time puts them back on the running clock, whoever clears it. Reset names any time on the heat's sheet that isn't known to be saved, and drops it, even if it's saved while Reset is asking. The heat can be restarted at once. If a shearer is stopped again before their lost time has been taken back, the new one is sent after that, however long it takes.
 - On a touch screen each finger stops its own shearer as it lifts, however many are down, and fingers that lift together give the same time. One that scrolls the page, or lifts off its button, stops nobody.
-- A mark that isn't saved yet stays on its official's device, even through a sign-out. Its form shows it, and says that it isn't saved, wherever they've looked in between. While it's being sent it can't be changed, nor while the page is asking whether it was saved. A stopped time shows on its Stop button, and one that's being typed in another tab is quoted under the form.
+- A mark that isn't saved yet stays on its official's device, even through a sign-out, though Reset drops the stopwatch's. Its form shows it, and says that it isn't saved, wherever they've looked in between. While it's being sent it can't be changed, nor while the page is asking whether it was saved. A stopped time shows on its Stop button, and one that's being typed in another tab is quoted under the form.
 - Points are shown to three decimal places, but places are decided on the exact fractions. So the parts may differ from the total by 0.001, and a lead that rounding would hide is shown as 0.001.
 - After a shared place the next is skipped, as in =1st, =1st, 3rd. Drawing level with the shearer above counts as gaining a place.
 
