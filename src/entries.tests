@@ -2,7 +2,7 @@ import tasks
 import test_tabs { css }
 import server/scenarios { becomes_true }
 import ./account { joined }
-import ./helpers { staffed_shed }
+import ./helpers { staffed_shed, two_heats }
 import ./main { play }
 import ./contests
 
@@ -135,4 +135,23 @@ test "names are the same just when they read the same" (first: Spelling, other: 
     expect is_same_name(words.map(word => word.plain).join(" "), typed)
       == (words == second.map(it => it.0))
   }
+}
+
+test "a shearer can be renamed in another case, and keeps their stand, pen and total"
+    with test_tabs {
+  play(() => {
+    shed = two_heats()
+    shed.score("Ann", 300, 5, 10, sheep: 5)
+    ann = shed.entrant("Ann")
+    _ = shed.organiser.send(Server.entries.rename(shed.id, ann.id, Edit.of("Ann", "ANN")))
+    expect shed.entrant("ANN") == Entrant { ..ann, name: "ANN" }
+    expect shed.standings()[0].placing?.total == 18.000
+
+    tab = shed.timekeeper.open_tab("/contests/{shed.id}/clock")
+    expect tab.texts(css("form h3")) == ["ANN", "Bo"]
+    tab.click("Start list")
+    expect tab.texts(css(".heat strong")) == ["ANN", "Bo", "Cy"]
+    expect shed.organiser.send(Server.entries.rename(shed.id, ann.id, Edit.of("ANN", "bo"))) fails e
+      and e.message.contains("bo is already entered")
+  })
 }

@@ -225,3 +225,31 @@ test "a time that's typed after Reset is known to be saved, even after a look at
     expect tab.is_enabled("Save Ann")
   })
 }
+
+test "Reset loses each unsent time in its own heat, and another heat's stopwatch runs on" {
+  set_time_limit(2m)
+  play(() => {
+    shed = two_heats()
+    tab = shed.timekeeper.open_tab("/contests/{shed.id}/clock?heat=2")
+    tab.click("Start heat 2")
+    second_start = Clock.monotonic()
+    tab.click("Heat 1")
+    tab.click("Start heat 1")
+    start = Clock.monotonic()
+    tab.set_network(:offline)
+    stop_ann_at(tab, start, 2_400ms)
+    wait_until(start, 2_800ms)
+    tab.click("Stop Bo")
+    tab.click("Reset")
+    expect tab.has_text(css("dialog"), "Ann (0:02.4) and Bo (0:02.8)")
+    tab.click("Reset it")
+    tab.set_network(:ok)
+    wait(20s)
+    expect shed.times() == ["none", "none", "none"] and tab.is_visible("Start heat 1")
+
+    tab.click("Heat 2")
+    wait_until(second_start, 30s)
+    tab.click("Stop Cy")
+    expect shed.times() == ["none", "none", "0:30.0"]
+  })
+}

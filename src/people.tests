@@ -2,6 +2,7 @@ import calls { ExportCall }
 import test_tabs { BrowserTab, css, open_tab }
 import server/scenarios { TestClient, anonymous, checkpoint, wait }
 import ./account { mailed_code, signed_in }
+import ./contests
 import ./entries
 import ./helpers { Shed, shearing_shed, staffed_shed, two_heats }
 import ./main { play }
@@ -277,5 +278,27 @@ test "a pen judge is refused in the same words for every invitation, from their 
     // Before the start, someone who stands down has no more part in the contest.
     shed.stand_down("Pam")
     pam.send(Server.people.withdraw(shed.user_id("Gus")))
+  })
+}
+
+test "a pen judge can delete no invitation while a final has kept them in that job"
+    with scenarios, test_tabs {
+  play(() => {
+    (shed, pam) = with_pam_judging()
+    for name in ["Ann", "Bo"] { shed.score(name, 200, 4, 4) }
+    shed.release()
+    tab = pam.open_tab("/people")
+    expect offers_delete(tab, ["gus"]) == [true]
+
+    final = shed.final(2)
+    wait(5s)
+    expect offers_delete(tab, ["gus"]) == [false]
+    expect pam.send(Server.people.withdraw(shed.user_id("Gus"))) fails e
+      and e.message == judges_refusal
+
+    shed.organiser.send(Server.contests.delete(final.id))
+    wait(5s)
+    tab.click("Delete gus@example.com")
+    expect not pam.send(Server.people.list()).any(it => it.name == "Gus")
   })
 }

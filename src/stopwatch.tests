@@ -3,7 +3,7 @@ import calls { Edit }
 import test_tabs { BrowserTab, css }
 import server/scenarios { wait }
 import ../share/marks { clock_text }
-import ./helpers { Shed, reading_of, shearing_shed }
+import ./helpers { Shed, reading_of, shearing_shed, two_heats, wait_until }
 import ./main { play }
 import ./timekeeping
 
@@ -115,5 +115,26 @@ test "the stopwatch offers a time just until one is saved" {
       wait(2s)
       expect tab.texts(css(".stop strong")) == [time.button(), "Stop"]
     }
+  })
+}
+
+test "the stopwatch gives no time from 100 minutes on, and Reset keeps those that are saved" {
+  set_time_limit(2m)
+  play(() => {
+    shed = two_heats()
+    first = shed.on_the_clock()
+    (start, sheet) = (Clock.monotonic(), first.address())
+    first.close()
+    wait_until(start, 99m + 50s)
+    tab = shed.timekeeper.open_tab(sheet)
+    wait_until(start, 99m + 55s)
+    tab.click("Stop Ann")
+    wait(10s)
+    expect tab.texts(css("[role=timer]")) == ["–:––.–"]
+    tab.click("Stop Bo")
+    expect tab.has_text(css("body"), "The stopwatch has run for too long. Reset it.")
+    tab.click("Reset")
+    tab.click("Reset it")
+    expect shed.times() == ["99:55.0", "none", "none"]
   })
 }

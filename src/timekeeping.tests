@@ -1,7 +1,7 @@
 import test_tabs { BrowserTab, css }
 import server/scenarios { wait }
 import ./account { sign_in_by_form }
-import ./helpers { Shed, reading_of, shearing_shed, staffed_shed }
+import ./helpers { Shed, reading_of, shearing_shed, staffed_shed, two_heats }
 import ./main { play }
 import ./officials
 import ./people { invited }
@@ -193,5 +193,25 @@ test "a stopwatch that an earlier release left running keeps its start and its u
     tab.click("Stop Bo")
     tab.click("Send Ann")
     expect shed.times() == ["0:55.0", "1:02.0"]
+  })
+}
+
+test "a heat's tab goes when everyone in it is withdrawn, and comes back with them" with test_tabs {
+  play(() => {
+    shed = two_heats()
+    tab = shed.timekeeper.open_tab("/contests/{shed.id}/clock")
+    tab.click("Heat 2")
+    shed.set_withdrawn("Cy", true)
+    wait(5s)
+    expect tab.texts(css("[role=tab]")) == ["Heat 1"] and tab.texts(css("form h3")) == ["Ann", "Bo"]
+
+    for name in ["Ann", "Bo"] { shed.set_withdrawn(name, true) }
+    wait(5s)
+    expect tab.is_visible("Nobody is down to shear yet.") and tab.is_visible("0 of 0 saved")
+
+    shed.set_withdrawn("Cy", false)
+    wait(5s)
+    expect tab.texts(css("[role=tab]")) == ["Heat 2"]
+    expect tab.texts(css("form hgroup")) == ["Cy Stand 1"]
   })
 }

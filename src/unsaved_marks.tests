@@ -209,3 +209,22 @@ test "a form doesn't say To do for a time that's stopped, or typed in another ta
     expect tab.texts(css("form .status")) == ["Not saved yet", "Not saved yet"]
   })
 }
+
+test "a correction that's being sent is locked, and shows the parts that weren't changed too" {
+  play(() => {
+    shed = two_heats()
+    shed.time("Ann", 200, sheep: 5)
+    tab = shed.timekeeper.open_tab("/contests/{shed.id}/clock")
+    tab.set_network(:offline)
+    tab.type("Sheep for Ann", "4")
+    tab.click("Save Ann")
+    look_at_heat_2(tab)
+    fields = ["Minutes for Ann", "Seconds for Ann", "Sheep for Ann"]
+    expect fields.map(it => tab.value(it)) == ["3", "20.0", "4"]
+    expect fields.all(it => tab.attribute(it, "readonly") is not none)
+    expect tab.is_disabled("Save Ann") and tab.is_disabled("Clear Ann")
+    expect first_status(tab) == "Not saved. It’s still 3:20.0 for 5 sheep"
+    tab.set_network(:ok)
+    expect becomes_true(10s, () => first_status(tab) == "Saved: 3:20.0 for 4 sheep")
+  })
+}
