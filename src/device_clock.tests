@@ -127,3 +127,17 @@ test "a time is off by just the changes of the clock that the stopwatch couldn't
     expect shed.times()[1] == if 10s + unseen < 0s { "none" } else { shown[1] }
   })
 }
+
+test "a change of the clock just before the stopwatch leaves the screen changes no time" {
+  play(() => {
+    shed = two_heats()
+    tab = shed.on_the_clock()
+    start = Clock.monotonic()
+    wait_until(start, 3s)
+    move_clock(1m)
+    for heat in ["Heat 2", "Heat 1"] { tab.click(heat) }
+    wait_until(start, 5s)
+    tab.click("Stop Ann")
+    expect shed.times()[0] == "0:05.0"
+  })
+}

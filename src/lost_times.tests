@@ -253,3 +253,23 @@ test "Reset loses each unsent time in its own heat, and another heat's stopwatch
     expect shed.times() == ["none", "none", "0:30.0"]
   })
 }
+
+// An open page goes on making its release's calls, and the device keeps what that stored.
+test "a time that an earlier release saved is taken back by the id in its stored stopwatch" {
+  play(() => {
+    shed = two_heats()
+    tab = shed.timekeeper.open_tab("/contests/{shed.id}/clock")
+    (started_at, ann, bo) = (Clock.now() - 1m, shed.entrant("Ann").id, shed.entrant("Bo").id)
+    lost = "\{\"entry_id\":\"{bo}\",\"run_id\":6,\"time\":31\}"
+    stops = "\"stops\":\{\"{ann}\":550\},\"lost\":[{lost}]"
+    stored = "\{\"started_at\":\"{started_at}\",\"run_id\":7,{stops}\}"
+    tab.store(:unsent, "stopwatch {shed.id} 1", stored)
+    tab.reload()
+    tab.click("Send Ann")
+    expect shed.times()[0] == "0:55.0"
+
+    call = "\{\"contest_id\":\"{shed.id}\",\"entry_id\":\"{ann}\",\"run_id\":7,\"time\":550\}"
+    expect shed.timekeeper.post("/_calls/timekeeping/take_back", call).status() == 200
+    expect shed.times()[0] == "none"
+  })
+}

@@ -196,6 +196,19 @@ test "inviting someone again is refused on the same terms as deleting their invi
   })
 }
 
+test "repeating a disabled invitation is refused as disabled, even in someone else's contest"
+    with scenarios {
+  play(() => {
+    (shed, (oscar, _)) = (staffed_shed(), invited("Oscar", :organiser))
+    shed.organiser.send(invitation_for("Gus"))
+    tie_gus(shed, shed.user_id("Gus"), :judge)
+    signed_in("admin").send(Server.people.set_disabled(shed.user_id("Gus"), true))
+    expect oscar.send(invitation_for("Gus")) fails e and e.kind is :invalid
+    expect oscar.send(Server.people.withdraw(shed.user_id("Gus"))) fails e
+      and e.message == "They're in a contest that you don't run, so ask an admin."
+  })
+}
+
 // Pam has the organiser role, and judges the pens. Gus and Hal haven't accepted their invitations.
 pub fn with_pam_judging(role: Role = :organiser) -> (Shed, TestClient) {
   (shed, (pam, pam_id)) = (two_heats(), invited("Pam", role))

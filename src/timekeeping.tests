@@ -215,3 +215,17 @@ test "a heat's tab goes when everyone in it is withdrawn, and comes back with th
     expect tab.texts(css("form hgroup")) == ["Cy Stand 1"]
   })
 }
+
+test "Clear leaves a time that was corrected while it was asking" with test_tabs {
+  play(() => {
+    shed = shearing_shed(["Ann", "Bo"])
+    shed.time("Ann", 200)
+    tab = shed.timekeeper.open_tab("/contests/{shed.id}/clock")
+    tab.click("Clear Ann")
+    correction = Edit.of(reading_of(200), reading_of(210))
+    _ = shed.timekeeper.send(Server.timekeeping.record(shed.id, shed.entrant("Ann").id, correction))
+    wait(5s)
+    tab.click("Clear")
+    expect shed.times() == ["3:30.0", "none"]
+  })
+}

@@ -1,9 +1,11 @@
 // A run can't be shorn again, so a mark has to last from when it's made until it's saved.
+import calls { Edit }
 import test_tabs { BrowserTab, css }
 import server/scenarios { becomes_true, wait }
 import ./account { sign_in_by_form, signed_in }
 import ./helpers { reading_of, shearing_shed, two_heats }
 import ./main { play }
+import ./entries
 
 with scenarios, test_tabs
 
@@ -226,5 +228,23 @@ test "a correction that's being sent is locked, and shows the parts that weren't
     expect first_status(tab) == "Not saved. It’s still 3:20.0 for 5 sheep"
     tab.set_network(:ok)
     expect becomes_true(10s, () => first_status(tab) == "Saved: 3:20.0 for 4 sheep")
+  })
+}
+
+// The device knows a field by its label, which has the name that the shearer had at Save.
+test "a time that's being sent stays on its form if the shearer is renamed" {
+  play(() => {
+    shed = two_heats()
+    tab = shed.timekeeper.open_tab("/contests/{shed.id}/clock")
+    tab.type("Minutes for Ann", "3")
+    tab.type("Seconds for Ann", "20")
+    tab.set_network(:lost_request(9_999), only: "timekeeping/record")
+    tab.click("Save Ann")
+    renaming = Server.entries.rename(shed.id, shed.entrant("Ann").id, Edit.of("Ann", "Zoe"))
+    _ = shed.organiser.send(renaming)
+    second = shed.timekeeper.open_tab(tab.address())
+    expect ["Minutes", "Seconds", "Sheep"].map(it => second.value("{it} for Zoe"))
+      == ["3", "20", "5"]
+    expect second.is_disabled("Save Zoe")
   })
 }
