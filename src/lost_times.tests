@@ -46,7 +46,7 @@ fn save_for_ann(shed: Shed, timekeeper: TestClient, reading: marks.Reading?) {
   _ = timekeeper.send(Server.timekeeping.record(shed.id, line.slot.entry_id, change))
 }
 
-test "a time that Reset threw away isn't the mark, and the new run's is" {
+test "a time that Reset threw away isn't the mark, and the next one is" {
   set_time_limit(2m)
   play(() => {
     shed = two_heats()
@@ -60,7 +60,7 @@ test "a time that Reset threw away isn't the mark, and the new run's is" {
   })
 }
 
-test "the new run's time counts, even if it's stopped before the signal returns" {
+test "a time from the new start counts, even if it's stopped before the signal returns" {
   set_time_limit(2m)
   play(() => {
     shed = two_heats()

@@ -46,8 +46,11 @@ pub data Entry {
 // A pen as its judge may know it. It's empty if its shearer has withdrawn.
 pub data Pen { is_empty: Bool = false }
 
-// `run_id` is the run of a stopwatch that gave this time, or none if it was typed or corrected.
-pub data Clocked { timing: Timing, run_id: Int? = none }
+// `start_id` says which start of a stopwatch gave this time, or is none if it was typed or
+// corrected.
+pub data Clocked { timing: Timing, start_id: Int? = none }
+
+pub Clocked is store.Row { start_id as "run_id" }
 
 pub data FinalIndexes { earlier: store.Index<Text> }
 

@@ -16,7 +16,8 @@ export query sheet(user: User, db: State, contest_id: Text) -> List<TimeLine> {
   slots.map(slot => TimeLine { slot, reading: saved_reading(db, contest_id, slot.entry_id) })
 }
 
-// Enters a time, corrects it or clears it. A stopwatch says which of its runs the time is from.
+// Enters a time, corrects it or clears it. `run_id`, here and below, is the stopwatch's `start_id`.
+// It keeps its first name, or a sheet that's open during a deploy would have its saves refused.
 export mutation record(
   user: User,
   edit db: State,
@@ -32,7 +33,7 @@ export mutation record(
       == change.over(saved_reading(old db, contest_id, entry_id))?.timing()
   }
 
-  claim if succeeds and db.timings.row(key) is some(saved) { saved.run_id == run_id }
+  claim if succeeds and db.timings.row(key) is some(saved) { saved.start_id == run_id }
   claim db.timings.differs_only_at(old db.timings, key)
 
   stages.check_shearing(access.contest_as(db, user, contest_id, :timekeeper))
@@ -40,7 +41,7 @@ export mutation record(
   reading = change.over(saved_reading(db, contest_id, entry_id))
   match reading {
     some(given) =>
-      db.timings.put((contest_id, entry_id), Clocked { timing: given.timing(), run_id })
+      db.timings.put((contest_id, entry_id), Clocked { timing: given.timing(), start_id: run_id })
     none => db.timings.remove((contest_id, entry_id))
   }
 
@@ -56,11 +57,11 @@ export mutation take_back(
   run_id: Int,
   time: RunTime,
 ) {
-  // That time is gone, and one that was typed or came from any other run stays.
+  // That time is gone, and one that was typed or came from any other start stays.
   spec key = (contest_id, entry_id)
   spec earlier = (old db).timings.row(key)
   claim if succeeds {
-    is_that_time = earlier?.run_id == run_id and earlier?.timing.time == time
+    is_that_time = earlier?.start_id == run_id and earlier?.timing.time == time
     db.timings.row(key) == if is_that_time { none } else { earlier }
   }
 
@@ -68,7 +69,7 @@ export mutation take_back(
 
   stages.check_shearing(access.contest_as(db, user, contest_id, :timekeeper))
   saved = db.timings.get((contest_id, entry_id)) else return
-  if saved.run_id == run_id and saved.timing.time == time {
+  if saved.start_id == run_id and saved.timing.time == time {
     db.timings.remove((contest_id, entry_id))
   }
 }

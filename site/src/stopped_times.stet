@@ -17,7 +17,9 @@ pub action send(contest: Summary, watch: heat_watch, stop: Stop) {
   if watch.has_lost(stop) { return }
   reading: Reading? = Timing { time: stop.time, sheep: contest.details.format.sheep }.reading()
   change = Edit.of(none, reading)
-  _ = await Server.timekeeping.record(contest.id, stop.entry_id, change, stop.run_id) catch error {
+  _ = await Server.timekeeping.record(
+    contest.id, stop.entry_id, change, stop.start_id,
+  ) catch error {
     if not watch.has_lost(stop) { fail error }
     none
   }
@@ -37,7 +39,7 @@ pub action take_back(contest_id: Text, stop: Stop) {
   on_exit(() => @being_taken_back.retain(it => it != stop))
   loop {
     await Server.timekeeping.take_back(
-      contest_id, stop.entry_id, stop.run_id, stop.time,
+      contest_id, stop.entry_id, stop.start_id, stop.time,
     ) catch error {
       if error.kind is not :unreachable | :uncertain { fail error }
       await sleep(1s)

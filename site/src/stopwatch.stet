@@ -10,20 +10,20 @@ import ../../share/marks { RunTime }
 import ./wording
 
 // One press of Stop.
-pub data Stop { entry_id: Text, run_id: Int, time: RunTime }
+pub data Stop { entry_id: Text, start_id: Int, time: RunTime }
 
-pub Stop is Json
+pub Stop is Json { start_id as "run_id" }
 
 // `stops` has each time that the server doesn't have yet, by entry, and `lost` has those that Reset
-// has thrown away. Each start has its own `run_id`.
+// has thrown away. Each start has its own `start_id`.
 data Watch {
   started_at: Moment? = none,
-  run_id: Int = 0,
+  start_id: Int = 0,
   stops: Map<Text, RunTime> = Map(),
   lost: List<Stop> = [],
 }
 
-Watch is Json
+Watch is Json { start_id as "run_id" }
 
 // The start by both clocks. The steady one can't be changed, but it doesn't outlast the page, and
 // may stand still while a phone sleeps.
@@ -85,16 +85,16 @@ pub helper heat_watch(contest_id: Str, heat: Int) {
   }
 
   pub fn stop_of(entry_id: Str) -> Stop? {
-    Stop { entry_id, run_id: @stored.value.run_id, time: try @stored.value.stops.get(entry_id) }
+    Stop { entry_id, start_id: @stored.value.start_id, time: try @stored.value.stops.get(entry_id) }
   }
 
   pub fn start() {
-    run_id = Random.below(1 << 50)
-    @stored.set(Watch { started_at: Clock.now(), run_id, lost: @stored.value.lost })
+    start_id = Random.below(1 << 50)
+    @stored.set(Watch { started_at: Clock.now(), start_id, lost: @stored.value.lost })
   }
 
   pub fn reset(take lost: List<Stop>) {
-    @stored.set(Watch { run_id: 0, lost: @stored.value.lost + lost })
+    @stored.set(Watch { start_id: 0, lost: @stored.value.lost + lost })
   }
 
   // A send can outlast this view of the watch, which then no longer follows what's stored.
@@ -115,7 +115,7 @@ pub helper heat_watch(contest_id: Str, heat: Int) {
 
     @last_lift = lifted_at.map(at => (at, stopped_at))
     @stored.change(watch => { watch.stops[entry_id] = stopped_at })
-    Stop { entry_id, run_id: @stored.value.run_id, time: stopped_at }
+    Stop { entry_id, start_id: @stored.value.start_id, time: stopped_at }
   }
 
   fn time_for(name: Str) -> RunTime {
