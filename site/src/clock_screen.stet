@@ -4,11 +4,12 @@ import drafts
 import editing { Draft }
 import ../../src/contests { Summary }
 import ../../src/timekeeping { TimeLine }
-import ../../share/marks { Reading, RunTime }
+import ../../share/marks { Reading }
 import ./contest_layout { ContestLayout }
 import ./heats { Heats }
 import ./layout { Field }
 import ./sheet_parts { SaveRow, SheetHeader, held_draft }
+import ./stop_button { StopButton }
 import ./stopped_times
 import ./stopwatch { Stopwatch, heat_watch }
 
@@ -66,67 +67,6 @@ view HeatSheet(contest: Summary, heat: Int, lines: List<TimeLine>) {
       <TimeForm contest={contest} line={line} watch={@watch}/>
     }
   </fieldset>
-}
-
-// If the save fails, the watch keeps the time, and the button offers to send it again.
-view StopButton(contest: Summary, line: TimeLine, watch: heat_watch) {
-  live slot = line.slot
-  live time: RunTime? = if line.reading is some(saved) {
-    saved.timing().time
-  } else {
-    watch.stop_of(@slot.entry_id)?.time
-  }
-
-  live verb = if line.reading is not none {
-    "Done"
-  } else if @time is none {
-    "Stop"
-  } else {
-    "Send"
-  }
-
-  live is_sending =
-    watch.stop_of(@slot.entry_id) is some(stop) and stopped_times.send.running_for(stop)
-
-  live can_stop = watch.is_started and line.reading is none
-
-  // The button's corner as a finger landed on it. Stopping someone else can move it.
-  var corner = (0.0, 0.0)
-
-  // A tap may come here twice, as the finger lifts and as a click, but a stop is only sent once.
-  fn press(lifted_at: F64? = none) {
-    if not @can_stop { return }
-    stopped_times.send(contest, watch, watch.stop(@slot.entry_id, @slot.name, lifted_at))
-  }
-
-  fn land(event: PointerEvent) {
-    if event.touch {
-      @corner = (event.client_x - event.x, event.client_y - event.y)
-    }
-  }
-
-  // A browser makes no click while another finger is down. A touch that scrolls doesn't come here.
-  fn lift(event: PointerEvent) {
-    if not event.touch { return }
-    (x, y) = (event.client_x - @corner.0, event.client_y - @corner.1)
-    if 0.0 <= x <= event.width and 0.0 <= y <= event.height { press(lifted_at: event.time_stamp) }
-  }
-
-  <button
-    class="stop"
-    class.primary={line.reading is none}
-    aria-label="{@verb} {@slot.name}"
-    disabled={not @can_stop}
-    aria-busy={@is_sending}
-    on.click={press()}
-    on.pointerdown={land(event)}
-    on.pointerup={lift(event)}
-  >
-    <strong>
-      {@verb} if @time is some(tenths) { " {marks.clock_text(tenths)}" }
-    </strong>
-    <span>"{@slot.stand} · {@slot.name}"</span>
-  </button>
 }
 
 view TimeForm(contest: Summary, line: TimeLine, watch: heat_watch) {

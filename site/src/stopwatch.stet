@@ -39,9 +39,6 @@ pub helper heat_watch(contest_id: Str, heat: Int) {
   // It's none while the watch is off the screen.
   var followed: Start? = none
 
-  // The time stamp of the last finger to lift, and the time that it gave.
-  var last_lift: (F64, RunTime)? = none
-
   // What the watch shows, which is none if it can't tell.
   pub var time: RunTime? = none
 
@@ -103,22 +100,12 @@ pub helper heat_watch(contest_id: Str, heat: Int) {
     @stored.value.lost.has(stop)
   }
 
-  // Stopping someone again gives the time that they already have. Fingers that lift together are
-  // handled in turn, so each gets the time of the first that has its `lifted_at`.
-  pub fn stop(entry_id: Str, name: Str, lifted_at: F64?) -> Stop {
-    if stop_of(entry_id) is some(earlier) { return earlier }
-    stopped_at = if @last_lift is some((at, time)) and lifted_at == at {
-      time
-    } else {
-      time_for(name)
-    }
-
-    @last_lift = lifted_at.map(at => (at, stopped_at))
-    @stored.change(watch => { watch.stops[entry_id] = stopped_at })
-    Stop { entry_id, start_id: @stored.value.start_id, time: stopped_at }
+  pub fn stop(entry_id: Str, time: RunTime) -> Stop {
+    @stored.change(watch => { watch.stops[entry_id] = time })
+    Stop { entry_id, start_id: @stored.value.start_id, time }
   }
 
-  fn time_for(name: Str) -> RunTime {
+  pub fn time_for(name: Str) -> RunTime {
     passed = elapsed()
       else fail calls.invalid("This device’s clock has gone back. Type the time for {name}.")
     run_time(passed) else fail calls.invalid("The stopwatch has run for too long. Reset it.")
