@@ -11,7 +11,9 @@ import ./layout { Field }
 import ./sheet_parts { SaveRow, SheetHeader, held_draft }
 import ./stop_button { StopButton }
 import ./stopped_times
-import ./stopwatch { Stopwatch, heat_watch }
+import ./stopwatch { Stopwatch }
+import ./two_clocks
+import ./watch_storage { stored_watch }
 
 view ClockScreen(id: Text, edit heat: Int = 0) at "/contests/{id}/clock" in ContestLayout {
   live contest = await Server.contests.one(id)
@@ -38,7 +40,8 @@ view ClockScreen(id: Text, edit heat: Int = 0) at "/contests/{id}/clock" in Cont
 }
 
 view HeatSheet(contest: Summary, heat: Int, lines: List<TimeLine>) {
-  live watch = heat_watch(contest.id, heat)
+  live watch = stored_watch(contest.id, heat)
+  live timer = two_clocks.steady_timer(@watch)
   live timed = lines.filter(line => line.reading is not none).map(line => line.slot.entry_id)
   live unsent = lines.filter_map(line => (line.slot.name, try @watch.stop_of(line.slot.entry_id)))
 
@@ -52,13 +55,14 @@ view HeatSheet(contest: Summary, heat: Int, lines: List<TimeLine>) {
   if contest.stage is :shearing {
     <Stopwatch
       watch={@watch}
+      timer={@timer}
       heat={heat}
       is_finished={@timed.size == lines.size}
       unsent={@unsent}
       on.lose={stopped_times.take_back(contest.id, value)}
     >
       for line in lines key line.slot.entry_id {
-        <StopButton contest={contest} line={line} watch={@watch}/>
+        <StopButton contest={contest} line={line} watch={@watch} timer={@timer}/>
       }
     </Stopwatch>
   }
@@ -69,7 +73,7 @@ view HeatSheet(contest: Summary, heat: Int, lines: List<TimeLine>) {
   </fieldset>
 }
 
-view TimeForm(contest: Summary, line: TimeLine, watch: heat_watch) {
+view TimeForm(contest: Summary, line: TimeLine, watch: stored_watch) {
   live slot = line.slot
   var draft = Draft.of(line.reading)
     .preset((edit new) => if line.reading is none { new.sheep.set(contest.details.format.sheep) })

@@ -4,13 +4,14 @@ import ../../src/contests { Summary }
 import ../../src/timekeeping { TimeLine }
 import ../../share/marks { RunTime }
 import ./stopped_times
-import ./stopwatch { heat_watch }
+import ./two_clocks { steady_timer }
+import ./watch_storage { stored_watch }
 
 // The time stamp of the last finger to lift, from any button, and the time that it gave.
 var last_lift: (F64, RunTime)? = none
 
 // If the save fails, the watch keeps the time, and the button offers to send it again.
-pub view StopButton(contest: Summary, line: TimeLine, watch: heat_watch) {
+pub view StopButton(contest: Summary, line: TimeLine, watch: stored_watch, timer: steady_timer) {
   live slot = line.slot
   live time: RunTime? = if line.reading is some(saved) {
     saved.timing().time
@@ -38,7 +39,7 @@ pub view StopButton(contest: Summary, line: TimeLine, watch: heat_watch) {
   fn press(lifted_at: F64? = none) {
     if not @can_stop { return }
     stop = watch.stop_of(@slot.entry_id)
-      else watch.stop(@slot.entry_id, time_of_press(watch, @slot.name, lifted_at))
+      else watch.stop(@slot.entry_id, time_of_press(timer, @slot.name, lifted_at))
     stopped_times.send(contest, watch, stop)
   }
 
@@ -73,9 +74,9 @@ pub view StopButton(contest: Summary, line: TimeLine, watch: heat_watch) {
 }
 
 // Fingers that lift together are handled in turn, which may be slow, but they share a time stamp.
-fn time_of_press(watch: heat_watch, name: Str, lifted_at: F64?) -> RunTime {
+fn time_of_press(timer: steady_timer, name: Str, lifted_at: F64?) -> RunTime {
   if @last_lift is some((at, time)) and lifted_at == at { return time }
-  stopped_at = watch.time_for(name)
+  stopped_at = timer.time_for(name)
   @last_lift = lifted_at.map(at => (at, stopped_at))
   stopped_at
 }

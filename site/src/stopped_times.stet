@@ -4,12 +4,12 @@ import calls { Edit }
 import ../../src/contests { Summary }
 import ../../src/timekeeping { TimeLine }
 import ../../share/marks { Reading, Timing }
-import ./stopwatch { Stop, heat_watch }
+import ./watch_storage { Stop, stored_watch }
 
 var being_taken_back: List<Stop> = []
 
 // If the save fails, the watch keeps the time.
-pub action send(contest: Summary, watch: heat_watch, stop: Stop) {
+pub action send(contest: Summary, watch: stored_watch, stop: Stop) {
   skip if running for stop
 
   // A lost time that was still saved would get this one refused.
