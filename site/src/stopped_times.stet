@@ -1,11 +1,17 @@
 // Sends the stopwatch's times, and takes back those that Reset throws away. A call can't be stopped
 // once it's been made, so such a time may be saved for a moment.
+//
+// A lost time is in two lists, which answer different questions. The stored watch's says whether a
+// stop was ever thrown away, so that a send in any tab can find that out, however late. The one
+// below says whether this page is still undoing it. That can't be stored, or a time that a closed
+// page never took back would stay hidden while it counted.
 import calls { Edit }
 import ../../src/contests { Summary }
 import ../../src/timekeeping { TimeLine }
 import ../../share/marks { Reading, Timing }
 import ./watch_storage { Stop, stored_watch }
 
+// While a time is here, the sheet hides it, and its shearer's next one goes after it.
 var being_taken_back: List<Stop> = []
 
 // If the save fails, the watch keeps the time.

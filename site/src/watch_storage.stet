@@ -9,12 +9,13 @@ pub data Stop { entry_id: Text, start_id: Int, time: RunTime }
 
 pub Stop is Json { start_id as "run_id" }
 
-// `stops` has each time that the server doesn't have yet, by entry, and `lost` has those that Reset
-// has thrown away. Each start has its own `start_id`.
 data Watch {
   started_at: Moment? = none,
-  start_id: Int = 0,
-  stops: Map<Text, RunTime> = Map(),
+  start_id: Int = 0,  // It's new at each start.
+  stops: Map<Text, RunTime> = Map(),  // The times that the server doesn't have yet, by entry.
+
+  // The times that Reset has thrown away. It's never emptied, since no tab can tell whether another
+  // is still sending one. stopped_times.stet takes them back.
   lost: List<Stop> = [],
 }
 
