@@ -4,7 +4,7 @@ import drafts
 import editing { Draft }
 import icons { Icon }
 import ../../share/marks { FaultCount }
-import ./sheet_parts { SaveRow, confirm_clearing, held_draft }
+import ./mark_parts { SaveRow, held_draft }
 
 // `subject` is a shearer or a pen, and `children` is the form's heading.
 pub view TallyForm(
@@ -29,7 +29,7 @@ pub view TallyForm(
       <button
         type="button"
         aria-label="One fault fewer for {subject}"
-        disabled={@sent is not none}
+        disabled={@held.is_locked}
         on.click={count(-1)}
       >
         <Icon name={icons.minus}/>
@@ -50,7 +50,7 @@ pub view TallyForm(
       <button
         type="button"
         aria-label="Add a fault for {subject}"
-        disabled={@sent is not none}
+        disabled={@held.is_locked}
         on.click={count(1)}
       >
         <Icon name={icons.plus}/>"Fault"
@@ -58,18 +58,12 @@ pub view TallyForm(
     </div>
     <SaveRow
       subject={subject}
-      saved={saved.map(faults => faults.with_noun("fault", "faults"))}
-      is_changed={@entered != saved}
-      is_begun={@held.exists}
-      is_locked={@sent is not none}
-      on.click={
-        clearing = Edit.of(saved, none)
-        if await confirm_clearing(subject) {
-          await on.save(clearing)
-          form.reset()
-        }
-      }
+      saved={saved}
+      saved_text={saved.map(faults => faults.with_noun("fault", "faults"))}
+      entered={@entered}
+      held={@held}
+      on.clear={await on.save(value)}
     />
-    <drafts.Autosave name="faults {id}"/>
+    <drafts.Autosave name={@held.name}/>
   </form>
 }

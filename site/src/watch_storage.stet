@@ -11,7 +11,7 @@ pub Stop is Json { start_id as "run_id" }
 
 data Watch {
   started_at: Moment? = none,
-  start_id: Int = 0,  // It's new at each start.
+  start_id: Int = 0,                  // It's new at each start.
   stops: Map<Text, RunTime> = Map(),  // The times that the server doesn't have yet, by entry.
 
   // The times that Reset has thrown away. It's never emptied, since no tab can tell whether another
