@@ -1,9 +1,11 @@
 // Who may see and do what. Queries and mutations get their rows from these functions, and don't
 // test the user themselves.
 import calls
-import server/backend { User }
+import server/backend { Tx, User }
+import server/members { Member }
 import server/private_rows
 import ../share/contest { Format, Job }
+import ../share/invitations { ask_an_admin }
 import ./heats
 import ./qualifying { Final }
 import ./roles { Role }
@@ -48,28 +50,6 @@ pub fn contest_as_admin(db: State, user: User, contest_id: Str) -> Contest {
   any_contest(db, user, contest_id)
 }
 
-// Otherwise one organiser could take a judge or a shearer out of another's contest.
-pub fn may_delete_invitation(db: State, staff_id: Str, rank: Int, invitee_id: Str) -> Bool {
-  rank >= Role.admin.rank() or not db.has_job_beyond(invitee_id, staff_id)
-}
-
-// That depends on who has been entered, so a pen judge leaves every invitation to an admin until
-// the results are out. One who has stood down may come back.
-pub fn is_kept_from_invitations(db: State, user_id: Str, rank: Int) -> Bool {
-  claim result == (rank < Role.admin.rank() and judges_unreleased_pens(db, user_id))
-
-  rank < Role.admin.rank() and db.contests.all().keys().any(id => {
-    db.posts.get((id, user_id))?.job == :pen_judge and db.stage_of(id) != :released
-  })
-}
-
-pub spec fn judges_unreleased_pens(db: State, user_id: Str) -> Bool {
-  any id: Text {
-    db.posts.row((id, user_id))?.job == :pen_judge
-      and db.contests.row(id)?.stage is some(:entries_open | :shearing)
-  }
-}
-
 pub fn own_entry_id(db: State, user: User, contest_id: Str) -> Text? {
   claim match result {
     some(id) => is_own_entry(db, user, contest_id, id)
@@ -85,6 +65,72 @@ pub fn own_entry_id(db: State, user: User, contest_id: Str) -> Text? {
 pub spec fn is_own_entry(db: State, user: User, contest_id: Str, entry_id: Str) -> Bool {
   db.posts.row((contest_id, user.id)) == Post { job: :shearer, is_active: true }
     and db.entries.row((contest_id, entry_id))?.user_id == user.id
+}
+
+// Whether someone has to be kept from knowing who is entered, which could tell them whose pen had
+// just come or gone. A pen judge who has stood down still counts, since they may come back.
+fn judges_blind(db: State, contest_id: Str, user_id: Str) -> Bool {
+  db.posts.get((contest_id, user_id))?.job == :pen_judge and db.stage_of(contest_id) != :released
+}
+
+// ## Invitations
+
+// One of the staff, as someone who would delete or repeat an invitation.
+pub type Inviter = admin | organiser(id: Text, rank: Int) | pen_judge
+
+// This looks at every contest, so call it once for a list.
+pub fn inviter(db: State, staff_id: Str, rank: Int) -> Inviter {
+  if is_kept_from_invitations(db, staff_id, rank) { return :pen_judge }
+  if rank >= Role.admin.rank() { :admin } else { :organiser(staff_id, rank) }
+}
+
+// Which invitations an organiser may delete shows who has been entered. So while they're judging
+// pens in any contest, they leave every invitation to an admin.
+pub fn is_kept_from_invitations(db: State, user_id: Str, rank: Int) -> Bool {
+  claim result == (rank < Role.admin.rank() and judges_unreleased_pens(db, user_id))
+
+  rank < Role.admin.rank() and db.contests.all().keys().any(id => judges_blind(db, id, user_id))
+}
+
+pub spec fn judges_unreleased_pens(db: State, user_id: Str) -> Bool {
+  any id: Text {
+    db.posts.row((id, user_id))?.job == :pen_judge
+      and db.contests.row(id)?.stage is some(:entries_open | :shearing)
+  }
+}
+
+// Why they can't delete or repeat this person's invitation, or none if nothing here stops them.
+fn Inviter.refusal(self, db: State, invitee_id: Str) -> Str? {
+  match self {
+    :pen_judge => ask_an_admin
+    // Otherwise one organiser could take a judge or a shearer out of another's contest.
+    :organiser(id, _) if db.has_job_beyond(invitee_id, id) =>
+      "They're in a contest that you don't run, so ask an admin."
+    :organiser(_, _) | :admin => none
+  }
+}
+
+// Whether deleting would work. Stet itself refuses an account that's been accepted, or that an
+// organiser doesn't outrank.
+pub fn Inviter.may_delete(self, db: State, member: Member) -> Bool {
+  if self is :organiser(_, rank) and member.role >= rank { return false }
+  member.invited and @refusal(db, member.id) is none
+}
+
+// Inviting someone again ends their first link, so it's on the same terms as deleting it.
+pub fn check_may_undo_invitation(db: State, tx: Tx, invitee_id: Str) {
+  if inviter(db, tx.user_id, tx.role).refusal(db, invitee_id) is some(why) {
+    fail calls.forbidden(why)
+  }
+}
+
+// Stet has refusals of its own, as for a disabled invitation. This goes ahead of those, so that a
+// pen judge gets the same words for every one.
+pub fn check_may_try_inviting(db: State, tx: Tx, email: Str) {
+  is_repeat = tx.members.by_name(email)?.invited == true
+  if is_repeat and is_kept_from_invitations(db, tx.user_id, tx.role) {
+    fail calls.forbidden(ask_an_admin)
+  }
 }
 
 // ## Heats and pens
@@ -110,12 +156,10 @@ pub fn own_slot(db: State, user: User, contest_id: Str) -> Slot? {
 // A withdrawn shearer keeps their slot.
 pub data Starter { slot: Slot, is_withdrawn: Bool }
 
-// Everyone who is signed in may see these, apart from the pen judge. A name that was added or
-// withdrawn here would tell them whose pen had just come or gone. One who has stood down may come
-// back.
+// Everyone who is signed in may see these, apart from the pen judge.
 pub fn starters(db: State, user: User, contest_id: Str) -> List<Starter> {
   contest = any_contest(db, user, contest_id)
-  if contest.stage is not :released and db.posts.get((contest_id, user.id))?.job == :pen_judge {
+  if judges_blind(db, contest_id, user.id) {
     fail calls.forbidden("A pen judge can't see the start list until the results are out.")
   }
 
@@ -202,11 +246,11 @@ pub fn pens_to_judge(db: State, user: User, contest_id: Str) -> List<Int> {
 }
 
 // The qualifiers' list gives a final's order of shearing. So whether the count of times fell as a
-// pen left their sheet could tell its judge whose it was. One who has stood down may come back.
+// pen left their sheet could tell its judge whose it was.
 pub fn sees_only_pens(db: State, user: User, contest_id: Str) -> Bool {
   db.finals.has(contest_id)
     and db.stage_of(contest_id) == :shearing
-    and db.posts.get((contest_id, user.id))?.job == :pen_judge
+    and judges_blind(db, contest_id, user.id)
 }
 
 // ## Whose pen is whose

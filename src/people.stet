@@ -4,11 +4,9 @@
 //
 // Nothing here sets a password or an address, since whoever can do that can sign in as anyone, and
 // read what's private to them. People choose their own passwords, by a link that's mailed to them.
-import calls
 import server/backend { After, Staff, Tx }
 import server/members { Members }
 import server/password_reset
-import ../share/joining { ask_an_admin }
 import ./access
 import ./account
 import ./account { UserName }
@@ -47,7 +45,7 @@ export query list(staff: Staff) -> List<Person> {
 // A query can't take both the State and the accounts, so src/secrecy.stet's proof is of this.
 pub fn list_in(staff: Staff, db: State, accounts: Members) -> List<Person> {
   is_admin = staff.role >= Role.admin.rank()
-  is_kept_out = access.is_kept_from_invitations(db, staff.id, staff.role)
+  inviter = access.inviter(db, staff.id, staff.role)
   accounts.list().items.map(member => Person {
     id: member.id,
     name: account.name_of(db, member.id),
@@ -56,10 +54,7 @@ pub fn list_in(staff: Staff, db: State, accounts: Members) -> List<Person> {
     is_invited: member.invited,
     is_disabled: member.disabled,
     may_change: is_admin and member.id != staff.id,
-    may_delete: member.invited
-      and not is_kept_out
-      and (is_admin or member.role < staff.role)
-      and access.may_delete_invitation(db, staff.id, staff.role, member.id),
+    may_delete: inviter.may_delete(db, member),
   })
 }
 
@@ -76,13 +71,11 @@ data Invitation { name: UserName, email: Text, role: Role }
 Invitation is backend.Change {
   fn save(self, staff: Staff, edit db: State, edit tx: Tx) {
     if @role is not :member { roles.check_at_least(staff.role, :admin) }
-
-    // Some invitations have refusals of their own, such as a disabled one, so this comes first.
-    if tx.members.by_name(@email)?.invited == true { check_is_not_kept_out(db, tx) }
+    access.check_may_try_inviting(db, tx, @email)
     member = password_reset.invite(edit tx, @email, members.as_staff(staff), database)
 
     // If this fails, no mail is sent.
-    if db.has_account(member.id) { check_may_undo_invitation(db, tx, member.id) }
+    if db.has_account(member.id) { access.check_may_undo_invitation(db, tx, member.id) }
     members.set_role(edit tx, member.id, @role.rank(), members.as_staff(staff), database)
     db.names.put(member.id, @name)
   }
@@ -99,21 +92,9 @@ export mutation withdraw(staff: Staff, edit db: State, edit tx: Tx, id: Text) {
       or not access.judges_unreleased_pens(old db, (old tx).user_id)
   }
 
-  check_may_undo_invitation(db, tx, id)
+  access.check_may_undo_invitation(db, tx, id)
   members.withdraw_invitation(edit tx, id, members.as_staff(staff), database)
   db.names.remove(id)
-}
-
-// Inviting someone again ends their first link too, so it's on the same terms as deleting it.
-fn check_may_undo_invitation(db: State, tx: Tx, invitee_id: Str) {
-  check_is_not_kept_out(db, tx)
-  if not access.may_delete_invitation(db, tx.user_id, tx.role, invitee_id) {
-    fail calls.forbidden("They're in a contest that you don't run, so ask an admin.")
-  }
-}
-
-fn check_is_not_kept_out(db: State, tx: Tx) {
-  if access.is_kept_from_invitations(db, tx.user_id, tx.role) { fail calls.forbidden(ask_an_admin) }
 }
 
 export mutation set_role(staff: Staff, edit _db: State, edit tx: Tx, id: Text, role: Role) {

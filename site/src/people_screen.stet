@@ -1,5 +1,5 @@
 // The staff's list of accounts. For anyone else the query is refused, and they get the error page.
-import ../../share/joining { ask_an_admin }
+import ../../share/invitations { ask_an_admin }
 import ../../src/account
 import ../../src/people { Person }
 import ../../src/roles { Role }
