@@ -6,11 +6,11 @@ import server/members { Member }
 import server/private_rows
 import ../share/contest { Format, Job }
 import ../share/invitations { ask_an_admin }
-import ./heats
+import ./heats { Slot, Starter }
 import ./qualifying { Final }
 import ./roles { Role }
 import ./standings { Card, Standing }
-import ./state { Contest, Entry, Post, Spot, State }
+import ./state { Contest, Entry, Post, State }
 
 // Everyone who is signed in may see a contest's details.
 pub fn any_contest(db: State, _user: User, contest_id: Str) -> Contest {
@@ -135,26 +135,20 @@ pub fn check_may_try_inviting(db: State, tx: Tx, email: Str) {
 
 // ## Heats and pens
 
-// Where and when someone shears.
-pub data Slot { entry_id: Text, name: Text, heat: Int, stand: Int }
-
 // The shearers who haven't withdrawn, for an official who watches them shear.
 pub fn lineup(db: State, user: User, contest_id: Str, job: Job) -> List<Slot> {
   proved require job is :timekeeper | :board_judge
   claim if succeeds { db.job_of(contest_id, user.id) == job }
 
-  slots_in(db, contest_id, contest_as(db, user, contest_id, job).details.format)
+  heats.slots(db, contest_id, contest_as(db, user, contest_id, job).details.format)
 }
 
 // It's none if they've been withdrawn.
 pub fn own_slot(db: State, user: User, contest_id: Str) -> Slot? {
   format = contest_as(db, user, contest_id, :shearer).details.format
   own_id = try own_entry_id(db, user, contest_id)
-  copy slots_in(db, contest_id, format).first_where(slot => slot.entry_id == own_id)
+  copy heats.slots(db, contest_id, format).first_where(slot => slot.entry_id == own_id)
 }
-
-// A withdrawn shearer keeps their slot.
-pub data Starter { slot: Slot, is_withdrawn: Bool }
 
 // Everyone who is signed in may see these, apart from the pen judge.
 pub fn starters(db: State, user: User, contest_id: Str) -> List<Starter> {
@@ -163,80 +157,7 @@ pub fn starters(db: State, user: User, contest_id: Str) -> List<Starter> {
     fail calls.forbidden("A pen judge can't see the start list until the results are out.")
   }
 
-  starters_in(db, contest_id, contest.details.format)
-}
-
-fn slots_in(db: State, contest_id: Str, format: Format) -> List<Slot> {
-  claim every slot in result {
-    slot.name == db.entries.row((contest_id, slot.entry_id))?.name
-  }
-
-  starters_in(db, contest_id, format).filter(it => not it.is_withdrawn).map(it => it.slot)
-}
-
-// In order of entry, which is the order of the heats and stands.
-fn starters_in(db: State, contest_id: Str, format: Format) -> List<Starter> {
-  claim lists_each_entry_once(db, contest_id, result)
-  claim gives_early_entries_a_stand_each(db, contest_id, result)
-
-  entries = db.entries.all().under(contest_id).to_list()
-  var listed = List<Starter>()
-  for position, (key, entry) in entries {
-    invariant listed.size == position
-    invariant every at in 0..position { listed[at].slot.entry_id == entries[at].0.1 }
-    invariant every it in listed {
-      db.entries.row((contest_id, it.slot.entry_id)) is some(saved)
-        and it.slot.name == saved.name
-        and it.is_withdrawn == saved.is_withdrawn
-    }
-
-    invariant every at in 0..position {
-      if db.entries.row((contest_id, listed[at].slot.entry_id))?.late_spot is none {
-        (listed[at].slot.heat - 1) * format.stands + listed[at].slot.stand - 1 == at
-      }
-    }
-
-    Spot { heat, stand } = heats.spot_of(format, position, entry)
-    slot = Slot { entry_id: key.1, name: entry.name, heat, stand }
-    listed.push(Starter { slot, is_withdrawn: entry.is_withdrawn })
-  }
-
-  listed
-}
-
-pub spec fn lists_each_entry_once(db: State, contest_id: Str, starters: [Starter]) -> Bool {
-  are_as_entered = every it in starters {
-    db.entries.row((contest_id, it.slot.entry_id)) is some(entry)
-      and it.slot.name == entry.name
-      and it.is_withdrawn == entry.is_withdrawn
-  }
-
-  nobody_is_missing = every id: Text {
-    if db.entries.row((contest_id, id)) is not none {
-      any it in starters { it.slot.entry_id == id }
-    }
-  }
-
-  are_as_entered and nobody_is_missing and every j in 0..starters.size {
-    every i in 0..j { starters[i].slot.entry_id != starters[j].slot.entry_id }
-  }
-}
-
-// heats.next_spot has the claim for a late entry.
-pub spec fn gives_early_entries_a_stand_each(
-  db: State,
-  contest_id: Str,
-  starters: [Starter],
-) -> Bool {
-  every j in 0..starters.size {
-    every i in 0..j {
-      (first, second) = (starters[i].slot, starters[j].slot)
-      if db.entries.row((contest_id, first.entry_id))?.late_spot is none
-          and db.entries.row((contest_id, second.entry_id))?.late_spot is none {
-        first.heat != second.heat or first.stand != second.stand
-      }
-    }
-  }
+  heats.starters(db, contest_id, contest.details.format)
 }
 
 pub fn pens_to_judge(db: State, user: User, contest_id: Str) -> List<Int> {

@@ -2,8 +2,9 @@
 import calls { Edit }
 import server/backend { User }
 import ../share/marks { FaultCount }
-import ./access { Slot }
+import ./access
 import ./entries
+import ./heats { Slot }
 import ./stages
 import ./state { State }
 

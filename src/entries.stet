@@ -10,7 +10,7 @@ import ./finals
 import ./heats
 import ./posts
 import ./stages
-import ./state { Entry, Pen, Spot, State }
+import ./state { Entry, Pen, State }
 
 // Every shearer is compared with every other after each save, which this keeps quick.
 const max_entries = 200
@@ -43,25 +43,18 @@ export query list(user: User, db: State, contest_id: Text) -> List<Entrant> {
 
   format = access.contest_as(db, user, contest_id, :organiser).details.format
   pens = access.pens_by_entry(db, user, contest_id)
-  var entrants = List<Entrant>()
-  for row in db.entries.all().under(contest_id) {
-    (id, entry) = (row.key().1, row.value())
-    Spot { heat, stand } = heats.spot_of(format, entrants.size, entry)
-    entrants.push(Entrant {
-      id,
-      name: entry.name,
-      has_account: entry.user_id is some(user_id) and db.has_account(user_id),
-      heat,
-      stand,
-      pen: pens.get(id),
-      is_withdrawn: entry.is_withdrawn,
-    })
-  }
-
-  entrants
+  heats.lined_up(db, contest_id, format).map(it => Entrant {
+    id: it.id,
+    name: it.entry.name,
+    has_account: it.entry.user_id is some(user_id) and db.has_account(user_id),
+    heat: it.spot.heat,
+    stand: it.spot.stand,
+    pen: pens.get(it.id),
+    is_withdrawn: it.entry.is_withdrawn,
+  })
 }
 
-export query my_slot(user: User, db: State, contest_id: Text) -> access.Slot? {
+export query my_slot(user: User, db: State, contest_id: Text) -> heats.Slot? {
   claim if succeeds and result is some(slot) {
     access.is_own_entry(db, user, contest_id, slot.entry_id)
       and slot.name == db.entries.row((contest_id, slot.entry_id))?.name

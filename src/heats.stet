@@ -1,20 +1,92 @@
-// Which heat each shearer is in, and on which stand.
+// Which heat each shearer is in, and on which stand. src/access.stet says who may see these lists.
 import ../share/contest { Format }
 import ./state { Entry, Spot, State }
 
+pub data LinedUp { id: Text, entry: Entry, spot: Spot }
+
+// Every entry, in order of entry, which is the order of the heats and stands.
+pub fn lined_up(db: State, contest_id: Str, format: Format) -> List<LinedUp> {
+  entries = db.entries.all().under(contest_id).to_list()
+  List.filled_by(entries.size, position => {
+    (key, entry) = entries[position]
+    LinedUp { id: key.1, entry, spot: spot_of(format, position, entry) }
+  })
+}
+
 // Those who entered before the start fill the heats in order, and `position` counts from 0.
-pub fn spot_of(format: Format, position: Size, entry: Entry) -> Spot {
+fn spot_of(format: Format, position: Size, entry: Entry) -> Spot {
   entry.late_spot
     else Spot { heat: position / format.stands + 1, stand: position % format.stands + 1 }
 }
 
-pub fn spot_for_late_entry(db: State, contest_id: Str, format: Format) -> Spot {
-  // A withdrawn shearer counts too, since they keep their stand and their time.
-  var taken = List<Taken>()
-  for position, (key, entry) in db.entries.all().under(contest_id).to_list() {
-    taken.push(Taken { spot: spot_of(format, position, entry), is_timed: db.timings.has(key) })
+// ## The sheets and the start list
+
+// Where and when someone shears.
+pub data Slot { entry_id: Text, name: Text, heat: Int, stand: Int }
+
+// A withdrawn shearer keeps their slot.
+pub data Starter { slot: Slot, is_withdrawn: Bool }
+
+pub fn starters(db: State, contest_id: Str, format: Format) -> List<Starter> {
+  claim lists_each_entry_once(db, contest_id, result)
+  claim gives_early_entries_a_stand_each(db, contest_id, result)
+
+  lined_up(db, contest_id, format).map(it => Starter {
+    slot: Slot { entry_id: it.id, name: it.entry.name, heat: it.spot.heat, stand: it.spot.stand },
+    is_withdrawn: it.entry.is_withdrawn,
+  })
+}
+
+// Those who haven't withdrawn.
+pub fn slots(db: State, contest_id: Str, format: Format) -> List<Slot> {
+  claim every slot in result {
+    slot.name == db.entries.row((contest_id, slot.entry_id))?.name
   }
 
+  starters(db, contest_id, format).filter(it => not it.is_withdrawn).map(it => it.slot)
+}
+
+pub spec fn lists_each_entry_once(db: State, contest_id: Str, listed: [Starter]) -> Bool {
+  are_as_entered = every it in listed {
+    db.entries.row((contest_id, it.slot.entry_id)) is some(entry)
+      and it.slot.name == entry.name
+      and it.is_withdrawn == entry.is_withdrawn
+  }
+
+  nobody_is_missing = every id: Text {
+    if db.entries.row((contest_id, id)) is not none {
+      any it in listed { it.slot.entry_id == id }
+    }
+  }
+
+  are_as_entered and nobody_is_missing and every j in 0..listed.size {
+    every i in 0..j { listed[i].slot.entry_id != listed[j].slot.entry_id }
+  }
+}
+
+// next_spot has the claim for a late entry.
+pub spec fn gives_early_entries_a_stand_each(
+  db: State,
+  contest_id: Str,
+  listed: [Starter],
+) -> Bool {
+  every j in 0..listed.size {
+    every i in 0..j {
+      (first, second) = (listed[i].slot, listed[j].slot)
+      if db.entries.row((contest_id, first.entry_id))?.late_spot is none
+          and db.entries.row((contest_id, second.entry_id))?.late_spot is none {
+        first.heat != second.heat or first.stand != second.stand
+      }
+    }
+  }
+}
+
+// ## Late entries
+
+pub fn spot_for_late_entry(db: State, contest_id: Str, format: Format) -> Spot {
+  // A withdrawn shearer counts too, since they keep their stand and their time.
+  taken = lined_up(db, contest_id, format)
+    .map(it => Taken { spot: it.spot, is_timed: db.timings.has((contest_id, it.id)) })
   next_spot(format, taken)
 }
 

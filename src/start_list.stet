@@ -1,6 +1,7 @@
 // Who shears in which heat and on which stand, for shearers and spectators.
 import server/backend { User }
-import ./access { Starter }
+import ./access
+import ./heats { Starter }
 import ./state { State }
 import ./timekeeping
 
@@ -12,12 +13,10 @@ export query of(user: User, db: State, contest_id: Text) -> StartList {
   claim succeeds
     == (db.contests.row(contest_id) is some(saved) and (saved.stage is :released or not is_judge))
 
-  claim if succeeds {
-    access.lists_each_entry_once(db, contest_id, result.starters)
-  }
+  claim if succeeds { heats.lists_each_entry_once(db, contest_id, result.starters) }
 
   claim if succeeds {
-    access.gives_early_entries_a_stand_each(db, contest_id, result.starters)
+    heats.gives_early_entries_a_stand_each(db, contest_id, result.starters)
   }
 
   claim if succeeds {

@@ -35,7 +35,7 @@ pub PostIndexes is store.Indexes<(Text, Text), Post> {
 pub data Spot { heat: Int, stand: Int }
 
 // A shearer in one contest. A late entry's heat depends on which times were saved at that moment,
-// so it's kept. Use `heats.spot_of` for anyone's.
+// so it's kept. Use `heats.lined_up` for anyone's.
 pub data Entry {
   name: UserName,
   user_id: Text?,
