@@ -6,11 +6,12 @@ import server/members { Member }
 import server/private_rows
 import ../share/contest { Format, Job }
 import ../share/invitations { ask_an_admin }
+import ./cards { all_cards, card_of }
 import ./heats { Slot, Starter }
 import ./qualifying { Final }
 import ./roles { Role }
-import ./standings { Card, Standing }
-import ./state { Contest, Entry, Post, State }
+import ./standings { Standing }
+import ./state { Contest, Post, State }
 
 // Everyone who is signed in may see a contest's details.
 pub fn any_contest(db: State, _user: User, contest_id: Str) -> Contest {
@@ -209,7 +210,7 @@ pub fn visible_standings(db: State, user: User, contest_id: Str) -> List<Standin
 
   format = any_contest(db, user, contest_id).details.format
   if sees_everything(db, user, contest_id) {
-    return standings.rank(format, all_cards(db, contest_id))
+    return standings.rank(format, all_cards(db, contest_id, open_draw(db, contest_id)))
   }
 
   own_id = own_entry_id(db, user, contest_id) else return []
@@ -225,7 +226,8 @@ spec fn are_due_to(
   rows: [Standing],
 ) -> Bool {
   if may_know_draw(db, user, contest_id) {
-    return standings.is_ranking_of(format, all_cards(db, contest_id), rows)
+    everyone = all_cards(db, contest_id, open_draw(db, contest_id))
+    return standings.is_ranking_of(format, everyone, rows)
   }
 
   if rows.is_empty() {
@@ -233,7 +235,7 @@ spec fn are_due_to(
   }
 
   rows.size == 1
-    and has_own_marks(db, contest_id, rows[0].card)
+    and cards.has_own_marks(db, contest_id, rows[0].card)
     and standings.is_scored_rightly(format, [], rows[0])
 }
 
@@ -243,54 +245,6 @@ spec fn may_know_draw(db: State, user: User, contest_id: Str) -> Bool {
 
 fn sees_everything(db: State, user: User, contest_id: Str) -> Bool {
   db.stage_of(contest_id) == :released or job_of(db, user, contest_id) == :organiser
-}
-
-fn all_cards(db: State, contest_id: Str) -> List<Card> {
-  // Each entry has just one card, which has that shearer's marks and nobody else's.
-  claim every card in result { is_as_recorded(db, contest_id, card) }
-  claim every j in 0..result.size {
-    every i in 0..j { result[i].entry_id != result[j].entry_id }
-  }
-
-  claim every id: Text {
-    if db.entries.row((contest_id, id)) is not none {
-      any card in result { card.entry_id == id }
-    }
-  }
-
-  pens = open_draw(db, contest_id)
-  entries = db.entries.all().under(contest_id).to_list()
-  entries.map(((key, entry)) => card_of(db, contest_id, key.1, entry, pens.get(key.1)))
-}
-
-fn card_of(db: State, contest_id: Str, entry_id: Str, entry: Entry, pen: Int?) -> Card {
-  Card {
-    entry_id,
-    name: entry.name,
-    pen,
-    is_withdrawn: entry.is_withdrawn,
-    timing: db.timings.get((contest_id, entry_id))?.timing,
-    board_faults: db.board_faults.get((contest_id, entry_id)),
-    pen_faults: if pen is some(number) { db.pen_faults.get((contest_id, number)) } else { none },
-  }
-}
-
-// Whether a card is right, apart from its pen.
-spec fn has_own_marks(db: State, contest_id: Str, card: Card) -> Bool {
-  entry = db.entries.row((contest_id, card.entry_id)) else return false
-  card.name == entry.name
-    and card.is_withdrawn == entry.is_withdrawn
-    and card.timing == db.timings.row((contest_id, card.entry_id))?.timing
-    and card.board_faults == db.board_faults.row((contest_id, card.entry_id))
-}
-
-spec fn is_as_recorded(db: State, contest_id: Str, card: Card) -> Bool {
-  has_own_marks(db, contest_id, card) and match card.pen {
-    some(number) => db.is_pen_of(contest_id, number, card.entry_id)
-      and card.pen_faults == db.pen_faults.row((contest_id, number))
-    none => card.pen_faults is none
-      and every number: Int { not db.is_pen_of(contest_id, number, card.entry_id) }
-  }
 }
 
 fn open_draw(db: State, contest_id: Str) -> Map<Text, Int> {
