@@ -180,7 +180,7 @@ test "each sheet is read and written by its own official, and by nobody else" wi
 test "a pen judge who is also an admin still can't get at the draw" with scenarios {
   play(() => {
     shed = shearing_shed(["Ann"])
-    shed.organiser.send(Server.officials.appoint(shed.id, :pen_judge, shed.user_id("Admin")))
+    shed.appoint("Admin", :pen_judge)
     admin = signed_in("admin")
     expect admin.send(Server.entries.list(shed.id)) fails e and e.kind is :forbidden
     expect admin.send(Server.results.visible(shed.id)).standings.is_empty()

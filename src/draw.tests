@@ -6,7 +6,6 @@ import ./account { joined }
 import ./helpers { open_final, shearing_shed, staffed_shed }
 import ./main { play }
 import ./people { invited }
-import ./officials
 import ./contests
 import ./entries
 
@@ -75,13 +74,13 @@ test "someone who has seen the draw can't become the pen judge, or the other way
   play(() => {
     shed = shearing_shed(["Ann"])
     (first, second) = each((Job.organiser, Job.pen_judge), (Job.pen_judge, Job.organiser))
-    (oscar, oscar_id) = invited("Oscar", :organiser)
-    shed.organiser.send(Server.officials.appoint(shed.id, first, oscar_id))
+    (oscar, _) = invited("Oscar", :organiser)
+    shed.appoint("Oscar", first)
     shed.stand_down("Oscar")
     expect oscar.send(Server.contests.one(shed.id)).my_job is none
-    expect shed.organiser.send(Server.officials.appoint(shed.id, second, oscar_id)) fails e
+    expect shed.appoint("Oscar", second) fails e
       and e.message == "Oscar was {first.noun} during the shearing, so can't change jobs."
-    shed.organiser.send(Server.officials.appoint(shed.id, first, oscar_id))
+    shed.appoint("Oscar", first)
   })
 }
 

@@ -8,7 +8,7 @@ import ./entries
 import ./helpers { open_final, released_heats, scored_heats, shearing_shed }
 import ./main { play }
 import ./officials
-import ./people { invited }
+import ./people { invitation_for, invited }
 import ./results { Progress }
 
 with scenarios
@@ -109,14 +109,13 @@ test "only those who could be appointed today keep their jobs" {
   play(() => {
     (shed, admin) = (shearing_shed(["Ann", "Bo"]), signed_in("admin"))
     for name in ["Oscar", "Otto"] {
-      shed.organiser.send(
-        Server.officials.appoint(shed.id, :organiser, invited(name, :organiser).1)
-      )
+      _ = invited(name, :organiser)
+      shed.appoint(name, :organiser)
     }
 
     for name in ["Gus", "Hal"] {
-      admin.send(Server.people.invite(name, "{name}@example.com", :member))
-      shed.organiser.send(Server.officials.appoint(shed.id, :pen_judge, shed.user_id(name)))
+      admin.send(invitation_for(name))
+      shed.appoint(name, :pen_judge)
     }
 
     for name in ["Ann", "Bo"] { shed.score(name, 200, 4, 4) }

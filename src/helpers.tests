@@ -82,6 +82,16 @@ fn appointed(organiser: TestClient, contest_id: Str, name: Str, job: Job) -> Tes
   client
 }
 
+// The call that gives a job to someone who has an account.
+pub fn Shed.appointing(self, name: Str, job: Job) -> ExportCall<()> {
+  Server.officials.appoint(@id, job, @user_id(name))
+}
+
+pub fn Shed.appoint(self, name: Str, job: Job) { @organiser.send(@appointing(name, job)) }
+
+// Rua is given an account, and joins Tim.
+pub fn Shed.second_timekeeper(self) -> TestClient { appointed(@organiser, @id, "Rua", :timekeeper) }
+
 pub fn Shed.user_id(self, name: Str) -> Text {
   copy (@organiser.send(Server.people.list()).first_where(it => it.name == name) else never).id
 }

@@ -4,8 +4,6 @@ import test_tabs { BrowserTab, css }
 import server/scenarios { TestClient, wait }
 import ./helpers { Shed, reading_of, two_heats, wait_until }
 import ./main { play }
-import ./people { invited }
-import ./officials
 import ../share/marks
 import ./timekeeping
 
@@ -32,12 +30,6 @@ fn after_a_false_start(shed: Shed) -> (BrowserTab, MonotonicTime) {
   tab.set_network(:offline)
   stop_ann_at(tab, start, 3_100ms)
   (tab, restart(tab, "0:03.1"))
-}
-
-fn second_timekeeper(shed: Shed) -> TestClient {
-  (client, user_id) = invited("Rua")
-  shed.organiser.send(Server.officials.appoint(shed.id, :timekeeper, user_id))
-  client
 }
 
 fn save_for_ann(shed: Shed, timekeeper: TestClient, reading: marks.Reading?) {
@@ -76,7 +68,7 @@ test "Reset leaves a time that a second timekeeper saved during the outage" {
   set_time_limit(2m)
   play(() => {
     shed = two_heats()
-    rua = second_timekeeper(shed)
+    rua = shed.second_timekeeper()
     (tab, _) = after_a_false_start(shed)
     save_for_ann(shed, rua, reading_of(50, sheep: 5))
     tab.set_network(:ok)
@@ -134,7 +126,7 @@ test "Reset takes away the time that it names, and no other" {
   (outage, sequel, length) = (each(Outage.all), each(Sequel.all), each(8s, 32s, 70s))
   play(() => {
     shed = two_heats()
-    rua = second_timekeeper(shed)
+    rua = shed.second_timekeeper()
     tab = shed.on_the_clock()
     first_start = Clock.monotonic()
     tab.click("Stop Bo")

@@ -3,7 +3,7 @@ import server/scenarios { becomes_true }
 import ./account { joined, signed_in }
 import ./helpers { Shed, staffed_shed }
 import ./main { play }
-import ./people { invited }
+import ./people { invitation_for, invited }
 import ./contests
 import ./draw
 import ./entries
@@ -28,8 +28,7 @@ test "an organiser replaces a judge, who is left with no job" with test_tabs {
 test "nobody has two jobs in one contest" {
   play(() => {
     shed = staffed_shed()
-    appointing = Server.officials.appoint(shed.id, :pen_judge, shed.user_id("Olive"))
-    expect shed.organiser.send(appointing) fails e
+    expect shed.appoint("Olive", :pen_judge) fails e
       and e.message == "Olive is already an organiser here, and can only have one job."
   })
 }
@@ -37,7 +36,7 @@ test "nobody has two jobs in one contest" {
 test "a job needs an account that can do it" {
   play(() => {
     (shed, (_, ann_id)) = (staffed_shed(), invited("ann"))
-    expect shed.organiser.send(Server.officials.appoint(shed.id, :organiser, ann_id)) fails e
+    expect shed.appoint("ann", :organiser) fails e
       and e.message.contains("make them an organiser first")
     signed_in("admin").send(Server.people.set_disabled(ann_id, true))
     for user_id in [ann_id, "nobody"] {
@@ -49,12 +48,12 @@ test "a job needs an account that can do it" {
 
 test "an official can't appoint or dismiss anyone, or take charge" with test_tabs {
   play(() => {
-    (shed, (_, ann_id)) = (staffed_shed(), invited("ann"))
+    (shed, _) = (staffed_shed(), invited("ann"))
     tim = shed.timekeeper
     expect tim.open_tab("/contests/{shed.id}/officials").count(css("main button")) == 0
     seen = Seen.of(tim.send(Server.officials.list(shed.id))[0])
     for call in [
-      Server.officials.appoint(shed.id, :pen_judge, ann_id),
+      shed.appointing("ann", :pen_judge),
       Server.officials.stand_down(shed.id, seen),
       Server.officials.step_in(shed.id),
     ] {
@@ -80,7 +79,7 @@ test "a judge whose invitation is deleted leaves a vacancy" {
     shed.enter("Ann")
     shed.stand_down("Pat")
     shed.organiser.send(Server.people.invite("Gus", "mistyped@example.com", :member))
-    shed.organiser.send(Server.officials.appoint(shed.id, :pen_judge, shed.user_id("Gus")))
+    shed.appoint("Gus", :pen_judge)
     shed.organiser.send(Server.people.withdraw(shed.user_id("Gus")))
     expect shed.start() fails e and e.message == "Shearing can't start without a pen judge."
   })
@@ -89,7 +88,7 @@ test "a judge whose invitation is deleted leaves a vacancy" {
 test "the page isn't ready while the only pen judge is disabled" with test_tabs {
   is_replaced = each(false, true)
   play(() => {
-    (shed, admin, (_, ann_id)) = (staffed_shed(), signed_in("admin"), invited("ann"))
+    (shed, admin, _) = (staffed_shed(), signed_in("admin"), invited("ann"))
     shed.enter("Bo")
     tab = shed.organiser.open_tab("/contests/{shed.id}")
     expect tab.is_visible("Ready when you are")
@@ -100,7 +99,7 @@ test "the page isn't ready while the only pen judge is disabled" with test_tabs 
       and e.message == "Shearing can't start without a pen judge whose account is enabled."
 
     if is_replaced {
-      shed.organiser.send(Server.officials.appoint(shed.id, :pen_judge, ann_id))
+      shed.appoint("ann", :pen_judge)
     } else {
       admin.send(Server.people.set_disabled(shed.user_id("Pat"), false))
     }
@@ -148,9 +147,9 @@ test "nothing is needed, and shearing starts, just when each sheet has someone w
     shed = staffed_shed()
     shed.enter("Ann")
     if not is_relief { shed.stand_down(holder) }
-    shed.organiser.send(Server.people.invite("Gus", "gus@example.com", :member))
+    shed.organiser.send(invitation_for("Gus"))
     gus_id = shed.user_id("Gus")
-    shed.organiser.send(Server.officials.appoint(shed.id, job, gus_id))
+    shed.appoint("Gus", job)
     meet(shed, gus_id, fate)
 
     listed = shed.organiser.send(Server.officials.list(shed.id))
@@ -167,7 +166,7 @@ test "a shearer has an account until it's deleted" {
   fate = each(Fate.all)
   play(() => {
     shed = staffed_shed()
-    shed.organiser.send(Server.people.invite("Gus", "gus@example.com", :member))
+    shed.organiser.send(invitation_for("Gus"))
     shed.organiser.send(Server.entries.add(shed.id, "Gus", shed.user_id("Gus")))
     meet(shed, shed.user_id("Gus"), fate)
     expect shed.entrant("Gus").has_account == (fate is not :deleted)

@@ -6,15 +6,18 @@ import ./contests
 import ./entries
 import ./helpers { Shed, shearing_shed, staffed_shed, two_heats }
 import ./main { play }
-import ./officials
 import ./people
 import ./reset
 import ./roles { Role }
 
+pub fn invitation_for(name: Str, role: Role = :member) -> ExportCall<()> {
+  Server.people.invite(name, "{name.lower_ascii()}@example.com", role)
+}
+
 // Returns someone whom the admin has invited, and their account's id.
 pub fn invited(name: Str, role: Role = :member) -> (TestClient, Text) {
   (admin, since) = (signed_in("admin"), checkpoint())
-  admin.send(Server.people.invite(name, "{name.lower_ascii()}@example.com", role))
+  admin.send(invitation_for(name, role))
   anonymous().send(Server.reset.set_password(mailed_code(name, since), "a-password"))
   (signed_in(name), id_of(admin, name))
 }
@@ -48,8 +51,7 @@ test "an admin invites someone as an organiser, demotes them, and disables them"
 test "organisers can't give a role, or change their equals or an admin" with scenarios {
   play(() => {
     ((ann, _), _) = (invited("ann", :organiser), invited("bo", :organiser))
-    inviting = Server.people.invite("cy", "cy@example.com", :organiser)
-    expect ann.send(inviting) fails e and e.kind is :forbidden
+    expect ann.send(invitation_for("cy", :organiser)) fails e and e.kind is :forbidden
     for person in ann.send(Server.people.list()) {
       expect ann.send(Server.people.set_disabled(person.id, true)) fails e and e.kind is :forbidden
     }
@@ -85,7 +87,7 @@ test "only an admin disables or enables an account" with scenarios, test_tabs {
 
 test "an organiser can't enable someone by inviting them again" with scenarios {
   play(() => {
-    (shed, inviting) = (staffed_shed(), Server.people.invite("Gus", "gus@example.com", :member))
+    (shed, inviting) = (staffed_shed(), invitation_for("Gus"))
     shed.organiser.send(inviting)
     signed_in("admin").send(Server.people.set_disabled(shed.user_id("Gus"), true))
     expect shed.organiser.send(inviting) fails e and e.kind is :invalid
@@ -104,10 +106,7 @@ table Tie    | keeps_him: Bool {
 }
 
 fn tie_gus(shed: Shed, gus_id: Str, tie: Tie) {
-  if tie is :judge | :stood_down | :past_judge {
-    shed.organiser.send(Server.officials.appoint(shed.id, :pen_judge, gus_id))
-  }
-
+  if tie is :judge | :stood_down | :past_judge { shed.appoint("Gus", :pen_judge) }
   if tie is :shearer | :withdrawn {
     shed.organiser.send(Server.entries.add(shed.id, "Gus", gus_id))
   }
@@ -128,7 +127,7 @@ test "an invitation can be deleted, and that's offered, unless it's in someone e
   (tie, who) = (each(Tie.all), each(Deleter.all))
   play(() => {
     shed = shearing_shed(["Ann"])
-    shed.organiser.send(Server.people.invite("Gus", "gus@example.com", :member))
+    shed.organiser.send(invitation_for("Gus"))
     gus_id = shed.user_id("Gus")
     tie_gus(shed, gus_id, tie)
     deleter = match who {
@@ -154,8 +153,8 @@ test "an organiser can't delete an invitation that two contests share, or an equ
     with scenarios {
   play(() => {
     (first, second) = (staffed_shed(), staffed_shed("2"))
-    signed_in("admin").send(Server.people.invite("Oscar", "oscar@example.com", :organiser))
-    first.organiser.send(Server.people.invite("Gus", "gus@example.com", :member))
+    signed_in("admin").send(invitation_for("Oscar", :organiser))
+    first.organiser.send(invitation_for("Gus"))
     for shed in [first, second] { tie_gus(shed, shed.user_id("Gus"), :judge) }
     for person in first.organiser.send(Server.people.list()).filter(it => it.is_invited) {
       expect not person.may_delete
@@ -172,7 +171,7 @@ test "inviting someone again is refused on the same terms as deleting their invi
   play(() => {
     (shed, other) = (shearing_shed(["Ann"]), invited("Oscar", :organiser).0)
     start = checkpoint()
-    shed.organiser.send(Server.people.invite("Gus", "gus@example.com", :member))
+    shed.organiser.send(invitation_for("Gus"))
     (gus_id, first_code) = (shed.user_id("Gus"), mailed_code("Gus", start))
     tie_gus(shed, gus_id, tie)
     inviter = match who {
@@ -211,14 +210,10 @@ test "repeating a disabled invitation is refused as disabled, even in someone el
 
 // Pam has the organiser role, and judges the pens. Gus and Hal haven't accepted their invitations.
 pub fn with_pam_judging(role: Role = :organiser) -> (Shed, TestClient) {
-  (shed, (pam, pam_id)) = (two_heats(), invited("Pam", role))
-  shed.organiser.send(Server.officials.appoint(shed.id, :pen_judge, pam_id))
+  (shed, (pam, _)) = (two_heats(), invited("Pam", role))
+  shed.appoint("Pam", :pen_judge)
   for name in ["Gus", "Hal"] { shed.organiser.send(invitation_for(name)) }
   (shed, pam)
-}
-
-pub fn invitation_for(name: Str) -> ExportCall<()> {
-  Server.people.invite(name, "{name.lower_ascii()}@example.com", :member)
 }
 
 fn offers_delete(tab: BrowserTab, names: [Str]) -> List<Bool> {
@@ -231,7 +226,7 @@ test "People doesn't tell a pen judge who entered late" with scenarios, test_tab
   set_time_limit(2m)
   play(() => {
     (shed, pam) = with_pam_judging()
-    shed.organiser.send(Server.officials.appoint(shed.id, :pen_judge, shed.user_id("Admin")))
+    shed.appoint("Admin", :pen_judge)
     (tab, admins_tab) = (pam.open_tab("/people"), signed_in("admin").open_tab("/people"))
     first_seen = tab.screen()
     expect offers_delete(admins_tab, ["gus", "hal"]) == [true, true]
@@ -273,12 +268,12 @@ test "People doesn't tell a pen judge who entered late" with scenarios, test_tab
 test "a pen judge is refused in the same words for every invitation, from their appointment on"
     with scenarios {
   play(() => {
-    (shed, (pam, pam_id), admin) = (staffed_shed(), invited("Pam", :organiser), signed_in("admin"))
+    (shed, (pam, _), admin) = (staffed_shed(), invited("Pam", :organiser), signed_in("admin"))
     pam.send(invitation_for("Gus"))
     admin.send(invitation_for("Hal"))
     admin.send(Server.people.set_disabled(shed.user_id("Hal"), true))
-    admin.send(Server.people.invite("Oscar", "oscar@example.com", :organiser))
-    shed.organiser.send(Server.officials.appoint(shed.id, :pen_judge, pam_id))
+    admin.send(invitation_for("Oscar", :organiser))
+    shed.appoint("Pam", :pen_judge)
     for name in ["Gus", "Hal", "Oscar"] {
       expect pam.send(Server.people.withdraw(shed.user_id(name))) fails e
         and e.message == judges_refusal

@@ -1,7 +1,6 @@
 // The qualifiers' list, and scratching. helpers.scored_heats has the earlier round's places.
 import tasks
 import server/scenarios { anonymous, kill, start }
-import ../share/contest { Job }
 import ./account { joined, signed_in }
 import ./contests
 import ./entries
@@ -51,10 +50,6 @@ test "finalists and stands follow each scratching, and a restored shearer pushes
     expect eve.send(Server.contests.one(final.id)).my_job is none
     expect bo.send(Server.contests.one(final.id)).my_job == :shearer
   })
-}
-
-fn Shed.appoint(self, name: Str, job: Job) {
-  @organiser.send(Server.officials.appoint(@id, job, @user_id(name)))
 }
 
 test "a job scratches a reserve, who can't be restored until they've stood down" {
@@ -119,7 +114,7 @@ test "a pull-out, an appointment and the start can come at the same moment" {
     (heats, bo, _) = released_heats()
     final = heats.final(3)
     final.scratch("Cy")
-    appointing = Server.officials.appoint(final.id, :pen_judge, final.user_id("Eve"))
+    appointing = final.appointing("Eve", :pen_judge)
     simulate(only: [], () => {
       [pulled_out, appointed, started] = tasks.map_index(3, i => match i {
         0 => bo.post_call(Server.entries.pull_out(final.id)).status()

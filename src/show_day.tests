@@ -3,7 +3,6 @@ import server/scenarios { Reply, TestClient, kill, start }
 import ./entries
 import ./helpers { Shed, staffed_shed }
 import ./main { play }
-import ./officials
 import ./rounds
 import ./overall
 import ./start_list
@@ -67,10 +66,7 @@ fn take_step(final: Shed, clients: [TestClient], edit field: List<Shearer>, cut:
     :scratch(who) => (who, final.organiser.post_call(final.scratching(who.name)))
     :restore(who) => (who, final.organiser.post_call(final.scratching(who.name, false)))
     :pull_out(who) => (who, clients[Int(who)].post_call(Server.entries.pull_out(final.id)))
-    :appoint(who) => {
-      appointing = Server.officials.appoint(final.id, :pen_judge, final.user_id(who.name))
-      (who, final.organiser.post_call(appointing))
-    }
+    :appoint(who) => (who, final.organiser.post_call(final.appointing(who.name, :pen_judge)))
     :stand_down(who) => {
       if apply(edit field, cut, who, step) { final.stand_down(who.name) }
       return

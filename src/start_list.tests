@@ -5,7 +5,6 @@ import ../share/contest { Stage }
 import ./account { joined, signed_in }
 import ./helpers { released_heats, shearing_shed, staffed_shed }
 import ./main { play }
-import ./officials
 
 with scenarios
 
@@ -42,7 +41,7 @@ test "a pen judge can't get the start list by standing down, or by being an admi
   play(() => {
     shed = shearing_shed(["Ann", "Bo"])
     shed.stand_down("Pat")
-    shed.organiser.send(Server.officials.appoint(shed.id, :pen_judge, shed.user_id("Admin")))
+    shed.appoint("Admin", :pen_judge)
     for judge in [shed.pen_judge, signed_in("admin")] {
       expect judge.send(Server.start_list.of(shed.id)) fails e and e.kind is :forbidden
     }

@@ -9,7 +9,6 @@ import ./entries
 import ./finals
 import ./helpers { Shed, open_final, shearing_shed, staffed_shed }
 import ./main { play }
-import ./officials
 
 with scenarios, test_tabs
 
@@ -169,7 +168,7 @@ test "a spectator who is made pen judge loses the list until the results are out
     shed = six_on_four_stands().0
     shed.start()
     kim = open_list(joined("kim"), shed)
-    shed.organiser.send(Server.officials.appoint(shed.id, :pen_judge, shed.user_id("kim")))
+    shed.appoint("kim", :pen_judge)
     refusal = "A pen judge can't see the start list until the results are out."
     expect becomes_true(5s, () => kim.is_visible(refusal)) and heats_in(kim).is_empty()
 

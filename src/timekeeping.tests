@@ -3,8 +3,6 @@ import server/scenarios { wait }
 import ./account { sign_in_by_form }
 import ./helpers { Shed, reading_of, shearing_shed, staffed_shed, two_heats }
 import ./main { play }
-import ./officials
-import ./people { invited }
 
 with scenarios
 
@@ -121,8 +119,8 @@ test "a heat is ticked off only when all of its times are in" with test_tabs {
 test "a time that a relief timekeeper clears goes back on the running clock" with test_tabs {
   set_time_limit(2m)
   play(() => {
-    (shed, (relief, relief_id)) = (shearing_shed(["Ann", "Bo"]), invited("Rua"))
-    shed.organiser.send(Server.officials.appoint(shed.id, :timekeeper, relief_id))
+    shed = shearing_shed(["Ann", "Bo"])
+    relief = shed.second_timekeeper()
     tab = shed.timekeeper.open_tab("/contests/{shed.id}/clock")
     tab.click("Start heat 1")
     wait(5_050ms)
