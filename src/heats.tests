@@ -21,8 +21,7 @@ test "a late entry opens a new heat once the last one has a time" with test_tabs
   set_time_limit(2m)
   play(() => {
     shed = shearing_shed(["Ann", "Bo"], four_stands)
-    tab = shed.timekeeper.open_tab("/contests/{shed.id}/clock")
-    tab.click("Start heat 1")
+    tab = shed.on_the_clock()
     shed.time("Ann", 300)
     shed.enter("Cy")
     expect heats_and_stands(shed) == [(1, 1), (1, 2), (2, 1)]

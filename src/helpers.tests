@@ -136,6 +136,14 @@ pub fn Shed.clear_time(self, name: Str, seconds: Int) {
   _ = @timekeeper.send(Server.timekeeping.record(@id, @entrant(name).id, change))
 }
 
+// As from another of this timekeeper's devices, whatever time is saved now.
+pub fn Shed.replace_time(self, timekeeper: TestClient, name: Str, reading: Reading?) {
+  lines = timekeeper.send(Server.timekeeping.sheet(@id))
+  line = lines.first_where(it => it.slot.name == name) else never
+  change = Edit.of(line.reading, reading)
+  _ = timekeeper.send(Server.timekeeping.record(@id, line.slot.entry_id, change))
+}
+
 pub fn Shed.judge_board(self, name: Str, faults: FaultCount) {
   change = Edit<FaultCount?>.of(none, faults)
   _ = @board_judge.send(Server.board_judging.record(@id, @entrant(name).id, change))
@@ -183,6 +191,14 @@ pub fn Shed.on_the_clock(self) -> BrowserTab {
   tab = @timekeeper.open_tab("/contests/{@id}/clock")
   tab.click("Start heat 1")
   tab
+}
+
+// Presses a Stop or a Send, so that only the device has that time. The signal is then back.
+pub fn leave_unsent(tab: BrowserTab, button: Str) {
+  tab.set_network(:lost_request(99))
+  tab.click(button)
+  tab.reload()  // so that the page stops trying
+  tab.set_network(:ok)
 }
 
 // Waits until the middle of the tenth in which a stopwatch that began at `start` shows `time`.

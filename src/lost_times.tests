@@ -1,11 +1,9 @@
 // A time that Reset says is lost may already be on its way to the server, or have got there.
-import calls { Edit }
 import test_tabs { BrowserTab, css }
 import server/scenarios { TestClient, wait }
 import ./helpers { Shed, reading_of, two_heats, wait_until }
 import ./main { play }
 import ../share/marks
-import ./timekeeping
 
 with scenarios, test_tabs
 
@@ -30,12 +28,6 @@ fn after_a_false_start(shed: Shed) -> (BrowserTab, MonotonicTime) {
   tab.set_network(:offline)
   stop_ann_at(tab, start, 3_100ms)
   (tab, restart(tab, "0:03.1"))
-}
-
-fn save_for_ann(shed: Shed, timekeeper: TestClient, reading: marks.Reading?) {
-  line = copy timekeeper.send(Server.timekeeping.sheet(shed.id))[0]
-  change = Edit.of(line.reading, reading)
-  _ = timekeeper.send(Server.timekeeping.record(shed.id, line.slot.entry_id, change))
 }
 
 test "a time that Reset threw away isn't the mark, and the next one is" {
@@ -70,7 +62,7 @@ test "Reset leaves a time that a second timekeeper saved during the outage" {
     shed = two_heats()
     rua = shed.second_timekeeper()
     (tab, _) = after_a_false_start(shed)
-    save_for_ann(shed, rua, reading_of(50, sheep: 5))
+    shed.replace_time(rua, "Ann", reading_of(50, sheep: 5))
     tab.set_network(:ok)
     wait(20s)
     expect shed.times()[0] == "0:50.0" and tab.texts(css(".stop strong"))[0] == "Done 0:50.0"
@@ -112,10 +104,10 @@ fn go_on(shed: Shed, tab: BrowserTab, start: MonotonicTime, rua: TestClient, seq
       tab.type("Seconds for Ann", "40")
       tab.click("Save Ann")
     }
-    :saved_by_another => save_for_ann(shed, rua, reading_of(50, sheep: 5))
+    :saved_by_another => shed.replace_time(rua, "Ann", reading_of(50, sheep: 5))
     :the_same_by_another => {
-      save_for_ann(shed, rua, none)
-      save_for_ann(shed, rua, marks.Timing { time: 31, sheep: 5 }.reading())
+      shed.replace_time(rua, "Ann", none)
+      shed.replace_time(rua, "Ann", marks.Timing { time: 31, sheep: 5 }.reading())
     }
   }
 }

@@ -1,11 +1,9 @@
 // Times a shearer through each kind of mishap, and compares her button with a plain record.
-import calls { Edit }
 import test_tabs { BrowserTab, css }
 import server/scenarios { wait }
 import ../share/marks { clock_text }
-import ./helpers { Shed, reading_of, shearing_shed, two_heats, wait_until }
+import ./helpers { Shed, leave_unsent, reading_of, shearing_shed, two_heats, wait_until }
 import ./main { play }
-import ./timekeeping
 
 with scenarios, test_tabs
 
@@ -44,11 +42,10 @@ fn Time.button(self) -> Text {
 fn take_step(shed: Shed, tab: BrowserTab, time: Time, step: Step, now: Int) {
   match step {
     :press => press(tab, time)
-    :press_with_no_signal => {
-      tab.set_network(:lost_request(99), optional: true)
-      press(tab, time)
-      tab.reload()  // so that the page stops trying
-      tab.set_network(:ok)
+    :press_with_no_signal => match time {
+      :running => leave_unsent(tab, "Stop Ann")
+      :unsent(_) => leave_unsent(tab, "Send Ann")
+      :saved(_) => tab.reload()
     }
     :press_and_change_heat => {
       tab.set_network(:late_reply(1s), optional: true)
@@ -62,8 +59,8 @@ fn take_step(shed: Shed, tab: BrowserTab, time: Time, step: Step, now: Int) {
       tab.click("Clear Ann")
       tab.click("Clear")
     }
-    :save_elsewhere => record_elsewhere(shed, reading_of(now))
-    :clear_elsewhere => record_elsewhere(shed, none)
+    :save_elsewhere => shed.replace_time(shed.timekeeper, "Ann", reading_of(now))
+    :clear_elsewhere => shed.replace_time(shed.timekeeper, "Ann", none)
     :reload => tab.reload()
     :nearly_reset => {
       tab.click("Reset")
@@ -87,12 +84,6 @@ fn press(tab: BrowserTab, time: Time) {
   }
 }
 
-fn record_elsewhere(shed: Shed, reading: marks.Reading?) {
-  line = copy shed.timekeeper.send(Server.timekeeping.sheet(shed.id))[0]
-  change = Edit.of(line.reading, reading)
-  _ = shed.timekeeper.send(Server.timekeeping.record(shed.id, line.slot.entry_id, change))
-}
-
 test "the stopwatch offers a time just until one is saved" {
   set_time_limit(10m)
   steps: List<Step> = [
@@ -103,8 +94,7 @@ test "the stopwatch offers a time just until one is saved" {
   ]
   play(() => {
     shed = shearing_shed(["Ann", "Bo", "Cy"])
-    tab = shed.timekeeper.open_tab("/contests/{shed.id}/clock")
-    tab.click("Start heat 1")
+    tab = shed.on_the_clock()
     started_at = Clock.now()
     var time = Time.running
     for i, step in steps {

@@ -1,7 +1,7 @@
 import test_tabs { BrowserTab, css }
 import server/scenarios { wait }
 import ./account { sign_in_by_form }
-import ./helpers { Shed, reading_of, shearing_shed, staffed_shed, two_heats }
+import ./helpers { leave_unsent, reading_of, shearing_shed, staffed_shed, two_heats }
 import ./main { play }
 
 with scenarios
@@ -67,8 +67,7 @@ test "the stopwatch saves each shearer as they finish, and runs through a reload
   set_time_limit(2m)
   play(() => {
     shed = shearing_shed(["Ann", "Bo"])
-    tab = shed.timekeeper.open_tab("/contests/{shed.id}/clock")
-    tab.click("Start heat 1")
+    tab = shed.on_the_clock()
     started_at = Clock.now()
     wait(started_at + 61_250ms - Clock.now())
     expect tab.texts(css("[role=timer]"))[0].starts_with("1:01.")
@@ -93,8 +92,7 @@ test "a time that's stopped with no signal can be saved later" with test_tabs {
   set_time_limit(2m)
   play(() => {
     shed = shearing_shed(["Ann"])
-    tab = shed.timekeeper.open_tab("/contests/{shed.id}/clock")
-    tab.click("Start heat 1")
+    tab = shed.on_the_clock()
     tab.set_network(:offline)
     wait(20_050ms)
     tab.click("Stop Ann")
@@ -121,8 +119,7 @@ test "a time that a relief timekeeper clears goes back on the running clock" wit
   play(() => {
     shed = shearing_shed(["Ann", "Bo"])
     relief = shed.second_timekeeper()
-    tab = shed.timekeeper.open_tab("/contests/{shed.id}/clock")
-    tab.click("Start heat 1")
+    tab = shed.on_the_clock()
     wait(5_050ms)
     tab.click("Stop Ann")
 
@@ -148,7 +145,9 @@ test "a sign-out loses neither the running clock nor an unsent time" with test_t
   set_time_limit(2m)
   play(() => {
     shed = shearing_shed(["Ann", "Bo"])
-    tab = with_anns_time_unsent(shed)
+    tab = shed.on_the_clock()
+    wait(5_050ms)
+    leave_unsent(tab, "Stop Ann")
     tab.click("Sign out")
     sign_in_by_form(tab, "tim", "a-password")
     tab.visit("/contests/{shed.id}/clock")
@@ -156,21 +155,12 @@ test "a sign-out loses neither the running clock nor an unsent time" with test_t
   })
 }
 
-fn with_anns_time_unsent(shed: Shed) -> BrowserTab {
-  tab = shed.timekeeper.open_tab("/contests/{shed.id}/clock")
-  tab.click("Start heat 1")
-  wait(5_050ms)
-  tab.set_network(:lost_request(99))
-  tab.click("Stop Ann")
-  tab.reload()  // so that the page stops trying
-  tab.set_network(:ok)
-  tab
-}
-
 test "resetting the stopwatch says which times it would lose" with test_tabs {
   set_time_limit(2m)
   play(() => {
-    tab = with_anns_time_unsent(shearing_shed(["Ann", "Bo"]))
+    tab = shearing_shed(["Ann", "Bo"]).on_the_clock()
+    wait(5_050ms)
+    leave_unsent(tab, "Stop Ann")
     tab.click("Reset")
     expect tab.has_text(css("dialog"), "Ann (0:05.0)")
     tab.click("Reset it")
@@ -220,8 +210,7 @@ test "Clear leaves a time that was corrected while it was asking" with test_tabs
     shed.time("Ann", 200)
     tab = shed.timekeeper.open_tab("/contests/{shed.id}/clock")
     tab.click("Clear Ann")
-    correction = Edit.of(reading_of(200), reading_of(210))
-    _ = shed.timekeeper.send(Server.timekeeping.record(shed.id, shed.entrant("Ann").id, correction))
+    shed.replace_time(shed.timekeeper, "Ann", reading_of(210))
     wait(5s)
     tab.click("Clear")
     expect shed.times() == ["3:30.0", "none"]

@@ -3,7 +3,7 @@ import calls { Edit }
 import test_tabs { BrowserTab, css }
 import server/scenarios { becomes_true, wait }
 import ./account { sign_in_by_form, signed_in }
-import ./helpers { reading_of, shearing_shed, two_heats }
+import ./helpers { leave_unsent, reading_of, shearing_shed, two_heats }
 import ./main { play }
 import ./entries
 
@@ -24,10 +24,7 @@ fn make(tab: BrowserTab, mark: Mark, pen: Int) -> Text {
     :stopped_time => {
       tab.click("Start heat 1")
       wait(7_050ms)
-      tab.set_network(:lost_request(99))
-      tab.click("Stop Ann")
-      tab.reload()  // so that the page stops trying
-      tab.set_network(:ok)
+      leave_unsent(tab, "Stop Ann")
       "Send Ann"
     }
     :typed_time => {
