@@ -1,7 +1,7 @@
 // A time that Reset says is lost may already be on its way to the server, or have got there.
 import test_tabs { BrowserTab, css }
 import server/scenarios { TestClient, wait }
-import ./helpers { Shed, reading_of, two_heats, wait_until }
+import ./helpers { Shed, leave_unsent, reading_of, shearing_shed, two_heats, wait_until }
 import ./main { play }
 import ../share/marks
 
@@ -28,6 +28,19 @@ fn after_a_false_start(shed: Shed) -> (BrowserTab, MonotonicTime) {
   tab.set_network(:offline)
   stop_ann_at(tab, start, 3_100ms)
   (tab, restart(tab, "0:03.1"))
+}
+
+test "resetting the stopwatch says which times it would lose" {
+  set_time_limit(2m)
+  play(() => {
+    tab = shearing_shed(["Ann", "Bo"]).on_the_clock()
+    wait(5_050ms)
+    leave_unsent(tab, "Stop Ann")
+    tab.click("Reset")
+    expect tab.has_text(css("dialog"), "Ann (0:05.0)")
+    tab.click("Reset it")
+    expect tab.texts(css(".stop strong")) == ["Stop", "Stop"] and tab.is_visible("Start heat 1")
+  })
 }
 
 test "a time that Reset threw away isn't the mark, and the next one is" {
