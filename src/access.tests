@@ -3,7 +3,7 @@ import server/access_test { Customer }
 import server/scenarios { anonymous }
 import server/two_worlds
 import ./account { joined, signed_in }
-import ./helpers { Shed, open_final, reading_of, shearing_shed, staffed_shed }
+import ./helpers { Shed, usual_details, reading_of, shearing_shed, staffed_shed }
 import ./main { play }
 import ./people { invited }
 import ./entries
@@ -51,7 +51,7 @@ test "only staff can tell what a member's email address is" with scenarios {
       () => admin.post_call(Server.people.invite("Ann", "amy@example.com", :member)),
     )
     _ = bo.post_call(Server.timekeeping.record("", "", Edit.of(none, reading_of(200))))
-    _ = bo.post_call(Server.finals.create("", open_final(), 2))
+    _ = bo.post_call(Server.finals.create("", usual_details(), 2))
   })
 }
 
@@ -115,7 +115,9 @@ fn set_up_contests(name: Str) -> Customer {
   shed.enter("bo-{name}")
   spare = shed.entrant("bo-{name}")
   shed.organiser.send(Server.entries.remove(shed.id, spare.id, Seen.of(spare.name)))
-  _ = shed.organiser.send(Server.contests.update(shed.id, Edit.of(open_final(), open_final())))
+  _ = shed.organiser.send(
+    Server.contests.update(shed.id, Edit.of(usual_details(), usual_details()))
+  )
   shed.start()
   shed.score("ann-{name}", 200, 4, 4)
   release_another_contest(shed)

@@ -2,7 +2,7 @@ import test_tabs { css }
 import time
 import server/scenarios { anonymous }
 import ./account { joined, signed_in }
-import ./helpers { open_final }
+import ./helpers { usual_details }
 import ./main { play }
 import ./people { invited }
 
@@ -35,7 +35,7 @@ test "contests are listed by date, latest first, even if it has passed" {
     admin = signed_in("admin")
     for day in ["2027-03-06", "2099-01-01", "2019-03-02"] {
       date = time.Date.parse(day) else never
-      _ = admin.send(Server.contests.create(Details { ..open_final(), date }))
+      _ = admin.send(Server.contests.create(Details { ..usual_details(), date }))
     }
 
     expect admin.send(Server.contests.list()).map(it => Int(it.details.date.year))
@@ -47,7 +47,7 @@ test "a member can't create a contest, and a visitor can't see any" with test_ta
   play(() => {
     ann = joined("ann")
     expect not ann.open_tab("/").is_visible("New contest")
-    expect ann.send(Server.contests.create(open_final())) fails e and e.kind is :forbidden
+    expect ann.send(Server.contests.create(usual_details())) fails e and e.kind is :forbidden
     expect anonymous().send(Server.contests.list()) fails e and e.kind is :signed_out
   })
 }
@@ -55,8 +55,8 @@ test "a member can't create a contest, and a visitor can't see any" with test_ta
 test "only a contest's own organiser changes it, and not once they're demoted" {
   play(() => {
     (admin, (olive, olive_id)) = (signed_in("admin"), invited("olive", :organiser))
-    id = olive.send(Server.contests.create(open_final()))
-    saving = Server.contests.update(id, Edit.of(open_final(), open_final()))
+    id = olive.send(Server.contests.create(usual_details()))
+    saving = Server.contests.update(id, Edit.of(usual_details(), usual_details()))
     _ = olive.send(saving)
     expect admin.send(saving) fails e
       and e.message == "That's only for an organiser of this contest."

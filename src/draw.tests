@@ -3,7 +3,7 @@ import test_tabs { css }
 import server/scenarios
 import ../share/contest { Details, Format }
 import ./account { joined }
-import ./helpers { open_final, shearing_shed, staffed_shed }
+import ./helpers { usual_details, shearing_shed, staffed_shed }
 import ./main { play }
 import ./people { invited }
 import ./contests
@@ -88,12 +88,12 @@ test "once shearing starts, the scoring is fixed and entries are closed" with te
   play(() => {
     shed = shearing_shed(["Ann"])
     rescored = Details {
-      ..open_final(),
-      format: Format { ..open_final().format, seconds_per_point: 5 },
+      ..usual_details(),
+      format: Format { ..usual_details().format, seconds_per_point: 5 },
     }
 
     expect shed.organiser.send(
-      Server.contests.update(shed.id, Edit.of(open_final(), rescored))
+      Server.contests.update(shed.id, Edit.of(usual_details(), rescored))
     ) fails e and e.message.contains("can't change once shearing has started")
     expect joined("bo").send(Server.entries.enter_myself(shed.id)) fails e
       and e.message.contains("too late")
@@ -115,7 +115,7 @@ test "a contest can be deleted by its organiser, until shearing starts" with tes
     shed = shearing_shed(["Ann"])
     expect shed.organiser.send(Server.contests.delete(shed.id)) fails e
       and e.message.contains("too late")
-    spare = shed.organiser.send(Server.contests.create(open_final()))
+    spare = shed.organiser.send(Server.contests.create(usual_details()))
     expect shed.timekeeper.send(Server.contests.delete(spare)) fails e and e.kind is :forbidden
     tab = shed.organiser.open_tab("/contests/{spare}")
     tab.click("Delete contest")

@@ -5,7 +5,7 @@ import server/scenarios
 import ./account { signed_in }
 import ./contests
 import ./entries
-import ./helpers { open_final, released_heats, scored_heats, shearing_shed }
+import ./helpers { usual_details, released_heats, scored_heats, shearing_shed }
 import ./main { play }
 import ./officials
 import ./people { invitation_for, invited }

@@ -19,10 +19,10 @@ import ./results
 import ./rounds { Listed, Status }
 
 // Four sheep each, on two stands, at a point for every 20 seconds. Unshorn sheep cost no extra.
-pub fn open_final() -> Details {
+pub fn usual_details() -> Details {
   date = time.Date.parse("2027-03-06") else never
   Details {
-    title: "Open Final",
+    title: "Open Shear",
     venue: "Glenmore Station",
     date,
     format: Format { sheep: 4, stands: 2, doubles_unshorn: false },
@@ -39,9 +39,9 @@ pub data Shed {
 }
 
 // Olive organises, Tim keeps time, Bea judges on the board, and Pat judges the pens.
-pub fn staffed_shed(suffix: Str = "", format: Format = open_final().format) -> Shed {
+pub fn staffed_shed(suffix: Str = "", format: Format = usual_details().format) -> Shed {
   (organiser, _) = invited("Olive{suffix}", :organiser)
-  id = organiser.send(Server.contests.create(Details { ..open_final(), format }))
+  id = organiser.send(Server.contests.create(Details { ..usual_details(), format }))
   Shed {
     timekeeper: appointed(organiser, id, "Tim{suffix}", :timekeeper),
     board_judge: appointed(organiser, id, "Bea{suffix}", :board_judge),
@@ -51,7 +51,7 @@ pub fn staffed_shed(suffix: Str = "", format: Format = open_final().format) -> S
   }
 }
 
-pub fn shearing_shed(names: [Text], format: Format = open_final().format) -> Shed {
+pub fn shearing_shed(names: [Text], format: Format = usual_details().format) -> Shed {
   shed = staffed_shed(format: format)
   for name in names { shed.enter(name) }
   shed.start()
@@ -65,7 +65,7 @@ pub fn two_heats() -> Shed {
 
 // The same people, with the same jobs.
 pub fn Shed.with_another_contest(self) -> Shed {
-  id = @organiser.send(Server.contests.create(open_final()))
+  id = @organiser.send(Server.contests.create(usual_details()))
   for official in @organiser.send(Server.officials.list(@id)) {
     if official.is_me { continue }
     @organiser.send(Server.officials.appoint(id, official.job, official.user_id))
@@ -171,7 +171,7 @@ pub fn Shed.score(
 pub fn Shed.try_hard_writes(self, person: TestClient, entry_id: Str) {
   _ = person.post_call(Server.timekeeping.record(@id, entry_id, Edit.of(none, reading_of(300))))
   _ = person.post_call(Server.entries.remove(@id, entry_id, Seen.of("Ann")))
-  _ = person.post_call(Server.contests.update(@id, Edit.of(open_final(), open_final())))
+  _ = person.post_call(Server.contests.update(@id, Edit.of(usual_details(), usual_details())))
   _ = person.post_call(Server.results.release(@id, Seen.of(List<standings.Card>())))
   _ = person.post_call(@making_final(2))
 }
@@ -231,7 +231,7 @@ pub fn scored_shed() -> (Shed, TestClient) {
 // Ann is 1st, Bo 2nd, Dot and Cy =3rd, Eve 5th and Fay 6th. It comes with clients for Bo and Eve.
 pub fn scored_heats() -> (Shed, TestClient, TestClient) {
   shed = staffed_shed(format: Format {})
-  details = Details { ..open_final(), format: Format {} }
+  details = Details { ..usual_details(), format: Format {} }
   heats = Details { ..details, title: "Heats" }
   _ = shed.organiser.send(Server.contests.update(shed.id, Edit.of(details, heats)))
   for name in ["Hal", "Gus", "Fay"] { shed.enter(name) }
@@ -260,7 +260,7 @@ pub fn released_heats() -> (Shed, TestClient, TestClient) {
 
 // The call that makes a final of ten sheep, on four stands.
 pub fn Shed.making_final(self, cut: Int, title: Str = "Final") -> ExportCall<Text> {
-  Server.finals.create(@id, Details { ..open_final(), title, format: Format { sheep: 10 } }, cut)
+  Server.finals.create(@id, Details { ..usual_details(), title, format: Format { sheep: 10 } }, cut)
 }
 
 pub fn Shed.final(self, cut: Int, title: Str = "Final") -> Shed {

@@ -1,7 +1,7 @@
 import calls { Edit }
 import server/scenarios
 import ./account { joined }
-import ./helpers { open_final, shearing_shed }
+import ./helpers { usual_details, shearing_shed }
 import ./main { play }
 import ./entries
 import ./contests
@@ -62,7 +62,7 @@ test "nothing can be changed after release" {
 
     renaming = Server.entries.rename(shed.id, shed.entrant("Ann").id, Edit.of("Ann", "Cy"))
     expect shed.organiser.send(renaming) fails e and e.message == refusal
-    updating = Server.contests.update(shed.id, Edit.of(open_final(), open_final()))
+    updating = Server.contests.update(shed.id, Edit.of(usual_details(), usual_details()))
     expect shed.organiser.send(updating) fails e and e.message == refusal
   })
 }

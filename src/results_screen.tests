@@ -6,7 +6,7 @@ import ../share/contest { Details, Format }
 import ../share/marks { Timing }
 import ./account { joined }
 import ./contests
-import ./helpers { open_final, scored_shed, shearing_shed, staffed_shed }
+import ./helpers { usual_details, scored_shed, shearing_shed, staffed_shed }
 import ./main { play }
 import ./timekeeping
 
@@ -18,7 +18,7 @@ test "the table has each place, its points, what decided it and the time needed"
     shed.release()
     tab = joined("sam").open_tab("/")
     tab.resize(1280, 900)
-    tab.click("Open Final")
+    tab.click("Open Shear")
     names = ["Mere", "Jack", "Ruby", "Col", "Wiremu", "Sione", "Dot"]
     expect tab.texts(css(".shearer a")) == names.map(name => Text(name))
     expect tab.texts(css("td .pen-tag")) == names.map(name => "Pen {shed.pen_of(name)}")
@@ -130,8 +130,8 @@ test "nothing decides a place when there's nobody above or below" {
 test "a lead that's too small to show in the points is still a lead" {
   play(() => {
     shed = staffed_shed()
-    slow_clock = Details { ..open_final(), format: Format { sheep: 4, seconds_per_point: 120 } }
-    _ = shed.organiser.send(Server.contests.update(shed.id, Edit.of(open_final(), slow_clock)))
+    slow_clock = Details { ..usual_details(), format: Format { sheep: 4, seconds_per_point: 120 } }
+    _ = shed.organiser.send(Server.contests.update(shed.id, Edit.of(usual_details(), slow_clock)))
     for name in ["Ann", "Bo"] { shed.enter(name) }
     shed.start()
     for (name, time) in [("Ann", 2_403), ("Bo", 2_404)] {

@@ -7,7 +7,7 @@ import ./account { joined }
 import ./contests
 import ./entries
 import ./finals
-import ./helpers { Shed, open_final, shearing_shed, staffed_shed }
+import ./helpers { Shed, usual_details, shearing_shed, staffed_shed }
 import ./main { play }
 
 with scenarios, test_tabs
@@ -16,7 +16,7 @@ const can_change = "Heats and stands can still change until shearing starts."
 const first_heat = "Heat 1: 1 Ann, 2 Bo, 3 Cy, 4 Dot"
 const second_heat = "Heat 2: 1 Eve, 2 Fay"
 
-fn on_stands(stands: Int) -> Details { Details { ..open_final(), format: Format { stands } } }
+fn on_stands(stands: Int) -> Details { Details { ..usual_details(), format: Format { stands } } }
 
 // It comes with a client for Bo.
 fn six_on_four_stands() -> (Shed, TestClient) {
@@ -129,7 +129,7 @@ test "200 shearers print with the contest's name and date, and only the draw has
     tab = open_list(shed.organiser, shed)
     expect tab.is_visible("Print")
     tab.set_printing(true)
-    expect tab.is_visible("Open Final") and tab.is_visible("March 6, 2027 · Glenmore Station")
+    expect tab.is_visible("Open Shear") and tab.is_visible("March 6, 2027 · Glenmore Station")
     heats = heats_in(tab)
     expect heats.size == 34 and heats[33] == "Heat 34: 1 Shearer-198, 2 Shearer-199"
     expect tab.texts(css(".heat strong")) == names and not tab.is_visible("Print")

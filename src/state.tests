@@ -1,7 +1,7 @@
 // These tests break each rule in `State.rules` on purpose. The mutations never do, so nothing else
 // would notice if a rule were weakened or removed.
 import ../share/contest { Format }
-import ./helpers { open_final }
+import ./helpers { usual_details }
 import ./qualifying { Qualifier }
 
 const organiser_rank = Role.organiser.rank()
@@ -9,7 +9,7 @@ const organiser_rank = Role.organiser.rank()
 // The contest "open", at `stage`. Each job is held by a user whose id is that job's name.
 fn sample_state(stage: Stage) -> State {
   var sample = State {}
-  sample.contests.insert("open", Contest { details: open_final(), stage })
+  sample.contests.insert("open", Contest { details: usual_details(), stage })
   for job in Job.all {
     sample.names.insert(job.name, job.label)
     sample.posts.insert(("open", job.name), Post { job })
@@ -76,11 +76,11 @@ test "only an admin removes or renames someone in a contest that they don't run"
 }
 
 test "only its organiser changes a contest" {
-  renamed = Contest { details: Details { ..open_final(), title: "Novice" }, stage: :shearing }
+  renamed = Contest { details: Details { ..usual_details(), title: "Novice" }, stage: :shearing }
   user_id = each("organiser", "timekeeper", "shearer", "stranger")
   expect is_allowed(user_id, db => db.contests.put("open", renamed)) == (user_id == "organiser")
   expect not is_allowed(user_id, role: 0, db => db.contests.put("new", Contest {
-    details: open_final(),
+    details: usual_details(),
   }))
 }
 
@@ -102,7 +102,7 @@ test "nobody gives themselves a job once it's too late" {
 
 test "a contest skips no stage" {
   stage = each(Stage.all)
-  contest = Contest { details: open_final(), stage }
+  contest = Contest { details: usual_details(), stage }
   expect is_allowed("organiser", db => db.contests.put("new", contest)) == (stage is :entries_open)
   expect is_allowed("organiser", stage: :entries_open, db => {
     db.contests.put("open", contest)
@@ -133,13 +133,13 @@ test "each official enters only their own part, during the shearing" {
 
 test "a contest that has started keeps its scoring, and never reopens" {
   rule = "a contest that has started keeps its scoring, and never reopens"
-  rescored = Contest { details: Details { ..open_final(), format: Format {} }, stage: :shearing }
+  rescored = Contest { details: Details { ..usual_details(), format: Format {} }, stage: :shearing }
   expect is_allowed("organiser", stage: :entries_open, db => {
     db.contests.put("open", rescored)
     add_pen(edit db, 100, "1")
   })
 
-  reopened = Contest { details: open_final() }
+  reopened = Contest { details: usual_details() }
   expect broken_rule("organiser", db => db.contests.put("open", rescored)) == rule
   expect broken_rule("organiser", db => db.contests.put("open", reopened)) == rule
   expect broken_rule("organiser", db => db.contests.remove("open")) == rule
@@ -221,7 +221,7 @@ test "nobody is left without a pen, or given two" {
 }
 
 test "pens are drawn as shearing starts, and no sooner" {
-  started = Contest { details: open_final(), stage: :shearing }
+  started = Contest { details: usual_details(), stage: :shearing }
   for refusal in [
     broken_rule("organiser", stage: :entries_open, db => db.contests.put("open", started)),
     broken_rule("organiser", stage: :entries_open, db => add_pen(edit db, 100, "1")),
@@ -243,7 +243,7 @@ test "the pen judge's sheet has just the pens of those who are still in" {
 }
 
 test "a released contest can't be reopened" {
-  reopened = Contest { details: open_final(), stage: :shearing }
+  reopened = Contest { details: usual_details(), stage: :shearing }
   expect not is_allowed("organiser", stage: :released, db => db.contests.put("open", reopened))
 }
 
@@ -260,7 +260,7 @@ fn add_final(edit db: State) {
     }
   }
 
-  db.contests.put("final", Contest { details: open_final() })
+  db.contests.put("final", Contest { details: usual_details() })
   db.finals.put("final", Final { earlier_id: "open", cut: 2, qualifiers })
   db.posts.put(("final", "organiser"), Post { job: :organiser })
   for name in ["Ann", "Bo"] { seat(edit db, name) }
@@ -293,7 +293,7 @@ fn scratch(edit db: State, name: Str) {
 fn broken_in_final(user_id: Str, stage: Stage = :entries_open, make_edit: fn(edit State)) -> Text? {
   var before = sample_state(:released)
   add_final(edit before)
-  before.contests.put("final", Contest { details: open_final(), stage })
+  before.contests.put("final", Contest { details: usual_details(), stage })
   for at, name in ["Ann", "Bo"] {
     if stage is :entries_open { continue }
     before.draw.put(("final", at), Private("final", Text(name)))
