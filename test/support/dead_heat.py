@@ -3,7 +3,7 @@ import sys
 import tempfile
 import time
 
-from paper import browser_tab, visit, wait_for_text
+from chromium import browser_tab, visit, wait_for_text
 from server import appointed, eventually, running, signed_in
 
 NAMES = ["Ann", "Bo", "Cy", "Di"]

@@ -2,7 +2,8 @@
 import sys
 import tempfile
 
-from paper import browser_tab, pages_of, visit, wait_for_text
+from chromium import browser_tab, visit, wait_for_text
+from paper import pages_of
 from server import running, signed_in
 
 
