@@ -189,10 +189,6 @@ pub fn pens_by_entry(db: State, user: User, contest_id: Str) -> Map<Text, Int> {
 // so would a shearer who could quote their count.
 pub fn visible_standings(db: State, user: User, contest_id: Str) -> List<Standing> {
   claim if succeeds and not may_know_draw(db, user, contest_id) {
-    result.is_empty() or db.job_of(contest_id, user.id) == :shearer
-  }
-
-  claim if succeeds and not may_know_draw(db, user, contest_id) {
     every it in result {
       is_own_entry(db, user, contest_id, it.card.entry_id)
         and it.card.pen is none

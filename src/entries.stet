@@ -4,13 +4,12 @@ import fields
 import unicode
 import server/backend { After, Tx, User }
 import ./access
-import ./account { UserName }
 import ./draw
 import ./finals
 import ./heats
 import ./posts
 import ./stages
-import ./state { Entry, Pen, State }
+import ./state { Entry, Pen, State, UserName }
 
 // Every shearer is compared with every other after each save, which this keeps quick.
 const max_entries = 200

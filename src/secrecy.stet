@@ -38,9 +38,8 @@ fn Trial.is_kept_by<T, E>(self, request: fn(edit State, User, Text) -> T fails E
   is_released = @db.contests.get(@contest_id)?.stage == :released
   if is_released or job == :organiser { return proof_only(true) }
 
-  first = @outcome(copy @db, request)
-  second = @outcome(with_secret(copy @db, @contest_id, @user.id, @secret), request)
-  proof_only(identical(first, second))
+  changed = with_secret(copy @db, @contest_id, @user.id, @secret)
+  has_same_outcome(copy @db, changed, (edit it) => request(edit it, @user, @contest_id))
 }
 
 // Leaves alone whatever this user may know.
@@ -85,12 +84,13 @@ fn with_secret(take db: State, contest_id: Str, user_id: Str, secret: Secret) ->
 
 type Outcome<T, E> = replied(T) | refused(E)
 
-fn Trial.outcome<T, E>(
-  self,
+fn has_same_outcome<T, E>(
   take db: State,
-  request: fn(edit State, User, Text) -> T fails E,
-) -> Outcome<T, E> {
-  outcome_of(db, (edit it) => request(edit it, @user, @contest_id))
+  take changed: State,
+  request: fn(edit State) -> T fails E,
+) -> ProofOnly<Bool> fails nothing {
+  (first, second) = (outcome_of(db, request), outcome_of(changed, request))
+  proof_only(identical(first, second))
 }
 
 fn outcome_of<T, E>(take db: State, request: fn(edit State) -> T fails E) -> Outcome<T, E> {
@@ -249,6 +249,9 @@ pub fn saved_pen_count(trial: Trial, number: Int, change: Edit<FaultCount?>) -> 
 
 // Whether a pen judge, even one who has stood down, gets the same reply or refusal whoever has been
 // entered. An entry gives its account the job of shearer, so everyone else's jobs may differ too.
+//
+// This can't be a Trial. One of those leaves the jobs alone, since a contest's own queries may show
+// its officials, and it counts a judge who has stood down as an onlooker.
 fn hides_shearers<T, E>(
   db: State,
   other: State,
@@ -264,8 +267,7 @@ fn hides_shearers<T, E>(
   var changed = copy other
   changed.contests = copy db.contests
   changed.names = copy db.names
-  (first, second) = (outcome_of(copy db, request), outcome_of(changed, request))
-  proof_only(identical(first, second))
+  has_same_outcome(copy db, changed, request)
 }
 
 pub fn people_list(
