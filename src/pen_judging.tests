@@ -39,7 +39,7 @@ test "a withdrawn shearer's pen leaves the sheet, until they're reinstated" {
   })
 }
 
-// This is where blind judging stops, as README.md says.
+// This is one of the limits in README.md.
 test "a late entry adds just their pen to the sheet, and the organiser is warned" with test_tabs {
   play(() => {
     shed = shearing_shed(["Ann", "Bo"])
