@@ -42,14 +42,14 @@ export query list(user: User, db: State, contest_id: Text) -> List<Entrant> {
 
   format = access.contest_as(db, user, contest_id, :organiser).details.format
   pens = access.pens_by_entry(db, user, contest_id)
-  heats.lined_up(db, contest_id, format).map(it => Entrant {
-    id: it.id,
-    name: it.entry.name,
-    has_account: it.entry.user_id is some(user_id) and db.has_account(user_id),
-    heat: it.spot.heat,
-    stand: it.spot.stand,
-    pen: pens.get(it.id),
-    is_withdrawn: it.entry.is_withdrawn,
+  heats.lined_up(db, contest_id, format, (id, entry, spot) => Entrant {
+    id,
+    name: entry.name,
+    has_account: entry.user_id is some(user_id) and db.has_account(user_id),
+    heat: spot.heat,
+    stand: spot.stand,
+    pen: pens.get(id),
+    is_withdrawn: entry.is_withdrawn,
   })
 }
 

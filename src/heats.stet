@@ -2,14 +2,18 @@
 import ../share/contest { Format }
 import ./state { Entry, Spot, State }
 
-pub data LinedUp { id: Text, entry: Entry, spot: Spot }
-
-// Every entry, in order of entry, which is the order of the heats and stands.
-pub fn lined_up(db: State, contest_id: Str, format: Format) -> List<LinedUp> {
+// Makes a line for each entry from its id, its row and its spot. They're in order of entry, which
+// is the order of the heats and stands.
+pub fn lined_up<T: Owned>(
+  db: State,
+  contest_id: Str,
+  format: Format,
+  line_for: fn(Str, Entry, Spot) -> T,
+) -> List<T> {
   entries = db.entries.all().under(contest_id).to_list()
   List.filled_by(entries.size, position => {
     (key, entry) = entries[position]
-    LinedUp { id: key.1, entry, spot: spot_of(format, position, entry) }
+    line_for(key.1, entry, spot_of(format, position, entry))
   })
 }
 
@@ -31,9 +35,9 @@ pub fn starters(db: State, contest_id: Str, format: Format) -> List<Starter> {
   claim lists_each_entry_once(db, contest_id, result)
   claim gives_early_entries_a_stand_each(db, contest_id, result)
 
-  lined_up(db, contest_id, format).map(it => Starter {
-    slot: Slot { entry_id: it.id, name: it.entry.name, heat: it.spot.heat, stand: it.spot.stand },
-    is_withdrawn: it.entry.is_withdrawn,
+  lined_up(db, contest_id, format, (id, entry, spot) => Starter {
+    slot: Slot { entry_id: id, name: entry.name, heat: spot.heat, stand: spot.stand },
+    is_withdrawn: entry.is_withdrawn,
   })
 }
 
@@ -85,8 +89,11 @@ pub spec fn gives_early_entries_a_stand_each(
 
 pub fn spot_for_late_entry(db: State, contest_id: Str, format: Format) -> Spot {
   // A withdrawn shearer counts too, since they keep their stand and their time.
-  taken = lined_up(db, contest_id, format)
-    .map(it => Taken { spot: it.spot, is_timed: db.timings.has((contest_id, it.id)) })
+  taken = lined_up(db, contest_id, format, (id, _, spot) => Taken {
+    spot,
+    is_timed: db.timings.has((contest_id, id)),
+  })
+
   next_spot(format, taken)
 }
 
